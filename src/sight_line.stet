@@ -1,0 +1,104 @@
+// The geometry of looking from one spot toward another, over a curved earth.
+//
+// Whatever stands in the way is measured by its slope: how steeply the eye has to look up to clear
+// it. The steepest slope then says how much of anything at the far end is hidden.
+import ./ground { Ground, Spot, patch_index }
+
+const earth_radius = 6_371_000.0
+
+// The air bends light downward, which undoes this share of the earth's curve. It's the figure that
+// surveyors use.
+const refraction = 0.13
+
+// The earth falls away from a level line by this many meters, times the square of the distance.
+const curvature = (1.0 - refraction) / (2.0 * earth_radius)
+
+pub const max_centimeters = 100_000
+pub type Centimeters = Int where 0 <= it <= max_centimeters
+
+// `eye_height` is in meters above the ground, and is more than 0.
+pub data Observer { spot: Spot, eye_height: F64 }
+
+pub data SightLine {
+  from: Spot,
+  length: F64,
+  east_per_meter: F64,
+  north_per_meter: F64,
+  eye_level: F64,   // above sea level
+  foot_level: F64,  // of the ground at the far end
+}
+
+pub fn SightLine.new(ground: Ground, observer: Observer, to: Spot) -> SightLine {
+  from = observer.spot
+  length = from.distance_to(to)
+  SightLine {
+    from,
+    length,
+    east_per_meter: if length > 0.0 { (to.east - from.east) / length } else { 0.0 },
+    north_per_meter: if length > 0.0 { (to.north - from.north) / length } else { 0.0 },
+    // Only the ground holds an observer up. Trees never do.
+    eye_level: ground.height_at(from) + observer.eye_height,
+    foot_level: ground.height_at(to),
+  }
+}
+
+// Returns how far up from the ground the far end is hidden by something with that slope.
+pub fn SightLine.hidden_by(self, slope: F64) -> Centimeters {
+  meters = @eye_level + slope * @length + curvature * @length * @length - @foot_level
+
+  // A line that reaches the foot hides nothing, and no pylon is taller than the limit.
+  (meters * 100.0).round().to_int_clamped(0, max_centimeters)
+}
+
+// Follows a line across the columns of patches, or across their rows.
+type Stepper { index: Int, step: Int, next_at: F64, spacing: F64 }
+
+fn Stepper.new(position: F64, cells_per_meter: F64) -> Stepper {
+  index = patch_index(position)
+  if cells_per_meter == 0.0 {
+    return Stepper { index, step: 0, next_at: F64.infinity(), spacing: 0.0 }
+  }
+
+  step = if cells_per_meter > 0.0 { 1 } else { -1 }
+  boundary = F64(if step > 0 { index + 1 } else { index })
+  spacing = 1.0 / cells_per_meter.abs()
+  Stepper { index, step, next_at: (boundary - position).abs() / cells_per_meter.abs(), spacing }
+}
+
+fn Stepper.advance(edit self) {
+  @index += @step
+  @next_at += @spacing
+}
+
+// Visits every patch under the line, and finds the steepest point of each exactly. Sampling the
+// ground at intervals would let a line slip through a narrow ridge.
+pub fn SightLine.hidden_by_ground(self, ground: Ground) -> Centimeters {
+  if @length == 0.0 { return 0 }
+  (start_x, start_y) = ground.position_of(@from)
+  dx = @east_per_meter / ground.cell_size
+  dy = -@north_per_meter / ground.cell_size
+  var column = Stepper(start_x, dx), row = Stepper(start_y, dy)
+  var steepest = -F64.infinity(), entry = 0.0
+  while entry < @length {
+    exit = min(min(column.next_at, row.next_at), @length)
+    patch = ground.patch(column.index, row.index)
+    x = start_x - F64(column.index)
+    y = start_y - F64(row.index)
+
+    // At distance d the patch is a + b d + c d² above the eye, so its slope is a / d + b + c d.
+    a = patch.height_at(x, y) - @eye_level
+    b = (patch.per_x + patch.twist * y) * dx + (patch.per_y + patch.twist * x) * dy
+    c = patch.twist * dx * dy - curvature
+
+    // That peaks where c d² = a, or else at an end. The patch before this one covered the entry.
+    has_peak = c * exit * exit < a and a < c * entry * entry
+    distance = if has_peak { (a / c).sqrt() } else { exit }
+    slope = a / distance + b + c * distance
+    if slope > steepest { steepest = slope }
+
+    if column.next_at < row.next_at { column.advance() } else { row.advance() }
+    entry = exit
+  }
+
+  @hidden_by(steepest)
+}
