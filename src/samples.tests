@@ -1,6 +1,7 @@
 // Small countrysides for the tests of several modules.
 import ./ground { Ground, Spot }
 import ./sight_line { Observer }
+import ./woods { Kind, Wood }
 
 pub fn at(east: F64, north: F64) -> Spot { Spot { east, north } }
 
@@ -24,3 +25,15 @@ pub data Place { east: Step, north: Step }
 pub fn hilly(hills: Hills) -> Ground { grid(5, 20.0, hills.map(height => F64(height % 16))) }
 pub fn Place.spot(self) -> Spot { at(F64(@east) * 5.0, F64(@north) * 5.0) }
 pub fn Place.observer(self) -> Observer { Observer { spot: @spot(), eye_height: 2.0 } }
+
+// A wood that runs from north to south, right across any sample.
+pub fn belt(kind: Kind, height: F64, west: F64, east: F64) -> Wood {
+  Wood(kind, height, [at(west, -1e5), at(east, -1e5), at(east, 1e5), at(west, 1e5)])
+}
+
+// A wood on the hills. Its outline may bend inward or cross itself.
+pub data Copse { kind: Kind, height: Step, corners: [Place; 5] }
+
+pub fn Copse.wood(self) -> Wood {
+  Wood(@kind, F64(@height) + 0.5, @corners.map(corner => corner.spot()))
+}

@@ -42,6 +42,18 @@ pub fn SightLine.new(ground: Ground, observer: Observer, to: Spot) -> SightLine 
   }
 }
 
+pub fn SightLine.spot_at(self, distance: F64) -> Spot {
+  Spot {
+    east: @from.east + distance * @east_per_meter,
+    north: @from.north + distance * @north_per_meter,
+  }
+}
+
+// Returns the slope to something that's `distance` along the line, and `level` above the sea.
+pub fn SightLine.slope_to(self, distance: F64, level: F64) -> F64 {
+  (level - @eye_level) / distance - curvature * distance
+}
+
 // Returns how far up from the ground the far end is hidden by something with that slope.
 pub fn SightLine.hidden_by(self, slope: F64) -> Centimeters {
   meters = @eye_level + slope * @length + curvature * @length * @length - @foot_level
