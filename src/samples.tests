@@ -1,6 +1,7 @@
 // Small countrysides for the tests of several modules.
 import ./ground { Ground, Spot }
 import ./sight_line { Observer }
+import ./views { Land, Pylon }
 import ./woods { Kind, Wood }
 
 pub fn at(east: F64, north: F64) -> Spot { Spot { east, north } }
@@ -36,4 +37,28 @@ pub data Copse { kind: Kind, height: Step, corners: [Place; 5] }
 
 pub fn Copse.wood(self) -> Wood {
   Wood(@kind, F64(@height) + 0.5, @corners.map(corner => corner.spot()))
+}
+
+pub fn land(take ground: Ground, take woods: List<Wood> = []) -> Land {
+  Land { ground, woods, see_through: 50.0 }
+}
+
+pub fn pylon(name: Str, east: F64, north: F64, meters: Int) -> Pylon {
+  Pylon { name, spot: at(east, north), height: meters * 100 }
+}
+
+pub data Countryside { hills: Hills, copses: [Copse; 2], see_through: Step }
+
+pub fn Countryside.land(self) -> Land {
+  Land {
+    ground: hilly(@hills),
+    woods: @copses.map(copse => copse.wood()),
+    see_through: F64(@see_through),
+  }
+}
+
+pub data Tower { place: Place, height: Step }
+
+pub fn Tower.pylon(self, name: Str = "P") -> Pylon {
+  Pylon { name, spot: @place.spot(), height: @height * 300 + 100 }
 }

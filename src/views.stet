@@ -1,0 +1,60 @@
+// How much of a pylon someone can see. The maps and the homes' lists both ask `Land.view`.
+import ./ground { Ground, Spot }
+import ./sight_line { Centimeters, Observer, SightLine }
+import ./woods { Wood }
+
+pub table Season | title: Str {
+  summer         | "Summer, with trees in leaf"
+  winter         | "Winter, with bare trees"
+}
+
+// `see_through` is how many meters of bare wood one can see through.
+pub data Land { ground: Ground, woods: List<Wood>, see_through: F64 }
+
+pub type PylonHeight = Centimeters where it > 0
+pub data Pylon { name: Text, spot: Spot, height: PylonHeight }
+
+// How much of a pylon shows, measured down from its top.
+pub data View { summer: Centimeters, winter: Centimeters }
+
+pub fn View.shown_in(self, season: Season) -> Centimeters {
+  match season {
+    :summer => @summer
+    :winter => @winter
+  }
+}
+
+// Returns how much of the pylon would show if there were no trees at all.
+fn shown_without_trees(ground: Ground, observer: Observer, pylon: Pylon) -> Centimeters {
+  max(pylon.height - SightLine(ground, observer, pylon.spot).hidden_by_ground(ground), 0)
+}
+
+pub fn Land.view(self, observer: Observer, pylon: Pylon) -> View {
+  // Trees and their leaves only ever take away from a view.
+  claim result.summer <= result.winter <= shown_without_trees(@ground, observer, pylon)
+  claim result.winter <= pylon.height
+
+  above_ground = shown_without_trees(@ground, observer, pylon)
+  if above_ground == 0 { return View { summer: 0, winter: 0 } }  // Trees are slow to look for.
+
+  line = SightLine(@ground, observer, pylon.spot)
+  screens = woods.screens(line, @ground, @woods, @see_through)
+  winter = min(above_ground, max(pylon.height - max(screens.evergreen, screens.bare), 0))
+  View { summer: min(winter, max(pylon.height - screens.in_leaf, 0)), winter }
+}
+
+// Whoever sees a pylon still sees it if it's made taller, and sees all that was added.
+pub proof fn taller_shows_more(
+  land: Land,
+  observer: Observer,
+  pylon: Pylon,
+  taller: Pylon,
+  season: Season,
+) {
+  require identical(taller.spot, pylon.spot), taller.height >= pylon.height
+
+  claim if land.view(observer, pylon) returns before and land.view(observer, taller) returns after {
+    before.shown_in(season) == 0
+      or after.shown_in(season) == before.shown_in(season) + taller.height - pylon.height
+  }
+}

@@ -1,0 +1,44 @@
+import ./samples { Copse, Countryside, Place, Tower, belt, grid, land, plain, pylon, standing_at }
+
+// Looks at a 50 m pylon that's 1,000 m to the east across a plain, from 2 m up.
+fn across(take planted: List<Wood>) -> View {
+  land(plain(2000.0), planted).view(standing_at(0.0, 500.0), pylon("P", 1000.0, 500.0, 50))
+}
+
+test "each sort of wood hides the pylon's lower part in its own seasons" {
+  expect across([]) == View { summer: 5000, winter: 5000 }
+  expect across([belt(:evergreen, 12.0, 500.0, 510.0)]) == View { summer: 2801, winter: 2801 }
+  expect across([belt(:deciduous, 12.0, 500.0, 510.0)]) == View { summer: 2801, winter: 5000 }
+  expect across([belt(:deciduous, 12.0, 500.0, 600.0)]) == View { summer: 2801, winter: 2982 }
+}
+
+test "someone in a wood stands on its floor, and not on its trees" {
+  expect across([belt(:evergreen, 20.0, -10.0, 10.0)]) == View { summer: 0, winter: 0 }
+  expect across([belt(:deciduous, 20.0, -10.0, 10.0)]) == View { summer: 0, winter: 5000 }
+  expect across([belt(:deciduous, 20.0, -10.0, 90.0)]) == View { summer: 0, winter: 0 }
+}
+
+test "bushes that are below the eye don't help anyone to see over a ridge" {
+  ridge = grid(5, 10.0, [0.0, 12.0, 0.0, 0.0, 0.0])
+  bushes = belt(:evergreen, 1.5, 0.0, 7.0)
+  expect land(ridge, [bushes]).view(standing_at(5.0, 5.0), pylon("P", 45.0, 5.0, 50))
+    == View { summer: 800, winter: 800 }
+}
+
+test "a pylon in a wood stands on its floor too" {
+  view = across([belt(:evergreen, 20.0, 998.0, 1050.0)])
+  expect view == View { summer: 2998, winter: 2998 }
+}
+
+test "planting a wood never shows anyone more" (
+  countryside: Countryside,
+  planted: Copse,
+  from: Place,
+  tower: Tower,
+) {
+  before = countryside.land()
+  after = Land { ..before, woods: before.woods + [planted.wood()] }
+  season = each(Season.all)
+  expect after.view(from.observer(), tower.pylon()).shown_in(season)
+    <= before.view(from.observer(), tower.pylon()).shown_in(season)
+}
