@@ -1,0 +1,139 @@
+// Reads the clerk's three spreadsheets: the woods, the homes and the pylons.
+import csv
+import unicode
+import ./ground { Ground, Spot }
+import ./input { Mistake, Quantity }
+import ./sight_line { Observer, max_centimeters }
+import ./views { Land, Pylon }
+import ./woods { Kind, Outline, Wood }
+
+pub data Home { name: Text, observer: Observer }
+pub data Route { name: Text, pylons: List<Pylon> }
+
+// `eye_height` is for the maps. A home may have its own.
+pub data Survey { land: Land, homes: List<Home>, routes: List<Route>, eye_height: F64 }
+
+data Row { line: Int, cells: Map<Text, Text> }
+
+// Columns are found by their headings, so the clerk may order them freely and add others.
+fn rows(text: Str, headings: [Str]) -> List<Row> {
+  {
+    var reader = csv.named_reader(text, ','), found = List<Row>()
+    reader.rename_columns(heading => unicode.name_key(heading))
+    if headings.first_where(heading => not reader.names.any(name => name == heading))
+        is some(missing) {
+      fail Mistake { line: 1, message: "there's no column headed \"{missing}\"" }
+    }
+
+    while reader.next() {
+      var cells = Map<Text, Text>()
+      for index, heading in reader.names { cells[heading] = unicode.trim(reader.row[index]) }
+
+      // A spreadsheet saves an empty row as a line of commas.
+      if cells.any((_, cell) => not cell.is_empty()) {
+        found.push(Row { line: reader.line, cells })
+      }
+    }
+
+    found
+  } catch csv.ParseError(e) {
+    fail Mistake { line: e.line, message: "{e.kind.message()}" }
+  }
+}
+
+fn Row.mistake(self, message: Str) -> Mistake { Mistake { line: @line, message } }
+
+fn Row.is_blank(self, heading: Str) -> Bool { (@cells.get(heading)?.size else 0) == 0 }
+
+fn Row.text(self, heading: Str) -> Text {
+  if @is_blank(heading) { fail @mistake("{heading} is blank") }
+  @cells[heading]
+}
+
+fn Row.meters(self, heading: Str, quantity: Quantity) -> F64 {
+  input.meters(@text(heading), quantity, heading, @line)
+}
+
+fn Row.off_the_ground(self, name: Str, ground: Ground) -> Mistake {
+  (low, high) = (ground.southwest, ground.northeast())
+  extent = "east {low.east} to {high.east} and north {low.north} to {high.north}"
+  @mistake("{name} is off the ground's grid, which covers {extent}")
+}
+
+fn Row.spot(self, name: Str, ground: Ground) -> Spot {
+  spot = Spot { east: @meters("east", :coordinate), north: @meters("north", :coordinate) }
+  if not ground.covers(spot) { fail @off_the_ground(name, ground) }
+  spot
+}
+
+fn Row.outline(self) -> Outline {
+  var corners = List<Spot>()
+  outline = @text("outline")
+  for corner in outline.split(';') {
+    if corner.is_blank() { continue }
+    [east, north] = corner.words().list()
+      else fail @mistake("each corner is an east and a north, as in \"0 0; 90 0; 0 40\"")
+    corners.push(Spot {
+      east: input.meters(east, :coordinate, "a corner's east", @line),
+      north: input.meters(north, :coordinate, "a corner's north", @line),
+    })
+  }
+
+  Outline.of(corners) else fail @mistake("an outline needs at least three corners")
+}
+
+// A wood may run off the grid, but one that's wholly to one side of it must have been mistyped.
+fn is_beside(outline: [Spot], ground: Ground) -> Bool {
+  outline.all(corner => corner.east < ground.southwest.east)
+    or outline.all(corner => corner.north < ground.southwest.north)
+    or outline.all(corner => corner.east > ground.northeast().east)
+    or outline.all(corner => corner.north > ground.northeast().north)
+}
+
+pub fn read_woods(text: Str, ground: Ground) -> List<Wood> {
+  rows(text, ["wood", "kind", "height", "outline"]).map(row => {
+    name = row.text("wood")
+    kind = Kind.from_name(row.text("kind").lower_ascii())
+      else fail row.mistake("kind must be deciduous or evergreen")
+    outline = row.outline()
+    if is_beside(outline, ground) { fail row.off_the_ground(name, ground) }
+    Wood(kind, row.meters("height", :height), outline)
+  })
+}
+
+// `usual_eye_height` is for a home that doesn't give its own.
+pub fn read_homes(text: Str, ground: Ground, usual_eye_height: F64) -> List<Home> {
+  var homes = List<Home>(), names = Set<Text>()
+  for row in rows(text, ["home", "east", "north"]) {
+    name = row.text("home")
+    if not names.add(unicode.name_key(name)) { fail row.mistake("{name} is listed twice") }
+    eye_height = if row.is_blank("eye") { usual_eye_height } else { row.meters("eye", :height) }
+    homes.push(Home { name, observer: Observer { spot: row.spot(name, ground), eye_height } })
+  }
+
+  homes
+}
+
+// The routes come in the order in which they're first named.
+pub fn read_routes(text: Str, ground: Ground) -> List<Route> {
+  var routes = Map<Text, Route>(), names = Set<(Text, Text)>()
+  for row in rows(text, ["route", "pylon", "east", "north", "height"]) {
+    route_name = row.text("route")
+    key = unicode.name_key(route_name)
+    edit route = routes.get_or_insert(key, Route { name: route_name, pylons: [] })
+    name = row.text("pylon")
+
+    // Semicolons separate the names in a home's list, which would then look longer than its count.
+    if name.has(';') { fail row.mistake("a pylon's name can't have a semicolon") }
+    if not names.add((key, unicode.name_key(name))) {
+      fail row.mistake("{route.name} has two pylons called {name}")
+    }
+
+    height = (row.meters("height", :height) * 100.0).round().to_int(1, max_centimeters)
+      else panic("the height's range was just checked")
+    route.pylons.push(Pylon { name, spot: row.spot(name, ground), height })
+  }
+
+  if routes.is_empty() { fail Mistake { line: none, message: "there are no pylons" } }
+  routes.values()
+}

@@ -1,0 +1,69 @@
+import ./samples { at, plain, pylon }
+
+test "woods are read with their kinds and outlines" {
+  [wood] = read_woods("wood,kind,height,outline\nElm,Deciduous,18,-5 0; 90 0;0 40;\n", plain(100.0))
+    else panic("expected one wood")
+  expect (wood.kind, wood.height) == (Kind.deciduous, 18.0)
+  expect wood.outline == [at(-5.0, 0.0), at(90.0, 0.0), at(0.0, 40.0)]
+  expect read_woods("wood,kind,height,outline\n", plain(100.0)).is_empty()
+}
+
+test "homes are read as a spreadsheet saves them, with or without their own eye heights" {
+  text = "\u{feff}North, Home ,East,Notes,Eye\r\n2,\"1, Mill Lane\",1,let,\r\n,,,,\r\n4,Loft, 3 ,,4.5\r\n"
+  expect read_homes(text, plain(100.0), 1.6) == [
+    Home { name: "1, Mill Lane", observer: Observer { spot: at(1.0, 2.0), eye_height: 1.6 } },
+    Home { name: "Loft", observer: Observer { spot: at(3.0, 4.0), eye_height: 4.5 } },
+  ]
+}
+
+test "pylons are gathered into routes, however a route's name is capitalized" {
+  text = "route,pylon,east,north,height\nVale,1,0,0,50\nHill,1,5,5,40\nVALE,2,9,9,46.3\n"
+  expect read_routes(text, plain(100.0)) == [
+    Route {
+      name: "Vale",
+      pylons: [pylon("1", 0.0, 0.0, 50), Pylon { name: "2", spot: at(9.0, 9.0), height: 4630 }],
+    },
+    Route { name: "Hill", pylons: [pylon("1", 5.0, 5.0, 40)] },
+  ]
+}
+
+fn wood_mistake(row: Str) -> Text {
+  _ = read_woods("wood,kind,height,outline\n{row}", plain(100.0)) catch e { return "{e}" }
+  "none"
+}
+
+test wood_mistake {
+  "A,oak,9,0 0;9 0;0 9"             => "line 2: kind must be deciduous or evergreen"
+  "A,evergreen,9,0 0;9 0"           => "line 2: an outline needs at least three corners"
+  "A,evergreen,9,0 0 9 0;0 9"       => `line 2: each corner is an east and a north, as in "0 0; 90 0; 0 40"`
+  "A,evergreen,,0 0;9 0;0 9"        => "line 2: height is blank"
+  "A,evergreen,9,0 200;9 200;0 209" => "line 2: A is off the ground's grid, which covers east 0 to 100 and north 0 to 100"
+}
+
+fn home_mistake(text: Str) -> Text {
+  _ = read_homes(text, plain(100.0), 1.6) catch e { return "{e}" }
+  "none"
+}
+
+test home_mistake {
+  ""                              => `line 1: there's no column headed "home"`
+  "home,east\nA,1"                => `line 1: there's no column headed "north"`
+  "home,east,north\n\"A,1,1"      => "line 2: a quote isn't closed"
+  "home,east,north\nA,1,1\na,2,2" => "line 3: a is listed twice"
+  "home,east,north\nA,101,1"      => "line 2: A is off the ground's grid, which covers east 0 to 100 and north 0 to 100"
+  "home,east,north,eye\nA,1,1,0"  => `line 2: eye must be a number of meters from 0.01 to 1000, not "0"`
+}
+
+fn pylon_mistake(pylons: Str) -> Text {
+  _ = read_routes("route,pylon,east,north,height\n{pylons}", plain(100.0)) catch e { return "{e}" }
+  "none"
+}
+
+test pylon_mistake {
+  ""                           => "there are no pylons"
+  "A,1,0,0,0.01\nA,2,0,0,1000" => "none"
+  "A,1,0,0,50\nA,1,9,9,50"     => "line 3: A has two pylons called 1"
+  "A,1;2,0,0,50"               => "line 2: a pylon's name can't have a semicolon"
+  "A,1,0,0,50m"                => `line 2: height must be a number of meters from 0.01 to 1000, not "50m"`
+  "A,P1,0,-1,50"               => "line 2: P1 is off the ground's grid, which covers east 0 to 100 and north 0 to 100"
+}
