@@ -1,0 +1,92 @@
+// The results in words and numbers: the ranking, and the homes' lists that it was made from.
+import csv
+import unicode
+import ./outlooks { Outlook }
+import ./ranking
+import ./survey { Survey }
+import ./views { Season }
+
+// Both are printed in full, so that the clerk can add up the lists and get the ranking's figures.
+type Meters = Decimal(2)
+type Millimeters = Decimal(3)
+
+// Without this mark, Excel garbles accented names.
+const byte_order_mark = "\u{feff}"
+
+// In each report, `routes` has the outlooks of each of the survey's routes.
+pub fn ranking_table(survey: Survey, routes: [List<Outlook>]) -> Text {
+  var rows: List<List<Text>> = [
+    ["", "", "", "", "Homes in", "Homes in", "Sightings", "Sightings"],
+    ["Place", "Route", "Pylons", "Impact", "summer", "winter", "in summer", "in winter"],
+  ]
+  for standing in ranking.rank(routes) {
+    route = survey.routes[standing.route]
+    homes = routes[standing.route]
+    rows.push([
+      "{standing.place}",
+      route.name,
+      "{route.pylons.size}",
+      "{Millimeters.units(standing.impact)}",
+      "{ranking.homes_in_sight(homes, :summer)}",
+      "{ranking.homes_in_sight(homes, :winter)}",
+      "{ranking.sightings(homes, :summer)}",
+      "{ranking.sightings(homes, :winter)}",
+    ])
+  }
+
+  table =
+    unicode.format_table(rows, [:right, :left, :right, :right, :right, :right, :right, :right])
+  """
+    {table}
+    Homes counts those that see any pylon, out of {survey.homes.size}. A sighting is one home seeing one pylon.
+    Impact adds up how large every sighting looks, in summer and again in winter, as millimeters
+    on a ruler held at arm's length. The least impact comes first.
+
+    """
+}
+
+// Has a row for each home, route and season, with the count and the list that it counts.
+pub fn counts_sheet(survey: Survey, routes: [List<Outlook>]) -> Text {
+  var sheet = csv.Writer.for_people(',', [:words, :words, :general, :general, :words])
+  sheet.write_row(["home", "route", "season", "count", "pylons"])
+  for home_index, home in survey.homes {
+    for route_index, route in survey.routes {
+      for season in Season.all {
+        names =
+          routes[route_index][home_index].list(season).map(seen => route.pylons[seen.pylon].name)
+        sheet.write_row([home.name, route.name, season.name, "{names.size}", names.join("; ")])
+      }
+    }
+  }
+
+  byte_order_mark + sheet.take_text()
+}
+
+// Has a row for each entry of each list.
+pub fn sightings_sheet(survey: Survey, routes: [List<Outlook>]) -> Text {
+  var sheet = csv.Writer.for_people(',', [:words, :words, :general, :words])
+  sheet.write_row([
+    "home", "route", "season", "pylon", "distance_m", "height_m", "showing_m", "impact_mm",
+  ])
+  for home_index, home in survey.homes {
+    for route_index, route in survey.routes {
+      for season in Season.all {
+        for seen in routes[route_index][home_index].list(season) {
+          pylon = route.pylons[seen.pylon]
+          sheet.write_row([
+            home.name,
+            route.name,
+            season.name,
+            pylon.name,
+            "{Meters.units(seen.distance)}",
+            "{Meters.units(pylon.height)}",
+            "{Meters.units(seen.shown)}",
+            "{Millimeters.units(seen.apparent_size())}",
+          ])
+        }
+      }
+    }
+  }
+
+  byte_order_mark + sheet.take_text()
+}
