@@ -1,0 +1,15 @@
+#!/bin/sh
+# Runs the example that README.md shows, and checks each count against its list and the ranking.
+set -eu
+
+"$PROGRAM" "$(dirname "$0")/../example" results > printed
+[ "$(awk '$1 ~ /^[0-9]+$/ { printf "%s ", $2 }' printed)" = "North South Valley " ]
+
+tr -d '"\r' < results/counts.csv | awk -F, '
+  NR > 1 && split($5, names, "; ") != $4 { print "a count differs from its list: " $0; exit 1 }'
+
+tr -d '"\r' < results/sightings.csv | awk -F, '
+  NR > 1 { impact[$2] += $8; seen[$2, $3]++ }
+  END { for (r in impact) printf "%s %.3f %d %d\n", r, impact[r], seen[r, "summer"], seen[r, "winter"] }
+' | sort > added_up
+awk '$1 ~ /^[0-9]+$/ { print $2, $4, $7, $8 }' printed | sort | diff - added_up
