@@ -1,0 +1,51 @@
+// The numbers behind the maps: what can be seen from the center of every cell.
+import parallel
+import ./sight_line { Observer }
+import ./views { Land, Pylon, Season, View }
+
+// The view of one pylon from each cell.
+pub type Viewshed = List<View>
+
+fn observer_in(land: Land, cell: Int, eye_height: F64) -> Observer {
+  Observer { spot: land.ground.center_of(cell), eye_height }
+}
+
+pub fn of_pylon(land: Land, eye_height: F64, pylon: Pylon) -> Viewshed {
+  claim result.size == land.ground.heights.size
+  claim every cell, view in result {
+    view == land.view(observer_in(land, cell, eye_height), pylon)
+  }
+
+  parallel.filled_by(land.ground.heights.size, cell => {
+    land.view(observer_in(land, cell, eye_height), pylon)
+  })
+}
+
+// Every cell that sees a pylon still sees it when it's made taller.
+pub proof fn taller_never_shrinks_the_area(
+  land: Land,
+  eye_height: F64,
+  pylon: Pylon,
+  taller: Pylon,
+  season: Season,
+) {
+  require identical(taller.spot, pylon.spot), taller.height >= pylon.height
+
+  claim if of_pylon(land, eye_height, pylon) returns before
+      and of_pylon(land, eye_height, taller) returns after {
+    every cell in 0..before.size {
+      before[cell].shown_in(season) <= after[cell].shown_in(season)
+    }
+  }
+}
+
+// Returns how many of the pylons show from each cell.
+pub fn counts(viewsheds: [Viewshed], cells: Size, season: Season) -> List<Int> {
+  require every viewshed in viewsheds { viewshed.size == cells }
+  claim result.size == cells
+  claim every cell, count in result {
+    count == viewsheds.count(viewshed => viewshed[cell].shown_in(season) > 0)
+  }
+
+  List.filled_by(cells, cell => viewsheds.count(viewshed => viewshed[cell].shown_in(season) > 0))
+}
