@@ -1,0 +1,184 @@
+// Draws a sheet: maps of the same countryside side by side, under one title and one legend.
+import markup
+import ./ground { Ground, Spot }
+import ./survey { Survey }
+import ./tracing
+import ./views { Pylon }
+import ./woods { Kind }
+
+const margin = 24.0
+const header_height = 132.0
+const caption_height = 44.0
+const footer_height = 40.0
+const ink = "#22252a"
+const contour_color = "#7a6a55"
+
+// One color of a legend.
+pub data Band { label: Text, color: Text }
+
+// A route to draw on a map. If `only` is set, that pylon is marked alone.
+pub data Line { label: Text, pylons: List<Pylon>, only: Int? = none }
+
+// `bands` has each cell's position in the legend.
+pub data Panel { title: Text, note: Text, bands: List<Int>, lines: List<Line> }
+
+// `map_size` is the longer side of each map, in pixels.
+pub data Sheet { title: Text, subtitle: Text, legend: List<Band>, per_row: Int, map_size: F64 }
+
+// Places the countryside in a map's pixels.
+data Frame { northwest: Spot, per_meter: F64, per_cell: F64, width: F64, height: F64 }
+
+fn Frame.new(ground: Ground, map_size: F64) -> Frame {
+  per_cell = map_size / F64(max(ground.columns, ground.rows))
+  Frame {
+    northwest: Spot { east: ground.southwest.east, north: ground.northeast().north },
+    per_meter: per_cell / ground.cell_size,
+    per_cell,
+    width: per_cell * F64(ground.columns),
+    height: per_cell * F64(ground.rows),
+  }
+}
+
+fn Frame.x(self, spot: Spot) -> F64 { ((spot.east - @northwest.east) * @per_meter).round_to(1) }
+fn Frame.y(self, spot: Spot) -> F64 { ((@northwest.north - spot.north) * @per_meter).round_to(1) }
+
+fn Frame.points(self, spots: [Spot]) -> Text {
+  spots.map(spot => "{@x(spot)},{@y(spot)}").join(" ")
+}
+
+// Woods are hatched and not filled, so that the color of the ground under them still shows.
+const symbols: Html = """
+  <pattern id="deciduous" width="6" height="6" patternUnits="userSpaceOnUse"><circle cx="3" cy="3" r="1.5" fill="#5a9a3c"/></pattern>
+  <pattern id="evergreen" width="5" height="5" patternUnits="userSpaceOnUse"><path d="M0 5 2.5 0 5 5z" fill="#1d5c3f"/></pattern>
+  <rect id="home" x="-2.5" y="-2.5" width="5" height="5" fill="#22252a" stroke="#fff" stroke-width="0.8"/>
+  <path id="pylon" d="M0-6 4.5 4h-9z" fill="#fff" stroke="#22252a" stroke-width="1.4" stroke-linejoin="round"/>
+  """
+
+fn wood_shape(kind: Kind, points: Str) -> Html {
+  match kind {
+    :deciduous => "<polygon points='{points}' fill='url(#deciduous)' stroke='#4a8530'/>"
+    :evergreen => "<polygon points='{points}' fill='url(#evergreen)' stroke='#1d5c3f'/>"
+  }
+}
+
+// What every map has on top of its colors. It's defined once, and used by each of them.
+fn landmarks(survey: Survey, frame: Frame, contour_interval: F64) -> Html {
+  contours = tracing.contours(survey.land.ground, contour_interval)
+  outlines = survey.land.woods.map(wood => wood_shape(wood.kind, frame.points(wood.outline)))
+  var homes = List<Html>()
+  for home in survey.homes {
+    spot = home.observer.spot
+    homes.push(
+      "<use href='#home' x='{frame.x(spot)}' y='{frame.y(spot)}'><title>{home.name}</title></use>"
+    )
+  }
+
+  """
+    <g id="landmarks">
+    <path d="{contours}" transform="scale({frame.per_cell})" fill="none" stroke="{contour_color}" stroke-opacity="0.45" stroke-width="{0.6 / frame.per_cell}"/>
+    {outlines}{homes}</g>
+    """
+}
+
+fn Line.drawing(self, frame: Frame) -> Html {
+  points = frame.points(@pylons.map(pylon => pylon.spot))
+  var marks: List<Html> = [
+    "<polyline points='{points}' fill='none' stroke='#fff' stroke-width='3' stroke-opacity='0.7'/>",
+    "<polyline points='{points}' fill='none' stroke='{ink}'/>",
+  ]
+  for index, pylon in @pylons {
+    if @only is some(only) and index != only { continue }
+    (x, y) = (frame.x(pylon.spot), frame.y(pylon.spot))
+    marks.push("<use href='#pylon' x='{x}' y='{y}'><title>{pylon.name}</title></use>")
+  }
+
+  if not @label.is_empty() and @pylons.get(@pylons.size / 2) is some(middle) {
+    // The label goes on the side that's away from the map's edge.
+    (x, y) = (frame.x(middle.spot), frame.y(middle.spot))
+    label_y = if y < frame.height / 2.0 { y + 20.0 } else { y - 12.0 }
+    anchor = if x < frame.width / 2.0 { "start" } else { "end" }
+    marks.push("""
+      <text x="{x}" y="{label_y}" text-anchor="{anchor}" font-weight="bold" stroke="#fff" stroke-width="3" stroke-linejoin="round" paint-order="stroke">{@label}</text>
+      """)
+  }
+
+  "{marks}"
+}
+
+fn Panel.drawing(self, legend: [Band], ground: Ground, frame: Frame) -> Html {
+  var colors = List<Html>()
+  for index, path in tracing.band_paths(@bands, ground.columns, legend.size) {
+    if not path.is_empty() {
+      colors.push("<path fill='{legend[index].color}' d='{path}'/>")
+    }
+  }
+
+  lines = @lines.map(line => line.drawing(frame))
+  """
+    <text y="14" font-size="14" font-weight="bold">{@title}</text><text y="32" fill="#555">{@note}</text>
+    <g transform="translate(0 {caption_height})">
+    <svg width="{frame.width}" height="{frame.height}">
+    <g transform="scale({frame.per_cell})" shape-rendering="crispEdges">{colors}</g><use href="#landmarks"/></svg>
+    <rect width="{frame.width}" height="{frame.height}" fill="none" stroke="#888"/>{lines}</g>
+    """
+}
+
+fn legend_drawing(legend: [Band]) -> Html {
+  var swatches = List<Html>()
+  for index, band in legend {
+    x = index * 100
+    swatches.push("""
+      <rect x="{x}" width="100" height="14" fill="{band.color}" stroke="#888" stroke-width="0.5"/><text x="{x + 50}" y="30" text-anchor="middle">{band.label}</text>
+      """)
+  }
+
+  "{swatches}"
+}
+
+// Explains the symbols, and gives the scale.
+fn key_drawing(frame: Frame, contour_interval: F64) -> Html {
+  meters = tracing.round_step(60.0 / frame.per_meter)
+  bar = meters * frame.per_meter
+  swatch = "0,-11 20,-11 20,3 0,3"
+  """
+    <use href="#pylon" x="5" y="-3"/><text x="16">Pylon</text>
+    <use href="#home" x="75" y="-4"/><text x="85">Home</text>
+    <g transform="translate(145)">{wood_shape(:deciduous, swatch)}<text x="26">Deciduous wood</text></g>
+    <g transform="translate(295)">{wood_shape(:evergreen, swatch)}<text x="26">Evergreen wood</text></g>
+    <path d="M445-2q6-8 11-3t11-3" fill="none" stroke="{contour_color}"/><text x="473">Contours every {contour_interval} m</text>
+    <text x="635">↑ North</text>
+    <path d="M715-9v6h{bar}v-6" fill="none" stroke="{ink}" stroke-width="1.5"/><text x="{722.0 + bar}">{meters.round_to(3)} m</text>
+    """
+}
+
+// Returns the sheet as an SVG file. Panels are made one at a time, since each is as large as the
+// grid.
+pub fn Sheet.svg(self, survey: Survey, panel_count: Size, panel: fn(Int) -> Panel) -> Text {
+  ground = survey.land.ground
+  frame = Frame(ground, @map_size)
+  (across, down) = (@map_size + margin, caption_height + frame.height + margin)
+  var panels = List<Html>()
+  for index in 0..panel_count {
+    x = margin + F64(index % @per_row) * across
+    y = header_height + F64(index / @per_row) * down
+    drawing = panel(index).drawing(@legend, ground, frame)
+    panels.push("<g transform='translate({x} {y})'>{drawing}</g>\n")
+  }
+
+  width = margin + F64(@per_row) * across
+  height = (header_height + F64(panel_count.ceil_div(@per_row)) * down + footer_height).ceil()
+  interval = tracing.contour_interval(ground)
+  page: Html = """
+    <svg xmlns="http://www.w3.org/2000/svg" width="{width}" height="{height}" viewBox="0 0 {width} {height}" font-family="sans-serif" font-size="12" fill="{ink}">
+    <title>{@title}</title>
+    <defs>{symbols}{landmarks(survey, frame, interval)}</defs>
+    <rect width="{width}" height="{height}" fill="#fff"/>
+    <text x="{margin}" y="40" font-size="22" font-weight="bold">{@title}</text>
+    <text x="{margin}" y="62" font-size="14" fill="#555">{@subtitle}</text>
+    <g transform="translate({margin} 78)">{legend_drawing(@legend)}</g>
+    {panels}<g transform="translate({margin} {height - footer_height + 10.0})">{key_drawing(frame, interval)}</g>
+    </svg>
+
+    """
+  page.xml()
+}
