@@ -1,0 +1,81 @@
+// Decides what each map shows: its file's name, its words, and which color each cell gets.
+import ./sheets { Band, Line, Panel, Sheet }
+import ./survey { Survey }
+import ./views { Season }
+
+pub data Picture { file_name: Text, svg: Text }
+
+const unseen_color = "#f7f5ee"
+const count_colors: List<Text> = ["#fee8a0", "#fec965", "#fd9f44", "#f4692e", "#d52f27", "#96122f"]
+
+// File systems limit the length of a name, and a difference map's has two routes in it.
+const max_name_bytes = 40
+
+// The route's number keeps apart names that differ only in what a file's name can't hold.
+fn file_stem(survey: Survey, route: Int) -> Text {
+  var plain = ""
+  for byte in survey.routes[route].name.first_bytes(max_name_bytes).lower_ascii().bytes {
+    plain.push(if byte is 'a'..='z' | '0'..='9' { byte } else { ' ' })
+  }
+
+  "{route + 1} {plain}".words().list().join("-")
+}
+
+// Returns a share of the map's area, without rounding a few cells to none or nearly all to all.
+fn percent(cells: Int, total: Int) -> Text {
+  if 0 < cells and cells * 100 < total { return "under 1%" }
+  if cells < total and cells * 100 > total * 99 { return "over 99%" }
+  "{(cells * 200 + total) / (total * 2)}%"
+}
+
+fn share_seeing(values: [Int]) -> Text { percent(values.count(value => value > 0), values.size) }
+
+fn assumptions(survey: Survey) -> Text {
+  "Eyes are {survey.eye_height} m above the ground, and see through up to {survey.land.see_through} m of bare wood."
+}
+
+// Splits the counts from 1 to `most` into bands of `step` counts each. Band 0 is for none.
+data Scale { most: Int, step: Int }
+
+fn Scale.new(most: Int, max_bands: Int) -> Scale { Scale { most, step: most.ceil_div(max_bands) } }
+fn Scale.band(self, count: Int) -> Int { count.ceil_div(@step) }
+
+fn Scale.label(self, band: Int) -> Text {
+  (low, high) = ((band - 1) * @step + 1, min(band * @step, @most))
+  if low == high { "{low}" } else { "{low} to {high}" }
+}
+
+// If there are fewer bands than colors, they're spread out so that the last is still the darkest.
+fn Scale.color(self, band: Int, colors: [Text]) -> Text {
+  colors[band * colors.size / @band(@most) - 1]
+}
+
+// Shows how many of a route's pylons can be seen. `counts` has a list for each of `Season.all`.
+pub fn count_map(survey: Survey, route_index: Int, counts: [List<Int>]) -> Picture {
+  route = survey.routes[route_index]
+
+  // All routes share one scale, so that a color means the same on each of their maps.
+  most = survey.routes.map(other => other.pylons.size).max() else panic("this is one of the routes")
+  scale = Scale(most, count_colors.size)
+  var legend: List<Band> = [Band { label: "None", color: unseen_color }]
+  for band in 1..=scale.band(most) {
+    legend.push(Band { label: scale.label(band), color: scale.color(band, count_colors) })
+  }
+
+  sheet = Sheet {
+    title: "{route.name}: how many pylons can be seen",
+    subtitle: "The route has {route.pylons.size.with_noun("pylon", "pylons")}. {assumptions(survey)}",
+    legend,
+    per_row: 2,
+    map_size: 660.0,
+  }
+
+  svg = sheet.svg(survey, Season.all.size, index => Panel {
+    title: Season.all[index].title,
+    note: "Some of the route is seen from {share_seeing(counts[index])} of the area",
+    bands: counts[index].map(count => scale.band(count)),
+    lines: [Line { label: "", pylons: route.pylons }],
+  })
+
+  Picture { file_name: "{file_stem(survey, route_index)}-count.svg", svg }
+}

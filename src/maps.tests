@@ -1,0 +1,71 @@
+import ./samples { grid, land, pylon }
+import ./survey { Route }
+
+// A row of four cells, with a route of two pylons for each name.
+fn survey_of(names: [Str]) -> Survey {
+  routes = names.map(name => Route {
+    name,
+    pylons: [pylon("P1", 5.0, 5.0, 40), pylon("P2", 35.0, 5.0, 20)],
+  })
+
+  Survey { land: land(grid(4, 10.0, [0.0, 0.0, 0.0, 0.0])), homes: [], routes, eye_height: 2.0 }
+}
+
+// Returns what the legend says of each cell's color, for each map of a picture.
+fn read_back(picture: Picture) -> List<List<Text>> {
+  var labels = Map<Text, Text>()
+  for swatch in picture.svg.split_text(`height="14" fill="`).list()[1..] {
+    labels[swatch.cut('"').0] = (swatch.cut_text(`"middle">`).1 else "").cut('<').0
+  }
+
+  picture.svg.split_text(`"crispEdges">`).list()[1..].map(panel => {
+    var cells: List<Text> = List.filled(4, "unpainted")
+    for path in panel.cut_text("</g>").0.split_text("<path fill='").list()[1..] {
+      for run in path.split('M').list()[1..] {
+        start = Int(run[0] - '0')
+        end = Int(run[4] - '0')
+        for cell in start..end { cells[cell] = labels[path.cut('\'').0] }
+      }
+    }
+
+    cells
+  })
+}
+
+fn stem(name: Str) -> Text { file_stem(survey_of([name]), 0) }
+
+test stem {
+  "North"             => "1-north"
+  "../Route B (Vale)" => "1-route-b-vale"
+  "北"                => "1"
+}
+
+expect stem("a".repeat(300)).size == 42
+
+test percent {
+  0, 1000    => "0%"
+  1, 1000    => "under 1%"
+  15, 1000   => "2%"
+  999, 1000  => "over 99%"
+  1000, 1000 => "100%"
+}
+
+test "every count falls in the band whose label covers it" {
+  most = each(1..40)
+  scale = Scale(most, count_colors.size)
+  expect scale.band(0) == 0
+  for count in 1..=most {
+    ends = scale.label(scale.band(count)).split_text(" to ").filter_map(end => end.to_int())
+    expect ends[0] <= count <= ends[ends.size - 1]
+  }
+
+  colors = List.filled_by(scale.band(most), band => scale.color(band + 1, count_colors))
+  expect Set.of(colors).size == colors.size
+}
+
+test "a count map colors each cell by its count, in summer and then in winter" {
+  picture = count_map(survey_of(["Hill", "Vale"]), 1, [[0, 0, 1, 2], [0, 2, 2, 2]])
+  expect picture.file_name == "2-vale-count.svg"
+  expect read_back(picture) == [["None", "None", "1", "2"], ["None", "2", "2", "2"]]
+  expect picture.svg.contains(each("from 50% of the area", "from 75% of the area"))
+}
