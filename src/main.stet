@@ -11,8 +11,7 @@ import ./maps
 import ./outlooks
 import ./reports
 import ./survey { Survey }
-import ./views { Land, Season }
-import ./viewsheds
+import ./views { Land }
 
 type EyeHeight = F64 where 0.01 <= it <= 1000.0, "must be from 0.01 to 1000 meters"
 type Depth = F64 where 0.0 <= it <= 10_000.0, "must be from 0 to 10000 meters"
@@ -47,19 +46,9 @@ fn read_survey(options: Options) -> Survey {
   Survey { land, homes, routes, eye_height: options.eye }
 }
 
-fn save_maps(given: Survey, folder: Path) {
-  cells = given.land.ground.heights.size
-  for index, route in given.routes {
-    seen = route.pylons.map(pylon => viewsheds.of_pylon(given.land, given.eye_height, pylon))
-    counts = Season.all.map(season => viewsheds.counts(seen, cells, season))
-    picture = maps.count_map(given, index, counts)
-    io.save("{folder}/{picture.file_name}", picture.svg)
-  }
-}
-
 fn save_results(given: Survey, folder: Path) {
   io.make_folders(folder)
-  save_maps(given, folder)
+  maps.draw_all(given, picture => io.save("{folder}/{picture.file_name}", picture.svg))
   lists = given.routes.map(route => outlooks.of_homes(given.land, given.homes, route.pylons))
   ranking = reports.ranking_table(given, lists)
   io.save("{folder}/counts.csv", reports.counts_sheet(given, lists))

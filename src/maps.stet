@@ -1,7 +1,9 @@
 // Decides what each map shows: its file's name, its words, and which color each cell gets.
 import ./sheets { Band, Line, Panel, Sheet }
+import ./sight_line { Centimeters }
 import ./survey { Survey }
-import ./views { Season }
+import ./views { PylonHeight, Season }
+import ./viewsheds { Viewshed }
 
 pub data Picture { file_name: Text, svg: Text }
 
@@ -51,7 +53,7 @@ fn Scale.color(self, band: Int, colors: [Text]) -> Text {
 }
 
 // Shows how many of a route's pylons can be seen. `counts` has a list for each of `Season.all`.
-pub fn count_map(survey: Survey, route_index: Int, counts: [List<Int>]) -> Picture {
+fn count_map(survey: Survey, route_index: Int, counts: [List<Int>]) -> Picture {
   route = survey.routes[route_index]
 
   // All routes share one scale, so that a color means the same on each of their maps.
@@ -78,4 +80,56 @@ pub fn count_map(survey: Survey, route_index: Int, counts: [List<Int>]) -> Pictu
   })
 
   Picture { file_name: "{file_stem(survey, route_index)}-count.svg", svg }
+}
+
+const share_legend: List<Band> = [
+  Band { label: "Hidden", color: unseen_color },
+  Band { label: "Top ¼ or less", color: "#dccbea" },
+  Band { label: "Up to ½", color: "#b695d6" },
+  Band { label: "Up to ¾", color: "#8a5bb8" },
+  Band { label: "More than ¾", color: "#59288a" },
+]
+
+// Returns how many quarters of a pylon show, counting any part of one.
+fn quarters(shown: Centimeters, height: PylonHeight) -> Int {
+  claim (result == 0) == (shown == 0)
+  claim (result - 1) * height < 4 * shown <= result * height
+
+  (4 * shown).ceil_div(height)
+}
+
+// Shows how much of each pylon of a route can be seen, on a small map for each.
+fn each_pylon_map(survey: Survey, route_index: Int, seen: [Viewshed], season: Season) -> Picture {
+  route = survey.routes[route_index]
+  sheet = Sheet {
+    title: "{route.name}: how much of each pylon can be seen",
+    subtitle: "{season.title}. {assumptions(survey)}",
+    legend: share_legend,
+    per_row: 3,
+    map_size: 432.0,
+  }
+
+  svg = sheet.svg(survey, route.pylons.size, index => {
+    pylon = route.pylons[index]
+    bands = seen[index].map(view => quarters(view.shown_in(season), pylon.height))
+    Panel {
+      title: "{pylon.name}, {F64(pylon.height) / 100.0} m tall",
+      note: "Seen from {share_seeing(bands)} of the area",
+      bands,
+      lines: [Line { label: "", pylons: route.pylons, only: index }],
+    }
+  })
+
+  Picture { file_name: "{file_stem(survey, route_index)}-each-{season.name}.svg", svg }
+}
+
+// Makes every map, and hands each to `save` as soon as it's drawn.
+pub fn draw_all<E>(survey: Survey, save: fn(Picture) fails E) {
+  cells = survey.land.ground.heights.size
+  for index, route in survey.routes {
+    seen = route.pylons.map(pylon => viewsheds.of_pylon(survey.land, survey.eye_height, pylon))
+    counts = Season.all.map(season => viewsheds.counts(seen, cells, season))
+    save(count_map(survey, index, counts))
+    for season in Season.all { save(each_pylon_map(survey, index, seen, season)) }
+  }
 }

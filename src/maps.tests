@@ -69,3 +69,18 @@ test "a count map colors each cell by its count, in summer and then in winter" {
   expect read_back(picture) == [["None", "None", "1", "2"], ["None", "2", "2", "2"]]
   expect picture.svg.contains(each("from 50% of the area", "from 75% of the area"))
 }
+
+test "each pylon's map colors a cell by the share of that pylon that shows" {
+  seen: List<Viewshed> = [
+    [0, 1, 1000, 1001].map(winter => views.View { summer: 0, winter }),
+    [1000, 1500, 1501, 2000].map(winter => views.View { summer: 500, winter }),
+  ]
+  winter = each_pylon_map(survey_of(["Hill"]), 0, seen, :winter)
+  expect winter.file_name == "1-hill-each-winter.svg"
+  expect read_back(winter) == [
+    ["Hidden", "Top ¼ or less", "Top ¼ or less", "Up to ½"],
+    ["Up to ½", "Up to ¾", "More than ¾", "More than ¾"],
+  ]
+  summer = each_pylon_map(survey_of(["Hill"]), 0, seen, :summer)
+  expect read_back(summer) == [["Hidden"; 4], ["Top ¼ or less"; 4]]
+}
