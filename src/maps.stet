@@ -41,6 +41,7 @@ data Scale { most: Int, step: Int }
 
 fn Scale.new(most: Int, max_bands: Int) -> Scale { Scale { most, step: most.ceil_div(max_bands) } }
 fn Scale.band(self, count: Int) -> Int { count.ceil_div(@step) }
+fn Scale.band_count(self) -> Int { @band(@most) }
 
 fn Scale.label(self, band: Int) -> Text {
   (low, high) = ((band - 1) * @step + 1, min(band * @step, @most))
@@ -49,18 +50,23 @@ fn Scale.label(self, band: Int) -> Text {
 
 // If there are fewer bands than colors, they're spread out so that the last is still the darkest.
 fn Scale.color(self, band: Int, colors: [Text]) -> Text {
-  colors[band * colors.size / @band(@most) - 1]
+  colors[band * colors.size / @band_count() - 1]
 }
 
-// Shows how many of a route's pylons can be seen. `counts` has a list for each of `Season.all`.
-fn count_map(survey: Survey, route_index: Int, counts: [List<Int>]) -> Picture {
-  route = survey.routes[route_index]
+// All routes share one scale, so that a color means the same on each of their maps.
+fn most_pylons(survey: Survey) -> Int {
+  survey.routes.map(route => route.pylons.size).max() else panic("a survey has a route")
+}
 
-  // All routes share one scale, so that a color means the same on each of their maps.
-  most = survey.routes.map(other => other.pylons.size).max() else panic("this is one of the routes")
-  scale = Scale(most, count_colors.size)
+// For each of `Season.all`, how many of one route's pylons show from each cell.
+type Counts = List<List<Int>>
+
+// Shows how many of a route's pylons can be seen.
+fn count_map(survey: Survey, route_index: Int, counts: Counts) -> Picture {
+  route = survey.routes[route_index]
+  scale = Scale(most_pylons(survey), count_colors.size)
   var legend: List<Band> = [Band { label: "None", color: unseen_color }]
-  for band in 1..=scale.band(most) {
+  for band in 1..=scale.band_count() {
     legend.push(Band { label: scale.label(band), color: scale.color(band, count_colors) })
   }
 
@@ -123,13 +129,65 @@ fn each_pylon_map(survey: Survey, route_index: Int, seen: [Viewshed], season: Se
   Picture { file_name: "{file_stem(survey, route_index)}-each-{season.name}.svg", svg }
 }
 
+const fewer_colors: List<Text> = ["#c3def0", "#79b4d9", "#2f74b5"]
+const more_colors: List<Text> = ["#fdd5b1", "#f59b5c", "#cf5218"]
+
+// Shows how many more or fewer pylons can be seen if one route is built in place of another.
+// `counts` has those of every route.
+fn difference_map(survey: Survey, first: Int, second: Int, counts: [Counts]) -> Picture {
+  (chosen, other) = (survey.routes[first], survey.routes[second])
+  scale = Scale(most_pylons(survey), more_colors.size)
+  sides = scale.band_count()
+  var legend = List<Band>()
+  for band in reverse 1..sides + 1 {
+    legend.push(Band { label: "{scale.label(band)} fewer", color: scale.color(band, fewer_colors) })
+  }
+
+  legend.push(Band { label: "As many", color: "#d4d2cc" })
+  for band in 1..=sides {
+    legend.push(Band { label: "{scale.label(band)} more", color: scale.color(band, more_colors) })
+  }
+
+  legend.push(Band { label: "None of either", color: unseen_color })
+  sheet = Sheet {
+    title: "{chosen.name} in place of {other.name}: the change in how many pylons can be seen",
+    subtitle: "Blue ground is better off with {chosen.name}, and orange with {other.name}. {assumptions(survey)}",
+    legend,
+    per_row: 2,
+    map_size: 660.0,
+  }
+
+  svg = sheet.svg(survey, Season.all.size, index => {
+    (with_chosen, with_other) = (counts[first][index], counts[second][index])
+    changes = List.filled_by(with_chosen.size, cell => with_chosen[cell] - with_other[cell])
+    fewer = percent(changes.count(change => change < 0), changes.size)
+    more = percent(changes.count(change => change > 0), changes.size)
+    Panel {
+      title: Season.all[index].title,
+      note: "Fewer are seen from {fewer} of the area, and more from {more}",
+      bands: List.filled_by(changes.size, cell => {
+        if with_chosen[cell] == 0 and with_other[cell] == 0 { return legend.size - 1 }
+        sides + changes[cell].sign() * scale.band(changes[cell].abs())
+      }),
+      lines: [
+        Line { label: chosen.name, pylons: chosen.pylons },
+        Line { label: other.name, pylons: other.pylons },
+      ],
+    }
+  })
+
+  Picture { file_name: "{file_stem(survey, first)}-vs-{file_stem(survey, second)}.svg", svg }
+}
+
 // Makes every map, and hands each to `save` as soon as it's drawn.
 pub fn draw_all<E>(survey: Survey, save: fn(Picture) fails E) {
   cells = survey.land.ground.heights.size
+  var counts = List<Counts>()
   for index, route in survey.routes {
     seen = route.pylons.map(pylon => viewsheds.of_pylon(survey.land, survey.eye_height, pylon))
-    counts = Season.all.map(season => viewsheds.counts(seen, cells, season))
-    save(count_map(survey, index, counts))
+    counts.push(Season.all.map(season => viewsheds.counts(seen, cells, season)))
+    save(count_map(survey, index, counts[index]))
     for season in Season.all { save(each_pylon_map(survey, index, seen, season)) }
+    for earlier in 0..index { save(difference_map(survey, earlier, index, counts)) }
   }
 }

@@ -84,3 +84,37 @@ test "each pylon's map colors a cell by the share of that pylon that shows" {
   summer = each_pylon_map(survey_of(["Hill"]), 0, seen, :summer)
   expect read_back(summer) == [["Hidden"; 4], ["Top ¼ or less"; 4]]
 }
+
+test "a difference map tells fewer from more, and a tie from seeing nothing" {
+  counts: List<Counts> = [[[0, 1, 2, 0], [2, 2, 1, 0]], [[0, 1, 0, 1], [1, 2, 2, 2]]]
+  picture = difference_map(survey_of(["Hill", "Vale"]), 0, 1, counts)
+  expect picture.file_name == "1-hill-vs-2-vale.svg"
+  expect read_back(picture) == [
+    ["None of either", "As many", "2 more", "1 fewer"],
+    ["1 more", "As many", "1 fewer", "2 fewer"],
+  ]
+  expect picture.svg.contains("Fewer are seen from 50% of the area, and more from 25%")
+}
+
+test "every map is of its own route, and every two routes are compared" {
+  // A wall in the third cell hides the low pylons on each side of it from the other side.
+  sample = Survey {
+    ..survey_of([]),
+    land: land(grid(4, 10.0, [0.0, 0.0, 50.0, 0.0])),
+    routes: [
+      Route { name: "A", pylons: [pylon("P", 5.0, 5.0, 9)] },
+      Route { name: "B", pylons: [pylon("P", 35.0, 5.0, 9)] },
+      Route { name: "C", pylons: [pylon("P", 25.0, 5.0, 9)] },
+    ],
+  }
+
+  var drawn = Map<Text, List<Text>>()
+  draw_all(sample, picture => { drawn[picture.file_name] = read_back(picture)[0] })
+  expect drawn.size == 12
+  expect drawn["1-a-count.svg"] == ["1", "1", "1", "None"]
+  expect drawn["2-b-count.svg"] == ["None", "None", "1", "1"]
+  expect drawn["2-b-each-winter.svg"] == ["Hidden", "Hidden", "More than ¾", "More than ¾"]
+  expect drawn["1-a-vs-2-b.svg"] == ["1 more", "1 more", "As many", "1 fewer"]
+  expect drawn["1-a-vs-3-c.svg"] == ["As many", "As many", "As many", "1 fewer"]
+  expect drawn["2-b-vs-3-c.svg"] == ["1 fewer", "1 fewer", "As many", "As many"]
+}
