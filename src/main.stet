@@ -46,9 +46,24 @@ fn read_survey(options: Options) -> Survey {
   Survey { land, homes, routes, eye_height: options.eye }
 }
 
+fn save_maps(given: Survey, folder: Path) {
+  var drawn = Set<Text>()
+  maps.draw_all(given, picture => {
+    io.save("{folder}/{picture.file_name}", picture.svg)
+    _ = drawn.add(picture.file_name)
+  })
+
+  // The map of a route that's since been renamed or withdrawn could pass for a current one.
+  for name in io.list_names(folder) {
+    if name.ends_with(".svg") and not drawn.has(name) {
+      Log.line("pylons: {name} is left from before, and isn't part of these results")
+    }
+  }
+}
+
 fn save_results(given: Survey, folder: Path) {
   io.make_folders(folder)
-  maps.draw_all(given, picture => io.save("{folder}/{picture.file_name}", picture.svg))
+  save_maps(given, folder)
   lists = given.routes.map(route => outlooks.of_homes(given.land, given.homes, route.pylons))
   ranking = reports.ranking_table(given, lists)
   io.save("{folder}/counts.csv", reports.counts_sheet(given, lists))

@@ -112,3 +112,17 @@ test "results that can't be saved exit with 3" with scenarios {
     }
   })
 }
+
+test "a withdrawn route's maps are kept, and pointed out" with scenarios {
+  with_tool(() => {
+    expect run_command("in out").stderr == ""
+    expect run_command("in out").stderr == ""
+    write_file("in/pylons.csv", pylons_text.cut_text("Hill").0)
+    names = ["1-vale-vs-2-hill", "2-hill-count", "2-hill-each-summer", "2-hill-each-winter"]
+    expect run_command("in out").stderr
+      == names
+        .map(name => "pylons: {name}.svg is left from before, and isn't part of these results\n")
+        .join("")
+    expect saved("2-hill-count.svg").contains("Hill: how many")
+  })
+}
