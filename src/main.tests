@@ -126,3 +126,41 @@ test "a withdrawn route's maps are kept, and pointed out" with scenarios {
     expect saved("2-hill-count.svg").contains("Hill: how many")
   })
 }
+
+table SurveyFile | path: Str       | text: Str {
+  ground         | "in/ground.asc" | ground_text
+  woods          | "in/woods.csv"  | woods_text
+  homes          | "in/homes.csv"  | homes_text
+  pylons         | "in/pylons.csv" | pylons_text
+}
+
+test "a damaged file is either still a survey, or refused before anything is saved" (
+  file: SurveyFile,
+  position: u16,
+  new_byte: u8?,
+) with scenarios {
+  var damaged = copy file.text.bytes
+  index = Int(position) % damaged.size
+  if new_byte is some(byte) { damaged[index] = byte } else { damaged.truncate(index) }
+  with_tool(() => {
+    write_file(file.path, damaged)
+    result = run_command("in out")
+    expect result.exit_code == if scenarios.read_file("out/ranking.txt") is none { 1 } else { 0 }
+    expect result.stderr.lines().size == result.exit_code
+  })
+}
+
+test "one cell will do, with a home and a pylon on the same spot" with scenarios {
+  with_tool(() => {
+    write_file("in/ground.asc", "ncols 1\nnrows 1\nxllcorner 0\nyllcorner 0\ncellsize 0.1\n-1000\n")
+    write_file(
+      "in/woods.csv",
+      "wood,kind,height,outline\nW,evergreen,1000,-1e8 -1e8;1e8 -1e8;0 1e8\n",
+    )
+    write_file("in/homes.csv", "home,east,north\nH,0.05,0.05\n")
+    write_file("in/pylons.csv", "route,pylon,east,north,height\nR,P,0.05,0.05,1000\n")
+    expect run_command("in out").exit_code == 0
+    expect saved_rows("sightings.csv")[1] == "H,R,summer,P,0.00,1000.00,1000.00,610.000"
+    expect not saved("1-r-count.svg").contains(each("NaN", "inf"))
+  })
+}

@@ -1,0 +1,38 @@
+#!/bin/sh
+# Runs a survey of a real size: 10 km each way in 50 m cells, with three routes of 30 pylons, 200
+# woods and 2,000 homes. That's 3.6 million sight lines.
+set -eu
+
+mkdir survey
+awk 'BEGIN {
+  ground = "survey/ground.asc"
+  print "ncols 200\nnrows 200\nxllcorner 0\nyllcorner 0\ncellsize 50" > ground
+  for (y = 0; y < 200; y++)
+    for (x = 0; x < 200; x++)
+      printf "%.1f%s", 90 + 25 * sin(x / 17) * cos(y / 23) + 3 * sin(x + y), (x < 199 ? " " : "\n") > ground
+
+  print "wood,kind,height,outline" > "survey/woods.csv"
+  for (n = 0; n < 200; n++) {
+    outline = ""
+    for (k = 0; k < 12; k++)
+      outline = outline sprintf("%d %d;", n * 3571 % 9973 + 150 * cos(k / 2), n * n * 131 % 9967 + 90 * sin(k / 2))
+    printf "W%d,%s,18,%s\n", n, (n % 4 ? "deciduous" : "evergreen"), outline > "survey/woods.csv"
+  }
+
+  print "home,east,north" > "survey/homes.csv"
+  for (n = 0; n < 2000; n++) printf "H%d,%d,%d\n", n, n * 7919 % 9973, n * 5 > "survey/homes.csv"
+
+  print "route,pylon,east,north,height" > "survey/pylons.csv"
+  for (r = 1; r <= 3; r++)
+    for (n = 0; n < 30; n++)
+      printf "R%d,P%d,%d,%d,50\n", r, n, 100 + n * 335, r * 2300 + n * 30 > "survey/pylons.csv"
+}'
+
+"$PROGRAM" survey results > printed
+[ "$(ls results | grep -c '\.svg$')" = 12 ]
+[ "$(wc -l < results/counts.csv)" -eq 12001 ]
+
+# The counts add up to the number of sightings that are listed.
+counted=$(tr -d '"' < results/counts.csv | awk -F, 'NR > 1 { sum += $4 } END { print sum }')
+[ "$counted" -gt 0 ]
+[ "$(wc -l < results/sightings.csv)" -eq $((counted + 1)) ]
