@@ -18,3 +18,23 @@
 5. Routes are ranked from those lists, and a route never ranks behind one that does more harm.
 6. Hills and the earth's curve hide what they really would.
 7. The maps and the homes' lists agree about what can be seen from a spot.
+
+## Other rules that a user would notice
+- A pylon counts as seen if a centimeter of it shows, however far away it is.
+- A pylon that's nearer than the height that shows counts as 610 mm, and no more.
+- Routes with exactly the same impact share a place, and stay in the clerk's order.
+- The air's bending of light is taken to undo 13% of the earth's curve.
+- The ground is blended between the centers of cells, and is level past the outermost ones.
+- A map's cell is colored by the view from its center. A home is tested from its own position and
+  eye height, so its count can differ from its cell's.
+- Trees are solid from the ground to their tops, and follow the ground. They're looked for every 2 m
+  along a sight line, so a hedge that's thinner than that may be missed.
+- The depths of bare woods along one sight line add up, and where two overlap they count once.
+- A survey is refused if a height in the grid is unknown, a home or a pylon is off the grid, or a
+  wood is wholly to one side of it. So is one with no pylons, or a number that's impossible on earth.
+- Names are compared without regard to case. Two homes can't share one, nor two pylons of a route,
+  and a pylon's can't have a semicolon, which separates the names in a list.
+- Columns may come in any order, and unknown ones are ignored.
+- Files are numbered by the order in which pylons.csv first names the routes, and not by rank.
+- A run replaces its own files one by one, and removes nothing. It points out any other SVG file in
+  the folder, which may be the map of a route that's since been renamed.
