@@ -4,8 +4,10 @@
 // A place, in meters east and north, as on a national grid.
 pub data Spot { east: F64, north: F64 }
 
+// This avoids `hypot`, which proofs can't follow. Coordinates are far too small to overflow.
 pub fn Spot.distance_to(self, other: Spot) -> F64 {
-  (other.east - @east).hypot(other.north - @north)
+  (east, north) = (other.east - @east, other.north - @north)
+  (east * east + north * north).sqrt()
 }
 
 // The heights run row by row from the northwest cell, and a cell's number is its place in them.

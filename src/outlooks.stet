@@ -1,5 +1,6 @@
 // What each home sees of a route.
 import parallel
+import ./ground { Spot }
 import ./sight_line { Centimeters, Observer }
 import ./survey { Home }
 import ./views { Land, Pylon, Season }
@@ -16,6 +17,13 @@ pub data Sighting { pylon: Size, distance: Size, shown: Centimeters }
 pub fn Sighting.apparent_size(self) -> Apparent {
   claim (result > 0) == (@shown > 0)
 
+  // By similar triangles, and rounded up.
+  claim if @shown < @distance {
+    (result - 1) * @distance < 610_000 * @shown <= result * @distance
+  }
+
+  claim if @shown > 0 and @shown >= @distance { result == 610_000 }
+
   if @shown == 0 { return 0 }
   if @distance <= @shown { return arms_length }
   (arms_length * @shown).ceil_div(@distance)
@@ -27,6 +35,18 @@ pub proof fn larger_or_nearer_never_looks_smaller(a: Sighting, b: Sighting) {
   claim a.apparent_size() <= b.apparent_size()
 }
 
+fn centimeters_between(from: Spot, to: Spot) -> Size {
+  // Pythagoras, to the nearest centimeter, for any two coordinates that a survey may have.
+  spec east = to.east - from.east
+  spec north = to.north - from.north
+  claim if east.abs() <= 2e8 and north.abs() <= 2e8 {
+    (F64(result) - 100.0 * (east * east + north * north).sqrt()).abs() <= 0.51
+  }
+
+  (from.distance_to(to) * 100.0).round().to_int(0, 1 << 48)
+    else panic("coordinates are checked as they're read")
+}
+
 fn sighting(
   land: Land,
   observer: Observer,
@@ -35,8 +55,7 @@ fn sighting(
   season: Season,
 ) -> Sighting {
   pylon = pylons[index]
-  distance = (observer.spot.distance_to(pylon.spot) * 100.0).round().to_int(0, 1 << 48)
-    else panic("coordinates are checked as they're read")
+  distance = centimeters_between(observer.spot, pylon.spot)
   Sighting { pylon: index, distance, shown: land.view(observer, pylon).shown_in(season) }
 }
 
@@ -47,11 +66,12 @@ fn visible_pylons(
   pylons: [Pylon],
   season: Season,
 ) -> List<Sighting> {
-  // Each entry is a pylon that shows, by as much as it says.
+  // Each entry is a pylon that shows, by as much as it says, and is as far away as it says.
   claim every seen in result {
     seen.pylon < pylons.size
       and seen.shown > 0
       and seen.shown == land.view(observer, pylons[seen.pylon]).shown_in(season)
+      and seen.distance == centimeters_between(observer.spot, pylons[seen.pylon].spot)
   }
 
   // None is listed twice, and none is left out.

@@ -35,3 +35,11 @@ test "each home lists the pylons that it sees in each season" {
     Outlook { summer: near, winter: near },
   ]
 }
+
+test "a sighting's distance is across the map, in whichever direction the pylon is" {
+  (east, north) = each((300.0, 400.0), (-400.0, 300.0), (0.0, -500.0), (-140.0, -480.0))
+  home = Home { name: "Farm", observer: standing_at(600.0, 1100.0) }
+  seen = [Sighting { pylon: 0, distance: 50_000, shown: 5000 }]
+  expect of_homes(land(plain(2000.0)), [home], [pylon("P", 600.0 + east, 1100.0 + north, 50)])
+    == [Outlook { summer: seen, winter: seen }]
+}
