@@ -1,3 +1,5 @@
+import arrays
+import ./pictures { Mark }
 import ./samples { grid, land, pylon }
 import ./survey { Route }
 
@@ -13,23 +15,12 @@ fn survey_of(names: [Str]) -> Survey {
 
 // Returns what the legend says of each cell's color, for each map of a picture.
 fn read_back(picture: Picture) -> List<List<Text>> {
-  var labels = Map<Text, Text>()
-  for swatch in picture.svg.split_text(`height="14" fill="`).list()[1..] {
-    labels[swatch.cut('"').0] = (swatch.cut_text(`"middle">`).1 else "").cut('<').0
-  }
+  pictures.read(picture.svg).maps.map(map => map.labels)
+}
 
-  picture.svg.split_text(`"crispEdges">`).list()[1..].map(panel => {
-    var cells: List<Text> = List.filled(4, "unpainted")
-    for path in panel.cut_text("</g>").0.split_text("<path fill='").list()[1..] {
-      for run in path.split('M').list()[1..] {
-        start = Int(run[0] - '0')
-        end = Int(run[4] - '0')
-        for cell in start..end { cells[cell] = labels[path.cut('\'').0] }
-      }
-    }
-
-    cells
-  })
+// Returns the title of each map of a picture, with the note that's under it.
+fn captions(picture: Picture) -> List<Text> {
+  pictures.read(picture.svg).maps.map(map => "{map.title}: {map.note}")
 }
 
 fn stem(name: Str) -> Text { file_stem(survey_of([name]), 0) }
@@ -67,7 +58,14 @@ test "a count map colors each cell by its count, in summer and then in winter" {
   picture = count_map(survey_of(["Hill", "Vale"]), 1, [[0, 0, 1, 2], [0, 2, 2, 2]])
   expect picture.file_name == "2-vale-count.svg"
   expect read_back(picture) == [["None", "None", "1", "2"], ["None", "2", "2", "2"]]
-  expect picture.svg.contains(each("from 50% of the area", "from 75% of the area"))
+  expect captions(picture) == [
+    "Summer, with trees in leaf: Some of the route is seen from 50% of the area",
+    "Winter, with bare trees: Some of the route is seen from 75% of the area",
+  ]
+  sheet = pictures.read(picture.svg)
+  expect sheet.title == "Vale: how many pylons can be seen"
+  expect sheet.subtitle
+    == "The route has 2 pylons. Eyes are 2 m above the ground, and see through up to 50 m of bare wood."
 }
 
 test "each pylon's map colors a cell by the share of that pylon that shows" {
@@ -83,6 +81,11 @@ test "each pylon's map colors a cell by the share of that pylon that shows" {
   ]
   summer = each_pylon_map(survey_of(["Hill"]), 0, seen, :summer)
   expect read_back(summer) == [["Hidden"; 4], ["Top ¼ or less"; 4]]
+  expect captions(summer)
+    == ["P1, 40 m tall: Seen from 0% of the area", "P2, 20 m tall: Seen from 100% of the area"]
+  expect pictures.read(summer.svg).title == "Hill: how much of each pylon can be seen"
+  expect pictures.read(summer.svg).subtitle.starts_with("Summer, with trees in leaf. Eyes are 2 m")
+  expect pictures.read(winter.svg).subtitle.starts_with("Winter, with bare trees. Eyes are 2 m")
 }
 
 test "a difference map tells fewer from more, and a tie from seeing nothing" {
@@ -93,7 +96,88 @@ test "a difference map tells fewer from more, and a tie from seeing nothing" {
     ["None of either", "As many", "2 more", "1 fewer"],
     ["1 more", "As many", "1 fewer", "2 fewer"],
   ]
-  expect picture.svg.contains("Fewer are seen from 50% of the area, and more from 25%")
+  expect captions(picture) == [
+    "Summer, with trees in leaf: Fewer are seen from 25% of the area, and more from 25%",
+    "Winter, with bare trees: Fewer are seen from 50% of the area, and more from 25%",
+  ]
+}
+
+// Returns the red, green and blue of a color such as "#2f74b5".
+fn channels(color: Str) -> [Int; 3] {
+  arrays.map([1, 3, 5], at => color[at..at + 2].parse_digits(16) else panic("it isn't a color"))
+}
+
+fn hue(color: Str) -> Text {
+  [red, green, blue] = channels(color)
+  if blue > green > red + 20 { "blue" } else if red > green > blue + 20 { "orange" } else { "gray" }
+}
+
+// The Hill route has seven pylons in the west, and the Vale route has two in the east.
+fn unequal_routes() -> Survey {
+  Survey {
+    ..survey_of([]),
+    routes: [
+      Route { name: "Hill", pylons: List.filled_by(7, at => pylon("H{at}", F64(at), 5.0, 40)) },
+      Route { name: "Vale", pylons: [pylon("V0", 30.0, 2.0, 40), pylon("V1", 35.0, 10.0, 40)] },
+    ],
+  }
+}
+
+test "a difference map's words give each color to the route that shows fewer pylons there" {
+  counts: List<Counts> = [[[0, 1, 7, 2]; 2], [[2, 2, 0, 2]; 2]]
+  sheet = pictures.read(difference_map(unequal_routes(), 0, 1, counts).svg)
+  expect sheet.title == "Hill in place of Vale: the change in how many pylons can be seen"
+  expect sheet.subtitle.starts_with("Blue ground is better off with Hill, and orange with Vale. ")
+  expect sheet.maps[0].colors.map(color => hue(color)) == ["blue", "blue", "orange", "gray"]
+  expect sheet.legend.map((color, label) => "{hue(color)}: {label}") == [
+    "blue: 7 fewer",
+    "blue: 4 to 6 fewer",
+    "blue: 1 to 3 fewer",
+    "gray: As many",
+    "orange: 1 to 3 more",
+    "orange: 4 to 6 more",
+    "orange: 7 more",
+    "gray: None of either",
+  ]
+}
+
+fn sheets_of(sample: Survey) -> Map<Text, pictures.ReadSheet> {
+  var drawn = Map<Text, pictures.ReadSheet>()
+  draw_all(sample, picture => { drawn[picture.file_name] = pictures.read(picture.svg) })
+  drawn
+}
+
+test "darker means more, and a color means the same on every route's map" {
+  drawn = sheets_of(unequal_routes())
+  expect drawn["2-vale-count.svg"].legend == drawn["1-hill-count.svg"].legend
+  expect drawn["2-vale-count.svg"].legend.values() == ["None", "1 to 2", "3 to 4", "5 to 6", "7"]
+  differences = drawn["1-hill-vs-2-vale.svg"].legend.keys()
+  colors = each(
+    drawn["1-hill-count.svg"].legend.keys(),
+    drawn["1-hill-each-summer.svg"].legend.keys(),
+    differences[..3].reversed(),
+    copy differences[4..7],
+  )
+  expect colors.map(color => -channels(color).sum()).is_sorted()
+}
+
+test "each map marks the pylons that it's about, where they stand" {
+  drawn = sheets_of(unequal_routes())
+
+  // The countryside is 40 m wide, on 432 pixels for a small map and 660 for a large one.
+  expect drawn["2-vale-each-{each(Season.all).name}.svg"].maps.map(map => map.pylons)
+    == [[Mark { name: "V0", x: 324.0, y: 86.4 }], [Mark { name: "V1", x: 378.0, y: 0.0 }]]
+  vale: List<Mark> = [
+    Mark { name: "V0", x: 495.0, y: 132.0 },
+    Mark { name: "V1", x: 577.5, y: 0.0 },
+  ]
+  hill = List.filled_by(7, at => Mark { name: "H{at}", x: F64(at) * 16.5, y: 82.5 })
+  expect drawn["2-vale-count.svg"].maps.map(map => map.pylons) == [vale, vale]
+  expect drawn["1-hill-vs-2-vale.svg"].maps.map(map => map.pylons) == [hill + vale, hill + vale]
+
+  // Each name is beside its own route's middle pylon, on the side that's away from the edge.
+  expect drawn["1-hill-vs-2-vale.svg"].maps[0].routes
+    == [Mark { name: "Hill", x: 49.5, y: 70.5 }, Mark { name: "Vale", x: 577.5, y: 20.0 }]
 }
 
 test "every map is of its own route, and every two routes are compared" {

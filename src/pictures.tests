@@ -1,0 +1,140 @@
+// Reads a saved sheet the way that someone looking at it would, for the tests of several modules.
+// It shares nothing with the code that draws one.
+
+// `text` is what follows the tag, up to the next one.
+pub data Tag { name: Text, attributes: Map<Text, Text>, text: Text }
+
+pub fn Tag.get(self, attribute: Str) -> Text { @attributes.get(attribute) else "" }
+pub fn Tag.number(self, attribute: Str) -> F64 { numbers(@get(attribute))[0] }
+
+// Returns every number in a text such as "M715-9v6h110v-6".
+pub fn numbers(text: Str) -> List<F64> {
+  var spaced = ""
+  for byte in text.bytes {
+    if byte == '-' { spaced.push(' ') }
+    spaced.push(if byte is '0'..='9' | '.' | '-' { byte } else { ' ' })
+  }
+
+  spaced.words().filter_map(word => word.to_float())
+}
+
+// Returns the opening tags, and expects each of them to be closed in turn.
+pub fn tags(svg: Str) -> List<Tag> {
+  var found = List<Tag>(), open = List<Text>()
+  for piece in svg.split('<').list()[1..] {
+    (inside, some(text)) = piece.cut('>') else panic("a tag doesn't end")
+    if inside.strip_prefix("/") is some(closed) {
+      expect open.pop() == closed
+      continue
+    }
+
+    (name, rest) = inside.replace("'", "\"").cut(' ')
+    var attributes = Map<Text, Text>()
+    for pair in (rest else "").split('"').list().chunks(2) {
+      if pair is [key, value] { attributes[key.trim().trim_suffix("=")] = value }
+    }
+
+    if not inside.ends_with("/") { open.push(name) }
+    found.push(Tag { name, attributes, text })
+  }
+
+  expect open.is_empty()
+  found
+}
+
+// Something with a name, and where it is in its map's pixels.
+pub data Mark { name: Text, x: F64, y: F64 }
+
+fn marks(part: [Tag], symbol: Str) -> List<Mark> {
+  var found = List<Mark>()
+  for index, tag in part {
+    if tag.get("href") == symbol and part[index + 1].name == "title" {
+      found.push(Mark { name: part[index + 1].text, x: tag.number("x"), y: tag.number("y") })
+    }
+  }
+
+  found
+}
+
+// `colors` has each cell's color, and `labels` what the legend says of it. `routes` has the names
+// that are written on the map.
+pub data ReadMap {
+  title: Text,
+  note: Text,
+  width: F64,
+  height: F64,
+  colors: List<Text>,
+  labels: List<Text>,
+  pylons: List<Mark>,
+  routes: List<Mark>,
+}
+
+fn read_map(part: [Tag], legend: Map<Text, Text>) -> ReadMap {
+  texts = part.filter(tag => tag.name == "text")
+  window = part.find_where(tag => tag.name == "svg") else panic("a map has no window")
+  (width, height) = (part[window].number("width"), part[window].number("height"))
+  per_cell = part[window + 1].number("transform")
+  columns = (width / per_cell).round().to_int_clamped()
+  rows = (height / per_cell).round().to_int_clamped()
+  var colors: List<Text> = List.filled(columns * rows, "")
+  for path in part.filter(tag => tag.name == "path") {
+    for run in numbers(path.get("d")).map(number => number.to_int_clamped()).chunks(5) {
+      [west, row, east, 1, back] = run else panic("a run isn't one row deep")
+      expect back == west and east <= columns
+      for cell in row * columns + west..row * columns + east {
+        expect replace(edit colors[cell], path.get("fill")) == ""
+      }
+    }
+  }
+
+  ReadMap {
+    title: texts[0].text,
+    note: texts[1].text,
+    width,
+    height,
+    labels: colors.map(color => legend.get(color) else panic("\"{color}\" isn't in the legend")),
+    colors,
+    pylons: marks(part, "#pylon"),
+    routes: texts[2..].map(tag => Mark { name: tag.text, x: tag.number("x"), y: tag.number("y") }),
+  }
+}
+
+// `legend` has the label of each color, from left to right. `key` is the line at the foot.
+pub data ReadSheet {
+  title: Text,
+  subtitle: Text,
+  legend: Map<Text, Text>,
+  homes: List<Mark>,
+  maps: List<ReadMap>,
+  key: List<Tag>,
+}
+
+pub fn read(svg: Str) -> ReadSheet {
+  all = tags(svg)
+  texts = all.filter(tag => tag.name == "text")
+
+  // A swatch's label is the text that's under it. No two swatches may share a color.
+  var legend = Map<Text, Text>()
+  for swatch in all.filter(tag => tag.name == "rect" and tag.get("height") == "14") {
+    left = swatch.number("x")
+    [label] = texts.filter(tag => {
+      tag.get("text-anchor") == "middle" and left < tag.number("x") < left + swatch.number("width")
+    }) else panic("a swatch doesn't have one label")
+
+    expect not legend.has(swatch.get("fill"))
+    legend[swatch.get("fill")] = label.text
+  }
+
+  // Each map begins with its title, and the key with the pylon's symbol.
+  key = all.find_last_where(tag => tag.get("href") == "#pylon") else panic("there's no key")
+  var starts = List.filled_by(all.size, at => at).filter(at => all[at].get("y") == "14")
+  starts.push(key)
+  ReadSheet {
+    title: texts[0].text,
+    subtitle: texts[1].text,
+    legend,
+    homes: marks(all, "#home"),
+    maps: List.filled_by(starts.size - 1, at => read_map(all[starts[at]..starts[at + 1]], legend)),
+    key: all[key..],
+  }
+}
