@@ -1,5 +1,7 @@
-import ./samples { belt, grid, land, pylon, standing_at }
+import ./pictures { Mark }
+import ./samples { at, belt, grid, land, pylon, standing_at }
 import ./survey { Home }
+import ./woods { Wood }
 
 // Draws three maps, two to a row, of a countryside that's 400 m wide and 200 m deep.
 fn drawn(name: Str) -> Text {
@@ -37,4 +39,72 @@ test "names can't become markup" {
   svg = drawn("<script>R & D\u{1}")
   expect not svg.contains("<script>") and not svg.contains("\u{1}")
   expect svg.contains("&lt;script&gt;R &amp; D")
+}
+
+// Draws one map of a countryside that's three cells wide and five deep, and is far from the grid's
+// origin. It rises by 60 m from west to east, and has a home in each of two opposite corners.
+fn far_off(cell_size: F64, map_size: F64, take woods: List<Wood> = []) -> Text {
+  ground = Ground {
+    ..grid(3, cell_size, List.filled_by(15, cell => F64(cell % 3) * 30.0 + 1.0)),
+    southwest: at(4000.0, -700.0),
+  }
+
+  homes: List<Home> = [
+    Home { name: "SW", observer: standing_at(4000.0, -700.0) },
+    Home { name: "NE", observer: standing_at(4000.0 + 3.0 * cell_size, -700.0 + 5.0 * cell_size) },
+  ]
+  sample = Survey { land: land(ground, woods), homes, routes: [], eye_height: 2.0 }
+  legend: List<Band> = [Band { label: "A", color: "#111" }]
+  sheet = Sheet { title: "", subtitle: "", legend, per_row: 2, map_size }
+  sheet.svg(sample, 1, _ => Panel { title: "", note: "", bands: List.filled(15, 0), lines: [] })
+}
+
+test "the scale bar is as long as its label says, on the map that's above it" {
+  cell_size = each(0.1, 7.0, 50.0, 333.0, 10_000.0)
+  sheet = pictures.read(far_off(cell_size, each(432.0, 660.0)))
+  [.., bar, label] = sheet.key else panic("the key is empty")
+  [left, _, _, pixels, _] = pictures.numbers(bar.get("d")) else panic("that isn't a bar")
+  meters = (label.text.strip_suffix(" m") else "").to_float() else panic("that isn't in meters")
+
+  // The two homes are five cells apart from north to south.
+  expect (pixels / (sheet.homes[0].y - sheet.homes[1].y) * 5.0 * cell_size / meters).is_near(
+    1.0,
+    1e-9,
+  )
+  expect 60.0 <= pixels <= 150.0 and label.number("x") > left + pixels
+}
+
+test "homes, woods and contours line up with the cells, wherever the grid is" {
+  outline: List<Spot> = [at(4010.0, -700.0), at(4030.0, -690.0), at(4000.0, -660.0)]
+  kind = each(Kind.all)
+  svg = far_off(10.0, 500.0, [Wood(kind, 9.0, outline)])
+  sheet = pictures.read(svg)
+  expect (sheet.maps[0].width, sheet.maps[0].height) == (300.0, 500.0)
+  expect sheet.homes
+    == [Mark { name: "SW", x: 0.0, y: 500.0 }, Mark { name: "NE", x: 300.0, y: 0.0 }]
+  expect svg.count(`<use href="#landmarks"/>`) == 1
+
+  // The wood is hatched like the swatch that the key gives for its kind.
+  all = pictures.tags(svg)
+  first = all.find_where(tag => tag.get("id") == "landmarks") else panic("there are no landmarks")
+  (contours, wood) = (all[first + 1], all[first + 2])
+  expect wood.get("points") == "100,500 300,400 0,100"
+  named = sheet.key.find_where(tag => tag.text.lower_ascii() == "{kind.name} wood")
+    else panic("the key leaves it out")
+  expect wood.get("fill") == "url(#{kind.name})"
+    and sheet.key[named - 1].get("fill") == wood.get("fill")
+
+  // Twelve contours cross each of the four gaps between rows. The first is at 5 m, which is 4/30 of
+  // the way from the first cell's center to the second's.
+  expect sheet.key.any(tag => tag.text == "Contours every 5 m")
+  expect contours.get("transform") == "scale(100)"
+  expect contours.get("d").count("M") == 12 * 4
+    and contours.get("d").starts_with("M0.63 0.5 0.63 1.5")
+}
+
+test "the page has room for every map, with the key below them" {
+  all = pictures.tags(drawn("A"))
+  expect all[0].get("viewBox") == "0 0 1672 1108"
+  expect (all[0].number("width"), all[0].number("height")) == (1672.0, 1108.0)
+  expect all.any(tag => tag.get("transform") == "translate(24 1078)")
 }
