@@ -29,6 +29,7 @@
   eye height, so its count can differ from its cell's.
 - Trees are solid from the ground to their tops, and follow the ground. They're looked for every 2 m
   along a sight line, so a hedge that's thinner than that may be missed.
+- Ground that a wood's outline goes around twice is a clearing, and the maps show it as one.
 - The depths of bare woods along one sight line add up, and where two overlap they count once.
 - A survey is refused if a height in the grid is unknown, a home or a pylon is off the grid, or a
   wood is wholly to one side of it. So is one with no pylons, or a number that's impossible on earth.

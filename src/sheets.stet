@@ -54,10 +54,13 @@ const symbols: Html = """
   <path id="pylon" d="M0-6 4.5 4h-9z" fill="#fff" stroke="#22252a" stroke-width="1.4" stroke-linejoin="round"/>
   """
 
+// A sight line goes in and out of a wood by turns, so the hatching has to as well.
 fn wood_shape(kind: Kind, points: Str) -> Html {
   match kind {
-    :deciduous => "<polygon points='{points}' fill='url(#deciduous)' stroke='#4a8530'/>"
-    :evergreen => "<polygon points='{points}' fill='url(#evergreen)' stroke='#1d5c3f'/>"
+    :deciduous =>
+      "<polygon points='{points}' fill='url(#deciduous)' fill-rule='evenodd' stroke='#4a8530'/>"
+    :evergreen =>
+      "<polygon points='{points}' fill='url(#evergreen)' fill-rule='evenodd' stroke='#1d5c3f'/>"
   }
 }
 

@@ -108,3 +108,26 @@ test "the page has room for every map, with the key below them" {
   expect (all[0].number("width"), all[0].number("height")) == (1672.0, 1108.0)
   expect all.any(tag => tag.get("transform") == "translate(24 1078)")
 }
+
+test "ground that an outline goes around twice is a clearing, to a sight line and on the map" {
+  outer: List<Spot> = [
+    at(4000.0, -700.0),
+    at(4030.0, -700.0),
+    at(4030.0, -650.0),
+    at(4000.0, -650.0),
+  ]
+  inner: List<Spot> = [
+    at(4005.0, -695.0),
+    at(4025.0, -695.0),
+    at(4025.0, -655.0),
+    at(4005.0, -655.0),
+  ]
+  ring = Wood(each(Kind.all), 30.0, outer + [outer[0]] + inner + [inner[0]])
+  view = land(samples.plain(10.0), [ring])
+    .view(standing_at(4010.0, -690.0), pylon("P", 4020.0, -660.0, 9))
+  expect view.summer == 900
+
+  // Left to itself, SVG would fill the clearing.
+  shapes = pictures.tags(far_off(10.0, 500.0, [ring])).filter(tag => tag.name == "polygon")
+  expect shapes[0].get("fill-rule") == "evenodd"
+}
