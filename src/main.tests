@@ -1,6 +1,8 @@
 // These tests run the real main on a simulated machine.
 import csv
 import server/scenarios { CommandResult, remove_file, run_command, write_file }
+import ./parishes
+import ./views { Season }
 
 // A plain, with a narrow deciduous belt halfway between the Farm and the Vale route. The Hill route
 // is beyond the Lodge, behind a fir wood.
@@ -162,5 +164,86 @@ test "one cell will do, with a home and a pylon on the same spot" with scenarios
     expect run_command("in out").exit_code == 0
     expect saved_rows("sightings.csv")[1] == "H,R,summer,P,0.00,1000.00,1000.00,610.000"
     expect not saved("1-r-count.svg").contains(each("NaN", "inf"))
+  })
+}
+
+// Runs the command on a made-up parish, and returns what it printed.
+fn run_on(parish: Survey) -> Text {
+  for (name, text) in parishes.files(parish) { write_file("in/{name}", text) }
+  result = run_command("in out {parishes.options(parish)}")
+  expect result.exit_code == 0 and result.stderr == ""
+  result.stdout
+}
+
+// Returns a sheet's rows, without the headings.
+fn saved_cells(name: Str) -> List<List<Text>> { csv.rows(saved(name), ',')[1..] }
+
+// Returns a figure such as "12.50" as a number of its last place, which is 1250.
+fn units(figure: Str) -> Int {
+  figure.replace(".", "").to_int() else panic("it isn't a number")
+}
+
+fn hundredths(number: Int) -> Text { "{number / 100}.{(number % 100).zero_pad(2)}" }
+fn thousandths(number: Int) -> Text { "{number / 1000}.{(number % 1000).zero_pad(3)}" }
+
+test "the saved lists have just what each home sees, and each count is its list's length" (
+  seed: u64,
+) with scenarios {
+  parish = parishes.made_up(seed)
+  var counts = List<Text>(), sightings = List<Text>()
+  for home in parish.homes {
+    for route in parish.routes {
+      for season in Season.all {
+        whose = "{home.name},{route.name},{season.name}"
+        var names = List<Text>()
+        for pylon in route.pylons {
+          view = parish.land.view(home.observer, pylon)
+          shown = if season.name == "summer" { view.summer } else { view.winter }
+          if shown == 0 { continue }
+          from = home.observer.spot
+          meters = (pylon.spot.east - from.east).hypot(pylon.spot.north - from.north)
+          distance = (meters * 100.0).round().to_int_clamped()
+          looks = (610_000 * shown).ceil_div(max(distance, shown))
+          lengths = [distance, pylon.height, shown].map(length => hundredths(length)).join(",")
+          sightings.push("{whose},{pylon.name},{lengths},{thousandths(looks)}")
+          names.push(pylon.name)
+        }
+
+        counts.push("{whose},{names.size},{names.join("; ")}")
+      }
+    }
+  }
+
+  with_tool(() => {
+    _ = run_on(parish)
+    expect saved_rows("counts.csv")[1..] == counts
+    expect saved_rows("sightings.csv")[1..] == sightings
+  })
+}
+
+test "every figure of the ranking can be worked out from the saved sightings" (seed: u64)
+    with scenarios {
+  // A fourth route is a copy of the first, so there's always a tie.
+  var parish = parishes.made_up(seed)
+  parish.routes.push(survey.Route { ..parish.routes[0], name: "Twin" })
+  with_tool(() => {
+    printed = run_on(parish)
+    lists =
+      parish.routes.map(route => saved_cells("sightings.csv").filter(row => row[1] == route.name))
+    impacts = lists.map(list => list.sum(row => units(row[7])))
+    var expected = List<(Int, Text)>()
+    for at, route in parish.routes {
+      place = 1 + impacts.count(other => other < impacts[at])
+      summer = lists[at].filter(row => row[2] == "summer").map(row => row[0])
+      winter = lists[at].filter(row => row[2] == "winter").map(row => row[0])
+      totals = "{Set.of(summer).size} {Set.of(winter).size} {summer.size} {winter.size}"
+      expected.push(
+        (place, "{place} {route.name} {route.pylons.size} {thousandths(impacts[at])} {totals}")
+      )
+    }
+
+    expect printed.lines()[2..6].map(line => line.words().list().join(" "))
+      == expected.sorted_by(row => row.0).map(row => row.1)
+    expect printed.contains("out of 13.") and saved("ranking.txt") == printed
   })
 }

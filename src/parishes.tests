@@ -1,0 +1,95 @@
+// Makes up whole surveys for main.tests, both as values and as the files that a clerk would enter.
+import random
+import ./ground { Ground, Spot }
+import ./sight_line { Observer }
+import ./survey { Home, Route, Survey }
+import ./views { Land, Pylon }
+import ./woods { Kind, Wood }
+
+// The grid isn't square and is far from the origin, so that mixing up east and north will show.
+const columns = 4
+const rows = 3
+const cell_size = 50
+const southwest = Spot { east: 412_000.0, north: -3000.0 }
+
+fn any_spot(edit rng: random.Rng) -> Spot {
+  Spot {
+    east: southwest.east + F64(rng.below(columns * cell_size + 1)),
+    north: southwest.north + F64(rng.below(rows * cell_size + 1)),
+  }
+}
+
+// The first homes are at the centers of the cells, in the cells' order, and have the maps' eye
+// height. The last has its own.
+pub fn made_up(seed: u64) -> Survey {
+  var rng = random.new(seed)
+  eye_height = F64(1 + rng.below(40)) / 4.0
+  heights = List.filled_by(columns * rows, _ => F64(rng.below(120)) / 4.0 - 5.0)
+  ground = Ground { columns, rows, southwest, cell_size: F64(cell_size), heights }
+  planted = [Kind.deciduous, :evergreen, :deciduous].map(kind => {
+    Wood(kind, F64(5 + rng.below(20)), List.filled_by(4, _ => any_spot(edit rng)))
+  })
+
+  var homes = List.filled_by(columns * rows, cell => {
+    spot = Spot {
+      east: southwest.east + F64(cell % columns * cell_size + cell_size / 2),
+      north: southwest.north + F64((rows - cell / columns) * cell_size - cell_size / 2),
+    }
+
+    Home { name: "Cell {cell}", observer: Observer { spot, eye_height } }
+  })
+
+  homes.push(Home {
+    name: "Loft",
+    observer: Observer { spot: any_spot(edit rng), eye_height: 12.5 },
+  })
+
+  routes = ["Vale", "Hill", "Moor"].map(name => Route {
+    name,
+    pylons: List.filled_by(1 + rng.below(3), at => {
+      Pylon { name: "{name}{at}", spot: any_spot(edit rng), height: 100 + rng.below(5000) }
+    }),
+  })
+
+  Survey {
+    land: Land { ground, woods: planted, see_through: F64(rng.below(40)) },
+    homes,
+    routes,
+    eye_height,
+  }
+}
+
+pub fn options(parish: Survey) -> Text {
+  "--eye {parish.eye_height} --see-through {parish.land.see_through}"
+}
+
+// Returns each file's name and text.
+pub fn files(parish: Survey) -> List<(Text, Text)> {
+  var grid = "ncols {columns}\nnrows {rows}\ncellsize {cell_size}\n"
+  grid.add("xllcorner {southwest.east}\nyllcorner {southwest.north}\n")
+  for row in parish.land.ground.heights.chunks(columns) {
+    grid.add(row.map(height => "{height}").join(" ") + "\n")
+  }
+
+  var planted = "wood,kind,height,outline\n"
+  for wood in parish.land.woods {
+    outline = wood.outline.map(corner => "{corner.east} {corner.north}").join("; ")
+    planted.add("Copse,{wood.kind.name},{wood.height},{outline}\n")
+  }
+
+  var homes = "home,east,north,eye\n"
+  for home in parish.homes {
+    Observer { spot, eye_height } = home.observer
+    eye = if eye_height == parish.eye_height { "" } else { "{eye_height}" }
+    homes.add("{home.name},{spot.east},{spot.north},{eye}\n")
+  }
+
+  var pylons = "route,pylon,east,north,height\n"
+  for route in parish.routes {
+    for Pylon { name, spot, height } in route.pylons {
+      pylons.add("{route.name},{name},{spot.east},{spot.north},{F64(height) / 100.0}\n")
+    }
+  }
+
+  [("ground.asc", grid), ("woods.csv", planted), ("homes.csv", homes), ("pylons.csv", pylons)]
+}
