@@ -2,6 +2,7 @@
 import csv
 import server/scenarios { CommandResult, remove_file, run_command, write_file }
 import ./parishes
+import ./pictures
 import ./views { Season }
 
 // A plain, with a narrow deciduous belt halfway between the Farm and the Vale route. The Hill route
@@ -245,5 +246,62 @@ test "every figure of the ranking can be worked out from the saved sightings" (s
     expect printed.lines()[2..6].map(line => line.words().list().join(" "))
       == expected.sorted_by(row => row.0).map(row => row.1)
     expect printed.contains("out of 13.") and saved("ranking.txt") == printed
+  })
+}
+
+// Returns each saved count of a route, for the homes that are at the centers of the cells.
+fn cell_counts(route: Str, season: Season) -> List<Int> {
+  saved_cells("counts.csv")
+    .filter(row => row[0].starts_with("Cell") and row[1] == route and row[2] == season.name)
+    .map(row => units(row[3]))
+}
+
+// Returns the legend's words for how much of a pylon the saved list of a cell's home shows.
+fn listed_share(sightings: [List<Text>], cell: Int, pylon: Str, season: Season) -> Text {
+  row = sightings.first_where(
+    row => row[0] == "Cell {cell}" and row[2] == season.name and row[3] == pylon
+  ) else return "Hidden"
+  share = F64(units(row[6])) / F64(units(row[5]))
+  if share <= 0.25 { return "Top ¼ or less" }
+  if share <= 0.5 { return "Up to ½" }
+  if share <= 0.75 { "Up to ¾" } else { "More than ¾" }
+}
+
+fn listed_change(chosen: Int, other: Int) -> Text {
+  if chosen < other { return "{other - chosen} fewer" }
+  if chosen > other { return "{chosen - other} more" }
+  if chosen == 0 { "None of either" } else { "As many" }
+}
+
+test "every cell of every saved map agrees with the saved list of a home at its center" (seed: u64)
+    with scenarios {
+  parish = parishes.made_up(seed)
+  stems = ["1-vale", "2-hill", "3-moor"]
+  with_tool(() => {
+    _ = run_on(parish)
+    sightings = saved_cells("sightings.csv")
+    for at, route in parish.routes {
+      sheet = pictures.read(saved("{stems[at]}-count.svg"))
+      expect sheet.subtitle.contains("Eyes are {parish.eye_height} m above the ground")
+      expect sheet.subtitle.contains("through up to {parish.land.see_through} m of bare wood")
+      expect sheet.maps.map(map => map.labels) == Season.all.map(season => {
+        cell_counts(route.name, season).map(count => if count == 0 { "None" } else { "{count}" })
+      })
+
+      for season in Season.all {
+        small_maps = pictures.read(saved("{stems[at]}-each-{season.name}.svg")).maps
+        expect small_maps.map(map => map.labels) == route.pylons.map(pylon => {
+          List.filled_by(12, cell => listed_share(sightings, cell, pylon.name, season))
+        })
+      }
+
+      for earlier, chosen in parish.routes[..at] {
+        differences = pictures.read(saved("{stems[earlier]}-vs-{stems[at]}.svg")).maps
+        expect differences.map(map => map.labels) == Season.all.map(season => {
+          (first, second) = (cell_counts(chosen.name, season), cell_counts(route.name, season))
+          List.filled_by(12, cell => listed_change(first[cell], second[cell]))
+        })
+      }
+    }
   })
 }
