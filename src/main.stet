@@ -37,6 +37,16 @@ fn read_file<T: Owned>(folder: Path, name: Str, parse: fn(Str) -> T fails Mistak
 }
 
 fn read_survey(options: Options) -> Survey {
+  // The maps and the homes are given the same eye height, and it's the one that was asked for.
+  claim if succeeds {
+    identical(result.eye_height, options.eye)
+      and identical(result.land.see_through, options.see_through)
+  }
+
+  claim before survey.read_homes(_, _, usual_eye_height) {
+    identical(usual_eye_height, options.eye)
+  }
+
   folder = options.survey.path()
   ground = read_file(folder, "ground.asc", text => ground_file.read(text))
   woods = read_file(folder, "woods.csv", text => survey.read_woods(text, ground))

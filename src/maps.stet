@@ -181,6 +181,10 @@ fn difference_map(survey: Survey, first: Int, second: Int, counts: [Counts]) -> 
 
 // Makes every map, and hands each to `save` as soon as it's drawn.
 pub fn draw_all<E>(survey: Survey, save: fn(Picture) fails E) {
+  claim before viewsheds.of_pylon(land, eye_height, _) {
+    identical(land, survey.land) and identical(eye_height, survey.eye_height)
+  }
+
   cells = survey.land.ground.heights.size
   var counts = List<Counts>()
   for index, route in survey.routes {

@@ -76,6 +76,7 @@ fn read_map(part: [Tag], legend: Map<Text, Text>) -> ReadMap {
   per_cell = part[window + 1].number("transform")
   columns = (width / per_cell).round().to_int_clamped()
   rows = (height / per_cell).round().to_int_clamped()
+  expect 0 < columns <= 100 and 0 < rows <= 100  // The tests' grids are small.
   var colors: List<Text> = List.filled(columns * rows, "")
   for path in part.filter(tag => tag.name == "path") {
     for run in numbers(path.get("d")).map(number => number.to_int_clamped()).chunks(5) {

@@ -1,6 +1,8 @@
 // The numbers behind the maps: what can be seen from the center of every cell.
 import parallel
+import ./outlooks
 import ./sight_line { Observer }
+import ./survey { Home }
 import ./views { Land, Pylon, Season, View }
 
 // The view of one pylon from each cell.
@@ -48,4 +50,32 @@ pub fn counts(viewsheds: [Viewshed], cells: Size, season: Season) -> List<Int> {
   }
 
   List.filled_by(cells, cell => viewsheds.count(viewshed => viewshed[cell].shown_in(season) > 0))
+}
+
+// A home at a cell's center, with the maps' eye height, lists a pylon exactly when that pylon's map
+// shows it from the cell, and by as much.
+pub proof fn map_agrees_with_list(
+  land: Land,
+  eye_height: F64,
+  homes: [Home],
+  pylons: [Pylon],
+  home: Size,
+  pylon: Size,
+  cell: Size,
+  season: Season,
+) {
+  require home < homes.size, pylon < pylons.size, cell < land.ground.heights.size
+  require identical(homes[home].observer, Observer {
+    spot: land.ground.center_of(cell),
+    eye_height,
+  })
+
+  claim if outlooks.of_homes(land, homes, pylons) returns lists
+      and of_pylon(land, eye_height, pylons[pylon]) returns viewshed {
+    (viewshed[cell].shown_in(season) > 0)
+        == (any seen in lists[home].list(season) { seen.pylon == pylon })
+      and every seen in lists[home].list(season) {
+        seen.pylon != pylon or seen.shown == viewshed[cell].shown_in(season)
+      }
+  }
 }
