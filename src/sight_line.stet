@@ -29,6 +29,10 @@ pub data SightLine {
 }
 
 pub fn SightLine.new(ground: Ground, observer: Observer, to: Spot) -> SightLine {
+  // Only the ground holds up an observer or a pylon. Trees never do.
+  claim identical(result.eye_level, ground.height_at(observer.spot) + observer.eye_height)
+  claim identical(result.foot_level, ground.height_at(to))
+
   from = observer.spot
   length = from.distance_to(to)
   SightLine {
@@ -36,7 +40,6 @@ pub fn SightLine.new(ground: Ground, observer: Observer, to: Spot) -> SightLine 
     length,
     east_per_meter: if length > 0.0 { (to.east - from.east) / length } else { 0.0 },
     north_per_meter: if length > 0.0 { (to.north - from.north) / length } else { 0.0 },
-    // Only the ground holds an observer up. Trees never do.
     eye_level: ground.height_at(from) + observer.eye_height,
     foot_level: ground.height_at(to),
   }

@@ -34,6 +34,19 @@ pub fn Land.view(self, observer: Observer, pylon: Pylon) -> View {
   claim result.summer <= result.winter <= shown_without_trees(@ground, observer, pylon)
   claim result.winter <= pylon.height
 
+  // Nothing else does. Whatever hides the most in a season decides how much is left.
+  claim if @woods.is_empty() {
+    result.summer == shown_without_trees(@ground, observer, pylon)
+  }
+
+  claim if shown_without_trees(@ground, observer, pylon) > 0 {
+    sight = SightLine(@ground, observer, pylon.spot)
+    trees = woods.screens(sight, @ground, @woods, @see_through)
+    all_year = max(sight.hidden_by_ground(@ground), max(trees.evergreen, trees.bare))
+    result.winter == max(pylon.height - all_year, 0)
+      and result.summer == max(pylon.height - max(all_year, trees.in_leaf), 0)
+  }
+
   above_ground = shown_without_trees(@ground, observer, pylon)
   if above_ground == 0 { return View { summer: 0, winter: 0 } }  // Trees are slow to look for.
 

@@ -122,7 +122,12 @@ pub data Screens { evergreen: Centimeters, in_leaf: Centimeters, bare: Centimete
 // One tree in leaf blocks a line. Bare trees only do so once it has passed below the tops of more
 // than `see_through` meters of them, in one wood or in several.
 pub fn screens(line: SightLine, ground: Ground, woods: [Wood], see_through: F64) -> Screens {
+  // Trees that aren't there hide nothing.
+  claim if woods.is_empty() { result == Screens { evergreen: 0, in_leaf: 0, bare: 0 } }
+
   stretches = stretches_along(line, woods)
+  if stretches.is_empty() { return Screens { evergreen: 0, in_leaf: 0, bare: 0 } }
+
   var evergreen = -F64.infinity(), in_leaf = -F64.infinity()
   each_treetop(line, ground, stretches, :evergreen, slope => { evergreen = max(evergreen, slope) })
 
