@@ -63,3 +63,65 @@ test "the line is clear just above the hidden height, and blocked just below" (
   // The points are up to 4 cm apart, so they can miss the very top of a ridge.
   expect not is_clear(ground, from.observer(), to.spot(), meters - 0.1 - meters / 100.0)
 }
+
+// Downs are 20 km from west to east and 12 km from south to north, far from the grid's origin.
+// That's wide enough for the hills and the curve to matter at once.
+type Downs = [u8; 15]
+
+// Returns the height at a number of kilometers from the southwest corner, by weighing every cell.
+fn level_on(downs: Downs, east: F64, north: F64) -> F64 {
+  var level = 0.0
+  for cell, height in downs {
+    across = (east.clamp(2.0, 18.0) - F64(cell % 5 * 4 + 2)).abs() / 4.0
+    along = (north.clamp(2.0, 10.0) - F64(10 - cell / 5 * 4)).abs() / 4.0
+    level += F64(height % 64) * max(1.0 - across, 0.0) * max(1.0 - along, 0.0)
+  }
+
+  level
+}
+
+// Returns the meters that are hidden, from the angles of a ray over a true sphere. The air's
+// bending of light makes the earth seem larger. Both ends are in whole kilometers.
+fn hidden_on_sphere(downs: Downs, from: (Int, Int), to: (Int, Int), eye_height: F64) -> F64 {
+  if from == to { return 0.0 }
+  radius = 6_371_000.0 / 0.87
+  (east, north) = (to.0 - from.0, to.1 - from.1)
+  arc = F64(east).hypot(F64(north)) * 1000.0 / radius
+  eye = radius + level_on(downs, F64(from.0), F64(from.1)) + eye_height
+
+  // The steps land on every whole kilometer each way, so they can't miss the crest of a ridge.
+  crossings = max(east.abs(), 1) * max(north.abs(), 1)
+  steps = 2000.round_up(crossings)
+  var steepest = -2.0
+  for step in 1..=steps {
+    t = F64(step) / F64(steps)
+    point = radius + level_on(downs, F64(from.0) + t * F64(east), F64(from.1) + t * F64(north))
+    steepest = max(steepest, (point * (t * arc).cos() - eye).atan2(point * (t * arc).sin()))
+  }
+
+  eye * steepest.cos() / (steepest + arc).cos() - radius - level_on(downs, F64(to.0), F64(to.1))
+}
+
+test "hills and the curve together hide what they would on a true sphere" (
+  downs: Downs,
+  from: Place,
+  to: Place,
+) {
+  ground = Ground {
+    ..grid(5, 4000.0, downs.map(height => F64(height % 64))),
+    southwest: at(4e5, -9e4),
+  }
+
+  start = (Int(from.east), from.north % 13)
+  end = (Int(to.east), to.north % 13)
+  observer = Observer {
+    spot: at(4e5 + F64(start.0) * 1000.0, -9e4 + F64(start.1) * 1000.0),
+    eye_height: each(1.6, 30.0),
+  }
+
+  found = hidden(ground, observer, at(4e5 + F64(end.0) * 1000.0, -9e4 + F64(end.1) * 1000.0))
+  expect (F64(found) / 100.0).is_near(
+    hidden_on_sphere(downs, start, end, observer.eye_height),
+    0.03,
+  )
+}
