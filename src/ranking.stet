@@ -6,6 +6,11 @@ fn total_size(list: [Sighting]) -> Int { list.sum(seen => Int(seen.apparent_size
 
 // Adds up how large the pylons look, over every list of a route. Less is better.
 pub fn impact(homes: [Outlook]) -> Int {
+  // Every sighting counts once, and the two seasons count alike.
+  claim result
+    == homes.sum(home => home.summer.sum(seen => Int(seen.apparent_size())))
+      + homes.sum(home => home.winter.sum(seen => Int(seen.apparent_size())))
+
   homes.sum(home => total_size(home.summer) + total_size(home.winter))
 }
 
@@ -14,6 +19,40 @@ pub proof fn every_sighting_counts(homes: [Outlook]) {
   claim (impact(homes) == 0) == every home in homes {
     (every seen in home.summer { seen.shown == 0 })
       and every seen in home.winter { seen.shown == 0 }
+  }
+}
+
+// Whether each sighting in `better` has its own in `worse`, that shows as much and is as near.
+spec fn is_no_worse(better: [Sighting], worse: [Sighting]) -> Bool {
+  better.size <= worse.size and every at, seen in better {
+    seen.shown <= worse[at].shown and seen.distance >= worse[at].distance
+  }
+}
+
+proof fn list_is_no_larger(better: [Sighting], worse: [Sighting]) {
+  require is_no_worse(better, worse)
+
+  claim total_size(better) <= total_size(worse)
+
+  if better.size > 0 {
+    outlooks.larger_or_nearer_never_looks_smaller(better[0], worse[0])
+    list_is_no_larger(better[1..], worse[1..])
+  }
+}
+
+// A route that's no worse for any home, in either season, never has the greater impact.
+pub proof fn better_for_all_is_never_behind(better: [Outlook], worse: [Outlook]) {
+  require better.size == worse.size
+  require every at, home in better {
+    is_no_worse(home.summer, worse[at].summer) and is_no_worse(home.winter, worse[at].winter)
+  }
+
+  claim impact(better) <= impact(worse)
+
+  if better.size > 0 {
+    list_is_no_larger(better[0].summer, worse[0].summer)
+    list_is_no_larger(better[0].winter, worse[0].winter)
+    better_for_all_is_never_behind(better[1..], worse[1..])
   }
 }
 
@@ -46,6 +85,12 @@ pub fn rank(routes: [List<Outlook>]) -> List<Standing> {
   }
 
   claim every at in 1..result.size { result[at - 1].impact <= result[at].impact }
+
+  // A route's place is one more than the number ahead of it, and a tie keeps the clerk's order.
+  claim every a in result { a.place == 1 + result.count(b => b.impact < a.impact) }
+  claim every at in 1..result.size {
+    result[at - 1].impact < result[at].impact or result[at - 1].route < result[at].route
+  }
 
   impacts = routes.map(homes => impact(homes))
   standings = List.filled_by(routes.size, route => Standing {
