@@ -2,7 +2,7 @@
 import parallel
 import ./ground { Spot }
 import ./sight_line { Centimeters, Observer }
-import ./survey { Home }
+import ./survey { Home, Survey }
 import ./views { Land, Pylon, Season }
 
 // How large something looks is the length that it covers on a ruler held at arm's length, which is
@@ -111,4 +111,11 @@ pub fn of_homes(land: Land, homes: [Home], pylons: [Pylon]) -> List<Outlook> {
     summer: visible_pylons(land, home.observer, pylons, :summer),
     winter: visible_pylons(land, home.observer, pylons, :winter),
   })
+}
+
+// Whether `routes` has the homes' lists for each of the survey's routes, in its order.
+pub spec fn are_lists_of(survey: Survey, routes: [List<Outlook>]) -> Bool {
+  routes.size == survey.routes.size and every at, route in survey.routes {
+    if of_homes(survey.land, survey.homes, route.pylons) returns lists { lists == routes[at] }
+  }
 }

@@ -1,9 +1,9 @@
 // The results in words and numbers: the ranking, and the homes' lists that it was made from.
 import csv
 import unicode
-import ./outlooks { Outlook }
+import ./outlooks { Outlook, Sighting, are_lists_of }
 import ./ranking
-import ./survey { Survey }
+import ./survey { Home, Route, Survey }
 import ./views { Season }
 
 // Both are printed in full, so that the clerk can add up the lists and get the ranking's figures.
@@ -13,8 +13,9 @@ type Millimeters = Decimal(3)
 // Without this mark, Excel garbles accented names.
 const byte_order_mark = "\u{feff}"
 
-// In each report, `routes` has the outlooks of each of the survey's routes.
 pub fn ranking_table(survey: Survey, routes: [List<Outlook>]) -> Text {
+  proved require are_lists_of(survey, routes)
+
   var rows: List<List<Text>> = [
     ["", "", "", "", "Homes in", "Homes in", "Sightings", "Sightings"],
     ["Place", "Route", "Pylons", "Impact", "summer", "winter", "in summer", "in winter"],
@@ -45,16 +46,26 @@ pub fn ranking_table(survey: Survey, routes: [List<Outlook>]) -> Text {
     """
 }
 
+fn counts_row(home: Home, route: Route, season: Season, list: [Sighting]) -> List<Text> {
+  // The count is the length of the list that's beside it.
+  claim result.size == 5 and result[3] == "{list.size}"
+  claim result[4] == list.map(seen => route.pylons[seen.pylon].name).join("; ")
+
+  names = list.map(seen => route.pylons[seen.pylon].name)
+  [home.name, route.name, season.name, "{names.size}", names.join("; ")]
+}
+
 // Has a row for each home, route and season, with the count and the list that it counts.
 pub fn counts_sheet(survey: Survey, routes: [List<Outlook>]) -> Text {
+  proved require are_lists_of(survey, routes)
+
   var sheet = csv.Writer.for_people(',', [:words, :words, :general, :general, :words])
   sheet.write_row(["home", "route", "season", "count", "pylons"])
   for home_index, home in survey.homes {
     for route_index, route in survey.routes {
       for season in Season.all {
-        names =
-          routes[route_index][home_index].list(season).map(seen => route.pylons[seen.pylon].name)
-        sheet.write_row([home.name, route.name, season.name, "{names.size}", names.join("; ")])
+        list = routes[route_index][home_index].list(season)
+        sheet.write_row(counts_row(home, route, season, list))
       }
     }
   }
@@ -64,6 +75,8 @@ pub fn counts_sheet(survey: Survey, routes: [List<Outlook>]) -> Text {
 
 // Has a row for each entry of each list.
 pub fn sightings_sheet(survey: Survey, routes: [List<Outlook>]) -> Text {
+  proved require are_lists_of(survey, routes)
+
   var sheet = csv.Writer.for_people(',', [:words, :words, :general, :words])
   sheet.write_row([
     "home", "route", "season", "pylon", "distance_m", "height_m", "showing_m", "impact_mm",
