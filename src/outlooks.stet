@@ -80,8 +80,13 @@ fn visible_pylons(
     land.view(observer, pylon).shown_in(season) == 0 or any seen in result { seen.pylon == index }
   }
 
+  claim result.size == pylons.count(pylon => land.view(observer, pylon).shown_in(season) > 0)
+
   var list = List<Sighting>()
   for index in 0..pylons.size {
+    invariant list.size
+      == pylons[..index].count(pylon => land.view(observer, pylon).shown_in(season) > 0)
+
     seen = sighting(land, observer, pylons, index, season)
     if seen.shown > 0 { list.push(seen) }
   }

@@ -79,3 +79,51 @@ pub proof fn map_agrees_with_list(
       }
   }
 }
+
+// The count that a map gives that cell is then the length of that home's list.
+pub proof fn count_agrees_with_list(
+  land: Land,
+  eye_height: F64,
+  homes: [Home],
+  pylons: [Pylon],
+  viewsheds: [Viewshed],
+  home: Size,
+  cell: Size,
+  season: Season,
+) {
+  require home < homes.size, cell < land.ground.heights.size, viewsheds.size == pylons.size
+  require identical(homes[home].observer, Observer {
+    spot: land.ground.center_of(cell),
+    eye_height,
+  })
+
+  require every pylon in pylons { of_pylon(land, eye_height, pylon) returns _ }
+  require every at, pylon in pylons { viewsheds[at] == of_pylon(land, eye_height, pylon) }
+
+  claim if outlooks.of_homes(land, homes, pylons) returns lists
+      and counts(viewsheds, land.ground.heights.size, season) returns counted {
+    counted[cell] == lists[home].list(season).size
+  }
+
+  same_views_count_alike(land, homes[home].observer, pylons, viewsheds, cell, season)
+}
+
+proof fn same_views_count_alike(
+  land: Land,
+  observer: Observer,
+  pylons: [Pylon],
+  viewsheds: [Viewshed],
+  cell: Size,
+  season: Season,
+) {
+  require viewsheds.size == pylons.size, every viewshed in viewsheds { cell < viewshed.size }
+  require every pylon in pylons { land.view(observer, pylon) returns _ }
+  require every at, pylon in pylons { viewsheds[at][cell] == land.view(observer, pylon) }
+
+  claim viewsheds.count(viewshed => viewshed[cell].shown_in(season) > 0)
+    == pylons.count(pylon => land.view(observer, pylon).shown_in(season) > 0)
+
+  if pylons.size > 0 {
+    same_views_count_alike(land, observer, pylons[1..], viewsheds[1..], cell, season)
+  }
+}
