@@ -39,3 +39,5 @@
 - Files are numbered by the order in which pylons.csv first names the routes, and not by rank.
 - A run replaces its own files one by one, and removes nothing. It points out any other SVG file in
   the folder, which may be the map of a route that's since been renamed.
+- From the start of a run's saving until its end, ranking.txt says that the results are incomplete.
+  So a run that's cut short leaves that notice, and not an earlier run's ranking.

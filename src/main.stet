@@ -71,8 +71,14 @@ fn save_maps(given: Survey, folder: Path) {
   }
 }
 
+const unfinished_notice =
+  "These results are incomplete, and may be mixed with earlier ones. Run pylons again.\n"
+
+// The ranking is withdrawn first and saved last. So however a run ends, a folder that has a ranking
+// has the maps and lists that go with it.
 fn save_results(given: Survey, folder: Path) {
   io.make_folders(folder)
+  io.save("{folder}/ranking.txt", unfinished_notice)
   save_maps(given, folder)
   lists = given.routes.map(route => outlooks.of_homes(given.land, given.homes, route.pylons))
   ranking = reports.ranking_table(given, lists)

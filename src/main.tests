@@ -305,3 +305,29 @@ test "every cell of every saved map agrees with the saved list of a home at its 
     }
   })
 }
+
+const result_names: List<Text> = [
+  "1-vale-count.svg", "1-vale-each-summer.svg", "1-vale-each-winter.svg", "2-hill-count.svg",
+  "2-hill-each-summer.svg", "2-hill-each-winter.svg", "1-vale-vs-2-hill.svg", "counts.csv",
+  "sightings.csv", "ranking.txt",
+]
+
+fn saved_results() -> List<Text> { result_names.map(name => saved(name)) }
+
+test "a run that's cut short never leaves a ranking beside another run's maps or lists"
+    with scenarios {
+  with_tool(() => {
+    expect run_command("in out --eye 40").exit_code == 0
+    new_results = saved_results()
+    expect run_command("in out").exit_code == 0
+    old_results = saved_results()
+    exit_code = simulate(() => run_command("in out --eye 40").exit_code)
+    left = saved_results()
+    if exit_code == 0 { expect left == new_results }
+    if saved("ranking.txt").contains("Place") {
+      expect left == new_results or left == old_results
+    } else {
+      expect saved("ranking.txt").starts_with("These results are incomplete")
+    }
+  })
+}
