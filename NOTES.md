@@ -41,3 +41,4 @@
   the folder, which may be the map of a route that's since been renamed.
 - From the start of a run's saving until its end, ranking.txt says that the results are incomplete.
   So a run that's cut short leaves that notice, and not an earlier run's ranking.
+- A run waits for any other that's saving in the same folder.

@@ -78,6 +78,7 @@ const unfinished_notice =
 // has the maps and lists that go with it.
 fn save_results(given: Survey, folder: Path) {
   io.make_folders(folder)
+  _lock = io.lock("{folder}/")
   io.save("{folder}/ranking.txt", unfinished_notice)
   save_maps(given, folder)
   lists = given.routes.map(route => outlooks.of_homes(given.land, given.homes, route.pylons))

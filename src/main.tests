@@ -331,3 +331,7 @@ test "a run that's cut short never leaves a ranking beside another run's maps or
     }
   })
 }
+
+test "two runs into one folder don't mix their results" with scenarios {
+  with_tool(() => { scenarios.check_concurrent("in out", "in out --eye 40") })
+}
