@@ -77,6 +77,8 @@ const unfinished_notice =
 // The ranking is withdrawn first and saved last. So however a run ends, a folder that has a ranking
 // has the maps and lists that go with it.
 fn save_results(given: Survey, folder: Path) {
+  claim if succeeds { io.save never failed }
+
   io.make_folders(folder)
   _lock = io.lock("{folder}/")
   io.save("{folder}/ranking.txt", unfinished_notice)
@@ -100,6 +102,13 @@ fn report_error(exit_code: u8, message: Str) -> u8 {
 }
 
 fn main() -> u8 {
+  // A survey that's refused leaves the folder of results as it was.
+  claim before io.save(_, _, _) { read_survey returned _ }
+  claim before io.make_folders(_, _) { read_survey returned _ }
+
+  // Saving is the only way that a file changes, so nothing is removed or renamed.
+  claim never uses files except [io.read_text, io.list_names, io.make_folders, io.lock, io.save]
+
   options = cli.read<Options>("pylons") catch e { return cli.report(e) }
   run(options) catch failure {
     return match failure {
