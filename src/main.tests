@@ -106,6 +106,13 @@ test "a wrong command line exits with 2" with scenarios {
   })
 }
 
+test "each option may be at either end of its range" with scenarios {
+  with_tool(() => {
+    options = each("--eye 0.01 --see-through 0", "--eye 1000 --see-through 10000")
+    expect run_command("in out {options}").exit_code == 0
+  })
+}
+
 test "results that can't be saved exit with 3" with scenarios {
   with_tool(() => {
     write_file("taken", "")

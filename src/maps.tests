@@ -36,7 +36,9 @@ expect stem("a".repeat(300)).size == 42
 test percent {
   0, 1000    => "0%"
   1, 1000    => "under 1%"
+  10, 1000   => "1%"
   15, 1000   => "2%"
+  990, 1000  => "99%"
   999, 1000  => "over 99%"
   1000, 1000 => "100%"
 }

@@ -67,3 +67,34 @@ test pylon_mistake {
   "A,1,0,0,50m"                => `line 2: height must be a number of meters from 0.01 to 1000, not "50m"`
   "A,P1,0,-1,50"               => "line 2: P1 is off the ground's grid, which covers east 0 to 100 and north 0 to 100"
 }
+
+// Returns what's said of a wood on a grid that covers east 500 to 600 and north -300 to -250.
+fn placing(outline: Str) -> Text {
+  ground = Ground { ..samples.grid(2, 50.0, [0.0, 0.0]), southwest: at(500.0, -300.0) }
+  _ = read_woods("wood,kind,height,outline\nA,evergreen,9,{outline}", ground) catch e {
+    return "{e}"
+  }
+
+  "accepted"
+}
+
+test "a wood is refused if it's wholly to any one side of the grid, but not if it touches it" {
+  (beside, touching) = each(
+    ("490 -290; 499 -280; 490 -270", "490 -290; 500 -280; 490 -270"),
+    ("610 -290; 601 -280; 610 -270", "610 -290; 600 -280; 610 -270"),
+    ("510 -310; 520 -301; 530 -310", "510 -310; 520 -300; 530 -310"),
+    ("510 -240; 520 -249; 530 -240", "510 -240; 520 -250; 530 -240"),
+  )
+  expect placing(beside)
+    == "line 2: A is off the ground's grid, which covers east 500 to 600 and north -300 to -250"
+  expect placing(touching) == "accepted"
+}
+
+test "a pylon's height is rounded to the nearest centimeter" {
+  text = "route,pylon,east,north,height\nA,1,0,0,46.304\nA,2,0,0,46.306\n"
+  expect read_routes(text, plain(100.0))[0].pylons.map(one => one.height) == [4630, 4631]
+}
+
+test "a heading that's given twice is refused, however it's capitalized" {
+  expect home_mistake("home,east,north,East\nA,1,1,2").starts_with("line 1: ")
+}
