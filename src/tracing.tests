@@ -1,4 +1,6 @@
-import ./samples { grid }
+import ./ground { Spot }
+import ./pictures
+import ./samples { Hills, grid, hilly }
 
 test "cells in a row that share a band become one rectangle" {
   expect band_paths([0, 0, 2, 2, 0, 0], 3, 3)
@@ -18,4 +20,26 @@ test "contours cross a slope at each multiple of the interval" {
 test "level ground has no contours" {
   level = grid(2, 10.0, [10.0, 10.0, 10.0, 10.0])
   expect contours(level, contour_interval(level)) == ""
+}
+
+test "the interval goes by how far the ground rises, and not by how high it is" {
+  expect contour_interval(grid(2, 10.0, [900.0, 1040.0])) == 10.0
+  expect contour_interval(grid(2, 10.0, [900.0, 1060.0])) == 20.0
+}
+
+test "a contour runs along the top of a slope that just reaches its level" {
+  expect contours(grid(2, 10.0, [10.0, 10.0, 5.0, 5.0]), 10.0) == "M1.5 0.5 0.5 0.5"
+}
+
+test "each piece of a contour joins two points that are at one level of the ground" (hills: Hills) {
+  ground = hilly(hills)
+  for piece in pictures.numbers(contours(ground, 5.0)).chunks(4) {
+    levels = piece.chunks(2).map(point => {
+      ground.height_at(Spot { east: point[0] * 20.0, north: 100.0 - point[1] * 20.0 })
+    })
+
+    // Points are rounded to a hundredth of a cell, and the hills rise by up to 15 m in one.
+    level = (levels[0] / 5.0).round() * 5.0
+    expect levels.size == 2 and levels.all(height => height.is_near(level, 0.076))
+  }
 }
