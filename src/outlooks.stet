@@ -84,6 +84,7 @@ fn visible_pylons(
 
   var list = List<Sighting>()
   for index in 0..pylons.size {
+    // The list has one entry for each pylon so far that shows.
     invariant list.size
       == pylons[..index].count(pylon => land.view(observer, pylon).shown_in(season) > 0)
 
