@@ -92,6 +92,15 @@ fn save_results(given: Survey, folder: Path) {
 }
 
 fn run(options: Options) {
+  // The maps and the ranking are made from the survey as it was read.
+  claim before maps.draw_all(drawn, _) {
+    any read_survey(asked) returned read { identical(asked, options) and identical(drawn, read) }
+  }
+
+  claim before reports.ranking_table(ranked, _) {
+    any read_survey(asked) returned read { identical(asked, options) and identical(ranked, read) }
+  }
+
   given = read_survey(options)
   save_results(given, options.out.path()) catch e { fail Failure.not_saved(e.unquoted()) }
 }
