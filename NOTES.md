@@ -18,6 +18,7 @@
 5. Routes are ranked from those lists, and a route never ranks behind one that does more harm.
 6. Hills and the earth's curve hide what they really would.
 7. The maps and the homes' lists agree about what can be seen from a spot.
+8. A saved ranking goes with the maps and lists of its routes that are beside it, however a run ends.
 
 ## Other rules that a user would notice
 - A pylon counts as seen if a centimeter of it shows, however far away it is.

@@ -43,7 +43,7 @@ inside it has trees against its windows. Buildings and the wires aren't taken in
 | 1-north-vs-2-valley.svg | The difference between two routes, for every pair |
 | counts.csv | Each home's count and list of pylons, for each route and season |
 | sightings.csv | Each entry of those lists, with its distance, the meters that show, and its impact |
-| ranking.txt | The ranking, as it's printed |
+| ranking.txt | The ranking, as it's printed. If a run was cut short, it says so instead |
 
 The maps open in any browser. The program exits with 1 for a faulty survey, with 2 for a wrong
 command line, and with 3 if the results couldn't all be saved.
@@ -52,19 +52,42 @@ On four cores, 10 km by 10 km in 50 m cells, with 90 pylons and 200 woods, takes
 half as wide take up to eight times as long: 750,000 cells and 48 pylons take 80 seconds and 260 MB.
 
 ## What's proved
-These hold for every survey on which the program finishes.
+These hold for every survey on which the program finishes. They take as given where a cell's center
+is, how high the ground is at a spot, and how much the hills and the trees hide along a sight line.
+Those are only tested.
 - Every cell or home that sees a pylon still sees it if it's made taller.
-- Woods never show anyone more of a pylon than the bare ground would, and nobody sees more in
-  summer than in winter.
-- A home's list has each pylon that its sight lines find, once, and no other. A cell's count is the
-  number of pylons that its sight lines find.
-- Every route is ranked once, with the impact of its own lists, and is ahead of another exactly when
-  that's less. A sighting never counts for nothing, nor for less by being nearer or showing more.
+- A sight line starts at the eye's height above the bare ground, in a wood or out of one. Woods never
+  show anyone more of a pylon than the bare ground would, and nobody sees more in summer than in
+  winter. All of a pylon shows that's above what the hills and that season's trees hide.
+- A home's list has each pylon that its sight lines find, once, and no other, with how much shows
+  and its distance across the map to the centimeter. The count in a row of counts.csv is the length
+  of the list beside it. Putting each list in the right row, and writing the CSV, are only tested.
+- A cell's count is the number of pylons that its sight lines find. A home at the cell's center, with
+  the same eye height, has the same count, and sees as much of each pylon. The maps are worked out
+  with the `--eye` and `--see-through` that were given. Putting those numbers on the right map, in
+  the right colors, is only tested.
+- A sighting's impact is how large it looks at arm's length, up to 610 mm. It never counts for
+  nothing, nor for less by being nearer or showing more.
+- Every route is ranked once, by the total impact of its own summer and winter lists. Its place is
+  one more than the number of routes with less, and a tie keeps the clerk's order. If every home's
+  lists for one route match those for another entry by entry, with none nearer, showing more or left
+  over, then the first never has more impact. Laying this out as a table is only tested.
+- Nothing is saved unless the whole survey was accepted, and the saving only succeeds if every save
+  did. A file only changes by being saved. The exit codes are only tested.
 
 ## What's only tested
-- The sight lines themselves: how much the hills, the earth's curve and the trees hide, and that the
-  eye stays at its height above the ground in a wood. They're compared with figures worked by hand,
-  and with slow, plain versions on generated countrysides.
-- That a home's saved count is the length of its saved list, and that the lists add up to the
-  printed ranking.
-- Reading the files, and drawing the maps.
+- How much the hills, the earth's curve and the trees hide. That's compared with figures worked by
+  hand, and with slow, plain versions on generated countrysides. Hills and the curve are also
+  compared with a ray over a true sphere, to within 3 cm on ground that's 20 km wide.
+- The saved files, on generated parishes. The lists are worked out afresh from the sight lines, every
+  figure of the ranking from the saved lists, and every cell of every map, read back by its legend,
+  from the saved list of a home at its center.
+- The maps' words, marks, contours and scale bars, and the ranking's numbers of homes and sightings.
+- That a ranking is never left beside maps or lists that another run saved under the same names,
+  whether a run is cut short or two are started at once.
+- Reading the files, and refusing faulty ones.
+
+## What's checked as it runs
+Each number in the files and the options has to be in its range, and the grid has to have a height
+for every cell. Arithmetic and indexes are guarded, so a slip there stops the program with exit code
+101. It isn't proved that this never happens, though no damaged file in the tests has caused it.
