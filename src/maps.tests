@@ -1,4 +1,3 @@
-import arrays
 import ./pictures { Mark }
 import ./samples { grid, land, pylon }
 import ./survey { Route }
@@ -105,12 +104,12 @@ test "a difference map tells fewer from more, and a tie from seeing nothing" {
 }
 
 // Returns the red, green and blue of a color such as "#2f74b5".
-fn channels(color: Str) -> [Int; 3] {
-  arrays.map([1, 3, 5], at => color[at..at + 2].parse_digits(16) else panic("it isn't a color"))
+fn channels(color: Str) -> List<Int> {
+  [1, 3, 5].map(at => color[at..at + 2].parse_digits(16) else panic("it isn't a color"))
 }
 
 fn hue(color: Str) -> Text {
-  [red, green, blue] = channels(color)
+  [red, green, blue] = channels(color) else panic("a color has three channels")
   if blue > green > red + 20 { "blue" } else if red > green > blue + 20 { "orange" } else { "gray" }
 }
 
