@@ -342,3 +342,13 @@ test "a run that's cut short never leaves a ranking beside another run's maps or
 test "two runs into one folder don't mix their results" with scenarios {
   with_tool(() => { scenarios.check_concurrent("in out", "in out --eye 40") })
 }
+
+test "a thin hedge in front of a home hides a pylon, wherever it stands" with scenarios {
+  (west, east) = each((9.2, 10.7), (10.2, 11.7))
+  with_tool(() => {
+    outline = "{west} 400; {east} 400; {east} 600; {west} 600"
+    write_file("in/woods.csv", "wood,kind,height,outline\nHedge,evergreen,4,{outline}\n")
+    expect run_command("in out").exit_code == 0
+    expect saved_rows("counts.csv").has("Farm,Vale,winter,0,")
+  })
+}

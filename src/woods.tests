@@ -29,6 +29,15 @@ test "the depths of bare woods add up, but not where they overlap" {
   expect across([first, first, belt(:deciduous, 12.0, 510.0, 540.0)]).bare == 0
 }
 
+// The top is 12.5 cm above the eye: 2 + 0.125 × 1000 / 3.125 m, and 7 cm of curve.
+test "a hedge that's close to the eye hides from its near face" {
+  expect across([belt(:evergreen, 2.125, 3.125, 20.0)]).evergreen == 4207
+}
+
+test "bare trees hide when they're only a little deeper than one can see through" {
+  expect across([belt(:deciduous, 12.0, 501.05, 552.95)]).bare > 0
+}
+
 test "woods behind the eye or beyond the far end hide nothing" {
   expect across([belt(:evergreen, 30.0, -90.0, 0.0), belt(:deciduous, 30.0, 1000.0, 1200.0)])
     == nothing_hidden
