@@ -105,3 +105,116 @@ test "screens agree with looking for trees at every pace" (
   expect (F64(found.in_leaf) / 100.0).is_near(deciduous.first() else 0.0, 0.0051)
   expect (F64(found.bare) / 100.0).is_near(deciduous.get(depth / 2) else 0.0, 0.0051)
 }
+
+// Returns the shares of the way along a line at which it crosses an outline, or passes between the
+// centers of two cells of the hills. The treetops are smooth from each of them to the next.
+fn breaks(woods: [Wood], from: Spot, to: Spot) -> List<F64> {
+  (east, north) = (to.east - from.east, to.north - from.north)
+  var shares: List<F64> = [0.0, 1.0]
+  for center in [10.0, 30.0, 50.0, 70.0, 90.0] {
+    shares.extend([(center - from.east) / east, (center - from.north) / north])
+  }
+
+  for wood in woods {
+    for index, a in wood.outline {
+      b = wood.outline[(index + 1) % wood.outline.size]
+      (side_east, side_north) = (b.east - a.east, b.north - a.north)
+      shares.push(
+        ((a.east - from.east) * side_north - (a.north - from.north) * side_east)
+          / (east * side_north - north * side_east)
+      )
+    }
+  }
+
+  shares.filter(share => 0.0 <= share <= 1.0).sorted_by(share => share)
+}
+
+// A treetop hides the far end up to `hides` meters, and stands for `depth` meters of the line.
+data Treetop { hides: F64, depth: F64 }
+
+// Returns the tallest trees of that kind at every centimeter or so, and at the very edges of each
+// wood.
+fn treetops(ground: Ground, woods: [Wood], kind: Kind, from: Observer, to: Spot) -> List<Treetop> {
+  length = from.spot.distance_to(to)
+  eye = ground.height_at(from.spot) + from.eye_height
+  shares = breaks(woods, from.spot, to)
+  var tops = List<Treetop>()
+  for index in 1..shares.size {
+    (start, end) = (shares[index - 1], shares[index])
+    meters = (end - start) * length
+    if meters < 1e-9 { continue }  // Two sides lie along one another.
+    middle = part_way(from.spot, to, (start + end) / 2.0)
+    here = woods.filter(wood => wood.kind == kind and is_inside(wood.outline, middle))
+    wood = here.max_by(one => one.height) else continue
+    steps = (meters * 100.0).ceil().to_int_clamped()
+    for step in 0..=steps {
+      t = start + (end - start) * F64(step) / F64(steps)
+      bulge = t * (1.0 - t) * length * length * 0.87 / 12_742_000.0
+      top = ground.height_at(part_way(from.spot, to, t)) + wood.height + bulge
+      tops.push(Treetop {
+        hides: (eye + (top - eye) / t - ground.height_at(to)).clamp(0.0, 1000.0),
+        depth: meters / F64(steps) * if step == 0 or step == steps { 0.5 } else { 1.0 },
+      })
+    }
+  }
+
+  tops
+}
+
+fn part_way(from: Spot, to: Spot, share: F64) -> Spot {
+  at(from.east + share * (to.east - from.east), from.north + share * (to.north - from.north))
+}
+
+fn most_hidden(tops: [Treetop]) -> F64 { tops.max_by(top => top.hides)?.hides else 0.0 }
+
+// Returns the meters of trees on the way to a point that's `height` up the far end.
+fn depth_toward(tops: [Treetop], height: F64) -> F64 {
+  tops.sum(top => if top.hides > height { top.depth } else { 0.0 })
+}
+
+test "woods of any shape hide just what their treetops do" (
+  hills: Hills,
+  copses: [Copse; 3],
+  from: Place,
+  to: Place,
+  depth: samples.Step,
+) {
+  ground = hilly(hills)
+  woods = copses.map(copse => copse.wood())
+
+  // The ends are moved a little, since a tree that's exactly on an outline may go either way.
+  observer = standing_at(from.spot().east + 0.0137, from.spot().north + 0.0291)
+  end = at(to.spot().east + 0.0419, to.spot().north + 0.0073)
+  found = screens(SightLine(ground, observer, end), ground, woods, F64(depth))
+  evergreen = treetops(ground, woods, :evergreen, observer, end)
+  deciduous = treetops(ground, woods, :deciduous, observer, end)
+  expect (F64(found.evergreen) / 100.0).is_near(most_hidden(evergreen), 0.0051)
+  expect (F64(found.in_leaf) / 100.0).is_near(most_hidden(deciduous), 0.0051)
+
+  // The model's depth is out by up to 5 mm each time that the line passes through the treetops.
+  bare = F64(found.bare) / 100.0
+  expect depth_toward(deciduous, bare + 0.0051) <= F64(depth) + 0.05
+  expect found.bare == 0 or depth_toward(deciduous, bare - 0.0051) > F64(depth) - 0.05
+  expect found.bare <= found.in_leaf
+}
+
+type Length = Int where 1 <= it <= 10_000  // in centimeters
+
+// Returns what a 12 m tree hides from `across`, if it's that many centimeters away.
+fn hidden_by_tree(centimeters: Int) -> F64 {
+  meters = F64(centimeters) / 100.0
+  min(2.0 + 10_000.0 / meters + 1000.0 * (1000.0 - meters) * 0.87 / 12_742_000.0, 1000.0)
+}
+
+test "a belt hides from its near face, however thin it is, and bare from the depth that's given" (
+  near: Length,
+  thickness: Length,
+  depth: Length,
+  kind: Kind,
+) {
+  planted = belt(kind, 12.0, F64(near) / 100.0, F64(near + thickness) / 100.0)
+  found = across([planted], F64(depth) / 100.0)
+  expect (F64(found.evergreen + found.in_leaf) / 100.0).is_near(hidden_by_tree(near), 0.0051)
+  bare = if kind == :deciduous and thickness > depth { hidden_by_tree(near + depth) } else { 0.0 }
+  expect (F64(found.bare) / 100.0).is_near(bare, 0.0052)
+}
