@@ -68,7 +68,9 @@ pub fn SightLine.hidden_by(self, slope: F64) -> Centimeters {
 // Follows a line across the columns of patches, or across their rows.
 type Stepper { index: Int, step: Int, next_at: F64, spacing: F64 }
 
-fn Stepper.new(position: F64, cells_per_meter: F64) -> Stepper {
+// The line leaves from `origin`, and is followed from `start` meters along it.
+fn Stepper.new(origin: F64, cells_per_meter: F64, start: F64) -> Stepper {
+  position = origin + start * cells_per_meter
   index = patch_index(position)
   if cells_per_meter == 0.0 {
     return Stepper { index, step: 0, next_at: F64.infinity(), spacing: 0.0 }
@@ -76,8 +78,8 @@ fn Stepper.new(position: F64, cells_per_meter: F64) -> Stepper {
 
   step = if cells_per_meter > 0.0 { 1 } else { -1 }
   boundary = F64(if step > 0 { index + 1 } else { index })
-  spacing = 1.0 / cells_per_meter.abs()
-  Stepper { index, step, next_at: (boundary - position).abs() / cells_per_meter.abs(), spacing }
+  next_at = start + (boundary - position).abs() / cells_per_meter.abs()
+  Stepper { index, step, next_at, spacing: 1.0 / cells_per_meter.abs() }
 }
 
 fn Stepper.advance(edit self) {
@@ -85,35 +87,58 @@ fn Stepper.advance(edit self) {
   @next_at += @spacing
 }
 
-// Visits every patch under the line, and finds the steepest point of each exactly. Sampling the
-// ground at intervals would let a line slip through a narrow ridge.
-pub fn SightLine.hidden_by_ground(self, ground: Ground) -> Centimeters {
-  if @length == 0.0 { return 0 }
-  (start_x, start_y) = ground.position_of(@from)
+// A surface under the part of a line that crosses one patch. At a distance d from `entry` to `exit`
+// it's a + b d + c d² above the eye, so its slope is a / d + b + c d.
+pub data Span { entry: F64, exit: F64, a: F64, b: F64, c: F64 }
+
+fn Span.slope_at(self, distance: F64) -> F64 { @a / distance + @b + @c * distance }
+
+// The slope peaks where c d² = a, or else at an end.
+fn Span.steepest_past_entry(self) -> F64 {
+  has_peak = @c * @exit * @exit < @a and @a < @c * @entry * @entry
+  @slope_at(if has_peak { (@a / @c).sqrt() } else { @exit })
+}
+
+// Visits a surface that's `height` above the ground, over every patch from `start` to `end` meters
+// along the line. Sampling it at intervals would let a line slip through a narrow ridge.
+pub fn SightLine.each_span(
+  self,
+  ground: Ground,
+  start: F64,
+  end: F64,
+  height: F64,
+  visit: fn(Span),
+) {
+  (eye_x, eye_y) = ground.position_of(@from)
   dx = @east_per_meter / ground.cell_size
   dy = -@north_per_meter / ground.cell_size
-  var column = Stepper(start_x, dx), row = Stepper(start_y, dy)
-  var steepest = -F64.infinity(), entry = 0.0
-  while entry < @length {
-    exit = min(min(column.next_at, row.next_at), @length)
+  var column = Stepper(eye_x, dx, start), row = Stepper(eye_y, dy, start), entry = start
+  while entry < end {
+    exit = min(min(column.next_at, row.next_at), end)
     patch = ground.patch(column.index, row.index)
-    x = start_x - F64(column.index)
-    y = start_y - F64(row.index)
-
-    // At distance d the patch is a + b d + c d² above the eye, so its slope is a / d + b + c d.
-    a = patch.height_at(x, y) - @eye_level
-    b = (patch.per_x + patch.twist * y) * dx + (patch.per_y + patch.twist * x) * dy
-    c = patch.twist * dx * dy - curvature
-
-    // That peaks where c d² = a, or else at an end. The patch before this one covered the entry.
-    has_peak = c * exit * exit < a and a < c * entry * entry
-    distance = if has_peak { (a / c).sqrt() } else { exit }
-    slope = a / distance + b + c * distance
-    if slope > steepest { steepest = slope }
+    x = eye_x - F64(column.index)
+    y = eye_y - F64(row.index)
+    visit(Span {
+      entry,
+      exit,
+      a: patch.height_at(x, y) + height - @eye_level,
+      b: (patch.per_x + patch.twist * y) * dx + (patch.per_y + patch.twist * x) * dy,
+      c: patch.twist * dx * dy - curvature,
+    })
 
     if column.next_at < row.next_at { column.advance() } else { row.advance() }
     entry = exit
   }
+}
+
+pub fn SightLine.hidden_by_ground(self, ground: Ground) -> Centimeters {
+  if @length == 0.0 { return 0 }
+  var steepest = -F64.infinity()
+  @each_span(ground, 0.0, @length, 0.0, span => {
+    // The ground has no steps, so the span before this one covered the entry.
+    slope = span.steepest_past_entry()
+    if slope > steepest { steepest = slope }
+  })
 
   @hidden_by(steepest)
 }
