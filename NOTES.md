@@ -16,7 +16,7 @@
 4. Each home's count equals the length of its list of visible pylons, and that list has every pylon
    that the home can see, and no other.
 5. Routes are ranked from those lists, and a route never ranks behind one that does more harm.
-6. Hills and the earth's curve hide what they really would.
+6. Hills, woods and the earth's curve hide what they really would.
 7. The maps and the homes' lists agree about what can be seen from a spot.
 8. A saved ranking goes with the maps and lists of its routes that are beside it, however a run ends.
 
@@ -28,8 +28,9 @@
 - The ground is blended between the centers of cells, and is level past the outermost ones.
 - A map's cell is colored by the view from its center. A home is tested from its own position and
   eye height, so its count can differ from its cell's.
-- Trees are solid from the ground to their tops, and follow the ground. They're looked for every 2 m
-  along a sight line, so a hedge that's thinner than that may be missed.
+- Trees are solid from the ground to their tops, and follow the ground. They reach right to
+  their outline, so a hedge counts however thin it is. A sight line that runs exactly along an
+  outline may be taken as inside it or outside.
 - Ground that a wood's outline goes around twice is a clearing, and the maps show it as one.
 - The depths of bare woods along one sight line add up, and where two overlap they count once.
 - A survey is refused if a height in the grid is unknown, a home or a pylon is off the grid, or a

@@ -9,9 +9,9 @@ their effect on homes. It allows for hills, the earth's curve, and trees with an
 ```
                                  Homes in  Homes in  Sightings  Sightings
 Place  Route   Pylons    Impact    summer    winter  in summer  in winter
-    1  North       16   736.555         3         3         15         15
-    2  South       16  1914.000        19        25         61         78
-    3  Valley      16  8937.603        23        23        325        345
+    1  North       16   736.539         3         3         15         15
+    2  South       16  1913.925        19        25         61         78
+    3  Valley      16  8924.775        23        23        324        345
 ```
 
 A sighting is one home seeing one pylon. Its impact is how large the part that shows looks: the

@@ -50,8 +50,8 @@ test "the ranking is printed, and saved with the lists that it comes from" with 
     ranking = """
                                      Homes in  Homes in  Sightings  Sightings
       Place  Route  Pylons   Impact    summer    winter  in summer  in winter
-          1  Hill        1    5.644         1         1          1          1
-          2  Vale        2  273.287         2         2          3          4
+          1  Hill        1    5.612         1         1          1          1
+          2  Vale        2  273.262         2         2          3          4
 
       Homes counts those that see any pylon, out of 2. A sighting is one home seeing one pylon.
       Impact adds up how large every sighting looks, in summer and again in winter, as millimeters
@@ -73,7 +73,7 @@ test "the ranking is printed, and saved with the lists that it comes from" with 
     ]
     expect saved_rows("sightings.csv")[..4] == [
       "home,route,season,pylon,distance_m,height_m,showing_m,impact_mm",
-      "Farm,Vale,summer,V2,1000.00,50.00,28.01,17.087",
+      "Farm,Vale,summer,V2,1000.00,50.00,27.97,17.062",
       "Farm,Vale,winter,V1,1000.00,20.00,20.00,12.200",
       "Farm,Vale,winter,V2,1000.00,50.00,50.00,30.500",
     ]

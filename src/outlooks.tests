@@ -26,7 +26,7 @@ test "each home lists the pylons that it sees in each season" {
   ]
   expect of_homes(countryside, homes, pylons) == [
     Outlook {
-      summer: [Sighting { pylon: 1, distance: 100_000, shown: 2801 }],
+      summer: [Sighting { pylon: 1, distance: 100_000, shown: 2797 }],
       winter: [
         Sighting { pylon: 0, distance: 100_000, shown: 2000 },
         Sighting { pylon: 1, distance: 100_000, shown: 5000 },

@@ -99,6 +99,26 @@ fn Span.steepest_past_entry(self) -> F64 {
   @slope_at(if has_peak { (@a / @c).sqrt() } else { @exit })
 }
 
+// The span mustn't start at the eye, where nothing has a slope.
+pub fn Span.steepest(self) -> F64 { max(@slope_at(@entry), @steepest_past_entry()) }
+
+// Returns for how many meters the surface is above a line from the eye that has that slope.
+pub fn Span.meters_above(self, slope: F64) -> F64 {
+  whole = @exit - @entry
+
+  // The two meet where a + rise d + c d² is 0. If they never cross, a and c have the same sign.
+  rise = @b - slope
+  discriminant = rise * rise - 4.0 * @a * @c
+  if discriminant <= 0.0 {
+    return if @a + @c > 0.0 { whole } else { 0.0 }
+  }
+
+  // The usual formula would lose its digits, since c is tiny wherever the ground is even.
+  q = -0.5 * if rise < 0.0 { rise - discriminant.sqrt() } else { rise + discriminant.sqrt() }
+  between = ((q / @c).clamp(@entry, @exit) - (@a / q).clamp(@entry, @exit)).abs()
+  if @c < 0.0 { between } else { whole - between }
+}
+
 // Visits a surface that's `height` above the ground, over every patch from `start` to `end` meters
 // along the line. Sampling it at intervals would let a line slip through a narrow ridge.
 pub fn SightLine.each_span(

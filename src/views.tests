@@ -7,9 +7,9 @@ fn across(take planted: List<Wood>) -> View {
 
 test "each sort of wood hides the pylon's lower part in its own seasons" {
   expect across([]) == View { summer: 5000, winter: 5000 }
-  expect across([belt(:evergreen, 12.0, 500.0, 510.0)]) == View { summer: 2801, winter: 2801 }
-  expect across([belt(:deciduous, 12.0, 500.0, 510.0)]) == View { summer: 2801, winter: 5000 }
-  expect across([belt(:deciduous, 12.0, 500.0, 600.0)]) == View { summer: 2801, winter: 2982 }
+  expect across([belt(:evergreen, 12.0, 500.0, 510.0)]) == View { summer: 2797, winter: 2797 }
+  expect across([belt(:deciduous, 12.0, 500.0, 510.0)]) == View { summer: 2797, winter: 5000 }
+  expect across([belt(:deciduous, 12.0, 500.0, 600.0)]) == View { summer: 2797, winter: 2979 }
 }
 
 test "someone in a wood stands on its floor, and not on its trees" {
@@ -27,7 +27,7 @@ test "bushes that are below the eye don't help anyone to see over a ridge" {
 
 test "a pylon in a wood stands on its floor too" {
   view = across([belt(:evergreen, 20.0, 998.0, 1050.0)])
-  expect view == View { summer: 2998, winter: 2998 }
+  expect view == View { summer: 2996, winter: 2996 }
 }
 
 test "planting a wood never shows anyone more" (

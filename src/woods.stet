@@ -1,11 +1,11 @@
 // What trees hide. A wood keeps its own outline and isn't fitted to the grid, so a belt that's much
 // narrower than a cell still counts. Its trees are solid from the ground to their tops.
 import ./ground { Ground, Spot }
-import ./sight_line { Centimeters, SightLine }
+import ./sight_line { Centimeters, SightLine, Span }
 
-// A sight line is cut into paces of this many meters, and trees are looked for in the middle of
-// each.
-const pace = 2.0
+// Less than this many meters is only an error of rounding. Without it, a home that's exactly on an
+// outline could have a sliver of the wood in front of its eyes when it looks the other way.
+const hair = 1e-6
 
 pub type Kind = deciduous | evergreen
 pub type Outline = List<Spot> where it.size >= 3
@@ -27,7 +27,7 @@ pub fn Wood.new(kind: Kind, height: F64, take outline: Outline) -> Wood {
 
   var radius = 0.0
   for corner in outline { radius = max(radius, center.distance_to(corner)) }
-  Wood { kind, height, outline, center, radius: radius + pace }
+  Wood { kind, height, outline, center, radius: radius + hair }
 }
 
 // Returns how far along the line a spot is, and how far to its left.
@@ -62,23 +62,16 @@ fn Wood.crossings(self, line: SightLine) -> List<F64> {
   distances
 }
 
-// The paces `start..end` of a line are in one wood.
-data Stretch { start: Int, end: Int, kind: Kind, height: F64 }
-
-// Returns how many paces of the line have their middles before `distance`.
-fn paces_before(line: SightLine, distance: F64) -> Int {
-  (distance.clamp(0.0, line.length) / pace - 0.5).ceil().to_int()
-    else panic("coordinates are checked as they're read")
-}
+// From `start` to `end` meters along a line, it's in one wood.
+data Stretch { start: F64, end: F64, kind: Kind, height: F64 }
 
 fn stretches_along(line: SightLine, woods: [Wood]) -> List<Stretch> {
   var stretches = List<Stretch>()
   for wood in woods {
     if not wood.is_near(line) { continue }
     for pair in wood.crossings(line).chunks(2) {
-      start = paces_before(line, pair[0])
-      end = paces_before(line, pair[1])
-      if start < end {
+      (start, end) = (max(pair[0], hair), min(pair[1], line.length))
+      if end - start > hair {
         stretches.push(Stretch { start, end, kind: wood.kind, height: wood.height })
       }
     }
@@ -87,10 +80,10 @@ fn stretches_along(line: SightLine, woods: [Wood]) -> List<Stretch> {
   stretches
 }
 
-fn tallest(stretches: [Stretch], kind: Kind, at: Int) -> F64? {
+fn tallest(stretches: [Stretch], kind: Kind, distance: F64) -> F64? {
   var height: F64? = none
   for stretch in stretches {
-    if stretch.kind == kind and stretch.start <= at < stretch.end {
+    if stretch.kind == kind and stretch.start <= distance < stretch.end {
       height = max(height else 0.0, stretch.height)
     }
   }
@@ -98,22 +91,55 @@ fn tallest(stretches: [Stretch], kind: Kind, at: Int) -> F64? {
   height
 }
 
-// Calls `visit` with the slope to the treetops at each pace that has trees of that kind. Where
-// woods overlap, a pace still counts once.
-fn each_treetop(line: SightLine, ground: Ground, stretches: [Stretch], kind: Kind, visit: fn(F64)) {
-  var ends = List<Int>()
+// Returns the tops of the trees of that kind along a line. Where woods overlap, the tallest counts.
+fn canopy(line: SightLine, ground: Ground, stretches: [Stretch], kind: Kind) -> List<Span> {
+  var ends = List<F64>(), spans = List<Span>()
   for stretch in stretches {
     if stretch.kind == kind { ends.extend([stretch.start, stretch.end]) }
   }
 
-  ends.sort()
+  ends.sort_by(distance => distance)
   for index in 1..ends.size {
     height = tallest(stretches, kind, ends[index - 1]) else continue
-    for at in ends[index - 1]..ends[index] {
-      distance = (F64(at) + 0.5) * pace
-      visit(line.slope_to(distance, ground.height_at(line.spot_at(distance)) + height))
-    }
+    line.each_span(ground, ends[index - 1], ends[index], height, span => spans.push(span))
   }
+
+  spans
+}
+
+fn hidden_by_leaves(line: SightLine, tops: [Span]) -> Centimeters {
+  var steepest = -F64.infinity()
+  for span in tops { steepest = max(steepest, span.steepest()) }
+  line.hidden_by(steepest)
+}
+
+// Whether a line with that slope passes below the treetops for more than `see_through` meters.
+fn is_blocked(tops: [Span], slope: F64, see_through: F64) -> Bool {
+  var depth = 0.0
+  for span in tops {
+    depth += span.meters_above(slope)
+    if depth > see_through + hair { return true }
+  }
+
+  false
+}
+
+// A higher line never passes through more wood, so this halves its way to the first centimeter of
+// the far end whose middle can be seen. That's no higher than what the same trees hide in leaf.
+fn hidden_by_branches(
+  line: SightLine,
+  tops: [Span],
+  see_through: F64,
+  in_leaf: Centimeters,
+) -> Centimeters {
+  var low: Centimeters = 0, high = in_leaf
+  while low < high {
+    middle = (low + high) / 2
+    slope = line.slope_to(line.length, line.foot_level + (F64(middle) + 0.5) / 100.0)
+    if is_blocked(tops, slope, see_through) { low = middle + 1 } else { high = middle }
+  }
+
+  low
 }
 
 // How far up from the ground the far end of a line is hidden, by each sort of tree.
@@ -128,31 +154,8 @@ pub fn screens(line: SightLine, ground: Ground, woods: [Wood], see_through: F64)
   stretches = stretches_along(line, woods)
   if stretches.is_empty() { return Screens { evergreen: 0, in_leaf: 0, bare: 0 } }
 
-  var evergreen = -F64.infinity(), in_leaf = -F64.infinity()
-  each_treetop(line, ground, stretches, :evergreen, slope => { evergreen = max(evergreen, slope) })
-
-  // This keeps the fewest treetops that could block a line, and the steepest. A line has to pass
-  // below all of them to be blocked, so the least of them decides.
-  var blockers = Heap<F64>()
-  needed = ((see_through / pace).to_int() else panic("the depth is checked as it's read")) + 1
-  each_treetop(line, ground, stretches, :deciduous, slope => {
-    in_leaf = max(in_leaf, slope)
-    if blockers.size < needed {
-      blockers.push(slope, is_lower)
-    } else if blockers.peek() is some(least) and slope > least {
-      _ = blockers.replace_first(slope, is_lower)
-    }
-  })
-
-  Screens {
-    evergreen: line.hidden_by(evergreen),
-    in_leaf: line.hidden_by(in_leaf),
-    bare: if blockers.size == needed and blockers.peek() is some(least) {
-      line.hidden_by(least)
-    } else {
-      0
-    },
-  }
+  evergreen = hidden_by_leaves(line, canopy(line, ground, stretches, :evergreen))
+  deciduous = canopy(line, ground, stretches, :deciduous)
+  in_leaf = hidden_by_leaves(line, deciduous)
+  Screens { evergreen, in_leaf, bare: hidden_by_branches(line, deciduous, see_through, in_leaf) }
 }
-
-fn is_lower(a: F64, b: F64) -> Bool { a < b }
