@@ -98,3 +98,8 @@ test "a pylon's height is rounded to the nearest centimeter" {
 test "a heading that's given twice is refused, however it's capitalized" {
   expect home_mistake("home,east,north,East\nA,1,1,2").starts_with("line 1: ")
 }
+
+test "a space too many doesn't split a route in two" {
+  text = "route,pylon,east,north,height\nRoute A,1,0,0,50\nRoute  A,2,9,9,50\n"
+  expect read_routes(text, plain(100.0)).map(route => route.pylons.size) == [2]
+}
