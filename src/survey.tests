@@ -103,3 +103,43 @@ test "a space too many doesn't split a route in two" {
   text = "route,pylon,east,north,height\nRoute A,1,0,0,50\nRoute  A,2,9,9,50\n"
   expect read_routes(text, plain(100.0)).map(route => route.pylons.size) == [2]
 }
+
+// Ways to type or paste "Low Road" that nobody would take for another name.
+table Gap    | text: Str {
+  space      | " "
+  two_spaces | "  "
+  no_break   | "\u{a0}"
+  thin       | "\u{2009}"
+  tab        | "\t"
+  line_break | "\n"
+}
+
+table Unseen  | text: Str {
+  nothing     | ""
+  zero_width  | "\u{200b}"
+  soft_hyphen | "\u{ad}"
+  direction   | "\u{200e}"
+  byte_order  | "\u{feff}"
+}
+
+data Spelling { gap: Gap, unseen: [Unseen; 4], is_padded: Bool, is_upper: Bool }
+
+fn Spelling.cell(self) -> Text {
+  marks = @unseen.map(mark => mark.text)
+  pad = if @is_padded { @gap.text } else { "" }
+  name = "{marks[0]}{pad}Low{@gap.text}{marks[1]}Ro{marks[2]}ad{pad}{marks[3]}"
+  "\"{if @is_upper { name.upper_ascii() } else { name }}\""
+}
+
+test "names that read the same are one name, for a route, a pylon or a home" (
+  first: Spelling,
+  second: Spelling,
+) {
+  (a, b) = (first.cell(), second.cell())
+  other = each("LowRoad", "Low-Road", "Low Road 2", "Lów Road")
+  text = "route,pylon,east,north,height\n{a},1,0,0,50\n{other},1,0,0,50\n{b},2,9,9,50\n"
+  expect read_routes(text, plain(100.0)).map(route => route.pylons.size) == [2, 1]
+  expect pylon_mistake("A,{a},0,0,50\nA,{b},9,9,50").contains("has two pylons called")
+  expect home_mistake("home,east,north\n{a},1,1\n{b},2,2").ends_with("is listed twice")
+  expect home_mistake("home,east,north\n{a},1,1\n{other},2,2") == "none"
+}
