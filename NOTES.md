@@ -35,8 +35,9 @@
 - The depths of bare woods along one sight line add up, and where two overlap they count once.
 - A survey is refused if a height in the grid is unknown, a home or a pylon is off the grid, or a
   wood is wholly to one side of it. So is one with no pylons, or a number that's impossible on earth.
-- Names are compared without regard to case. Two homes can't share one, nor two pylons of a route,
-  and a pylon's can't have a semicolon, which separates the names in a list.
+- Names and headings are compared without regard to case, invisible characters, or the kind and
+  number of spaces between words. Two homes can't share a name, nor two pylons of a route, and a
+  pylon's can't have a semicolon, which separates the names in a list.
 - Columns may come in any order, and unknown ones are ignored.
 - Files are numbered by the order in which pylons.csv first names the routes, and not by rank.
 - A run replaces its own files one by one, and removes nothing. It points out any other SVG file in

@@ -15,11 +15,22 @@ pub data Survey { land: Land, homes: List<Home>, routes: List<Route>, eye_height
 
 data Row { line: Int, cells: Map<Text, Text> }
 
+// Names that read the same have the same key, whatever their case and spacing, and whatever
+// invisible characters were pasted in with them.
+fn name_key(name: Str) -> Text {
+  var visible = ""
+  for char in name.chars {
+    if not unicode.is_default_ignorable(char) { visible.push_char(char) }
+  }
+
+  unicode.name_key(unicode.words(visible).join(" "))
+}
+
 // Columns are found by their headings, so the clerk may order them freely and add others.
 fn rows(text: Str, headings: [Str]) -> List<Row> {
   {
     var reader = csv.named_reader(text, ','), found = List<Row>()
-    reader.rename_columns(heading => unicode.name_key(heading))
+    reader.rename_columns(heading => name_key(heading))
     if headings.first_where(heading => not reader.names.any(name => name == heading))
         is some(missing) {
       fail Mistake { line: 1, message: "there's no column headed \"{missing}\"" }
@@ -106,7 +117,7 @@ pub fn read_homes(text: Str, ground: Ground, usual_eye_height: F64) -> List<Home
   var homes = List<Home>(), names = Set<Text>()
   for row in rows(text, ["home", "east", "north"]) {
     name = row.text("home")
-    if not names.add(unicode.name_key(name)) { fail row.mistake("{name} is listed twice") }
+    if not names.add(name_key(name)) { fail row.mistake("{name} is listed twice") }
     eye_height = if row.is_blank("eye") { usual_eye_height } else { row.meters("eye", :height) }
     homes.push(Home { name, observer: Observer { spot: row.spot(name, ground), eye_height } })
   }
@@ -119,13 +130,13 @@ pub fn read_routes(text: Str, ground: Ground) -> List<Route> {
   var routes = Map<Text, Route>(), names = Set<(Text, Text)>()
   for row in rows(text, ["route", "pylon", "east", "north", "height"]) {
     route_name = row.text("route")
-    key = unicode.name_key(route_name)
+    key = name_key(route_name)
     edit route = routes.get_or_insert(key, Route { name: route_name, pylons: [] })
     name = row.text("pylon")
 
     // Semicolons separate the names in a home's list, which would then look longer than its count.
     if name.has(';') { fail row.mistake("a pylon's name can't have a semicolon") }
-    if not names.add((key, unicode.name_key(name))) {
+    if not names.add((key, name_key(name))) {
       fail row.mistake("{route.name} has two pylons called {name}")
     }
 
