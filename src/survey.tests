@@ -40,6 +40,11 @@ test wood_mistake {
   "A,evergreen,9,0 200;9 200;0 209" => "line 2: A is off the ground's grid, which covers east 0 to 100 and north 0 to 100"
 }
 
+test "a hedge that's entered as a line is refused, since it would hide nothing" {
+  expect wood_mistake("A,evergreen,4,{each("10 0; 10 90; 10 0", "10 0; 10 45; 10 90")}")
+    == "line 2: the outline has no ground inside it. Go around the trees once, even for a hedge"
+}
+
 fn home_mistake(text: Str) -> Text {
   _ = read_homes(text, plain(100.0), 1.6) catch e { return "{e}" }
   "none"
