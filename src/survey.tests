@@ -1,4 +1,4 @@
-import ./samples { at, plain, pylon }
+import ./samples { Place, Step, at, plain, pylon }
 
 test "woods are read with their kinds and outlines" {
   [wood] = read_woods("wood,kind,height,outline\nElm,Deciduous,18,-5 0; 90 0;0 40;\n", plain(100.0))
@@ -43,6 +43,47 @@ test wood_mistake {
 test "a hedge that's entered as a line is refused, since it would hide nothing" {
   expect wood_mistake("A,evergreen,4,{each("10 0; 10 90; 10 0", "10 0; 10 45; 10 90")}")
     == "line 2: the outline has no ground inside it. Go around the trees once, even for a hedge"
+}
+
+// Whether a wood is accepted, on a grid that's far from the origin and with corners that binary
+// fractions can't hold exactly.
+fn is_accepted(corners: [Place]) -> Bool {
+  ground = Ground { ..plain(100.0), southwest: at(412_000.0, 5_263_000.0) }
+  outline = corners.map(corner => {
+    east = 412_000.1 + F64(corner.east) * 4.3
+    north = 5_263_000.7 + F64(corner.north) * 0.3
+    "{east.to_fixed(1)} {north.to_fixed(1)}"
+  })
+
+  _ = read_woods("wood,kind,height,outline\nA,evergreen,9,{outline.join("; ")}", ground) catch _ {
+    return false
+  }
+
+  true
+}
+
+test "a wood is accepted if its outline has any ground inside it, and not otherwise" (
+  corners: [Place; 5],
+  steps: [Step; 4],
+) {
+  path = copy corners[..]
+  expect not is_accepted(path + path.reversed())
+  expect not is_accepted(path + path)
+  expect not is_accepted(steps.map(step => Place { east: step, north: 20 - step }))
+
+  // This is twice the area that's gone around one way, less what's gone around the other.
+  area = List
+    .filled_by(5, index => {
+      (a, b) = (corners[index], corners[(index + 1) % 5])
+      Int(a.east) * b.north - Int(b.east) * a.north
+    })
+    .sum()
+  expect area == 0 or is_accepted(corners)
+}
+
+test "an outline that crosses itself still has ground inside it" {
+  corners = [(0, 0), (8, 8), (0, 8), (8, 0)]
+  expect is_accepted(corners.map(((east, north)) => Place { east, north }))
 }
 
 fn home_mistake(text: Str) -> Text {
