@@ -34,7 +34,8 @@
 - Ground that a wood's outline goes around twice is a clearing, and the maps show it as one.
 - The depths of bare woods along one sight line add up, and where two overlap they count once.
 - A survey is refused if a height in the grid is unknown, a home or a pylon is off the grid, or a
-  wood is wholly to one side of it. So is one with no pylons, or a number that's impossible on earth.
+  wood is wholly to one side of it. So is one with no pylons, a wood with no ground inside its
+  outline, or a number that's impossible on earth.
 - Names and headings are compared without regard to case, invisible characters, or the kind and
   number of spaces between words. Two homes can't share a name, nor two pylons of a route, and a
   pylon's can't have a semicolon, which separates the names in a list.

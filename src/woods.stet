@@ -62,6 +62,34 @@ fn Wood.crossings(self, line: SightLine) -> List<F64> {
   distances
 }
 
+// Only the direction of this line means anything.
+fn due_east(from: Spot) -> SightLine {
+  SightLine {
+    from,
+    length: 0.0,
+    east_per_meter: 1.0,
+    north_per_meter: 0.0,
+    eye_level: 0.0,
+    foot_level: 0.0,
+  }
+}
+
+// Whether the outline is anywhere a millimeter wide. Its area wouldn't tell, since the halves of a
+// figure of eight cancel out. So this looks east between every two corners, at two places in case
+// the sides cross at one.
+pub fn Wood.has_trees(self) -> Bool {
+  norths = @outline.map(corner => corner.north).sorted_by(north => north)
+  for index in 1..norths.size {
+    gap = norths[index] - norths[index - 1]
+    for share in [0.3, 0.7] {
+      from = Spot { east: @center.east, north: norths[index - 1] + share * gap }
+      if @crossings(due_east(from)).chunks(2).any(pair => pair[1] - pair[0] > 0.001) { return true }
+    }
+  }
+
+  false
+}
+
 // From `start` to `end` meters along a line, it's in one wood.
 data Stretch { start: F64, end: F64, kind: Kind, height: F64 }
 
