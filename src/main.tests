@@ -137,6 +137,16 @@ test "a withdrawn route's maps are kept, and pointed out" with scenarios {
   })
 }
 
+test "the saved ranking disowns a route's old maps, once that route has a new number"
+    with scenarios {
+  with_tool(() => {
+    expect run_command("in out").exit_code == 0
+    write_file("in/pylons.csv", "route,pylon,east,north,height\nHill,H1,1300,500,90\n")
+    expect run_command("in out").exit_code == 0
+    expect saved("ranking.txt").contains("2-hill-count.svg")
+  })
+}
+
 table SurveyFile | path: Str       | text: Str {
   ground         | "in/ground.asc" | ground_text
   woods          | "in/woods.csv"  | woods_text
