@@ -147,6 +147,40 @@ test "the saved ranking disowns a route's old maps, once that route has a new nu
   })
 }
 
+type RouteName = vale | hill | moor
+
+// Returns the name of every map that a survey of one or two of those routes could have.
+fn possible_maps() -> List<Text> {
+  var names = List<Text>()
+  for route in RouteName.all {
+    for kind in ["count", "each-summer", "each-winter"] {
+      names.extend(["1-{route.name}-{kind}.svg", "2-{route.name}-{kind}.svg"])
+    }
+
+    for other in RouteName.all { names.push("1-{route.name}-vs-2-{other.name}.svg") }
+  }
+
+  names
+}
+
+test "however the routes change, the saved ranking names just the maps that aren't its own" (
+  surveys: [[RouteName; 2]; 3],
+) with scenarios {
+  with_tool(() => {
+    for turn, [first, second] in surveys {
+      rows = "{first.name},P1,900,{turn},50\n{second.name},P2,1900,{turn},50\n"
+      write_file("in/pylons.csv", "route,pylon,east,north,height\n{rows}")
+      printed = run_command("in out").stdout
+      expect run_command("in fresh{turn}").stdout == printed
+      expect saved("ranking.txt").starts_with(printed)
+      for name in possible_maps() {
+        is_stale = scenarios.read_file("out/{name}") != scenarios.read_file("fresh{turn}/{name}")
+        expect saved("ranking.txt").contains(name) == is_stale
+      }
+    }
+  })
+}
+
 table SurveyFile | path: Str       | text: Str {
   ground         | "in/ground.asc" | ground_text
   woods          | "in/woods.csv"  | woods_text
