@@ -18,7 +18,8 @@
 5. Routes are ranked from those lists, and a route never ranks behind one that does more harm.
 6. Hills, woods and the earth's curve hide what they really would.
 7. The maps and the homes' lists agree about what can be seen from a spot.
-8. A saved ranking goes with the maps and lists of its routes that are beside it, however a run ends.
+8. A saved ranking goes with the lists and maps that are beside it, however a run ends, or else it
+   names the maps that it doesn't go with.
 
 ## Other rules that a user would notice
 - A pylon counts as seen if a centimeter of it shows, however far away it is.
@@ -42,7 +43,7 @@
 - Columns may come in any order, and unknown ones are ignored.
 - Files are numbered by the order in which pylons.csv first names the routes, and not by rank.
 - A run replaces its own files one by one, and removes nothing. It points out any other SVG file in
-  the folder, which may be the map of a route that's since been renamed.
+  the folder, on the terminal and in ranking.txt, since that may be a route's old map.
 - From the start of a run's saving until its end, ranking.txt says that the results are incomplete.
   So a run that's cut short leaves that notice, and not an earlier run's ranking.
 - A run waits for any other that's saving in the same folder.

@@ -43,7 +43,7 @@ inside it has trees against its windows. Buildings and the wires aren't taken in
 | 1-north-vs-2-valley.svg | The difference between two routes, for every pair |
 | counts.csv | Each home's count and list of pylons, for each route and season |
 | sightings.csv | Each entry of those lists, with its distance, the meters that show, and its impact |
-| ranking.txt | The ranking, as it's printed. If a run was cut short, it says so instead |
+| ranking.txt | The ranking, as it's printed, and the names of any maps in the folder that are left from before. If a run was cut short, it says so instead |
 
 The maps open in any browser. The program exits with 1 for a faulty survey, with 2 for a wrong
 command line, and with 3 if the results couldn't all be saved.

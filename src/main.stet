@@ -56,38 +56,39 @@ fn read_survey(options: Options) -> Survey {
   Survey { land, homes, routes, eye_height: options.eye }
 }
 
-fn save_maps(given: Survey, folder: Path) {
+// Returns the names of the folder's other maps. One that's left from before a route was renamed,
+// renumbered or withdrawn could pass for a current one.
+fn save_maps(given: Survey, folder: Path) -> List<Text> {
   var drawn = Set<Text>()
   maps.draw_all(given, picture => {
     io.save("{folder}/{picture.file_name}", picture.svg)
     _ = drawn.add(picture.file_name)
   })
 
-  // The map of a route that's since been renamed or withdrawn could pass for a current one.
-  for name in io.list_names(folder) {
-    if name.ends_with(".svg") and not drawn.has(name) {
-      Log.line("pylons: {name} is left from before, and isn't part of these results")
-    }
-  }
+  io.list_names(folder).filter(name => name.ends_with(".svg") and not drawn.has(name))
 }
 
 const unfinished_notice =
   "These results are incomplete, and may be mixed with earlier ones. Run pylons again.\n"
 
 // The ranking is withdrawn first and saved last. So however a run ends, a folder that has a ranking
-// has the maps and lists that go with it.
+// has the maps and lists that go with it, and the ranking names any other maps.
 fn save_results(given: Survey, folder: Path) {
   claim if succeeds { io.save never failed }
 
   io.make_folders(folder)
   _lock = io.lock("{folder}/")
   io.save("{folder}/ranking.txt", unfinished_notice)
-  save_maps(given, folder)
+  leftovers = save_maps(given, folder)
+  for name in leftovers {
+    Log.line("pylons: {name} is left from before, and isn't part of these results")
+  }
+
   lists = given.routes.map(route => outlooks.of_homes(given.land, given.homes, route.pylons))
   ranking = reports.ranking_table(given, lists)
   io.save("{folder}/counts.csv", reports.counts_sheet(given, lists))
   io.save("{folder}/sightings.csv", reports.sightings_sheet(given, lists))
-  io.save("{folder}/ranking.txt", ranking)
+  io.save("{folder}/ranking.txt", ranking + reports.leftovers_notice(leftovers))
   io.write_stdout(ranking)
 }
 

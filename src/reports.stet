@@ -1,5 +1,6 @@
 // The results in words and numbers: the ranking, and the homes' lists that it was made from.
 import csv
+import printf
 import unicode
 import ./outlooks { Outlook, Sighting, are_lists_of }
 import ./ranking
@@ -44,6 +45,13 @@ pub fn ranking_table(survey: Survey, routes: [List<Outlook>]) -> Text {
     on a ruler held at arm's length. The least impact comes first.
 
     """
+}
+
+// This follows the saved ranking, for those who are given the folder and never saw the run.
+pub fn leftovers_notice(file_names: [Text]) -> Text {
+  if file_names.is_empty() { return "" }
+  lines = file_names.map(name => "  {printf.replace_control_chars(name)}\n")
+  "\nThese maps are left from before, and aren't part of these results:\n{lines.join("")}"
 }
 
 fn counts_row(home: Home, route: Route, season: Season, list: [Sighting]) -> List<Text> {
