@@ -24,33 +24,29 @@ pub fn View.shown_in(self, season: Season) -> Centimeters {
   }
 }
 
-// Returns how much of the pylon would show if there were no trees at all.
-fn shown_without_trees(ground: Ground, observer: Observer, pylon: Pylon) -> Centimeters {
-  max(pylon.height - SightLine(ground, observer, pylon.spot).hidden_by_ground(ground), 0)
-}
-
 pub fn Land.view(self, observer: Observer, pylon: Pylon) -> View {
+  // These go through `shown_in`, as the maps and the lists do, and share no other helper of this
+  // module with the code.
+  spec sight = SightLine(@ground, observer, pylon.spot)
+  spec hills = sight.hidden_by_ground(@ground)
+
   // Trees and their leaves only ever take away from a view.
-  claim result.summer <= result.winter <= shown_without_trees(@ground, observer, pylon)
+  claim result.shown_in(:summer) <= result.shown_in(:winter) <= max(pylon.height - hills, 0)
   claim result.winter <= pylon.height
 
   // Nothing else does. Whatever hides the most in a season decides how much is left.
-  claim if @woods.is_empty() {
-    result.summer == shown_without_trees(@ground, observer, pylon)
-  }
-
-  claim if shown_without_trees(@ground, observer, pylon) > 0 {
-    sight = SightLine(@ground, observer, pylon.spot)
+  claim if @woods.is_empty() { result.shown_in(:summer) == max(pylon.height - hills, 0) }
+  claim if hills < pylon.height {
     trees = woods.screens(sight, @ground, @woods, @see_through)
-    all_year = max(sight.hidden_by_ground(@ground), max(trees.evergreen, trees.bare))
-    result.winter == max(pylon.height - all_year, 0)
-      and result.summer == max(pylon.height - max(all_year, trees.in_leaf), 0)
+    all_year = max(hills, max(trees.evergreen, trees.bare))
+    result.shown_in(:winter) == max(pylon.height - all_year, 0)
+      and result.shown_in(:summer) == max(pylon.height - max(all_year, trees.in_leaf), 0)
   }
-
-  above_ground = shown_without_trees(@ground, observer, pylon)
-  if above_ground == 0 { return View { summer: 0, winter: 0 } }  // Trees are slow to look for.
 
   line = SightLine(@ground, observer, pylon.spot)
+  above_ground = max(pylon.height - line.hidden_by_ground(@ground), 0)
+  if above_ground == 0 { return View { summer: 0, winter: 0 } }  // Trees are slow to look for.
+
   screens = woods.screens(line, @ground, @woods, @see_through)
   winter = min(above_ground, max(pylon.height - max(screens.evergreen, screens.bare), 0))
   View { summer: min(winter, max(pylon.height - screens.in_leaf, 0)), winter }
