@@ -4,9 +4,21 @@
 - **What makes one route worse than another?** The spec says only "their effect on homes". Here it's
   how large the pylons look, added up over every home's summer and winter lists. So a route that
   towers over a few homes can rank below one whose tips show to many. The ranking prints the number
-  of homes as well, for a council that would rather go by that.
+  of homes as well, for a council that would rather go by that. In the example, South and Valley
+  change places if one goes by the homes that see a pylon in winter.
 - **How much do bare trees hide?** The spec doesn't say. Here one can see through up to 50 m of bare
-  wood, and no more. That's a judgment and not a measurement, so the clerk can change it.
+  wood, and no more. That's a judgment and not a measurement, so the clerk can change it. The
+  example's order is the same at 0, 20, 50 and 10,000 m.
+- **Should the clerk be warned of entries that are allowed, but are probably slips?** Each of these
+  is taken as it's written, and can change the ranking. A warning would also fire on some surveys
+  that are right.
+  - A misspelled route, such as "Nroth" on one row, is a route of its own, and may well come first.
+  - A column headed "eye height" or "eye (m)" is ignored, so those homes get the usual eye height.
+  - A home that's inside a wood's outline, by however little, sees nothing through its leaves.
+  - An outline whose corners are out of order crosses itself, and leaves part of the wood out.
+- **Is a centimeter of a pylon enough to count as seeing it?** Here it is, at any distance. That adds
+  little to the impact, but a whole pylon to a count. In the example, 11 of the 838 sightings are of
+  less than a meter. The alternative is a least height, or a least apparent size.
 
 ## Rules that must always hold
 1. Making a pylon taller never shrinks the area that sees it.
@@ -22,7 +34,6 @@
    names the maps that it doesn't go with.
 
 ## Other rules that a user would notice
-- A pylon counts as seen if a centimeter of it shows, however far away it is.
 - A pylon that's nearer than the height that shows counts as 610 mm, and no more.
 - Routes with exactly the same impact share a place, and stay in the clerk's order.
 - The air's bending of light is taken to undo 13% of the earth's curve.
@@ -40,7 +51,8 @@
 - Names and headings are compared without regard to case, invisible characters, or the kind and
   number of spaces between words. Two homes can't share a name, nor two pylons of a route, and a
   pylon's can't have a semicolon, which separates the names in a list.
-- Columns may come in any order, and unknown ones are ignored.
+- Columns may come in any order, and unknown ones are ignored, but no two may share a heading.
+- A survey's file can't be a link to somewhere outside its folder.
 - Files are numbered by the order in which pylons.csv first names the routes, and not by rank.
 - A run replaces its own files one by one, and removes nothing. It points out any other SVG file in
   the folder, on the terminal and in ranking.txt, since that may be a route's old map.

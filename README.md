@@ -33,7 +33,8 @@ meters, and positions are east and north on one grid, such as the National Grid.
 | pylons.csv | `route,pylon,east,north,height`, with each route's pylons in order |
 
 Save the sheets as "CSV UTF-8". Draw a wood's outline around its trees only, since a home that's
-inside it has trees against its windows. Buildings and the wires aren't taken into account.
+inside it has trees against its windows. A hedge needs an outline too, along both of its sides.
+Buildings and the wires aren't taken into account.
 
 ## What it saves
 | File in the second folder | Shows |
@@ -46,9 +47,9 @@ inside it has trees against its windows. Buildings and the wires aren't taken in
 | ranking.txt | The ranking, as it's printed, and the names of any maps in the folder that are left from before. If a run was cut short, it says so instead |
 
 The maps open in any browser. The program exits with 1 for a faulty survey, with 2 for a wrong
-command line, and with 3 if the results couldn't all be saved.
+command line, and with 3 if the results couldn't all be saved, or the ranking couldn't be printed.
 
-On four cores, 10 km by 10 km in 50 m cells, with 90 pylons and 200 woods, takes 6 seconds. Cells
+On four cores, 10 km by 10 km in 50 m cells, with 90 pylons and 200 woods, takes 4 seconds. Cells
 half as wide take up to eight times as long: 750,000 cells and 48 pylons take 80 seconds and 260 MB.
 
 ## What's proved
@@ -84,7 +85,7 @@ Those are only tested.
   from the saved list of a home at its center.
 - The maps' words, marks, contours and scale bars, and the ranking's numbers of homes and sightings.
 - That a ranking is never left beside maps or lists that another run saved under the same names,
-  whether a run is cut short or two are started at once.
+  whether a run is cut short or two are started at once, and that it names any other maps.
 - Reading the files, and refusing faulty ones.
 
 ## What's checked as it runs
