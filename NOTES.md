@@ -1,24 +1,7 @@
 # Notes
 
 ## Open questions
-- **What makes one route worse than another?** The spec says only "their effect on homes". Here it's
-  how large the pylons look, added up over every home's summer and winter lists. So a route that
-  towers over a few homes can rank below one whose tips show to many. The ranking prints the number
-  of homes as well, for a council that would rather go by that. In the example, South and Valley
-  change places if one goes by the homes that see a pylon in winter.
-- **How much do bare trees hide?** The spec doesn't say. Here one can see through up to 50 m of bare
-  wood, and no more. That's a judgment and not a measurement, so the clerk can change it. The
-  example's order is the same at 0, 20, 50 and 10,000 m.
-- **Should the clerk be warned of entries that are allowed, but are probably slips?** Each of these
-  is taken as it's written, and can change the ranking. A warning would also fire on some surveys
-  that are right.
-  - A misspelled route, such as "Nroth" on one row, is a route of its own, and may well come first.
-  - A column headed "eye height" or "eye (m)" is ignored, so those homes get the usual eye height.
-  - A home that's inside a wood's outline, by however little, sees nothing through its leaves.
-  - An outline whose corners are out of order crosses itself, and leaves part of the wood out.
-- **Is a centimeter of a pylon enough to count as seeing it?** Here it is, at any distance. That adds
-  little to the impact, but a whole pylon to a count. In the example, 11 of the 838 sightings are of
-  less than a meter. The alternative is a least height, or a least apparent size.
+None.
 
 ## Rules that must always hold
 1. Making a pylon taller never shrinks the area that sees it.
@@ -32,8 +15,21 @@
 7. The maps and the homes' lists agree about what can be seen from a spot.
 8. A saved ranking goes with the lists and maps that are beside it, however a run ends, or else it
    names the maps that it doesn't go with.
+9. A warning never changes a figure, a list, a map or the exit code.
+10. The saved ranking has every warning that's printed.
+11. The program never says that results are incomplete when they are all saved, nor that they are
+    saved when they aren't.
 
 ## Other rules that a user would notice
+- Routes rank by summed apparent size, and not by the number of homes. So a route that towers over a
+  few homes can rank below one whose tips show to many.
+- One sees through 50 m of bare wood, unless told otherwise.
+- A centimeter of a pylon counts as seeing it, at any distance.
+- A survey with a likely slip still runs, and gets a warning under the ranking.
+- Warnings are ordered by file (woods, homes, pylons), then by line, then as README.md lists them.
+  In ranking.txt they come before any list of old maps.
+- If only the printing fails, the program says that the results are saved, and why the ranking
+  couldn't be printed. It still exits with 3.
 - A pylon that's nearer than the height that shows counts as 610 mm, and no more.
 - Routes with exactly the same impact share a place, and stay in the clerk's order.
 - The air's bending of light is taken to undo 13% of the earth's curve.
