@@ -396,3 +396,24 @@ test "a thin hedge in front of a home hides a pylon, wherever it stands" with sc
     expect saved_rows("counts.csv").has("Farm,Vale,winter,0,")
   })
 }
+
+// Runs the command with nowhere to print to.
+fn run_unprinted(arguments: Str) -> CommandResult {
+  process = scenarios.start_command(arguments)
+  process.close_output()
+  exit_code = process.wait_for_exit(1h) else panic("it didn't end")
+  CommandResult { exit_code, stderr: process.stderr() }
+}
+
+test "a run that can't print its ranking exits with 3, and says that its results are saved"
+    with scenarios {
+  with_tool(() => {
+    result = run_unprinted("in out")
+    expect result == CommandResult {
+      exit_code: 3,
+      stderr: "pylons: the results are saved, but the ranking couldn't be printed: standard output: it's closed\n",
+    }
+
+    expect saved("ranking.txt") == run_command("in elsewhere").stdout
+  })
+}

@@ -13,3 +13,11 @@ tr -d '"\r' < results/sightings.csv | awk -F, '
   END { for (r in impact) printf "%s %.3f %d %d\n", r, impact[r], seen[r, "summer"], seen[r, "winter"] }
 ' | sort > added_up
 awk '$1 ~ /^[0-9]+$/ { print $2, $4, $7, $8 }' printed | sort | diff - added_up
+
+# With its printing sent to a full disk, it saves just the same, and says so.
+code=0
+"$PROGRAM" "$(dirname "$0")/../example" unprinted > /dev/full 2> message || code=$?
+[ "$code" = 3 ]
+diff -r results unprinted
+echo "pylons: the results are saved, but the ranking couldn't be printed: standard output: the disk is full" |
+  diff - message
