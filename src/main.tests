@@ -417,3 +417,17 @@ test "a run that can't print its ranking exits with 3, and says that its results
     expect saved("ranking.txt") == run_command("in elsewhere").stdout
   })
 }
+
+test "whatever fails, what's said of the results is true of the folder" with scenarios {
+  with_tool(() => {
+    expect run_command("in out --eye 40").exit_code == 0
+    wanted = saved_results()
+    expect run_command("in out").exit_code == 0
+    result = simulate(() => run_command("in out --eye 40"))
+    is_all_saved = saved_results() == wanted
+    if result.stderr.contains("incomplete") { expect not is_all_saved }
+    if result.exit_code == 0 or result.stderr.contains("are saved") { expect is_all_saved }
+    if not result.stderr.is_empty() { expect result.exit_code == 3 }
+    if result.exit_code == 0 { expect result.stdout == saved("ranking.txt") }
+  })
+}
