@@ -29,7 +29,7 @@ Options is cli.Cli {
 }
 
 // Each case holds the message for the user.
-type Failure = bad_survey(Text) | not_saved(Text)
+type Failure = bad_survey(Text) | not_saved(Text) | not_printed(Text)
 
 fn read_file<T: Owned>(folder: Path, name: Str, parse: fn(Str) -> T fails Mistake) -> T {
   text = io.read_text("{folder}/{name}") catch e { fail Failure.bad_survey(e.unquoted()) }
@@ -89,7 +89,7 @@ fn save_results(given: Survey, folder: Path) {
   io.save("{folder}/counts.csv", reports.counts_sheet(given, lists))
   io.save("{folder}/sightings.csv", reports.sightings_sheet(given, lists))
   io.save("{folder}/ranking.txt", ranking + reports.leftovers_notice(leftovers))
-  io.write_stdout(ranking)
+  io.write_stdout(ranking) catch e { fail Failure.not_printed(e.unquoted()) }
 }
 
 fn run(options: Options) {
@@ -103,7 +103,7 @@ fn run(options: Options) {
   }
 
   given = read_survey(options)
-  save_results(given, options.out.path()) catch e { fail Failure.not_saved(e.unquoted()) }
+  save_results(given, options.out.path()) catch io.Error(e) { fail Failure.not_saved(e.unquoted()) }
 }
 
 // Prints the message on standard error, with any control characters escaped, and returns the code.
@@ -124,6 +124,8 @@ fn main() -> u8 {
     return match failure {
       :bad_survey(message) => report_error(1, message)
       :not_saved(message) => report_error(3, "the results are incomplete: {message}")
+      :not_printed(message) =>
+        report_error(3, "the results are saved, but the ranking couldn't be printed: {message}")
     }
   }
 
