@@ -431,3 +431,18 @@ test "whatever fails, what's said of the results is true of the folder" with sce
     if result.exit_code == 0 { expect result.stdout == saved("ranking.txt") }
   })
 }
+
+// The folder takes one sync, and each of the 11 saves takes two. The very last comes after the
+// ranking is in place.
+test "a run whose last sync fails doesn't call its results incomplete, nor saved" with scenarios {
+  with_tool(() => {
+    scenarios.set_disk_fault(:error_after(22))
+    expect run_command("in out") == CommandResult {
+      exit_code: 3,
+      stderr: "pylons: the disk didn't confirm that the ranking was saved: out/ranking.txt: the system reported an error\n",
+    }
+
+    scenarios.set_disk_fault(:ok)
+    expect saved("ranking.txt").contains("Place")
+  })
+}
