@@ -30,6 +30,8 @@ None.
   In ranking.txt they come before any list of old maps.
 - If only the printing fails, the program says that the results are saved, and why the ranking
   couldn't be printed. It still exits with 3.
+- If the disk reports an error when the ranking may already be in place, the results are called
+  neither saved nor incomplete. The program says that the disk didn't confirm it, and exits with 3.
 - A pylon that's nearer than the height that shows counts as 610 mm, and no more.
 - Routes with exactly the same impact share a place, and stay in the clerk's order.
 - The air's bending of light is taken to undo 13% of the earth's curve.

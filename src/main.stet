@@ -29,7 +29,7 @@ Options is cli.Cli {
 }
 
 // Each case holds the message for the user.
-type Failure = bad_survey(Text) | not_saved(Text) | not_printed(Text)
+type Failure = bad_survey(Text) | not_saved(Text) | unconfirmed(Text) | not_printed(Text)
 
 fn read_file<T: Owned>(folder: Path, name: Str, parse: fn(Str) -> T fails Mistake) -> T {
   text = io.read_text("{folder}/{name}") catch e { fail Failure.bad_survey(e.unquoted()) }
@@ -71,6 +71,16 @@ fn save_maps(given: Survey, folder: Path) -> List<Text> {
 const unfinished_notice =
   "These results are incomplete, and may be mixed with earlier ones. Run pylons again.\n"
 
+// A save can fail after its file is in place. So the results are only known to be incomplete if the
+// notice is still there.
+fn save_ranking(folder: Path, text: Str) {
+  io.save("{folder}/ranking.txt", text) catch e {
+    left = io.read_text("{folder}/ranking.txt") catch _ { fail Failure.unconfirmed(e.unquoted()) }
+    if left == unfinished_notice { fail e }
+    fail Failure.unconfirmed(e.unquoted())
+  }
+}
+
 // The ranking is withdrawn first and saved last. So however a run ends, a folder that has a ranking
 // has the maps and lists that go with it, and the ranking names any other maps.
 fn save_results(given: Survey, folder: Path) {
@@ -88,7 +98,7 @@ fn save_results(given: Survey, folder: Path) {
   ranking = reports.ranking_table(given, lists)
   io.save("{folder}/counts.csv", reports.counts_sheet(given, lists))
   io.save("{folder}/sightings.csv", reports.sightings_sheet(given, lists))
-  io.save("{folder}/ranking.txt", ranking + reports.leftovers_notice(leftovers))
+  save_ranking(folder, ranking + reports.leftovers_notice(leftovers))
   io.write_stdout(ranking) catch e { fail Failure.not_printed(e.unquoted()) }
 }
 
@@ -124,6 +134,8 @@ fn main() -> u8 {
     return match failure {
       :bad_survey(message) => report_error(1, message)
       :not_saved(message) => report_error(3, "the results are incomplete: {message}")
+      :unconfirmed(message) =>
+        report_error(3, "the disk didn't confirm that the ranking was saved: {message}")
       :not_printed(message) =>
         report_error(3, "the results are saved, but the ranking couldn't be printed: {message}")
     }

@@ -427,7 +427,11 @@ test "whatever fails, what's said of the results is true of the folder" with sce
     is_all_saved = saved_results() == wanted
     if result.stderr.contains("incomplete") { expect not is_all_saved }
     if result.exit_code == 0 or result.stderr.contains("are saved") { expect is_all_saved }
-    if not result.stderr.is_empty() { expect result.exit_code == 3 }
+    if not result.stderr.is_empty() {
+      is_unread = result.stderr.starts_with("pylons: in/")
+      expect result.exit_code == if is_unread { 1 } else { 3 }
+    }
+
     if result.exit_code == 0 { expect result.stdout == saved("ranking.txt") }
   })
 }
