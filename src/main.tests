@@ -450,3 +450,41 @@ test "a run whose last sync fails doesn't call its results incomplete, nor saved
     expect saved("ranking.txt").contains("Place")
   })
 }
+
+const no_woods = "wood,kind,height,outline\n"
+const two_homes = "home,east,north,eye\nFarm,100,400,\nLodge,800,350,4.5\n"
+const two_routes = """
+  route,pylon,east,north,height
+  North,N1,200,700,40
+  North,N2,700,700,40
+  South,S1,200,100,40
+  South,S2,700,100,40
+  """
+
+// Runs a survey on a low hill. Returns the ranking's rows without their padding, and then every
+// line that follows its closing words.
+fn on_the_hill(
+  woods: Str = no_woods,
+  homes: Str = two_homes,
+  pylons: Str = two_routes,
+) -> List<Text> {
+  header = "ncols 4\nnrows 3\nxllcorner 0\nyllcorner 0\ncellsize 250\n"
+  write_file("in/ground.asc", header + "10 12 14 12\n10 11 12 11\n9 10 10 9\n")
+  write_file("in/woods.csv", woods)
+  write_file("in/homes.csv", homes)
+  write_file("in/pylons.csv", pylons)
+  result = run_command("in out")
+  expect result == CommandResult { stdout: saved("ranking.txt") }
+  rows = result.stdout.cut_text("\n\n").0.lines()[2..].map(row => row.words().list().join(" "))
+  rest = result.stdout.cut_text("The least impact comes first.\n").1 else panic("it has no end")
+  rows + rest.lines().map(line => "{line}")
+}
+
+test "an upstairs window counts, though its heading has an invisible character" with scenarios {
+  with_tool(() => {
+    expect on_the_hill(
+      woods: no_woods + "Belt,evergreen,6,600 420; 900 420; 900 430; 600 430\n",
+      homes: "home,east,north,eye\u{200b},notes\nFarm,100,400,,\nLodge,800,350,4.5,thatched\n",
+    ) == ["1 North 2 357.478 2 2 4 4", "2 South 2 482.966 2 2 4 4"]
+  })
+}

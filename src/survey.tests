@@ -189,3 +189,10 @@ test "names that read the same are one name, for a route, a pylon or a home" (
   expect home_mistake("home,east,north\n{a},1,1\n{b},2,2").ends_with("is listed twice")
   expect home_mistake("home,east,north\n{a},1,1\n{other},2,2") == "none"
 }
+
+test "a heading is found wherever it has invisible characters" (unseen: [Unseen; 3]) {
+  (a, b, c) = (unseen[0].text, unseen[1].text, unseen[2].text)
+  text = "Ho{a}me,{b}east,north{c},{a}E{b}ye{c}\nLoft,3,4,4.5\n"
+  expect read_homes(text, plain(100.0), 1.6).map(home => home.observer)
+    == [Observer { spot: at(3.0, 4.0), eye_height: 4.5 }]
+}
