@@ -10,6 +10,7 @@ import ./input { Mistake }
 import ./maps
 import ./outlooks
 import ./reports
+import ./slips
 import ./survey { Survey }
 import ./views { Land }
 
@@ -95,7 +96,7 @@ fn save_results(given: Survey, folder: Path) {
   }
 
   lists = given.routes.map(route => outlooks.of_homes(given.land, given.homes, route.pylons))
-  ranking = reports.ranking_table(given, lists)
+  ranking = reports.ranking_table(given, lists) + reports.warnings_notice(slips.warnings(given))
   io.save("{folder}/counts.csv", reports.counts_sheet(given, lists))
   io.save("{folder}/sightings.csv", reports.sightings_sheet(given, lists))
   save_ranking(folder, ranking + reports.leftovers_notice(leftovers))

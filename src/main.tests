@@ -57,6 +57,10 @@ test "the ranking is printed, and saved with the lists that it comes from" with 
       Impact adds up how large every sighting looks, in summer and again in winter, as millimeters
       on a ruler held at arm's length. The least impact comes first.
 
+      Please check:
+        pylons.csv line 3: V2 is at the same spot as V1
+        pylons.csv line 4: Hill has few pylons (1 against 2)
+
       """
     expect run_command("in out") == CommandResult { stdout: ranking }
     expect saved("ranking.txt") == ranking
@@ -486,5 +490,68 @@ test "an upstairs window counts, though its heading has an invisible character" 
       woods: no_woods + "Belt,evergreen,6,600 420; 900 420; 900 430; 600 430\n",
       homes: "home,east,north,eye\u{200b},notes\nFarm,100,400,,\nLodge,800,350,4.5,thatched\n",
     ) == ["1 North 2 357.478 2 2 4 4", "2 South 2 482.966 2 2 4 4"]
+  })
+}
+
+test "a misspelled route still ranks, and is pointed out with any other short one" with scenarios {
+  with_tool(() => {
+    pylons = """
+      route,pylon,east,north,height
+      North,N1,200,700,40
+      North,N2,400,700,40
+      North,N3,600,700,40
+      North,N4,800,700,40
+      South,S1,200,100,40
+      Suoth,S2,400,100,40
+      South,S3,600,100,40
+      South,S4,800,100,40
+      Cable,C1,50,50,30
+      Cable,C2,950,50,30
+      """
+    expect on_the_hill(pylons: pylons) == [
+      "1 Suoth 1 218.480 2 2 2 2",
+      "2 Cable 2 296.708 2 2 4 4",
+      "3 South 3 723.638 2 2 6 6",
+      "4 North 4 836.134 2 2 8 8",
+      "",
+      "Please check:",
+      "  pylons.csv line 7: Suoth has few pylons (1 against 4)",
+      "  pylons.csv line 10: Cable has few pylons (2 against 4)",
+    ]
+  })
+}
+
+test "pylons of one route on the same spot all count, and are pointed out" with scenarios {
+  with_tool(() => {
+    pylons = """
+      route,pylon,east,north,height
+      North,N1,200,700,40
+      South,S1,200,700,40
+      North,N2,700,700,40
+      North,N1a,200,700,30
+      South,S2,700,100,40
+      North,N1b,200.0,700.0,40
+      South,S3,700,100.5,40
+      """
+    expect on_the_hill(pylons: pylons) == [
+      "1 South 3 732.054 2 2 6 6",
+      "2 North 4 822.668 2 2 8 8",
+      "",
+      "Please check:",
+      "  pylons.csv line 5: N1a is at the same spot as N1",
+      "  pylons.csv line 7: N1b is at the same spot as N1",
+    ]
+  })
+}
+
+test "a warning keeps to one line, and is saved before the list of old maps" with scenarios {
+  with_tool(() => {
+    write_file("out/old.svg", "")
+    write_file("in/pylons.csv", pylons_text.replace("Hill", "\"Hill\n\u{1b}Top\""))
+    printed = run_command("in out").stdout
+    expect printed.ends_with("\n  pylons.csv line 4: Hill��Top has few pylons (1 against 2)\n")
+    expect saved("ranking.txt")
+      == printed
+        + "\nThese maps are left from before, and aren't part of these results:\n  old.svg\n"
   })
 }

@@ -86,7 +86,7 @@ pub fn files(parish: Survey) -> List<(Text, Text)> {
 
   var pylons = "route,pylon,east,north,height\n"
   for route in parish.routes {
-    for Pylon { name, spot, height } in route.pylons {
+    for Pylon { name, spot, height, .. } in route.pylons {
       pylons.add("{route.name},{name},{spot.east},{spot.north},{F64(height) / 100.0}\n")
     }
   }

@@ -47,11 +47,18 @@ pub fn ranking_table(survey: Survey, routes: [List<Outlook>]) -> Text {
     """
 }
 
+// Returns an empty line, the heading and a line for each item, or nothing if there are no items.
+fn notice(heading: Str, items: [Text]) -> Text {
+  if items.is_empty() { return "" }
+  lines = items.map(item => "  {printf.replace_control_chars(item)}\n")
+  "\n{heading}\n{lines.join("")}"
+}
+
+pub fn warnings_notice(warnings: [Text]) -> Text { notice("Please check:", warnings) }
+
 // This follows the saved ranking, for those who are given the folder and never saw the run.
 pub fn leftovers_notice(file_names: [Text]) -> Text {
-  if file_names.is_empty() { return "" }
-  lines = file_names.map(name => "  {printf.replace_control_chars(name)}\n")
-  "\nThese maps are left from before, and aren't part of these results:\n{lines.join("")}"
+  notice("These maps are left from before, and aren't part of these results:", file_names)
 }
 
 fn counts_row(home: Home, route: Route, season: Season, list: [Sighting]) -> List<Text> {

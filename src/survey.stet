@@ -149,7 +149,7 @@ pub fn read_routes(text: Str, ground: Ground) -> List<Route> {
 
     height = (row.meters("height", :height) * 100.0).round().to_int(1, max_centimeters)
       else panic("the height's range was just checked")
-    route.pylons.push(Pylon { name, spot: row.spot(name, ground), height })
+    route.pylons.push(Pylon { name, spot: row.spot(name, ground), height, line: row.line })
   }
 
   if routes.is_empty() { fail Mistake { line: none, message: "there are no pylons" } }

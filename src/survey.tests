@@ -21,9 +21,12 @@ test "pylons are gathered into routes, however a route's name is capitalized" {
   expect read_routes(text, plain(100.0)) == [
     Route {
       name: "Vale",
-      pylons: [pylon("1", 0.0, 0.0, 50), Pylon { name: "2", spot: at(9.0, 9.0), height: 4630 }],
+      pylons: [
+        Pylon { ..pylon("1", 0.0, 0.0, 50), line: 2 },
+        Pylon { name: "2", spot: at(9.0, 9.0), height: 4630, line: 4 },
+      ],
     },
-    Route { name: "Hill", pylons: [pylon("1", 5.0, 5.0, 40)] },
+    Route { name: "Hill", pylons: [Pylon { ..pylon("1", 5.0, 5.0, 40), line: 3 }] },
   ]
 }
 

@@ -12,7 +12,9 @@ pub table Season | title: Str {
 pub data Land { ground: Ground, woods: List<Wood>, see_through: F64 }
 
 pub type PylonHeight = Centimeters where it > 0
-pub data Pylon { name: Text, spot: Spot, height: PylonHeight }
+
+// `line` is its line in pylons.csv.
+pub data Pylon { name: Text, spot: Spot, height: PylonHeight, line: Int = 0 }
 
 // How much of a pylon shows, measured down from its top.
 pub data View { summer: Centimeters, winter: Centimeters }
