@@ -28,6 +28,8 @@ None.
 - A survey with a likely slip still runs, and gets a warning under the ranking.
 - Warnings are ordered by file (woods, homes, pylons), then by line, then as README.md lists them.
   In ranking.txt they come before any list of old maps.
+- An outline that passes through itself exactly at a corner gets no warning, since its sides only
+  touch there. A corner within a micrometer of a side is taken to be on it.
 - A line break, a direction mark or another control character in a warning's name is shown as �, so
   that each warning keeps to one line.
 - If only the printing fails, the program says that the results are saved, and why the ranking

@@ -555,3 +555,23 @@ test "a warning keeps to one line, and is saved before the list of old maps" wit
         + "\nThese maps are left from before, and aren't part of these results:\n  old.svg\n"
   })
 }
+
+test "outlines that cross themselves or stray far off the grid are pointed out" with scenarios {
+  with_tool(() => {
+    woods = """
+      wood,kind,height,outline
+      Bow,deciduous,15,310 520; 490 630; 490 520; 310 630
+      Just Within,evergreen,10,900 500; 11000 500; 900 600
+      Stray,evergreen,10,300 200; 400 260; 400 -10001; 300 260
+      """
+    expect on_the_hill(woods) == [
+      "1 North 2 338.663 2 2 4 4",
+      "2 South 2 421.376 2 2 4 4",
+      "",
+      "Please check:",
+      "  woods.csv line 2: the outline of Bow crosses itself",
+      "  woods.csv line 4: the outline of Stray crosses itself",
+      "  woods.csv line 4: Stray has a corner far off the grid",
+    ]
+  })
+}

@@ -1,9 +1,73 @@
 // Finds entries that are allowed, but are probably slips. It only reads the survey and returns
 // words, so a warning can't change a result.
-import ./ground { Spot }
+import ./ground { Ground, Spot }
 import ./survey { Route, Survey }
+import ./woods { Outline, Wood, hair }
 
 data Warning { line: Int, message: Text }
+
+// A side of an outline, from its western end to its eastern one.
+data Side { from: Spot, to: Spot }
+
+// Whether the ends of `other` are on opposite sides of this one's line. An end that's within a hair
+// of it only touches, since a corner that's typed on a slanting side is seldom exactly there.
+fn Side.splits(self, other: Side) -> Bool {
+  (east, north) = (@to.east - @from.east, @to.north - @from.north)
+  a = (other.from.north - @from.north) * east - (other.from.east - @from.east) * north
+  b = (other.to.north - @from.north) * east - (other.to.east - @from.east) * north
+  margin = hair * @from.distance_to(@to)
+  min(a, b) < -margin and max(a, b) > margin
+}
+
+// The sides are sorted from the west, so each is only tried against those that start before it
+// ends.
+fn crosses_itself(outline: Outline) -> Bool {
+  var sides = List<Side>(), previous = outline[outline.size - 1]
+  for corner in outline {
+    sides.push(
+      if previous.east <= corner.east {
+        Side { from: previous, to: corner }
+      } else {
+        Side { from: corner, to: previous }
+      }
+    )
+    previous = corner
+  }
+
+  sides.sort_by(side => side.from.east)
+  for index, side in sides {
+    for other in sides[index + 1..] {
+      if other.from.east >= side.to.east { break }
+      if side.splits(other) and other.splits(side) { return true }
+    }
+  }
+
+  false
+}
+
+fn is_far_off(corner: Spot, ground: Ground) -> Bool {
+  (low, high) = (ground.southwest, ground.northeast())
+  beyond = max(
+    max(low.east - corner.east, corner.east - high.east),
+    max(low.north - corner.north, corner.north - high.north),
+  )
+  beyond > 10_000.0 + hair
+}
+
+fn of_woods(planted: [Wood], ground: Ground) -> List<Warning> {
+  var found = List<Warning>()
+  for wood in planted {
+    if crosses_itself(wood.outline) {
+      found.push(Warning { line: wood.line, message: "the outline of {wood.name} crosses itself" })
+    }
+
+    if wood.outline.any(corner => is_far_off(corner, ground)) {
+      found.push(Warning { line: wood.line, message: "{wood.name} has a corner far off the grid" })
+    }
+  }
+
+  found
+}
 
 // Adding 0 turns -0 into 0, which is the same place but has other bits.
 fn spot_key(spot: Spot) -> (u64, u64) { ((spot.east + 0.0).bits(), (spot.north + 0.0).bits()) }
@@ -37,4 +101,7 @@ fn in_file(name: Str, found: [Warning]) -> List<Text> {
   found.map(warning => "{name} line {warning.line}: {warning.message}")
 }
 
-pub fn warnings(survey: Survey) -> List<Text> { in_file("pylons.csv", of_routes(survey.routes)) }
+pub fn warnings(survey: Survey) -> List<Text> {
+  in_file("woods.csv", of_woods(survey.land.woods, survey.land.ground))
+    + in_file("pylons.csv", of_routes(survey.routes))
+}

@@ -1,10 +1,11 @@
-import ./samples { land, plain }
+import ./samples { Place, at, land, plain }
 
-// Reads the sheets' rows as a survey of a plain that's 100 m each way, and returns its warnings.
-fn check(pylons: Str = "A,1,0,0,50") -> List<Text> {
-  ground = plain(100.0)
-  routes = survey.read_routes("route,pylon,east,north,height\n{pylons}", ground)
-  warnings(Survey { land: land(ground), homes: [], routes, eye_height: 1.6 })
+// Reads the sheets' rows as a survey, and returns its warnings.
+fn check(planted: Str = "", pylons: Str? = none, ground: Ground = plain(100.0)) -> List<Text> {
+  trees = survey.read_woods("wood,kind,height,outline\n{planted}", ground)
+  rows = pylons else "A,1,{ground.southwest.east},{ground.southwest.north},50"
+  routes = survey.read_routes("route,pylon,east,north,height\n{rows}", ground)
+  warnings(Survey { land: land(ground, trees), homes: [], routes, eye_height: 1.6 })
 }
 
 test "a pylon's warning has its line in the file, and its route's name as it was first typed" {
@@ -26,17 +27,81 @@ test "each row of pylons.csv gets just the warnings that are due to it" (
   sizes = List.filled_by(3, route => rows.count(row => row.route == route))
   most = max(sizes[0], max(sizes[1], sizes[2]))
   var text = "", expected = List<Text>()
-  for at, row in rows {
-    text.add("R{row.route},P{at},{row.east},{row.north},{at % 3 + 1}\n")
+  for index, row in rows {
+    text.add("R{row.route},P{index},{row.east},{row.north},{index % 3 + 1}\n")
     size = sizes[row.route]
-    if rows.find_where(other => other.route == row.route) == at and size <= most / 2 {
-      expected.push("pylons.csv line {at + 2}: R{row.route} has few pylons ({size} against {most})")
+    if rows.find_where(other => other.route == row.route) == index and size <= most / 2 {
+      expected.push(
+        "pylons.csv line {index + 2}: R{row.route} has few pylons ({size} against {most})"
+      )
     }
 
-    if rows[..at].find(row) is some(earlier) {
-      expected.push("pylons.csv line {at + 2}: P{at} is at the same spot as P{earlier}")
+    if rows[..index].find(row) is some(earlier) {
+      expected.push("pylons.csv line {index + 2}: P{index} is at the same spot as P{earlier}")
     }
   }
 
   expect check(pylons: text) == expected
+}
+
+fn crosses(outline: Str) -> Bool { not check(planted: "W,evergreen,9,{outline}").is_empty() }
+
+test crosses {
+  "0 0; 9 9; 9 0; 0 9"                               => true
+  "0 0; 9 0; 0 9; 9 9"                               => true  // The side that closes it crosses.
+  "0 0; 9 0; 9 9; 9 9; 0 9; 0 0"                     => false
+  "0 0; 9 0; 9 9; 4 0; 0 9"                          => false  // A corner touches a side.
+  "0 0; 9 0; 9 9; 4 -0.001; 0 9"                     => true
+  "0 0; 9 0; 9 9; 0 9; 0 0; 3 3; 3 6; 6 6; 6 3; 3 3" => false  // It goes in to a clearing and back.
+}
+
+// This grid is 100 m each way. It's far from the origin, and binary fractions can't hold its edges.
+fn far_ground() -> Ground {
+  Ground { ..plain(100.0), southwest: at(524_200.3, 4_194_300.1) }
+}
+
+// Whether two sides meet at one point that's strictly between the ends of each, in whole numbers.
+fn meet_between_ends(a: Place, b: Place, c: Place, d: Place) -> Bool {
+  (x1, y1) = (Int(b.east) - a.east, Int(b.north) - a.north)
+  (x2, y2) = (Int(d.east) - c.east, Int(d.north) - c.north)
+  (x, y) = (Int(c.east) - a.east, Int(c.north) - a.north)
+  whole = x1 * y2 - y1 * x2
+  [x * y2 - y * x2, x * y1 - y * x1].all(part => 0 < part * whole.sign() < whole.abs())
+}
+
+test "an outline is said to cross itself just when two sides do, wherever it is" (
+  drawn: [Place; 6],
+  step: Digit,
+) {
+  // On a coarse lattice, many sides touch or run along each other.
+  size = 4 + 8 * step
+  corners = drawn.map(place => Place { east: place.east % size, north: place.north % size })
+  spots = corners.map(corner => {
+    at(524_200.4 + F64(corner.east) * 4.3, 4_194_300.7 + F64(corner.north) * 0.3)
+  })
+
+  var expected = false
+  for i in 0..6 {
+    for j in 0..i {
+      if meet_between_ends(corners[i], corners[(i + 1) % 6], corners[j], corners[j + 1]) {
+        expected = true
+      }
+    }
+  }
+
+  expect crosses_itself(spots) == expected
+}
+
+test "a corner is far off once it's more than 10,000 m past any edge" {
+  (within, beyond) = each(
+    ("514200.3 4194350", "514200.299 4194350"),
+    ("534300.3 4194350", "534300.301 4194350"),
+    ("524250 4184300.1", "524250 4184300.099"),
+    ("524250 4204400.1", "524250 4204400.101"),
+    ("534300.3 4184300.1", "534300.301 4184300.099"),
+  )
+  row = " Elm ,deciduous,9,524210 4194310; 524290 4194390"
+  expect check(planted: "{row}; {within}", ground: far_ground()).is_empty()
+  expect check(planted: "{row}; {beyond}; {beyond}", ground: far_ground())
+    == ["woods.csv line 2: Elm has a corner far off the grid"]
 }

@@ -108,7 +108,7 @@ pub fn read_woods(text: Str, ground: Ground) -> List<Wood> {
       else fail row.mistake("kind must be deciduous or evergreen")
     outline = row.outline()
     if is_beside(outline, ground) { fail row.off_the_ground(name, ground) }
-    wood = Wood(kind, row.meters("height", :height), outline)
+    wood = Wood(kind, row.meters("height", :height), outline, name, row.line)
     if not wood.has_trees() {
       fail row.mistake(
         "the outline has no ground inside it. Go around the trees once, even for a hedge"

@@ -5,13 +5,16 @@ import ./sight_line { Centimeters, SightLine, Span }
 
 // Less than this many meters is only an error of rounding. Without it, a home that's exactly on an
 // outline could have a sliver of the wood in front of its eyes when it looks the other way.
-const hair = 1e-6
+pub const hair = 1e-6
 
 pub type Kind = deciduous | evergreen
 pub type Outline = List<Spot> where it.size >= 3
 
-// The circle around the outline lets most sight lines pass the wood by with one test.
+// The circle around the outline lets most sight lines pass the wood by with one test. `line` is
+// the wood's line in woods.csv.
 pub type Wood {
+  pub readonly name: Text,
+  pub readonly line: Int,
   pub readonly kind: Kind,
   pub readonly height: F64,
   pub readonly outline: Outline,
@@ -19,7 +22,13 @@ pub type Wood {
   radius: F64,
 }
 
-pub fn Wood.new(kind: Kind, height: F64, take outline: Outline) -> Wood {
+pub fn Wood.new(
+  kind: Kind,
+  height: F64,
+  take outline: Outline,
+  name: Str = "",
+  line: Int = 0,
+) -> Wood {
   center = Spot {
     east: outline.sum(corner => corner.east) / F64(outline.size),
     north: outline.sum(corner => corner.north) / F64(outline.size),
@@ -27,7 +36,7 @@ pub fn Wood.new(kind: Kind, height: F64, take outline: Outline) -> Wood {
 
   var radius = 0.0
   for corner in outline { radius = max(radius, center.distance_to(corner)) }
-  Wood { kind, height, outline, center, radius: radius + hair }
+  Wood { name, line, kind, height, outline, center, radius: radius + hair }
 }
 
 // Returns how far along the line a spot is, and how far to its left.
