@@ -575,3 +575,21 @@ test "outlines that cross themselves or stray far off the grid are pointed out" 
     ]
   })
 }
+
+test "a home inside a wood is pointed out, but not one in a clearing" with scenarios {
+  with_tool(() => {
+    woods = """
+      wood,kind,height,outline
+      Ring Wood,deciduous,15,700 250; 900 250; 900 450; 700 450; 700 250; 760 310; 760 390; 840 390; 840 310; 760 310
+      Scrub,deciduous,1,50 350; 150 350; 150 450; 50 450
+      Firs,evergreen,12,80 380; 200 380; 200 420; 80 420
+      """
+    expect on_the_hill(woods) == [
+      "1 North 2 0.000 0 0 0 0",
+      "2 South 2 12.053 0 1 0 1",
+      "",
+      "Please check:",
+      "  homes.csv line 2: Farm is inside Scrub",
+    ]
+  })
+}

@@ -1,7 +1,7 @@
 // Finds entries that are allowed, but are probably slips. It only reads the survey and returns
 // words, so a warning can't change a result.
 import ./ground { Ground, Spot }
-import ./survey { Route, Survey }
+import ./survey { Home, Route, Survey }
 import ./woods { Outline, Wood, hair }
 
 data Warning { line: Int, message: Text }
@@ -69,6 +69,13 @@ fn of_woods(planted: [Wood], ground: Ground) -> List<Warning> {
   found
 }
 
+fn of_homes(homes: [Home], planted: [Wood]) -> List<Warning> {
+  homes.filter_map(home => {
+    wood = try planted.first_where(one => one.covers(home.observer.spot))
+    Warning { line: home.line, message: "{home.name} is inside {wood.name}" }
+  })
+}
+
 // Adding 0 turns -0 into 0, which is the same place but has other bits.
 fn spot_key(spot: Spot) -> (u64, u64) { ((spot.east + 0.0).bits(), (spot.north + 0.0).bits()) }
 
@@ -103,5 +110,6 @@ fn in_file(name: Str, found: [Warning]) -> List<Text> {
 
 pub fn warnings(survey: Survey) -> List<Text> {
   in_file("woods.csv", of_woods(survey.land.woods, survey.land.ground))
+    + in_file("homes.csv", of_homes(survey.homes, survey.land.woods))
     + in_file("pylons.csv", of_routes(survey.routes))
 }

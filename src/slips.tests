@@ -1,11 +1,21 @@
-import ./samples { Place, at, land, plain }
+import ./samples { Copse, Place, at, land, plain }
 
 // Reads the sheets' rows as a survey, and returns its warnings.
-fn check(planted: Str = "", pylons: Str? = none, ground: Ground = plain(100.0)) -> List<Text> {
+fn check(
+  planted: Str = "",
+  homes: Str = "home,east,north",
+  pylons: Str? = none,
+  ground: Ground = plain(100.0),
+) -> List<Text> {
   trees = survey.read_woods("wood,kind,height,outline\n{planted}", ground)
   rows = pylons else "A,1,{ground.southwest.east},{ground.southwest.north},50"
   routes = survey.read_routes("route,pylon,east,north,height\n{rows}", ground)
-  warnings(Survey { land: land(ground, trees), homes: [], routes, eye_height: 1.6 })
+  warnings(Survey {
+    land: land(ground, trees),
+    homes: survey.read_homes(homes, ground, 1.6),
+    routes,
+    eye_height: 1.6,
+  })
 }
 
 test "a pylon's warning has its line in the file, and its route's name as it was first typed" {
@@ -104,4 +114,51 @@ test "a corner is far off once it's more than 10,000 m past any edge" {
   expect check(planted: "{row}; {within}", ground: far_ground()).is_empty()
   expect check(planted: "{row}; {beyond}; {beyond}", ground: far_ground())
     == ["woods.csv line 2: Elm has a corner far off the grid"]
+}
+
+// Counts the sides that are due north of a spot, where the program looks east.
+fn is_within(outline: [Spot], spot: Spot) -> Bool {
+  var sides = 0
+  for index, a in outline {
+    b = outline[(index + 1) % outline.size]
+    if (a.east < spot.east) == (b.east < spot.east) { continue }
+    north = a.north + (b.north - a.north) * (spot.east - a.east) / (b.east - a.east)
+    if north > spot.north { sides += 1 }
+  }
+
+  sides % 2 == 1
+}
+
+test "a home is said to be in the first wood that covers it, of any shape, kind or height" (
+  copses: [Copse; 3],
+  places: [Place; 4],
+) {
+  planted = List.filled_by(3, index => {
+    wood = copses[index].wood()
+    Wood(wood.kind, wood.height, wood.outline, "W{index}")
+  })
+
+  var homes = List<Home>(), expected = List<Warning>()
+  for line, place in places {
+    // It's moved east off any outline, where it may go either way, but is often level with a
+    // corner.
+    spot = at(place.spot().east + 0.0137, place.spot().north)
+    if planted.any(wood => is_on_level_side(wood.outline, spot)) { continue }
+    homes.push(Home { name: "H", observer: samples.standing_at(spot.east, spot.north), line })
+    if planted.find_where(wood => is_within(wood.outline, spot)) is some(first) {
+      expected.push(Warning { line, message: "H is inside W{first}" })
+    }
+  }
+
+  expect of_homes(homes, planted) == expected
+}
+
+fn is_on_level_side(outline: [Spot], spot: Spot) -> Bool {
+  for index, a in outline {
+    b = outline[(index + 1) % outline.size]
+    is_between = (a.east < spot.east) != (b.east < spot.east)
+    if is_between and a.north == spot.north and b.north == spot.north { return true }
+  }
+
+  false
 }

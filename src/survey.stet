@@ -7,7 +7,8 @@ import ./sight_line { Observer, max_centimeters }
 import ./views { Land, Pylon }
 import ./woods { Kind, Outline, Wood }
 
-pub data Home { name: Text, observer: Observer }
+// `line` is its line in homes.csv.
+pub data Home { name: Text, observer: Observer, line: Int = 0 }
 pub data Route { name: Text, pylons: List<Pylon> }
 
 // `eye_height` is for the maps. A home may have its own.
@@ -126,7 +127,8 @@ pub fn read_homes(text: Str, ground: Ground, usual_eye_height: F64) -> List<Home
     name = row.text("home")
     if not names.add(name_key(name)) { fail row.mistake("{name} is listed twice") }
     eye_height = if row.is_blank("eye") { usual_eye_height } else { row.meters("eye", :height) }
-    homes.push(Home { name, observer: Observer { spot: row.spot(name, ground), eye_height } })
+    observer = Observer { spot: row.spot(name, ground), eye_height }
+    homes.push(Home { name, observer, line: row.line })
   }
 
   homes

@@ -11,8 +11,12 @@ test "woods are read with their kinds and outlines" {
 test "homes are read as a spreadsheet saves them, with or without their own eye heights" {
   text = "\u{feff}North, Home ,East,Notes,Eye\r\n2,\"1, Mill Lane\",1,let,\r\n,,,,\r\n4,Loft, 3 ,,4.5\r\n"
   expect read_homes(text, plain(100.0), 1.6) == [
-    Home { name: "1, Mill Lane", observer: Observer { spot: at(1.0, 2.0), eye_height: 1.6 } },
-    Home { name: "Loft", observer: Observer { spot: at(3.0, 4.0), eye_height: 4.5 } },
+    Home {
+      name: "1, Mill Lane",
+      observer: Observer { spot: at(1.0, 2.0), eye_height: 1.6 },
+      line: 2,
+    },
+    Home { name: "Loft", observer: Observer { spot: at(3.0, 4.0), eye_height: 4.5 }, line: 4 },
   ]
 }
 

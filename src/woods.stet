@@ -83,6 +83,12 @@ fn due_east(from: Spot) -> SightLine {
   }
 }
 
+// Whether a spot is among the trees, and not outside them or in a clearing.
+pub fn Wood.covers(self, spot: Spot) -> Bool {
+  line = due_east(spot)
+  @is_near(line) and @crossings(line).count(distance => distance > 0.0) % 2 == 1
+}
+
 // Whether the outline is anywhere a millimeter wide. Its area wouldn't tell, since the halves of a
 // figure of eight cancel out. So this looks east between every two corners, at two places in case
 // the sides cross at one.
