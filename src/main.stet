@@ -51,10 +51,11 @@ fn read_survey(options: Options) -> Survey {
   folder = options.survey.path()
   ground = read_file(folder, "ground.asc", text => ground_file.read(text))
   woods = read_file(folder, "woods.csv", text => survey.read_woods(text, ground))
-  homes = read_file(folder, "homes.csv", text => survey.read_homes(text, ground, options.eye))
+  (homes, doubtful_headings) =
+    read_file(folder, "homes.csv", text => survey.read_homes(text, ground, options.eye))
   routes = read_file(folder, "pylons.csv", text => survey.read_routes(text, ground))
   land = Land { ground, woods, see_through: options.see_through }
-  Survey { land, homes, routes, eye_height: options.eye }
+  Survey { land, homes, routes, eye_height: options.eye, doubtful_headings }
 }
 
 // Returns the names of the folder's other maps. One that's left from before a route was renamed,

@@ -593,3 +593,38 @@ test "a home inside a wood is pointed out, but not one in a clearing" with scena
     ]
   })
 }
+
+test "with no eye column, the unknown columns of homes.csv are pointed out" with scenarios {
+  with_tool(() => {
+    homes = "home,Eye height ,east,north,,notes\nFarm,,100,400,,\nLodge,4.5,800,350,,thatched\n"
+    expect on_the_hill(homes: homes) == [
+      "1 North 2 426.428 2 2 4 4",
+      "2 South 2 482.966 2 2 4 4",
+      "",
+      "Please check:",
+      `  homes.csv line 1: the column "Eye height" is ignored`,
+      `  homes.csv line 1: the column "notes" is ignored`,
+    ]
+  })
+}
+
+test "warnings come by file, and then by line" with scenarios {
+  with_tool(() => {
+    expect on_the_hill(
+      no_woods + "Bow,evergreen,15,750 300; 950 400; 950 300; 750 400\n",
+      "home,east,north,floor\n,,,\nFarm,100,400,1\nLodge,800,350,2\n",
+      "route,pylon,east,north,height\nSpur,X1,500,400,20\nNorth,N1,200,700,40\nNorth,N2,200,700,40\n",
+    )
+      == [
+        "1 Spur 1 61.000 1 1 1 1",
+        "2 North 2 308.640 1 1 2 2",
+        "",
+        "Please check:",
+        "  woods.csv line 2: the outline of Bow crosses itself",
+        `  homes.csv line 1: the column "floor" is ignored`,
+        "  homes.csv line 4: Lodge is inside Bow",
+        "  pylons.csv line 2: Spur has few pylons (1 against 2)",
+        "  pylons.csv line 4: N2 is at the same spot as N1",
+      ]
+  })
+}

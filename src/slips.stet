@@ -69,6 +69,10 @@ fn of_woods(planted: [Wood], ground: Ground) -> List<Warning> {
   found
 }
 
+fn of_headings(doubtful: [Text]) -> List<Warning> {
+  doubtful.map(heading => Warning { line: 1, message: "the column \"{heading}\" is ignored" })
+}
+
 fn of_homes(homes: [Home], planted: [Wood]) -> List<Warning> {
   homes.filter_map(home => {
     wood = try planted.first_where(one => one.covers(home.observer.spot))
@@ -110,6 +114,7 @@ fn in_file(name: Str, found: [Warning]) -> List<Text> {
 
 pub fn warnings(survey: Survey) -> List<Text> {
   in_file("woods.csv", of_woods(survey.land.woods, survey.land.ground))
+    + in_file("homes.csv", of_headings(survey.doubtful_headings))
     + in_file("homes.csv", of_homes(survey.homes, survey.land.woods))
     + in_file("pylons.csv", of_routes(survey.routes))
 }

@@ -8,11 +8,13 @@ fn check(
   ground: Ground = plain(100.0),
 ) -> List<Text> {
   trees = survey.read_woods("wood,kind,height,outline\n{planted}", ground)
+  (listed, doubtful_headings) = survey.read_homes(homes, ground, 1.6)
   rows = pylons else "A,1,{ground.southwest.east},{ground.southwest.north},50"
   routes = survey.read_routes("route,pylon,east,north,height\n{rows}", ground)
   warnings(Survey {
     land: land(ground, trees),
-    homes: survey.read_homes(homes, ground, 1.6),
+    homes: listed,
+    doubtful_headings,
     routes,
     eye_height: 1.6,
   })
@@ -161,4 +163,13 @@ fn is_on_level_side(outline: [Spot], spot: Spot) -> Bool {
   }
 
   false
+}
+
+test "unknown headings are pointed out even with no homes, unless they're blank or there's an eye" {
+  headings = "\u{feff}Zone, NORTH ,\u{200b}, ,Home,\u{a0}Eye  (m) ,ea\u{ad}st"
+  expect check(homes: headings) == [
+    `homes.csv line 1: the column "Zone" is ignored`,
+    `homes.csv line 1: the column "Eye  (m)" is ignored`,
+  ]
+  expect check(homes: "{headings},{each("eye", " EYE ", "e\u{200b}ye")}").is_empty()
 }

@@ -12,9 +12,18 @@ pub data Home { name: Text, observer: Observer, line: Int = 0 }
 pub data Route { name: Text, pylons: List<Pylon> }
 
 // `eye_height` is for the maps. A home may have its own.
-pub data Survey { land: Land, homes: List<Home>, routes: List<Route>, eye_height: F64 }
+pub data Survey {
+  land: Land,
+  homes: List<Home>,
+  routes: List<Route>,
+  eye_height: F64,
+  doubtful_headings: List<Text> = [],  // those in homes.csv that may have been meant as "eye"
+}
 
 data Row { line: Int, cells: Map<Text, Text> }
+
+// `headings` has each one that isn't blank, as it was typed, under its key and from the left.
+data Rows { headings: Map<Text, Text>, filled: List<Row> }
 
 // Names that read the same have the same key, whatever their case and spacing, and whatever
 // invisible characters were pasted in with them.
@@ -28,9 +37,10 @@ fn name_key(name: Str) -> Text {
 }
 
 // Columns are found by their headings, so the clerk may order them freely and add others.
-fn rows(text: Str, headings: [Str]) -> List<Row> {
+fn rows(text: Str, headings: [Str]) -> Rows {
   {
     var reader = csv.named_reader(text, ','), found = List<Row>()
+    typed = copy reader.names
     reader.rename_columns(heading => name_key(heading))
     if headings.first_where(heading => not reader.names.any(name => name == heading))
         is some(missing) {
@@ -47,7 +57,12 @@ fn rows(text: Str, headings: [Str]) -> List<Row> {
       }
     }
 
-    found
+    var named = Map<Text, Text>()
+    for index, key in reader.names {
+      if not key.is_empty() { named[key] = unicode.trim(typed[index]) }
+    }
+
+    Rows { headings: named, filled: found }
   } catch csv.ParseError(e) {
     fail Mistake { line: e.line, message: "{e.kind.message()}" }
   }
@@ -103,7 +118,7 @@ fn is_beside(outline: [Spot], ground: Ground) -> Bool {
 }
 
 pub fn read_woods(text: Str, ground: Ground) -> List<Wood> {
-  rows(text, ["wood", "kind", "height", "outline"]).map(row => {
+  rows(text, ["wood", "kind", "height", "outline"]).filled.map(row => {
     name = row.text("wood")
     kind = Kind.from_name(row.text("kind").lower_ascii())
       else fail row.mistake("kind must be deciduous or evergreen")
@@ -120,10 +135,13 @@ pub fn read_woods(text: Str, ground: Ground) -> List<Wood> {
   })
 }
 
-// `usual_eye_height` is for a home that doesn't give its own.
-pub fn read_homes(text: Str, ground: Ground, usual_eye_height: F64) -> List<Home> {
+// `usual_eye_height` is for a home that doesn't give its own. If there's no column for that, this
+// also returns the unknown headings.
+pub fn read_homes(text: Str, ground: Ground, usual_eye_height: F64) -> (List<Home>, List<Text>) {
+  needed = ["home", "east", "north"]
+  sheet = rows(text, needed)
   var homes = List<Home>(), names = Set<Text>()
-  for row in rows(text, ["home", "east", "north"]) {
+  for row in sheet.filled {
     name = row.text("home")
     if not names.add(name_key(name)) { fail row.mistake("{name} is listed twice") }
     eye_height = if row.is_blank("eye") { usual_eye_height } else { row.meters("eye", :height) }
@@ -131,13 +149,20 @@ pub fn read_homes(text: Str, ground: Ground, usual_eye_height: F64) -> List<Home
     homes.push(Home { name, observer, line: row.line })
   }
 
-  homes
+  var doubtful = List<Text>()
+  if not sheet.headings.has("eye") {
+    for key, heading in sheet.headings {
+      if not needed.has(key) { doubtful.push(heading) }
+    }
+  }
+
+  (homes, doubtful)
 }
 
 // The routes come in the order in which they're first named.
 pub fn read_routes(text: Str, ground: Ground) -> List<Route> {
   var routes = Map<Text, Route>(), names = Set<(Text, Text)>()
-  for row in rows(text, ["route", "pylon", "east", "north", "height"]) {
+  for row in rows(text, ["route", "pylon", "east", "north", "height"]).filled {
     route_name = row.text("route")
     key = name_key(route_name)
     edit route = routes.get_or_insert(key, Route { name: route_name, pylons: [] })

@@ -10,7 +10,7 @@ test "woods are read with their kinds and outlines" {
 
 test "homes are read as a spreadsheet saves them, with or without their own eye heights" {
   text = "\u{feff}North, Home ,East,Notes,Eye\r\n2,\"1, Mill Lane\",1,let,\r\n,,,,\r\n4,Loft, 3 ,,4.5\r\n"
-  expect read_homes(text, plain(100.0), 1.6) == [
+  expect read_homes(text, plain(100.0), 1.6).0 == [
     Home {
       name: "1, Mill Lane",
       observer: Observer { spot: at(1.0, 2.0), eye_height: 1.6 },
@@ -200,6 +200,6 @@ test "names that read the same are one name, for a route, a pylon or a home" (
 test "a heading is found wherever it has invisible characters" (unseen: [Unseen; 3]) {
   (a, b, c) = (unseen[0].text, unseen[1].text, unseen[2].text)
   text = "Ho{a}me,{b}east,north{c},{a}E{b}ye{c}\nLoft,3,4,4.5\n"
-  expect read_homes(text, plain(100.0), 1.6).map(home => home.observer)
+  expect read_homes(text, plain(100.0), 1.6).0.map(home => home.observer)
     == [Observer { spot: at(3.0, 4.0), eye_height: 4.5 }]
 }
