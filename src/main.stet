@@ -86,7 +86,8 @@ fn save_ranking(folder: Path, text: Str) {
 // The ranking is withdrawn first and saved last. So however a run ends, a folder that has a ranking
 // has the maps and lists that go with it, and the ranking names any other maps.
 fn save_results(given: Survey, folder: Path) {
-  claim if succeeds { io.save never failed }
+  // Success, and a failure only to print, both mean that every save worked.
+  claim if succeeds or fails Failure.not_printed(_) { io.save never failed }
 
   io.make_folders(folder)
   _lock = io.lock("{folder}/")
@@ -112,6 +113,17 @@ fn run(options: Options) {
 
   claim before reports.ranking_table(ranked, _) {
     any read_survey(asked) returned read { identical(asked, options) and identical(ranked, read) }
+  }
+
+  // A run only succeeds if its ranking was printed.
+  claim if succeeds { io.write_stdout returned _ }
+
+  // Printing comes last, so its failure is never taken for a failure to save.
+  claim if fails Failure.not_saved(_) { io.write_stdout never called }
+
+  // All that's printed has been saved already, with its warnings.
+  claim before io.write_stdout(printed) {
+    any io.save(_, contents) returned _ { contents.starts_with(printed) }
   }
 
   given = read_survey(options)

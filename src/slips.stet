@@ -113,6 +113,9 @@ fn in_file(name: Str, found: [Warning]) -> List<Text> {
 }
 
 pub fn warnings(survey: Survey) -> List<Text> {
+  // Looking for slips can't stop a run, which would change its exit code.
+  claim never panics
+
   in_file("woods.csv", of_woods(survey.land.woods, survey.land.ground))
     + in_file("homes.csv", of_headings(survey.doubtful_headings))
     + in_file("homes.csv", of_homes(survey.homes, survey.land.woods))
