@@ -21,3 +21,19 @@ code=0
 diff -r results unprinted
 echo "pylons: the results are saved, but the ranking couldn't be printed: standard output: the disk is full" |
   diff - message
+
+# The example gets no warnings, until a route is misspelled and a farm is put in a wood.
+[ "$(grep -c 'Please check' printed)" = 0 ]
+cp -R "$(dirname "$0")/../example" slipped
+sed 's/^Valley,V1,/Vally,V1,/' "$(dirname "$0")/../example/pylons.csv" > slipped/pylons.csv
+sed 's/^Beacon Farm,.*/Beacon Farm,415500,266250,/' "$(dirname "$0")/../example/homes.csv" > slipped/homes.csv
+"$PROGRAM" slipped warned > printed
+cmp printed warned/ranking.txt
+grep -q '^ *1  North  *16  *19.750 ' printed
+tail -n 4 printed > warnings
+diff - warnings <<'END'
+
+Please check:
+  homes.csv line 23: Beacon Farm is inside Beacon Plantation
+  pylons.csv line 18: Vally has few pylons (1 against 16)
+END
