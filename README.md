@@ -36,6 +36,23 @@ Save the sheets as "CSV UTF-8". Draw a wood's outline around its trees only, sin
 inside it has trees against its windows. A hedge needs an outline too, along both of its sides.
 Buildings and the wires aren't taken into account.
 
+## Warnings
+A survey with a likely slip still runs, and is taken as it's written. The ranking then ends with
+`Please check:`, and a line for each warning, which starts with its file and line.
+
+| File | Warning | When |
+|-|-|-|
+| woods.csv | the outline of WOOD crosses itself | Two of its sides cross, and don't just touch or run along each other |
+| woods.csv | WOOD has a corner far off the grid | A corner is more than 10,000 m past an edge of the grid |
+| homes.csv | the column "HEADING" is ignored | The heading is unknown, and there's no `eye` column |
+| homes.csv | HOME is inside WOOD | It names the first such wood, of any kind or height. A clearing isn't inside |
+| pylons.csv | ROUTE has few pylons (1 against 16) | It has at most half as many as the route with the most, as a misspelled route would |
+| pylons.csv | PYLON is at the same spot as OTHER | An earlier pylon of its route has the same east and north |
+
+A warning can fire on a survey that's right, such as one with a short route or a cottage among
+trees. The warnings also miss other slips, such as a wrong height, or a wrong position in an open
+field. So a ranking with none may still come from a faulty survey.
+
 ## What it saves
 | File in the second folder | Shows |
 |-|-|
@@ -44,10 +61,11 @@ Buildings and the wires aren't taken into account.
 | 1-north-vs-2-valley.svg | The difference between two routes, for every pair |
 | counts.csv | Each home's count and list of pylons, for each route and season |
 | sightings.csv | Each entry of those lists, with its distance, the meters that show, and its impact |
-| ranking.txt | The ranking, as it's printed, and the names of any maps in the folder that are left from before. If a run was cut short, it says so instead |
+| ranking.txt | The ranking and its warnings, as they're printed, and the names of any maps in the folder that are left from before. If a run was cut short, it says so instead |
 
 The maps open in any browser. The program exits with 1 for a faulty survey, with 2 for a wrong
 command line, and with 3 if the results couldn't all be saved, or the ranking couldn't be printed.
+Its message says which.
 
 On four cores, 10 km by 10 km in 50 m cells, with 90 pylons and 200 woods, takes 4 seconds. Cells
 half as wide take up to eight times as long: 750,000 cells and 48 pylons take 80 seconds and 260 MB.
@@ -75,6 +93,10 @@ Those are only tested.
   over, then the first never has more impact. Laying this out as a table is only tested.
 - Nothing is saved unless the whole survey was accepted, and the saving only succeeds if every save
   did. A file only changes by being saved. The exit codes are only tested.
+- All that's printed, warnings included, is the start of a file that has already been saved. A run
+  only succeeds if it printed, and only reports that just the printing failed if every save worked.
+  That the file is ranking.txt, and the words of each message, are only tested.
+- Looking for slips in a survey that has been read never stops the program with a panic.
 
 ## What's only tested
 - How much the hills, the earth's curve and the trees hide. That's compared with figures worked by
@@ -86,6 +108,11 @@ Those are only tested.
 - The maps' words, marks, contours and scale bars, and the ranking's numbers of homes and sightings.
 - That a ranking is never left beside maps or lists that another run saved under the same names,
   whether a run is cut short or two are started at once, and that it names any other maps.
+- Which warnings a survey gets, and their order. Crossed outlines, homes in woods and the warnings
+  about pylons are compared with plain versions on generated entries. The generated parishes above
+  are full of slips, which is how it's tested that a warning changes no figure, list or map.
+- That the results are never called incomplete when they're all saved, nor saved when they aren't,
+  with each write, sync and print failing in turn.
 - Reading the files, and refusing faulty ones.
 
 ## What's checked as it runs
