@@ -455,6 +455,19 @@ test "a run whose last sync fails doesn't call its results incomplete, nor saved
   })
 }
 
+test "a run that fails before its ranking is in place calls its results incomplete" with scenarios {
+  with_tool(() => {
+    scenarios.set_disk_fault(:error_after(21))
+    expect run_command("in out") == CommandResult {
+      exit_code: 3,
+      stderr: "pylons: the results are incomplete: out/ranking.txt: the system reported an error\n",
+    }
+
+    scenarios.set_disk_fault(:ok)
+    expect saved("ranking.txt") == unfinished_notice and saved_rows("counts.csv").size == 9
+  })
+}
+
 const no_woods = "wood,kind,height,outline\n"
 const two_homes = "home,east,north,eye\nFarm,100,400,\nLodge,800,350,4.5\n"
 const two_routes = """
