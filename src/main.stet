@@ -61,6 +61,8 @@ fn read_survey(options: Options) -> Survey {
 // Returns the names of the folder's other maps. One that's left from before a route was renamed,
 // renumbered or withdrawn could pass for a current one.
 fn save_maps(given: Survey, folder: Path) -> List<Text> {
+  claim if succeeds { io.save never failed }
+
   var drawn = Set<Text>()
   maps.draw_all(given, picture => {
     io.save("{folder}/{picture.file_name}", picture.svg)
