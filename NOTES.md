@@ -1,7 +1,9 @@
 # Notes
 
 ## Open questions
-None.
+- Should the maps of a route with no works state the year? Every map has to, yet none may change
+  when works.csv has no rows, and one route's works mustn't change another's maps. For now they do:
+  the first row of works.csv puts the year on every map, and changes nothing else on another route's.
 
 ## Rules that must always hold
 1. Making a pylon taller never shrinks the area that sees it.
@@ -19,6 +21,13 @@ None.
 10. The saved ranking has every warning that's printed.
 11. The program never says that results are incomplete when they are all saved, nor that they are
     saved when they aren't.
+12. One route's works never change another route's impact, lists or own maps.
+13. Felling never hides any of a pylon. Planting never shows anyone more of one, and nor does a
+    later year.
+14. Each year's figure in the table of years is the impact that a run for that year gives.
+15. The order of the rows of works.csv changes no figure.
+16. With no works.csv, or one with no rows, nothing that's printed or saved depends on the year, or
+    speaks of years or works.
 
 ## Other rules that a user would notice
 - Routes rank by summed apparent size, and not by the number of homes. So a route that towers over a
@@ -26,8 +35,8 @@ None.
 - One sees through 50 m of bare wood, unless told otherwise.
 - A centimeter of a pylon counts as seeing it, at any distance.
 - A survey with a likely slip still runs, and gets a warning under the ranking.
-- Warnings are ordered by file (woods, homes, pylons), then by line, then as README.md lists them.
-  In ranking.txt they come before any list of old maps.
+- Warnings are ordered by file (woods, homes, pylons, works), then by line, then as README.md lists
+  them. In ranking.txt they come before any list of old maps.
 - An outline that passes through itself exactly at a corner gets no warning, since its sides only
   touch there. A corner within a micrometer of a side is taken to be on it.
 - A line break, a direction mark or another control character in a warning's name is shown as �, so
@@ -54,6 +63,12 @@ None.
   number of spaces between words. Two homes can't share a name, nor two pylons of a route, and a
   pylon's can't have a semicolon, which separates the names in a list.
 - Columns may come in any order, and unknown ones are ignored, but no two may share a heading.
+- Works may share a name, as woods may. A felling needn't have any trees inside it.
+- A works.csv with no headings is refused, like any other sheet. So is a link to a missing file.
+- Ground that a work's outline goes around twice is left out of the work. Trees that a felling
+  misses by under a micrometer go with the rest.
+- A map's key only explains works if the map's route, or one of its two, has some.
+- A difference map shows ground as felled if either route fells it, and a label says which does.
 - A survey's file can't be a link to somewhere outside its folder.
 - Files are numbered by the order in which pylons.csv first names the routes, and not by rank.
 - A run replaces its own files one by one, and removes nothing. It points out any other SVG file in
