@@ -73,7 +73,7 @@ pub fn files(parish: Survey) -> List<(Text, Text)> {
 
   var planted = "wood,kind,height,outline\n"
   for wood in parish.land.woods {
-    outline = wood.outline.map(corner => "{corner.east} {corner.north}").join("; ")
+    outline = wood.plot.outline.map(corner => "{corner.east} {corner.north}").join("; ")
     planted.add("Copse,{wood.kind.name},{wood.height},{outline}\n")
   }
 

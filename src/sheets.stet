@@ -67,7 +67,7 @@ fn wood_shape(kind: Kind, points: Str) -> Html {
 // What every map has on top of its colors. It's defined once, and used by each of them.
 fn landmarks(survey: Survey, frame: Frame, contour_interval: F64) -> Html {
   contours = tracing.contours(survey.land.ground, contour_interval)
-  outlines = survey.land.woods.map(wood => wood_shape(wood.kind, frame.points(wood.outline)))
+  outlines = survey.land.woods.map(wood => wood_shape(wood.kind, frame.points(wood.plot.outline)))
   var homes = List<Html>()
   for home in survey.homes {
     spot = home.observer.spot

@@ -1,8 +1,9 @@
 // Finds entries that are allowed, but are probably slips. It only reads the survey and returns
 // words, so a warning can't change a result.
 import ./ground { Ground, Spot }
+import ./plots { Outline, hair }
 import ./survey { Home, Route, Survey }
-import ./woods { Outline, Wood, hair }
+import ./woods { Wood }
 
 data Warning { line: Int, message: Text }
 
@@ -57,11 +58,11 @@ fn is_far_off(corner: Spot, ground: Ground) -> Bool {
 fn of_woods(planted: [Wood], ground: Ground) -> List<Warning> {
   var found = List<Warning>()
   for wood in planted {
-    if crosses_itself(wood.outline) {
+    if crosses_itself(wood.plot.outline) {
       found.push(Warning { line: wood.line, message: "the outline of {wood.name} crosses itself" })
     }
 
-    if wood.outline.any(corner => is_far_off(corner, ground)) {
+    if wood.plot.outline.any(corner => is_far_off(corner, ground)) {
       found.push(Warning { line: wood.line, message: "{wood.name} has a corner far off the grid" })
     }
   }
@@ -75,7 +76,7 @@ fn of_headings(doubtful: [Text]) -> List<Warning> {
 
 fn of_homes(homes: [Home], planted: [Wood]) -> List<Warning> {
   homes.filter_map(home => {
-    wood = try planted.first_where(one => one.covers(home.observer.spot))
+    wood = try planted.first_where(one => one.plot.covers(home.observer.spot))
     Warning { line: home.line, message: "{home.name} is inside {wood.name}" }
   })
 }

@@ -137,7 +137,7 @@ test "a home is said to be in the first wood that covers it, of any shape, kind 
 ) {
   planted = List.filled_by(3, index => {
     wood = copses[index].wood()
-    Wood(wood.kind, wood.height, wood.outline, "W{index}")
+    Wood(wood.kind, wood.height, wood.plot.outline, "W{index}")
   })
 
   var homes = List<Home>(), expected = List<Warning>()
@@ -145,9 +145,9 @@ test "a home is said to be in the first wood that covers it, of any shape, kind 
     // It's moved east off any outline, where it may go either way, but is often level with a
     // corner.
     spot = at(place.spot().east + 0.0137, place.spot().north)
-    if planted.any(wood => is_on_level_side(wood.outline, spot)) { continue }
+    if planted.any(wood => is_on_level_side(wood.plot.outline, spot)) { continue }
     homes.push(Home { name: "H", observer: samples.standing_at(spot.east, spot.north), line })
-    if planted.find_where(wood => is_within(wood.outline, spot)) is some(first) {
+    if planted.find_where(wood => is_within(wood.plot.outline, spot)) is some(first) {
       expected.push(Warning { line, message: "H is inside W{first}" })
     }
   }

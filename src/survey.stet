@@ -3,9 +3,10 @@ import csv
 import unicode
 import ./ground { Ground, Spot }
 import ./input { Mistake, Quantity }
+import ./plots { Outline }
 import ./sight_line { Observer, max_centimeters }
 import ./views { Land, Pylon }
-import ./woods { Kind, Outline, Wood }
+import ./woods { Kind, Wood }
 
 // `line` is its line in homes.csv.
 pub data Home { name: Text, observer: Observer, line: Int = 0 }
@@ -125,7 +126,7 @@ pub fn read_woods(text: Str, ground: Ground) -> List<Wood> {
     outline = row.outline()
     if is_beside(outline, ground) { fail row.off_the_ground(name, ground) }
     wood = Wood(kind, row.meters("height", :height), outline, name, row.line)
-    if not wood.has_trees() {
+    if not wood.plot.has_ground() {
       fail row.mistake(
         "the outline has no ground inside it. Go around the trees once, even for a hedge"
       )

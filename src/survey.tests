@@ -4,7 +4,7 @@ test "woods are read with their kinds and outlines" {
   [wood] = read_woods("wood,kind,height,outline\nElm,Deciduous,18,-5 0; 90 0;0 40;\n", plain(100.0))
     else panic("expected one wood")
   expect (wood.kind, wood.height) == (Kind.deciduous, 18.0)
-  expect wood.outline == [at(-5.0, 0.0), at(90.0, 0.0), at(0.0, 40.0)]
+  expect wood.plot.outline == [at(-5.0, 0.0), at(90.0, 0.0), at(0.0, 40.0)]
   expect read_woods("wood,kind,height,outline\n", plain(100.0)).is_empty()
 }
 

@@ -1,26 +1,13 @@
 // What trees hide. A wood keeps its own outline and isn't fitted to the grid, so a belt that's much
 // narrower than a cell still counts. Its trees are solid from the ground to their tops.
-import ./ground { Ground, Spot }
+import ./ground { Ground }
+import ./plots { Outline, Plot, hair }
 import ./sight_line { Centimeters, SightLine, Span }
 
-// Less than this many meters is only an error of rounding. Without it, a home that's exactly on an
-// outline could have a sliver of the wood in front of its eyes when it looks the other way.
-pub const hair = 1e-6
-
 pub type Kind = deciduous | evergreen
-pub type Outline = List<Spot> where it.size >= 3
 
-// The circle around the outline lets most sight lines pass the wood by with one test. `line` is
-// the wood's line in woods.csv.
-pub type Wood {
-  pub readonly name: Text,
-  pub readonly line: Int,
-  pub readonly kind: Kind,
-  pub readonly height: F64,
-  pub readonly outline: Outline,
-  center: Spot,
-  radius: F64,
-}
+// `line` is the wood's line in its file.
+pub data Wood { name: Text, line: Int, kind: Kind, height: F64, plot: Plot }
 
 pub fn Wood.new(
   kind: Kind,
@@ -29,80 +16,7 @@ pub fn Wood.new(
   name: Str = "",
   line: Int = 0,
 ) -> Wood {
-  center = Spot {
-    east: outline.sum(corner => corner.east) / F64(outline.size),
-    north: outline.sum(corner => corner.north) / F64(outline.size),
-  }
-
-  var radius = 0.0
-  for corner in outline { radius = max(radius, center.distance_to(corner)) }
-  Wood { name, line, kind, height, outline, center, radius: radius + hair }
-}
-
-// Returns how far along the line a spot is, and how far to its left.
-fn offsets(line: SightLine, spot: Spot) -> (F64, F64) {
-  east = spot.east - line.from.east
-  north = spot.north - line.from.north
-  (
-    east * line.east_per_meter + north * line.north_per_meter,
-    north * line.east_per_meter - east * line.north_per_meter,
-  )
-}
-
-fn Wood.is_near(self, line: SightLine) -> Bool {
-  (along, left) = offsets(line, @center)
-  left.abs() <= @radius and -@radius <= along <= line.length + @radius
-}
-
-// Returns the distances at which the line, extended both ways, goes in and out of the wood by
-// turns.
-fn Wood.crossings(self, line: SightLine) -> List<F64> {
-  var distances = List<F64>(), previous = offsets(line, @outline[@outline.size - 1])
-  for corner in @outline {
-    (along, left) = offsets(line, corner)
-    if (left > 0.0) != (previous.1 > 0.0) {
-      distances.push(along + (previous.0 - along) * left / (left - previous.1))
-    }
-
-    previous = (along, left)
-  }
-
-  distances.sort_by(distance => distance)
-  distances
-}
-
-// Only the direction of this line means anything.
-fn due_east(from: Spot) -> SightLine {
-  SightLine {
-    from,
-    length: 0.0,
-    east_per_meter: 1.0,
-    north_per_meter: 0.0,
-    eye_level: 0.0,
-    foot_level: 0.0,
-  }
-}
-
-// Whether a spot is among the trees, and not outside them or in a clearing.
-pub fn Wood.covers(self, spot: Spot) -> Bool {
-  line = due_east(spot)
-  @is_near(line) and @crossings(line).count(distance => distance > 0.0) % 2 == 1
-}
-
-// Whether the outline is anywhere a millimeter wide. Its area wouldn't tell, since the halves of a
-// figure of eight cancel out. So this looks east between every two corners, at two places in case
-// the sides cross at one.
-pub fn Wood.has_trees(self) -> Bool {
-  norths = @outline.map(corner => corner.north).sorted_by(north => north)
-  for index in 1..norths.size {
-    gap = norths[index] - norths[index - 1]
-    for share in [0.3, 0.7] {
-      from = Spot { east: @center.east, north: norths[index - 1] + share * gap }
-      if @crossings(due_east(from)).chunks(2).any(pair => pair[1] - pair[0] > 0.001) { return true }
-    }
-  }
-
-  false
+  Wood { name, line, kind, height, plot: Plot(outline) }
 }
 
 // From `start` to `end` meters along a line, it's in one wood.
@@ -111,8 +25,8 @@ data Stretch { start: F64, end: F64, kind: Kind, height: F64 }
 fn stretches_along(line: SightLine, woods: [Wood]) -> List<Stretch> {
   var stretches = List<Stretch>()
   for wood in woods {
-    if not wood.is_near(line) { continue }
-    for pair in wood.crossings(line).chunks(2) {
+    if not wood.plot.is_near(line) { continue }
+    for pair in wood.plot.crossings(line).chunks(2) {
       (start, end) = (max(pair[0], hair), min(pair[1], line.length))
       if end - start > hair {
         stretches.push(Stretch { start, end, kind: wood.kind, height: wood.height })

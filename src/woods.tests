@@ -1,3 +1,4 @@
+import ./ground { Spot }
 import ./samples { Copse, Hills, Place, at, belt, hilly, plain, standing_at }
 import ./sight_line { Observer }
 
@@ -87,8 +88,8 @@ fn breaks(woods: [Wood], from: Spot, to: Spot) -> List<F64> {
   }
 
   for wood in woods {
-    for index, a in wood.outline {
-      b = wood.outline[(index + 1) % wood.outline.size]
+    for index, a in wood.plot.outline {
+      b = wood.plot.outline[(index + 1) % wood.plot.outline.size]
       (side_east, side_north) = (b.east - a.east, b.north - a.north)
       shares.push(
         ((a.east - from.east) * side_north - (a.north - from.north) * side_east)
@@ -115,7 +116,7 @@ fn treetops(ground: Ground, woods: [Wood], kind: Kind, from: Observer, to: Spot)
     meters = (end - start) * length
     if meters < 1e-9 { continue }  // Two sides lie along one another.
     middle = part_way(from.spot, to, (start + end) / 2.0)
-    here = woods.filter(wood => wood.kind == kind and is_inside(wood.outline, middle))
+    here = woods.filter(wood => wood.kind == kind and is_inside(wood.plot.outline, middle))
     wood = here.max_by(one => one.height) else continue
     steps = (meters * 100.0).ceil().to_int_clamped()
     for step in 0..=steps {

@@ -1,0 +1,89 @@
+// The ground inside an outline, and where a line goes in and out of it.
+import ./ground { Spot }
+import ./sight_line { SightLine }
+
+// Less than this many meters is only an error of rounding. Without it, a home that's exactly on an
+// outline could have a sliver of the wood in front of its eyes when it looks the other way.
+pub const hair = 1e-6
+
+pub type Outline = List<Spot> where it.size >= 3
+
+// The circle around the outline lets most sight lines pass the plot by with one test.
+pub type Plot { pub readonly outline: Outline, center: Spot, radius: F64 }
+
+pub fn Plot.new(take outline: Outline) -> Plot {
+  center = Spot {
+    east: outline.sum(corner => corner.east) / F64(outline.size),
+    north: outline.sum(corner => corner.north) / F64(outline.size),
+  }
+
+  var radius = 0.0
+  for corner in outline { radius = max(radius, center.distance_to(corner)) }
+  Plot { outline, center, radius: radius + hair }
+}
+
+// Returns how far along the line a spot is, and how far to its left.
+fn offsets(line: SightLine, spot: Spot) -> (F64, F64) {
+  east = spot.east - line.from.east
+  north = spot.north - line.from.north
+  (
+    east * line.east_per_meter + north * line.north_per_meter,
+    north * line.east_per_meter - east * line.north_per_meter,
+  )
+}
+
+pub fn Plot.is_near(self, line: SightLine) -> Bool {
+  (along, left) = offsets(line, @center)
+  left.abs() <= @radius and -@radius <= along <= line.length + @radius
+}
+
+// Returns the distances at which the line, extended both ways, goes in and out of the plot by
+// turns.
+pub fn Plot.crossings(self, line: SightLine) -> List<F64> {
+  var distances = List<F64>(), previous = offsets(line, @outline[@outline.size - 1])
+  for corner in @outline {
+    (along, left) = offsets(line, corner)
+    if (left > 0.0) != (previous.1 > 0.0) {
+      distances.push(along + (previous.0 - along) * left / (left - previous.1))
+    }
+
+    previous = (along, left)
+  }
+
+  distances.sort_by(distance => distance)
+  distances
+}
+
+// Only the direction of this line means anything.
+fn due_east(from: Spot) -> SightLine {
+  SightLine {
+    from,
+    length: 0.0,
+    east_per_meter: 1.0,
+    north_per_meter: 0.0,
+    eye_level: 0.0,
+    foot_level: 0.0,
+  }
+}
+
+// Whether a spot is inside the outline, and not in a clearing.
+pub fn Plot.covers(self, spot: Spot) -> Bool {
+  line = due_east(spot)
+  @is_near(line) and @crossings(line).count(distance => distance > 0.0) % 2 == 1
+}
+
+// Whether the outline is anywhere a millimeter wide. Its area wouldn't tell, since the halves of a
+// figure of eight cancel out. So this looks east between every two corners, at two places in case
+// the sides cross at one.
+pub fn Plot.has_ground(self) -> Bool {
+  norths = @outline.map(corner => corner.north).sorted_by(north => north)
+  for index in 1..norths.size {
+    gap = norths[index] - norths[index - 1]
+    for share in [0.3, 0.7] {
+      from = Spot { east: @center.east, north: norths[index - 1] + share * gap }
+      if @crossings(due_east(from)).chunks(2).any(pair => pair[1] - pair[0] > 0.001) { return true }
+    }
+  }
+
+  false
+}
