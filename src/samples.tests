@@ -2,7 +2,7 @@
 import ./ground { Ground, Spot }
 import ./sight_line { Observer }
 import ./views { Land, Pylon }
-import ./woods { Kind, Wood }
+import ./woods { Changes, Kind, Wood }
 
 pub fn at(east: F64, north: F64) -> Spot { Spot { east, north } }
 
@@ -37,6 +37,15 @@ pub data Copse { kind: Kind, height: Step, corners: [Place; 5] }
 
 pub fn Copse.wood(self) -> Wood {
   Wood(@kind, F64(@height) + 0.5, @corners.map(corner => corner.spot()))
+}
+
+pub data Scheme { felled: [Copse; 2], planted: [Copse; 2] }
+
+pub fn Scheme.changes(self) -> Changes {
+  Changes {
+    felled: @felled.map(copse => copse.wood().plot),
+    planted: @planted.map(copse => copse.wood()),
+  }
 }
 
 pub fn land(take ground: Ground, take woods: List<Wood> = []) -> Land {

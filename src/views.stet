@@ -1,15 +1,16 @@
 // How much of a pylon someone can see. The maps and the homes' lists both ask `Land.view`.
 import ./ground { Ground, Spot }
 import ./sight_line { Centimeters, Observer, SightLine }
-import ./woods { Wood }
+import ./woods { Changes, Wood }
 
 pub table Season | title: Str {
   summer         | "Summer, with trees in leaf"
   winter         | "Winter, with bare trees"
 }
 
-// `see_through` is how many meters of bare wood one can see through.
-pub data Land { ground: Ground, woods: List<Wood>, see_through: F64 }
+// `see_through` is how many meters of bare wood one can see through. `changes` has what one route's
+// works have done to the woods.
+pub data Land { ground: Ground, woods: List<Wood>, see_through: F64, changes: Changes = Changes {} }
 
 pub type PylonHeight = Centimeters where it > 0
 
@@ -37,9 +38,12 @@ pub fn Land.view(self, observer: Observer, pylon: Pylon) -> View {
   claim result.winter <= pylon.height
 
   // Nothing else does. Whatever hides the most in a season decides how much is left.
-  claim if @woods.is_empty() { result.shown_in(:summer) == max(pylon.height - hills, 0) }
+  claim if @woods.is_empty() and @changes.planted.is_empty() {
+    result.shown_in(:summer) == max(pylon.height - hills, 0)
+  }
+
   claim if hills < pylon.height {
-    trees = woods.screens(sight, @ground, @woods, @see_through)
+    trees = woods.screens(sight, @ground, @woods, @see_through, @changes)
     all_year = max(hills, max(trees.evergreen, trees.bare))
     result.shown_in(:winter) == max(pylon.height - all_year, 0)
       and result.shown_in(:summer) == max(pylon.height - max(all_year, trees.in_leaf), 0)
@@ -49,7 +53,7 @@ pub fn Land.view(self, observer: Observer, pylon: Pylon) -> View {
   above_ground = max(pylon.height - line.hidden_by_ground(@ground), 0)
   if above_ground == 0 { return View { summer: 0, winter: 0 } }  // Trees are slow to look for.
 
-  screens = woods.screens(line, @ground, @woods, @see_through)
+  screens = woods.screens(line, @ground, @woods, @see_through, @changes)
   winter = min(above_ground, max(pylon.height - max(screens.evergreen, screens.bare), 0))
   View { summer: min(winter, max(pylon.height - screens.in_leaf, 0)), winter }
 }

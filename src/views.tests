@@ -1,4 +1,6 @@
-import ./samples { Copse, Countryside, Place, Tower, belt, grid, land, plain, pylon, standing_at }
+import ./samples {
+  Copse, Countryside, Hills, Place, Tower, belt, grid, land, plain, pylon, standing_at,
+}
 
 // Looks at a 50 m pylon that's 1,000 m to the east across a plain, from 2 m up.
 fn across(take planted: List<Wood>) -> View {
@@ -41,4 +43,60 @@ test "planting a wood never shows anyone more" (
   season = each(Season.all)
   expect after.view(from.observer(), tower.pylon()).shown_in(season)
     <= before.view(from.observer(), tower.pylon()).shown_in(season)
+}
+
+fn shows_no_more(less: Land, more: Land, observer: Observer, seen: Pylon) -> Bool {
+  Season.all.all(season => {
+    less.view(observer, seen).shown_in(season) <= more.view(observer, seen).shown_in(season)
+  })
+}
+
+fn check_one_more_work(before: Land, work: Wood, observer: Observer, seen: Pylon) {
+  var felled = copy before, planted = copy before
+  felled.changes.felled.push(work.plot)
+  planted.changes.planted.push(work)
+  expect shows_no_more(before, felled, observer, seen)
+  expect shows_no_more(planted, before, observer, seen)
+}
+
+test "one more felling never hides any of a pylon, and one more planting never shows more" (
+  countryside: Countryside,
+  scheme: samples.Scheme?,
+  work: Copse,
+  places: [Place; 8],
+  tower: Tower,
+) {
+  before = Land { ..countryside.land(), changes: scheme?.changes() else Changes {} }
+  for from in places {
+    check_one_more_work(before, work.wood(), from.observer(), tower.pylon())
+  }
+}
+
+// The pylon is at a cell's center, where four patches of ground meet, and its foot is hidden by an
+// exact half of a centimeter. So the least difference in the arithmetic rounds it the other way.
+test "works never round a pylon that stands among bushes the wrong way" (
+  hills: Hills,
+  work: Copse,
+) {
+  ground = grid(5, 20.0, hills.map(height => F64(height % 16) / 10.0))
+  before = land(ground, [belt(work.kind, 0.375, -10.0, 110.0)])
+  bushes = Wood { ..work.wood(), height: 0.25 }
+  for cell in 0..25 {
+    from = Observer { spot: ground.center_of(cell), eye_height: 12.0 }
+    check_one_more_work(before, bushes, from, pylon("P", 50.0, 50.0, 50))
+  }
+}
+
+test "the order of the works changes no view" (
+  countryside: Countryside,
+  scheme: samples.Scheme,
+  from: Place,
+  tower: Tower,
+) {
+  forward = Land { ..countryside.land(), changes: scheme.changes() }
+  var backward = copy forward
+  backward.changes.felled.reverse()
+  backward.changes.planted.reverse()
+  expect backward.view(from.observer(), tower.pylon())
+    == forward.view(from.observer(), tower.pylon())
 }

@@ -19,6 +19,9 @@ pub fn Wood.new(
   Wood { name, line, kind, height, plot: Plot(outline) }
 }
 
+// Felling only clears the woods that were there before, and never what's planted.
+pub data Changes { felled: List<Plot> = [], planted: List<Wood> = [] }
+
 // From `start` to `end` meters along a line, it's in one wood.
 data Stretch { start: F64, end: F64, kind: Kind, height: F64 }
 
@@ -35,6 +38,39 @@ fn stretches_along(line: SightLine, woods: [Wood]) -> List<Stretch> {
   }
 
   stretches
+}
+
+// From `start` to `end` meters along a line, it's in one felling.
+data Gap { start: F64, end: F64 }
+
+// The gaps come in order along the line, and may overlap.
+fn gaps_along(line: SightLine, felled: [Plot]) -> List<Gap> {
+  var gaps = List<Gap>()
+  for plot in felled {
+    if not plot.is_near(line) { continue }
+    for pair in plot.crossings(line).chunks(2) { gaps.push(Gap { start: pair[0], end: pair[1] }) }
+  }
+
+  gaps.sort_by(gap => (gap.start, gap.end))
+  gaps
+}
+
+// Visits each part of a line from `start` to `end` that's in no gap. Edges that are within a hair
+// of each other are the same edge, or else rounding could leave a sliver of a felled wood, which
+// would hide as much as the whole.
+fn each_uncut(start: F64, end: F64, gaps: [Gap], visit: fn(F64, F64)) {
+  var from = start
+  for gap in gaps {
+    if from < gap.start - hair {
+      if end <= gap.start + hair { break }
+      visit(from, gap.start)
+    }
+
+    if end <= gap.end + hair { return }
+    from = max(from, gap.end)
+  }
+
+  visit(from, end)
 }
 
 fn tallest(stretches: [Stretch], kind: Kind, distance: F64) -> F64? {
@@ -62,6 +98,44 @@ fn canopy(line: SightLine, ground: Ground, stretches: [Stretch], kind: Kind) -> 
   }
 
   spans
+}
+
+// What one line passes through.
+data Trees { existing: List<Stretch>, gaps: List<Gap>, planted: List<Stretch> }
+
+// Returns the tops of all the trees of that kind, where some may be under others. Each work only
+// cuts or adds spans, and leaves the rest as they were. So not even rounding can make a felling
+// hide more, or a planting less.
+fn Trees.tops(self, line: SightLine, ground: Ground, kind: Kind) -> List<Span> {
+  before = canopy(line, ground, @existing, kind)
+  if @gaps.is_empty() and @planted.is_empty() { return before }
+
+  var spans = List<Span>()
+  for span in before {
+    each_uncut(span.entry, span.exit, @gaps, (entry, exit) => spans.push(Span {
+      ..span,
+      entry,
+      exit,
+    }))
+  }
+
+  for stretch in @planted {
+    if stretch.kind != kind { continue }
+    line.each_span(ground, stretch.start, stretch.end, stretch.height, span => spans.push(span))
+  }
+
+  spans
+}
+
+fn Trees.standing(self) -> List<Stretch> {
+  var stretches = @planted
+  for stretch in @existing {
+    each_uncut(stretch.start, stretch.end, @gaps, (start, end) => {
+      stretches.push(Stretch { ..stretch, start, end })
+    })
+  }
+
+  stretches
 }
 
 fn hidden_by_leaves(line: SightLine, tops: [Span]) -> Centimeters {
@@ -104,15 +178,33 @@ pub data Screens { evergreen: Centimeters, in_leaf: Centimeters, bare: Centimete
 
 // One tree in leaf blocks a line. Bare trees only do so once it has passed below the tops of more
 // than `see_through` meters of them, in one wood or in several.
-pub fn screens(line: SightLine, ground: Ground, woods: [Wood], see_through: F64) -> Screens {
+pub fn screens(
+  line: SightLine,
+  ground: Ground,
+  woods: [Wood],
+  see_through: F64,
+  changes: Changes = Changes {},
+) -> Screens {
   // Trees that aren't there hide nothing.
-  claim if woods.is_empty() { result == Screens { evergreen: 0, in_leaf: 0, bare: 0 } }
+  claim if woods.is_empty() and changes.planted.is_empty() {
+    result == Screens { evergreen: 0, in_leaf: 0, bare: 0 }
+  }
 
-  stretches = stretches_along(line, woods)
-  if stretches.is_empty() { return Screens { evergreen: 0, in_leaf: 0, bare: 0 } }
+  existing = stretches_along(line, woods)
+  planted = stretches_along(line, changes.planted)
+  if existing.is_empty() and planted.is_empty() {
+    return Screens { evergreen: 0, in_leaf: 0, bare: 0 }
+  }
 
-  evergreen = hidden_by_leaves(line, canopy(line, ground, stretches, :evergreen))
-  deciduous = canopy(line, ground, stretches, :deciduous)
+  trees = Trees { existing, gaps: gaps_along(line, changes.felled), planted }
+  evergreen = hidden_by_leaves(line, trees.tops(line, ground, :evergreen))
+  var deciduous = trees.tops(line, ground, :deciduous)
   in_leaf = hidden_by_leaves(line, deciduous)
+
+  // Where planting overlaps other trees, their depth only counts once.
+  if not trees.planted.is_empty() {
+    deciduous = canopy(line, ground, trees.standing(), :deciduous)
+  }
+
   Screens { evergreen, in_leaf, bare: hidden_by_branches(line, deciduous, see_through, in_leaf) }
 }

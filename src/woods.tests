@@ -3,9 +3,15 @@ import ./samples { Copse, Hills, Place, at, belt, hilly, plain, standing_at }
 import ./sight_line { Observer }
 
 // Looks 1,000 m east across a plain, from 2 m up.
-fn across(woods: [Wood], see_through: F64 = 50.0) -> Screens {
+fn across(woods: [Wood], see_through: F64 = 50.0, changes: Changes = Changes {}) -> Screens {
   ground = plain(2000.0)
-  screens(SightLine(ground, standing_at(0.0, 500.0), at(1000.0, 500.0)), ground, woods, see_through)
+  screens(
+    SightLine(ground, standing_at(0.0, 500.0), at(1000.0, 500.0)),
+    ground,
+    woods,
+    see_through,
+    changes,
+  )
 }
 
 const nothing_hidden = Screens { evergreen: 0, in_leaf: 0, bare: 0 }
@@ -65,6 +71,44 @@ test "a line from a spot to itself meets no trees" {
   expect screens(line, plain(100.0), [belt(:evergreen, 9.0, 0.0, 50.0)], 0.0) == nothing_hidden
 }
 
+fn swathes(edges: [(F64, F64)]) -> Changes {
+  Changes { felled: edges.map(((west, east)) => belt(:evergreen, 1.0, west, east).plot) }
+}
+
+test "fellings leave just the trees that are outside them all" {
+  kind = each(Kind.all)
+  changes = swathes([(520.0, 570.0), (700.0, 750.0), (490.0, 540.0), (525.0, 530.0)])
+  expect across([belt(kind, 12.0, 500.0, 800.0)], 150.0, changes)
+    == across([belt(kind, 12.0, 570.0, 700.0), belt(kind, 12.0, 750.0, 800.0)], 150.0)
+}
+
+test "a millimeter of a wood that's left between two fellings still hides" {
+  firs = belt(:evergreen, 12.0, 400.0, 600.0)
+  expect across([firs], changes: swathes([(400.0, 500.0), (500.001, 600.0)])).evergreen == 2203
+  expect across([firs], changes: swathes([(400.0, 500.0), (500.0, 600.0)])) == nothing_hidden
+}
+
+test "planting is never felled, and its bare depth adds to that of the woods" {
+  (oaks, birches) = (belt(:deciduous, 12.0, 500.0, 530.0), belt(:deciduous, 12.0, 600.0, 630.0))
+  replanted = Changes { felled: [birches.plot], planted: [birches] }
+  expect across([oaks, Wood { ..birches, height: 40.0 }], changes: replanted)
+    == Screens { evergreen: 0, in_leaf: 2203, bare: 1815 }
+  expect across([oaks], changes: Changes { planted: [oaks, oaks] }).bare == 0
+}
+
+test "a felling with a wood's own outline leaves nothing, from any corner and either way round" (
+  copse: Copse,
+  from: Place,
+  to: Place,
+) {
+  wood = copse.wood()
+  first = each(0..5)
+  turned = wood.plot.outline[first..] + wood.plot.outline[..first]
+  changes = Changes { felled: [Plot(each(turned, turned.reversed()))] }
+  line = SightLine(plain(100.0), from.observer(), to.spot())
+  expect screens(line, plain(100.0), [wood], 0.0, changes) == nothing_hidden
+}
+
 fn is_inside(outline: [Spot], spot: Spot) -> Bool {
   var inside = false
   for index, a in outline {
@@ -80,16 +124,16 @@ fn is_inside(outline: [Spot], spot: Spot) -> Bool {
 
 // Returns the shares of the way along a line at which it crosses an outline, or passes between the
 // centers of two cells of the hills. The treetops are smooth from each of them to the next.
-fn breaks(woods: [Wood], from: Spot, to: Spot) -> List<F64> {
+fn breaks(outlined: [Plot], from: Spot, to: Spot) -> List<F64> {
   (east, north) = (to.east - from.east, to.north - from.north)
   var shares: List<F64> = [0.0, 1.0]
   for center in [10.0, 30.0, 50.0, 70.0, 90.0] {
     shares.extend([(center - from.east) / east, (center - from.north) / north])
   }
 
-  for wood in woods {
-    for index, a in wood.plot.outline {
-      b = wood.plot.outline[(index + 1) % wood.plot.outline.size]
+  for plot in outlined {
+    for index, a in plot.outline {
+      b = plot.outline[(index + 1) % plot.outline.size]
       (side_east, side_north) = (b.east - a.east, b.north - a.north)
       shares.push(
         ((a.east - from.east) * side_north - (a.north - from.north) * side_east)
@@ -106,17 +150,26 @@ data Treetop { hides: F64, depth: F64 }
 
 // Returns the tallest trees of that kind at every centimeter or so, and at the very edges of each
 // wood.
-fn treetops(ground: Ground, woods: [Wood], kind: Kind, from: Observer, to: Spot) -> List<Treetop> {
+fn treetops(
+  ground: Ground,
+  woods: [Wood],
+  changes: Changes,
+  kind: Kind,
+  from: Observer,
+  to: Spot,
+) -> List<Treetop> {
   length = from.spot.distance_to(to)
   eye = ground.height_at(from.spot) + from.eye_height
-  shares = breaks(woods, from.spot, to)
+  shares = breaks((woods + changes.planted).map(wood => wood.plot) + changes.felled, from.spot, to)
   var tops = List<Treetop>()
   for index in 1..shares.size {
     (start, end) = (shares[index - 1], shares[index])
     meters = (end - start) * length
     if meters < 1e-9 { continue }  // Two sides lie along one another.
     middle = part_way(from.spot, to, (start + end) / 2.0)
-    here = woods.filter(wood => wood.kind == kind and is_inside(wood.plot.outline, middle))
+    is_felled = changes.felled.any(plot => is_inside(plot.outline, middle))
+    standing = woods.filter(_ => not is_felled) + changes.planted
+    here = standing.filter(wood => wood.kind == kind and is_inside(wood.plot.outline, middle))
     wood = here.max_by(one => one.height) else continue
     steps = (meters * 100.0).ceil().to_int_clamped()
     for step in 0..=steps {
@@ -144,12 +197,13 @@ fn depth_toward(tops: [Treetop], height: F64) -> F64 {
   tops.sum(top => if top.hides > height { top.depth } else { 0.0 })
 }
 
-test "woods of any shape hide just what their treetops do" (
+fn compare_with_treetops(
   hills: Hills,
-  copses: [Copse; 3],
+  copses: [Copse],
+  changes: Changes,
   from: Place,
   to: Place,
-  depth: samples.Step,
+  depth: Int,
 ) {
   ground = hilly(hills)
   woods = copses.map(copse => copse.wood())
@@ -157,9 +211,9 @@ test "woods of any shape hide just what their treetops do" (
   // The ends are moved a little, since a tree that's exactly on an outline may go either way.
   observer = standing_at(from.spot().east + 0.0137, from.spot().north + 0.0291)
   end = at(to.spot().east + 0.0419, to.spot().north + 0.0073)
-  found = screens(SightLine(ground, observer, end), ground, woods, F64(depth))
-  evergreen = treetops(ground, woods, :evergreen, observer, end)
-  deciduous = treetops(ground, woods, :deciduous, observer, end)
+  found = screens(SightLine(ground, observer, end), ground, woods, F64(depth), changes)
+  evergreen = treetops(ground, woods, changes, :evergreen, observer, end)
+  deciduous = treetops(ground, woods, changes, :deciduous, observer, end)
   expect (F64(found.evergreen) / 100.0).is_near(most_hidden(evergreen), 0.0051)
   expect (F64(found.in_leaf) / 100.0).is_near(most_hidden(deciduous), 0.0051)
 
@@ -168,6 +222,27 @@ test "woods of any shape hide just what their treetops do" (
   expect depth_toward(deciduous, bare + 0.0051) <= F64(depth) + 0.05
   expect found.bare == 0 or depth_toward(deciduous, bare - 0.0051) > F64(depth) - 0.05
   expect found.bare <= found.in_leaf
+}
+
+test "woods of any shape hide just what their treetops do" (
+  hills: Hills,
+  copses: [Copse; 3],
+  from: Place,
+  to: Place,
+  depth: samples.Step,
+) {
+  compare_with_treetops(hills, copses, Changes {}, from, to, depth)
+}
+
+test "after felling and planting of any shape, the treetops that stand are all that hide" (
+  hills: Hills,
+  copses: [Copse; 3],
+  scheme: samples.Scheme,
+  from: Place,
+  to: Place,
+  depth: samples.Step,
+) {
+  compare_with_treetops(hills, copses, scheme.changes(), from, to, depth)
 }
 
 type Length = Int where 1 <= it <= 10_000  // in centimeters
