@@ -16,6 +16,7 @@ pub table Quantity | low: F64 | high: F64 {
   cell_size        | 0.1      | 10_000.0
   ground_height    | -1000.0  | 10_000.0
   height           | 0.01     | 1000.0
+  growth           | 0.0      | 10.0
 }
 
 // Reads a number of meters. `label` is what a message calls it.

@@ -88,7 +88,7 @@ fn of_routes(routes: [Route]) -> List<Warning> {
   longest = routes.max_by(route => route.pylons.size) else return []
   most = longest.pylons.size
   var found = List<Warning>()
-  for Route { name, pylons } in routes {
+  for Route { name, pylons, works: _ } in routes {
     if pylons.first() is some(first) and 2 * pylons.size <= most {
       message = "{name} has few pylons ({pylons.size} against {most})"
       found.push(Warning { line: first.line, message })

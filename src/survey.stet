@@ -1,16 +1,17 @@
-// Reads the clerk's three spreadsheets: the woods, the homes and the pylons.
+// Reads the clerk's spreadsheets: the woods, the homes, the pylons and the works.
 import csv
 import unicode
 import ./ground { Ground, Spot }
 import ./input { Mistake, Quantity }
-import ./plots { Outline }
+import ./plots { Outline, Plot }
 import ./sight_line { Observer, max_centimeters }
 import ./views { Land, Pylon }
 import ./woods { Kind, Wood }
+import ./works { Job, Planting, Work }
 
 // `line` is its line in homes.csv.
 pub data Home { name: Text, observer: Observer, line: Int = 0 }
-pub data Route { name: Text, pylons: List<Pylon> }
+pub data Route { name: Text, pylons: List<Pylon>, works: List<Work> = [] }
 
 // `eye_height` is for the maps. A home may have its own.
 pub data Survey {
@@ -118,21 +119,29 @@ fn is_beside(outline: [Spot], ground: Ground) -> Bool {
     or outline.all(corner => corner.north > ground.northeast().north)
 }
 
+fn Row.outline_on(self, name: Str, ground: Ground) -> Outline {
+  outline = @outline()
+  if is_beside(outline, ground) { fail @off_the_ground(name, ground) }
+  outline
+}
+
+fn Row.plot(self, take outline: Outline) -> Plot {
+  plot = Plot(outline)
+  if not plot.has_ground() {
+    fail @mistake("the outline has no ground inside it. Go around the trees once, even for a hedge")
+  }
+
+  plot
+}
+
 pub fn read_woods(text: Str, ground: Ground) -> List<Wood> {
   rows(text, ["wood", "kind", "height", "outline"]).filled.map(row => {
     name = row.text("wood")
     kind = Kind.from_name(row.text("kind").lower_ascii())
       else fail row.mistake("kind must be deciduous or evergreen")
-    outline = row.outline()
-    if is_beside(outline, ground) { fail row.off_the_ground(name, ground) }
-    wood = Wood(kind, row.meters("height", :height), outline, name, row.line)
-    if not wood.plot.has_ground() {
-      fail row.mistake(
-        "the outline has no ground inside it. Go around the trees once, even for a hedge"
-      )
-    }
-
-    wood
+    outline = row.outline_on(name, ground)
+    height = row.meters("height", :height)
+    Wood { name, line: row.line, kind, height, plot: row.plot(outline) }
   })
 }
 
@@ -182,4 +191,42 @@ pub fn read_routes(text: Str, ground: Ground) -> List<Route> {
 
   if routes.is_empty() { fail Mistake { line: none, message: "there are no pylons" } }
   routes.values()
+}
+
+fn Row.job(self) -> Job {
+  word = @text("kind").lower_ascii()
+  if word == "felling" {
+    for heading in ["height", "growth", "mature"] {
+      if not @is_blank(heading) { fail @mistake("{heading} must be blank for a felling") }
+    }
+
+    return :felling
+  }
+
+  kind = Kind.from_name(word) else fail @mistake("kind must be felling, deciduous or evergreen")
+  height = @meters("height", :height)
+  growth = @meters("growth", :growth)
+  mature = @meters("mature", :height)
+  if mature < height { fail @mistake("mature can't be less than height") }
+  :planting(Planting { kind, height, growth, mature })
+}
+
+// Returns the routes, each with its own works.
+pub fn read_works(text: Str, ground: Ground, routes: [Route]) -> List<Route> {
+  var named = Map.of(routes, route => (name_key(route.name), route))
+  for row in rows(text, ["route", "work", "kind", "height", "growth", "mature", "outline"]).filled {
+    route_name = row.text("route")
+    edit route = named.get(name_key(route_name))
+      else fail row.mistake("pylons.csv has no route called {route_name}")
+    name = row.text("work")
+    job = row.job()
+    route.works.push(Work {
+      name,
+      plot: row.plot(row.outline_on(name, ground)),
+      job,
+      line: row.line,
+    })
+  }
+
+  named.values()
 }

@@ -203,3 +203,67 @@ test "a heading is found wherever it has invisible characters" (unseen: [Unseen;
   expect read_homes(text, plain(100.0), 1.6).0.map(home => home.observer)
     == [Observer { spot: at(3.0, 4.0), eye_height: 4.5 }]
 }
+
+const works_headings = "route,work,kind,height,growth,mature,outline"
+
+fn with_works(text: Str) -> List<Route> {
+  read_works(text, plain(100.0), ["A", "Low Road", "C"].map(name => Route { name, pylons: [] }))
+}
+
+test "works are read as a spreadsheet saves them, and each goes to the route that it names" {
+  text = """
+    \u{feff}Outline,Notes,MATURE,growth,height, Kind ,work,route
+    0 0;9 0;0 9,oak,12,0.5,1,Deciduous,Belt,low  ro\u{200b}ad
+    ,,,,,,,
+    0 0;9 0;0 8,, ,,,FELLING,Cut,A
+    0 0;9 0;0 7,,,,,felling,Belt,Low Road
+    """
+  plot_to = [9.0, 8.0, 7.0].map(north => Plot([at(0.0, 0.0), at(9.0, 0.0), at(0.0, north)]))
+  oaks = Planting { kind: :deciduous, height: 1.0, growth: 0.5, mature: 12.0 }
+  expect with_works(text).map(route => route.name) == ["A", "Low Road", "C"]
+  expect with_works(text).map(route => route.works) == [
+    [Work { name: "Cut", plot: plot_to[1], job: :felling, line: 4 }],
+    [
+      Work { name: "Belt", plot: plot_to[0], job: :planting(oaks), line: 2 },
+      Work { name: "Belt", plot: plot_to[2], job: :felling, line: 5 },
+    ],
+    [],
+  ]
+}
+
+fn work_mistake(row: Str, outline: Str = "0 0;9 0;0 9") -> Text {
+  _ = with_works("{works_headings}\n{row},{outline}") catch e { return "{e}" }
+  "none"
+}
+
+test work_mistake {
+  "A,W,evergreen,0.01,0,0.01"  => "none"
+  "A,W,evergreen,1000,10,1000" => "none"
+  "B,W,felling,,,"             => "line 2: pylons.csv has no route called B"
+  ",W,felling,,,"              => "line 2: route is blank"
+  "A,,felling,,,"              => "line 2: work is blank"
+  "A,W,pruning,,,"             => "line 2: kind must be felling, deciduous or evergreen"
+  "A,W,felling,9,,"            => "line 2: height must be blank for a felling"
+  "A,W,felling,,0,"            => "line 2: growth must be blank for a felling"
+  "A,W,felling,,,9"            => "line 2: mature must be blank for a felling"
+  "A,W,evergreen,,1,9"         => "line 2: height is blank"
+  "A,W,evergreen,1,,9"         => "line 2: growth is blank"
+  "A,W,evergreen,1,1,"         => "line 2: mature is blank"
+  "A,W,evergreen,9,1,8.99"     => "line 2: mature can't be less than height"
+  "A,W,evergreen,0,1,9"        => `line 2: height must be a number of meters from 0.01 to 1000, not "0"`
+  "A,W,evergreen,1,1,1001"     => `line 2: mature must be a number of meters from 0.01 to 1000, not "1001"`
+  "A,W,evergreen,1,-0.1,9"     => `line 2: growth must be a number of meters from 0 to 10, not "-0.1"`
+  "A,W,evergreen,1,10.1,9"     => `line 2: growth must be a number of meters from 0 to 10, not "10.1"`
+  "A,W,evergreen,1,NaN,9"      => `line 2: growth must be a number of meters from 0 to 10, not "NaN"`
+}
+
+test "a work's outline is refused just as a wood's is" {
+  outline = each("", "0 0;9 0", "0 0 9 0;0 9", "0 200;9 200;0 209", "1 0;1 4;1 9", "0 0;1e9 0;0 9")
+  refusal = work_mistake(each("A,W,felling,,,", "A,W,deciduous,1,1,9"), outline)
+  expect refusal != "none" and refusal == wood_mistake("W,evergreen,9,{outline}")
+}
+
+test "works need every column, even with no rows" {
+  heading = each(works_headings.split(',').list())
+  expect with_works(works_headings.replace(heading, "notes")) fails Mistake { line: 1, .. }
+}
