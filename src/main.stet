@@ -13,20 +13,27 @@ import ./reports
 import ./slips
 import ./survey { Survey }
 import ./views { Land }
+import ./works { Year }
 
 type EyeHeight = F64 where 0.01 <= it <= 1000.0, "must be from 0.01 to 1000 meters"
 type Depth = F64 where 0.0 <= it <= 10_000.0, "must be from 0 to 10000 meters"
 
 // Maps who will see the pylons of each route, and ranks the routes by their effect on homes.
 data Options {
-  survey: cli.File,           // the folder with ground.asc, woods.csv, homes.csv and pylons.csv
+  // the folder with ground.asc, woods.csv, homes.csv, pylons.csv and any works.csv
+  survey: cli.File,
   out: cli.File,              // the folder for the maps and lists
   eye: EyeHeight = 1.6,       // how high eyes are above the ground
   see_through: Depth = 50.0,  // how much bare wood one can see through
+  year: Year = 0,             // how many years the planting in works.csv has grown
 }
 
 Options is cli.Cli {
-  survey as "SURVEY", out as "OUT", eye as "--eye METERS", see_through as "--see-through METERS"
+  survey as "SURVEY",
+  out as "OUT",
+  eye as "--eye METERS",
+  see_through as "--see-through METERS",
+  year as "--year Y"
 }
 
 // Each case holds the message for the user.
@@ -42,6 +49,7 @@ fn read_survey(options: Options) -> Survey {
   claim if succeeds {
     identical(result.eye_height, options.eye)
       and identical(result.land.see_through, options.see_through)
+      and result.year == options.year
   }
 
   claim before survey.read_homes(_, _, usual_eye_height) {
@@ -53,9 +61,16 @@ fn read_survey(options: Options) -> Survey {
   woods = read_file(folder, "woods.csv", text => survey.read_woods(text, ground))
   (homes, doubtful_headings) =
     read_file(folder, "homes.csv", text => survey.read_homes(text, ground, options.eye))
-  routes = read_file(folder, "pylons.csv", text => survey.read_routes(text, ground))
+  var routes = read_file(folder, "pylons.csv", text => survey.read_routes(text, ground))
+
+  // A link that leads nowhere is there, though reading it would say that it's missing.
+  has_works = io.exists("{folder}/works.csv") catch e { fail Failure.bad_survey(e.unquoted()) }
+  if has_works {
+    routes = read_file(folder, "works.csv", text => survey.read_works(text, ground, routes))
+  }
+
   land = Land { ground, woods, see_through: options.see_through }
-  Survey { land, homes, routes, eye_height: options.eye, doubtful_headings }
+  Survey { land, homes, routes, eye_height: options.eye, doubtful_headings, year: options.year }
 }
 
 // Returns the names of the folder's other maps. One that's left from before a route was renamed,
@@ -99,7 +114,7 @@ fn save_results(given: Survey, folder: Path) {
     Log.line("pylons: {name} is left from before, and isn't part of these results")
   }
 
-  lists = given.routes.map(route => outlooks.of_homes(given.land, given.homes, route.pylons))
+  lists = given.routes.map(route => outlooks.of_route(given, route, given.year))
   ranking = reports.ranking_table(given, lists) + reports.warnings_notice(slips.warnings(given))
   io.save("{folder}/counts.csv", reports.counts_sheet(given, lists))
   io.save("{folder}/sightings.csv", reports.sightings_sheet(given, lists))
@@ -143,7 +158,14 @@ fn main() -> u8 {
   claim before io.make_folders(_, _) { read_survey returned _ }
 
   // Saving is the only way that a file changes, so nothing is removed or renamed.
-  claim never uses files except [io.read_text, io.list_names, io.make_folders, io.lock, io.save]
+  claim never uses files except [
+    io.exists,
+    io.read_text,
+    io.list_names,
+    io.make_folders,
+    io.lock,
+    io.save,
+  ]
 
   options = cli.read<Options>("pylons") catch e { return cli.report(e) }
   run(options) catch failure {

@@ -245,7 +245,7 @@ fn thousandths(number: Int) -> Text { "{number / 1000}.{(number % 1000).zero_pad
 test "the saved lists have just what each home sees, and each count is its list's length" (
   seed: u64,
 ) with scenarios {
-  parish = parishes.made_up(seed)
+  parish = each(parishes.made_up(seed), parishes.with_works(seed))
   var counts = List<Text>(), sightings = List<Text>()
   for home in parish.homes {
     for route in parish.routes {
@@ -253,7 +253,7 @@ test "the saved lists have just what each home sees, and each count is its list'
         whose = "{home.name},{route.name},{season.name}"
         var names = List<Text>()
         for pylon in route.pylons {
-          view = parish.land.view(home.observer, pylon)
+          view = parishes.as_offered(parish, route).view(home.observer, pylon)
           shown = if season.name == "summer" { view.summer } else { view.winter }
           if shown == 0 { continue }
           from = home.observer.spot
@@ -280,7 +280,7 @@ test "the saved lists have just what each home sees, and each count is its list'
 test "every figure of the ranking can be worked out from the saved sightings" (seed: u64)
     with scenarios {
   // A fourth route is a copy of the first, so there's always a tie.
-  var parish = parishes.made_up(seed)
+  var parish = each(parishes.made_up(seed), parishes.with_works(seed))
   parish.routes.push(survey.Route { ..parish.routes[0], name: "Twin" })
   with_tool(() => {
     printed = run_on(parish)
@@ -330,7 +330,7 @@ fn listed_change(chosen: Int, other: Int) -> Text {
 
 test "every cell of every saved map agrees with the saved list of a home at its center" (seed: u64)
     with scenarios {
-  parish = parishes.made_up(seed)
+  parish = each(parishes.made_up(seed), parishes.with_works(seed))
   stems = ["1-vale", "2-hill", "3-moor"]
   with_tool(() => {
     _ = run_on(parish)
@@ -640,4 +640,61 @@ test "warnings come by file, and then by line" with scenarios {
         "  pylons.csv line 4: N2 is at the same spot as N1",
       ]
   })
+}
+
+const no_works = "route,work,kind,height,growth,mature,outline\n"
+
+test "the year is a whole number from 0 to 100" with scenarios {
+  with_tool(() => {
+    expect run_command("in out --year {each("-1", "101", "2.5", "soon", "")}").exit_code == 2
+  })
+}
+
+test "with no works, the year changes nothing that's printed or saved" with scenarios {
+  with_tool(() => {
+    printed = run_command("in out")
+    before = saved_results()
+    expect not before.any(text => text.lower_ascii().contains("year"))
+    if each(false, true) { write_file("in/works.csv", no_works + each("", ",,,,,,\n")) }
+    expect run_command("in out --year {each(0, 100)}") == printed
+    expect saved_results() == before
+  })
+}
+
+test "a works.csv that's faulty or unreadable exits with 1, and saves nothing" with scenarios {
+  (path, contents, message) = each(
+    (
+      "works.csv",
+      concat([no_works, "Est,Swathe,felling,,,,190 -20; 350 -20; 350 320; 190 320\n"]),
+      "works.csv: line 2: pylons.csv has no route called Est",
+    ),
+    ("works.csv", List<u8>(), `works.csv: line 1: there's no column headed "route"`),
+    ("works.csv", List.filled(1, u8(255)), "in/works.csv: it isn't UTF-8 text"),
+    ("works.csv/inner", List<u8>(), "in/works.csv: it's a folder"),
+  )
+  with_tool(() => {
+    write_file("in/{path}", contents)
+    expect run_command("in out") == CommandResult { exit_code: 1, stderr: "pylons: {message}\n" }
+    expect scenarios.read_file("out/ranking.txt") is none
+  })
+}
+
+// Returns the Hill route's figures, lists and own maps. Its place is left out.
+fn all_about_hill(parish: Survey) -> List<Text> {
+  figures = run_on(parish)
+    .cut_text("Please check").0
+    .lines()
+    .filter_map(line => { (try line.cut_text("Hill ").1).words().list().join(" ") })
+
+  lists =
+    (saved_rows("counts.csv") + saved_rows("sightings.csv")).filter(row => row.contains(",Hill,"))
+  figures + lists + ["count", "each-summer", "each-winter"].map(kind => saved("2-hill-{kind}.svg"))
+}
+
+test "other routes' works never change a route's figures, lists or own maps" (seed: u64)
+    with scenarios {
+  parish = parishes.with_works(seed)
+  var other = parishes.with_works(seed +% 1), changed = copy parish
+  for route in [0, 2] { changed.routes[route].works = other.routes[route].works }
+  with_tool(() => { expect all_about_hill(changed) == all_about_hill(parish) })
 }

@@ -181,14 +181,17 @@ fn difference_map(survey: Survey, first: Int, second: Int, counts: [Counts]) -> 
 
 // Makes every map, and hands each to `save` as soon as it's drawn.
 pub fn draw_all<E>(survey: Survey, save: fn(Picture) fails E) {
-  claim before viewsheds.of_pylon(land, eye_height, _) {
-    identical(land, survey.land) and identical(eye_height, survey.eye_height)
+  claim before viewsheds.of_pylon(land, eye_height, pylon) {
+    identical(eye_height, survey.eye_height) and any route in survey.routes {
+      (any own in route.pylons { identical(own, pylon) })
+        and identical(land, route.land_in(survey.year, survey.land))
+    }
   }
 
   cells = survey.land.ground.heights.size
   var counts = List<Counts>()
   for index, route in survey.routes {
-    seen = route.pylons.map(pylon => viewsheds.of_pylon(survey.land, survey.eye_height, pylon))
+    seen = viewsheds.of_route(survey, route)
     counts.push(Season.all.map(season => viewsheds.counts(seen, cells, season)))
     save(count_map(survey, index, counts[index]))
     for season in Season.all { save(each_pylon_map(survey, index, seen, season)) }

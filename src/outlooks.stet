@@ -2,8 +2,9 @@
 import parallel
 import ./ground { Spot }
 import ./sight_line { Centimeters, Observer }
-import ./survey { Home, Survey }
+import ./survey { Home, Route, Survey }
 import ./views { Land, Pylon, Season }
+import ./works { Year }
 
 // How large something looks is the length that it covers on a ruler held at arm's length, which is
 // 61 cm. It's in millionths of a meter, so that it can be added up and compared exactly.
@@ -119,9 +120,13 @@ pub fn of_homes(land: Land, homes: [Home], pylons: [Pylon]) -> List<Outlook> {
   })
 }
 
+pub fn of_route(survey: Survey, route: Route, year: Year) -> List<Outlook> {
+  of_homes(route.land_in(year, survey.land), survey.homes, route.pylons)
+}
+
 // Whether `routes` has the homes' lists for each of the survey's routes, in its order.
 pub spec fn are_lists_of(survey: Survey, routes: [List<Outlook>]) -> Bool {
   routes.size == survey.routes.size and every at, route in survey.routes {
-    if of_homes(survey.land, survey.homes, route.pylons) returns lists { lists == routes[at] }
+    if of_route(survey, route, survey.year) returns lists { lists == routes[at] }
   }
 }

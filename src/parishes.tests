@@ -1,10 +1,12 @@
 // Makes up whole surveys for main.tests, both as values and as the files that a clerk would enter.
 import random
 import ./ground { Ground, Spot }
+import ./plots { Plot }
 import ./sight_line { Observer }
 import ./survey { Home, Route, Survey }
 import ./views { Land, Pylon }
 import ./woods { Kind, Wood }
+import ./works { Job, Planting, Work }
 
 // The grid isn't square and is far from the origin, so that mixing up east and north will show.
 const columns = 4
@@ -59,8 +61,75 @@ pub fn made_up(seed: u64) -> Survey {
   }
 }
 
+fn any_work(edit rng: random.Rng) -> Work {
+  height = F64(1 + rng.below(8)) / 4.0
+  trees = Planting {
+    kind: Kind.all[rng.below(2)],
+    height,
+    growth: F64(rng.below(12)) / 10.0,
+    mature: height + F64(rng.below(25)),
+  }
+
+  job: Job = if rng.below(2) == 0 { :felling } else { :planting(trees) }
+  loop {
+    plot = Plot(List.filled_by(4, _ => any_spot(edit rng)))
+    if plot.has_ground() { return Work { name: "Work", plot, job } }
+  }
+}
+
+// The first route always has works, and the others may.
+pub fn with_works(seed: u64) -> Survey {
+  var parish = made_up(seed), rng = random.new(~seed)
+  parish.year = rng.below(41)
+  parish.routes[0].works.push(any_work(edit rng))
+  for _ in 0..4 {
+    route = rng.below(3)
+    parish.routes[route].works.push(any_work(edit rng))
+  }
+
+  parish
+}
+
+// Works out a route's land afresh, with none of the program's code.
+pub fn as_offered(parish: Survey, route: Route) -> Land {
+  var land = copy parish.land
+  for work in route.works {
+    match work.job {
+      :felling => land.changes.felled.push(work.plot)
+      :planting(Planting { kind, height, growth, mature }) => {
+        grown = height + F64(parish.year) * growth
+        land.changes.planted.push(
+          Wood(kind, if grown > mature { mature } else { grown }, work.plot.outline)
+        )
+      }
+    }
+  }
+
+  land
+}
+
+fn outline_cell(plot: Plot) -> Text {
+  plot.outline.map(corner => "{corner.east} {corner.north}").join("; ")
+}
+
+fn works_sheet(parish: Survey) -> Text {
+  var sheet = "route,work,kind,height,growth,mature,outline\n"
+  for route in parish.routes {
+    for work in route.works {
+      job = match work.job {
+        :felling => "felling,,,"
+        :planting(trees) => "{trees.kind.name},{trees.height},{trees.growth},{trees.mature}"
+      }
+
+      sheet.add("{route.name},{work.name},{job},{outline_cell(work.plot)}\n")
+    }
+  }
+
+  sheet
+}
+
 pub fn options(parish: Survey) -> Text {
-  "--eye {parish.eye_height} --see-through {parish.land.see_through}"
+  "--eye {parish.eye_height} --see-through {parish.land.see_through} --year {parish.year}"
 }
 
 // Returns each file's name and text.
@@ -73,8 +142,7 @@ pub fn files(parish: Survey) -> List<(Text, Text)> {
 
   var planted = "wood,kind,height,outline\n"
   for wood in parish.land.woods {
-    outline = wood.plot.outline.map(corner => "{corner.east} {corner.north}").join("; ")
-    planted.add("Copse,{wood.kind.name},{wood.height},{outline}\n")
+    planted.add("Copse,{wood.kind.name},{wood.height},{outline_cell(wood.plot)}\n")
   }
 
   var homes = "home,east,north,eye\n"
@@ -91,5 +159,11 @@ pub fn files(parish: Survey) -> List<(Text, Text)> {
     }
   }
 
-  [("ground.asc", grid), ("woods.csv", planted), ("homes.csv", homes), ("pylons.csv", pylons)]
+  [
+    ("ground.asc", grid),
+    ("woods.csv", planted),
+    ("homes.csv", homes),
+    ("pylons.csv", pylons),
+    ("works.csv", works_sheet(parish)),
+  ]
 }

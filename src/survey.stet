@@ -7,7 +7,7 @@ import ./plots { Outline, Plot }
 import ./sight_line { Observer, max_centimeters }
 import ./views { Land, Pylon }
 import ./woods { Kind, Wood }
-import ./works { Job, Planting, Work }
+import ./works { Job, Planting, Work, Year }
 
 // `line` is its line in homes.csv.
 pub data Home { name: Text, observer: Observer, line: Int = 0 }
@@ -20,6 +20,12 @@ pub data Survey {
   routes: List<Route>,
   eye_height: F64,
   doubtful_headings: List<Text> = [],  // those in homes.csv that may have been meant as "eye"
+  year: Year = 0,                      // the one that the ranking, the lists and the maps are for
+}
+
+// Returns the land as this route's own works leave it in that year.
+pub fn Route.land_in(self, year: Year, land: Land) -> Land {
+  Land { ..land, changes: works.changes_in(@works, year) }
 }
 
 data Row { line: Int, cells: Map<Text, Text> }

@@ -2,7 +2,7 @@
 import parallel
 import ./outlooks
 import ./sight_line { Observer }
-import ./survey { Home }
+import ./survey { Home, Route, Survey }
 import ./views { Land, Pylon, Season, View }
 
 // The view of one pylon from each cell.
@@ -21,6 +21,17 @@ pub fn of_pylon(land: Land, eye_height: F64, pylon: Pylon) -> Viewshed {
   parallel.filled_by(land.ground.heights.size, cell => {
     land.view(observer_in(land, cell, eye_height), pylon)
   })
+}
+
+// Returns a viewshed for each of a route's pylons.
+pub fn of_route(survey: Survey, route: Route) -> List<Viewshed> {
+  claim result.size == route.pylons.size
+  claim every at, pylon in route.pylons {
+    result[at] == of_pylon(route.land_in(survey.year, survey.land), survey.eye_height, pylon)
+  }
+
+  land = route.land_in(survey.year, survey.land)
+  route.pylons.map(pylon => of_pylon(land, survey.eye_height, pylon))
 }
 
 // Every cell that sees a pylon still sees it when it's made taller.

@@ -22,3 +22,14 @@ code=0
 "$PROGRAM" missing results 2> message || code=$?
 [ "$code" = 1 ]
 grep -q 'no such file or folder' message
+
+# A works.csv that's a link to nothing, or out of the survey, isn't taken for no works.
+printf 'route,work,kind,height,growth,mature,outline\n' > outside.csv
+for target in gone.csv ../outside.csv; do
+  ln -sf "$target" survey/works.csv
+  code=0
+  "$PROGRAM" --year 5 survey refused 2> message || code=$?
+  [ "$code" = 1 ]
+  [ ! -e refused ]
+  grep -q 'works.csv' message
+done
