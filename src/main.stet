@@ -64,8 +64,8 @@ fn read_survey(options: Options) -> Survey {
   var routes = read_file(folder, "pylons.csv", text => survey.read_routes(text, ground))
 
   // A link that leads nowhere is there, though reading it would say that it's missing.
-  has_works = io.exists("{folder}/works.csv") catch e { fail Failure.bad_survey(e.unquoted()) }
-  if has_works {
+  is_there = io.exists("{folder}/works.csv") catch e { fail Failure.bad_survey(e.unquoted()) }
+  if is_there {
     routes = read_file(folder, "works.csv", text => survey.read_works(text, ground, routes))
   }
 
@@ -115,7 +115,9 @@ fn save_results(given: Survey, folder: Path) {
   }
 
   lists = given.routes.map(route => outlooks.of_route(given, route, given.year))
-  ranking = reports.ranking_table(given, lists) + reports.warnings_notice(slips.warnings(given))
+  ranking = reports.ranking_table(given, lists)
+    + reports.years_table(given, lists)
+    + reports.warnings_notice(slips.warnings(given))
   io.save("{folder}/counts.csv", reports.counts_sheet(given, lists))
   io.save("{folder}/sightings.csv", reports.sightings_sheet(given, lists))
   save_ranking(folder, ranking + reports.leftovers_notice(leftovers))

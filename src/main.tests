@@ -698,3 +698,206 @@ test "other routes' works never change a route's figures, lists or own maps" (se
   for route in [0, 2] { changed.routes[route].works = other.routes[route].works }
   with_tool(() => { expect all_about_hill(changed) == all_about_hill(parish) })
 }
+
+// Returns the words of each of the three rows that follow the line with that start.
+fn rows_under(heading: Str, printed: Str) -> List<List<Text>> {
+  lines = printed.lines()
+  top = lines.find_where(line => line.starts_with(heading)) else panic("there's no such table")
+  lines[top + 1..top + 4].map(line => line.words().map(word => "{word}"))
+}
+
+test "each figure in the table of years is the impact that a run for it gives" (seed: u64)
+    with scenarios {
+  parish = parishes.with_works(seed)
+  runs = [parishes.made_up(seed)] + [0, 5, 15, 30].map(year => Survey { ..parish, year })
+  with_tool(() => {
+    printed = run_on(parish)
+    years = rows_under("Route", printed)
+    expect years.map(row => row[0]) == rows_under("Place", printed).map(row => row[1])
+    for column, one in runs {
+      expect Map.of(years, row => (row[0], row[column + 1]))
+        == Map.of(rows_under("Place", run_on(one)), row => (row[1], row[3]))
+    }
+  })
+}
+
+const farm = "home,east,north,eye\nFarm,100,150,\n"
+const twin_routes = "East,E1,900,150,50\nWest,W1,900,150,50\n"
+
+// Runs a survey on a level strip that's a kilometer long, and returns what it printed.
+fn on_the_strip(
+  options: Str,
+  offered: [Str],
+  woods: Str = "",
+  homes: Str = farm,
+  pylons: Str = twin_routes,
+) -> Text {
+  header = "ncols 10\nnrows 3\nxllcorner 0\nyllcorner 0\ncellsize 100\n"
+  write_file("in/ground.asc", header + "0 0 0 0 0 0 0 0 0 0\n".repeat(3))
+  write_file("in/woods.csv", no_woods + woods)
+  write_file("in/homes.csv", homes)
+  write_file("in/pylons.csv", "route,pylon,east,north,height\n{pylons}")
+  write_file("in/works.csv", no_works + offered.join("\n"))
+  result = run_command("in out {options}")
+  expect result == CommandResult { stdout: saved("ranking.txt") }
+  result.stdout
+}
+
+test "a swathe through a wood opens a view of its own route only" with scenarios {
+  with_tool(() => {
+    printed = on_the_strip(
+      "",
+      ["East,Swathe,felling,,,,190 100; 350 100; 350 200; 190 200"],
+      woods: "Firs,evergreen,15,200 -20; 400 -20; 400 320; 200 320\n",
+    )
+    expect printed == """
+                                    Homes in  Homes in  Sightings  Sightings
+      Place  Route  Pylons  Impact    summer    winter  in summer  in winter
+          1  West        1   0.000         0         0          0          0
+          2  East        1   8.374         1         1          1          1
+
+      Homes counts those that see any pylon, out of 1. A sighting is one home seeing one pylon.
+      Impact adds up how large every sighting looks, in summer and again in winter, as millimeters
+      on a ruler held at arm's length. The least impact comes first.
+
+      The ranking, lists and maps are for year 0. Impact as the years pass:
+      Route  No works  Year 0  Year 5  Year 15  Year 30
+      West      0.000   0.000   0.000    0.000    0.000
+      East      0.000   8.374   8.374    8.374    8.374
+
+      """
+  })
+}
+
+test "the ranking is for year 0 unless another is asked for" with scenarios {
+  with_tool(() => {
+    printed = on_the_strip(
+      "",
+      ["Near,Belt,evergreen,1,0.4,9,200 -20; 220 -20; 220 320; 200 320"],
+      pylons: "Near,N1,700,150,50\nFar,F1,900,150,50\n",
+    )
+    expect printed == """
+                                     Homes in  Homes in  Sightings  Sightings
+      Place  Route  Pylons   Impact    summer    winter  in summer  in winter
+          1  Far         1   76.250         1         1          1          1
+          2  Near        1  101.668         1         1          1          1
+
+      Homes counts those that see any pylon, out of 1. A sighting is one home seeing one pylon.
+      Impact adds up how large every sighting looks, in summer and again in winter, as millimeters
+      on a ruler held at arm's length. The least impact comes first.
+
+      The ranking, lists and maps are for year 0. Impact as the years pass:
+      Route  No works   Year 0  Year 5  Year 15  Year 30
+      Far      76.250   76.250  76.250   76.250   76.250
+      Near    101.668  101.668  81.294   32.494    8.094
+
+      """
+  })
+}
+
+test "a route can come first once its screen has grown" with scenarios {
+  with_tool(() => {
+    printed = on_the_strip(
+      "--year 12",
+      ["Near,Belt,evergreen,1,0.4,9,200 -20; 220 -20; 220 320; 200 320"],
+      pylons: "Near,N1,700,150,50\nFar,F1,900,150,50\n",
+    )
+    expect printed == """
+                                    Homes in  Homes in  Sightings  Sightings
+      Place  Route  Pylons  Impact    summer    winter  in summer  in winter
+          1  Near        1  47.134         1         1          1          1
+          2  Far         1  76.250         1         1          1          1
+
+      Homes counts those that see any pylon, out of 1. A sighting is one home seeing one pylon.
+      Impact adds up how large every sighting looks, in summer and again in winter, as millimeters
+      on a ruler held at arm's length. The least impact comes first.
+
+      The ranking, lists and maps are for year 12. Impact as the years pass:
+      Route  No works   Year 0  Year 5  Year 15  Year 30
+      Near    101.668  101.668  81.294   32.494    8.094
+      Far      76.250   76.250  76.250   76.250   76.250
+
+      """
+  })
+}
+
+test "bare planting adds its depth to what overlapping fellings leave" with scenarios {
+  with_tool(() => {
+    printed = on_the_strip(
+      "--year 30",
+      [
+        "East,Cut,felling,,,,290 -20; 340 -20; 340 320; 290 320",
+        "East,Second cut,felling,,,,320 -20; 370 -20; 370 320; 320 320",
+        "East,Birches,deciduous,2,1,20,450 -20; 480 -20; 480 320; 450 320",
+      ],
+      woods: "Oaks,deciduous,20,300 -20; 400 -20; 400 320; 300 320\n",
+    )
+    expect printed == """
+                                    Homes in  Homes in  Sightings  Sightings
+      Place  Route  Pylons  Impact    summer    winter  in summer  in winter
+          1  West        1   0.000         0         0          0          0
+          2  East        1   6.550         0         1          0          1
+
+      Homes counts those that see any pylon, out of 1. A sighting is one home seeing one pylon.
+      Impact adds up how large every sighting looks, in summer and again in winter, as millimeters
+      on a ruler held at arm's length. The least impact comes first.
+
+      The ranking, lists and maps are for year 30. Impact as the years pass:
+      Route  No works  Year 0  Year 5  Year 15  Year 30
+      West      0.000   0.000   0.000    0.000    0.000
+      East      0.000  36.227  27.984   11.499    6.550
+
+      """
+  })
+}
+
+test "a wood can be felled whole and replanted" with scenarios {
+  with_tool(() => {
+    printed = on_the_strip(
+      "--year 5",
+      [
+        "WEST,Saplings,evergreen,0.5,0.5,15,210 40; 330 10; 305 290; 190 260",
+        "West,Clear fell,felling,,,,210 40; 330 10; 305 290; 190 260",
+        "east,Clear fell,felling,,,,210 40; 330 10; 305 290; 190 260",
+      ],
+      woods: "Firs,evergreen,15,210 40; 330 10; 305 290; 190 260\n",
+    )
+    expect printed == """
+                                    Homes in  Homes in  Sightings  Sightings
+      Place  Route  Pylons  Impact    summer    winter  in summer  in winter
+          1  West        1  56.670         1         1          1          1
+          2  East        1  76.250         1         1          1          1
+
+      Homes counts those that see any pylon, out of 1. A sighting is one home seeing one pylon.
+      Impact adds up how large every sighting looks, in summer and again in winter, as millimeters
+      on a ruler held at arm's length. The least impact comes first.
+
+      The ranking, lists and maps are for year 5. Impact as the years pass:
+      Route  No works  Year 0  Year 5  Year 15  Year 30
+      West      0.000  76.250  56.670    0.000    0.000
+      East      0.000  76.250  76.250   76.250   76.250
+
+      """
+  })
+}
+
+test "a works.csv with no rows adds no table" with scenarios {
+  with_tool(() => {
+    printed = on_the_strip(
+      "--year 100",
+      [],
+      woods: "Firs,evergreen,15,200 -20; 400 -20; 400 320; 200 320\n",
+    )
+    expect printed == """
+                                    Homes in  Homes in  Sightings  Sightings
+      Place  Route  Pylons  Impact    summer    winter  in summer  in winter
+          1  East        1   0.000         0         0          0          0
+          1  West        1   0.000         0         0          0          0
+
+      Homes counts those that see any pylon, out of 1. A sighting is one home seeing one pylon.
+      Impact adds up how large every sighting looks, in summer and again in winter, as millimeters
+      on a ruler held at arm's length. The least impact comes first.
+
+      """
+  })
+}

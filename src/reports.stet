@@ -6,6 +6,7 @@ import ./outlooks { Outlook, Sighting, are_lists_of }
 import ./ranking
 import ./survey { Home, Route, Survey }
 import ./views { Season }
+import ./works { Year }
 
 // Both are printed in full, so that the clerk can add up the lists and get the ranking's figures.
 type Meters = Decimal(2)
@@ -45,6 +46,30 @@ pub fn ranking_table(survey: Survey, routes: [List<Outlook>]) -> Text {
     on a ruler held at arm's length. The least impact comes first.
 
     """
+}
+
+const table_years: List<Year> = [0, 5, 15, 30]
+
+// Returns a route's impact with no works, and then in each of `table_years`.
+fn impacts_over_time(survey: Survey, route: Route) -> List<Int> {
+  untouched = ranking.impact(outlooks.of_route(survey, Route { ..route, works: [] }, 0))
+  [untouched] + table_years.map(year => ranking.impact(outlooks.of_route(survey, route, year)))
+}
+
+// This follows the ranking, in the same order, unless there are no works.
+pub fn years_table(survey: Survey, routes: [List<Outlook>]) -> Text {
+  proved require are_lists_of(survey, routes)
+
+  if not survey.has_works() { return "" }
+  var rows: List<List<Text>> = [["Route", "No works"] + table_years.map(year => "Year {year}")]
+  for standing in ranking.rank(routes) {
+    route = survey.routes[standing.route]
+    figures = impacts_over_time(survey, route).map(impact => "{Millimeters.units(impact)}")
+    rows.push([route.name] + figures)
+  }
+
+  table = unicode.format_table(rows, [:left, :right, :right, :right, :right, :right])
+  "\nThe ranking, lists and maps are for year {survey.year}. Impact as the years pass:\n{table}"
 }
 
 // Returns an empty line, the heading and a line for each item, or nothing if there are no items.

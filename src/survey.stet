@@ -23,6 +23,8 @@ pub data Survey {
   year: Year = 0,                      // the one that the ranking, the lists and the maps are for
 }
 
+pub fn Survey.has_works(self) -> Bool { @routes.any(route => not route.works.is_empty()) }
+
 // Returns the land as this route's own works leave it in that year.
 pub fn Route.land_in(self, year: Year, land: Land) -> Land {
   Land { ..land, changes: works.changes_in(@works, year) }
