@@ -901,3 +901,39 @@ test "a works.csv with no rows adds no table" with scenarios {
       """
   })
 }
+
+test "works get their own warnings, and leave the old ones as they were" with scenarios {
+  with_tool(() => {
+    printed = on_the_strip(
+      "",
+      [
+        "East,Cut,felling,,,,40 10; 140 10; 140 70; 40 70",
+        "West,Garden,evergreen,1,0.25,6,80 130; 140 130; 140 190; 80 190",
+        "West,Bow,felling,,,,500 10; 600 60; 600 10; 500 60",
+      ],
+      woods: "Copse,evergreen,10,50 20; 130 20; 130 60; 50 60\n",
+      homes: "home,east,north,eye\nLodge,90,40,\nFarm,100,150,\nHall,110,170,4.5\n",
+    )
+    expect printed == """
+                                     Homes in  Homes in  Sightings  Sightings
+      Place  Route  Pylons   Impact    summer    winter  in summer  in winter
+          1  West        1  153.442         2         2          2          2
+          2  East        1  228.066         3         3          3          3
+
+      Homes counts those that see any pylon, out of 3. A sighting is one home seeing one pylon.
+      Impact adds up how large every sighting looks, in summer and again in winter, as millimeters
+      on a ruler held at arm's length. The least impact comes first.
+
+      The ranking, lists and maps are for year 0. Impact as the years pass:
+      Route  No works   Year 0   Year 5  Year 15  Year 30
+      West    153.442  153.442   77.192    0.000    0.000
+      East    153.442  228.066  228.066  228.066  228.066
+
+      Please check:
+        homes.csv line 2: Lodge is inside Copse
+        works.csv line 3: Garden covers Farm
+        works.csv line 4: the outline of Bow crosses itself
+
+      """
+  })
+}

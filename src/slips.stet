@@ -4,6 +4,7 @@ import ./ground { Ground, Spot }
 import ./plots { Outline, hair }
 import ./survey { Home, Route, Survey }
 import ./woods { Wood }
+import ./works { Work }
 
 data Warning { line: Int, message: Text }
 
@@ -55,19 +56,21 @@ fn is_far_off(corner: Spot, ground: Ground) -> Bool {
   beyond > 10_000.0 + hair
 }
 
-fn of_woods(planted: [Wood], ground: Ground) -> List<Warning> {
+fn of_outline(outline: Outline, name: Str, line: Int, ground: Ground) -> List<Warning> {
   var found = List<Warning>()
-  for wood in planted {
-    if crosses_itself(wood.plot.outline) {
-      found.push(Warning { line: wood.line, message: "the outline of {wood.name} crosses itself" })
-    }
+  if crosses_itself(outline) {
+    found.push(Warning { line, message: "the outline of {name} crosses itself" })
+  }
 
-    if wood.plot.outline.any(corner => is_far_off(corner, ground)) {
-      found.push(Warning { line: wood.line, message: "{wood.name} has a corner far off the grid" })
-    }
+  if outline.any(corner => is_far_off(corner, ground)) {
+    found.push(Warning { line, message: "{name} has a corner far off the grid" })
   }
 
   found
+}
+
+fn of_woods(planted: [Wood], ground: Ground) -> List<Warning> {
+  planted.flat_map(wood => of_outline(wood.plot.outline, wood.name, wood.line, ground))
 }
 
 fn of_headings(doubtful: [Text]) -> List<Warning> {
@@ -109,6 +112,21 @@ fn of_routes(routes: [Route]) -> List<Warning> {
   found.sorted_by(warning => warning.line)
 }
 
+fn of_works(routes: [Route], homes: [Home], ground: Ground) -> List<Warning> {
+  var found = List<Warning>()
+  for route in routes {
+    for Work { name, plot, job, line } in route.works {
+      found.append(of_outline(plot.outline, name, line, ground))
+      if job is :felling { continue }
+      if homes.first_where(one => plot.covers(one.observer.spot)) is some(home) {
+        found.push(Warning { line, message: "{name} covers {home.name}" })
+      }
+    }
+  }
+
+  found.sorted_by(warning => warning.line)
+}
+
 fn in_file(name: Str, found: [Warning]) -> List<Text> {
   found.map(warning => "{name} line {warning.line}: {warning.message}")
 }
@@ -121,4 +139,5 @@ pub fn warnings(survey: Survey) -> List<Text> {
     + in_file("homes.csv", of_headings(survey.doubtful_headings))
     + in_file("homes.csv", of_homes(survey.homes, survey.land.woods))
     + in_file("pylons.csv", of_routes(survey.routes))
+    + in_file("works.csv", of_works(survey.routes, survey.homes, survey.land.ground))
 }

@@ -6,6 +6,7 @@ fn check(
   homes: Str = "home,east,north",
   pylons: Str? = none,
   ground: Ground = plain(100.0),
+  offered: Str = "",
 ) -> List<Text> {
   trees = survey.read_woods("wood,kind,height,outline\n{planted}", ground)
   (listed, doubtful_headings) = survey.read_homes(homes, ground, 1.6)
@@ -15,7 +16,11 @@ fn check(
     land: land(ground, trees),
     homes: listed,
     doubtful_headings,
-    routes,
+    routes: survey.read_works(
+      "route,work,kind,height,growth,mature,outline\n{offered}",
+      ground,
+      routes,
+    ),
     eye_height: 1.6,
   })
 }
@@ -172,4 +177,27 @@ test "unknown headings are pointed out even with no homes, unless they're blank 
     `homes.csv line 1: the column "Eye  (m)" is ignored`,
   ]
   expect check(homes: "{headings},{each("eye", " EYE ", "e\u{200b}ye")}").is_empty()
+}
+
+test "the warnings of works come last, by line, and with the outline's first" {
+  offered = """
+    B,Stray,evergreen,1,1,9,0 0; 10101 90; 90 0; 0 90
+    A,Bow,felling,,,,0 0; 90 90; 90 0; 0 90
+    B,Long,felling,,,,0 0; 10101 0; 0 90
+    """
+  pylons = "A,1,0,0,50\nA,2,1,1,50\n\n\nB,1,0,0,50"
+  expect check(homes: "home,east,north\nFarm,5,50", pylons: pylons, offered: offered) == [
+    "pylons.csv line 6: B has few pylons (1 against 2)",
+    "works.csv line 2: the outline of Stray crosses itself",
+    "works.csv line 2: Stray has a corner far off the grid",
+    "works.csv line 2: Stray covers Farm",
+    "works.csv line 3: the outline of Bow crosses itself",
+    "works.csv line 4: Long has a corner far off the grid",
+  ]
+}
+
+test "planting is said to cover the first home that's inside it, and none in its clearing" {
+  homes = "home,east,north\nOutside,20,20\nGlade,5,4\nYew,8,4\nAsh,1,4"
+  ring = "A,Ring,deciduous,1,1,9,0 0; 9 0; 9 9; 0 9; 0 0; 3 3; 3 6; 6 6; 6 3; 3 3"
+  expect check(homes: homes, offered: ring) == ["works.csv line 2: Ring covers Yew"]
 }
