@@ -32,6 +32,11 @@ fn percent(cells: Int, total: Int) -> Text {
 
 fn share_seeing(values: [Int]) -> Text { percent(values.count(value => value > 0), values.size) }
 
+// This starts the subtitle, where a long name can't push it off the page.
+fn year_shown(survey: Survey) -> Text {
+  if survey.has_works() { "This is year {survey.year}. " } else { "" }
+}
+
 fn assumptions(survey: Survey) -> Text {
   "Eyes are {survey.eye_height} m above the ground, and see through up to {survey.land.see_through} m of bare wood."
 }
@@ -72,10 +77,11 @@ fn count_map(survey: Survey, route_index: Int, counts: Counts) -> Picture {
 
   sheet = Sheet {
     title: "{route.name}: how many pylons can be seen",
-    subtitle: "The route has {route.pylons.size.with_noun("pylon", "pylons")}. {assumptions(survey)}",
+    subtitle: "{year_shown(survey)}The route has {route.pylons.size.with_noun("pylon", "pylons")}. {assumptions(survey)}",
     legend,
     per_row: 2,
     map_size: 660.0,
+    routes: [route],
   }
 
   svg = sheet.svg(survey, Season.all.size, index => Panel {
@@ -109,10 +115,11 @@ fn each_pylon_map(survey: Survey, route_index: Int, seen: [Viewshed], season: Se
   route = survey.routes[route_index]
   sheet = Sheet {
     title: "{route.name}: how much of each pylon can be seen",
-    subtitle: "{season.title}. {assumptions(survey)}",
+    subtitle: "{year_shown(survey)}{season.title}. {assumptions(survey)}",
     legend: share_legend,
     per_row: 3,
     map_size: 432.0,
+    routes: [route],
   }
 
   svg = sheet.svg(survey, route.pylons.size, index => {
@@ -151,10 +158,11 @@ fn difference_map(survey: Survey, first: Int, second: Int, counts: [Counts]) -> 
   legend.push(Band { label: "None of either", color: unseen_color })
   sheet = Sheet {
     title: "{chosen.name} in place of {other.name}: the change in how many pylons can be seen",
-    subtitle: "Blue ground is better off with {chosen.name}, and orange with {other.name}. {assumptions(survey)}",
+    subtitle: "{year_shown(survey)}Blue ground is better off with {chosen.name}, and orange with {other.name}. {assumptions(survey)}",
     legend,
     per_row: 2,
     map_size: 660.0,
+    routes: [chosen, other],
   }
 
   svg = sheet.svg(survey, Season.all.size, index => {

@@ -1,6 +1,8 @@
 import ./pictures { Mark }
-import ./samples { grid, land, pylon }
+import ./plots { Outline }
+import ./samples { felling, grid, land, planting, pylon }
 import ./survey { Route }
+import ./woods { Wood }
 
 // A row of four cells, with a route of two pylons for each name.
 fn survey_of(names: [Str]) -> Survey {
@@ -202,4 +204,49 @@ test "every map is of its own route, and every two routes are compared" {
   expect drawn["1-a-vs-2-b.svg"] == ["1 more", "1 more", "As many", "1 fewer"]
   expect drawn["1-a-vs-3-c.svg"] == ["As many", "As many", "As many", "1 fewer"]
   expect drawn["2-b-vs-3-c.svg"] == ["1 fewer", "1 fewer", "As many", "As many"]
+}
+
+fn wedge(west: F64) -> Outline {
+  [samples.at(west, 0.0), samples.at(west + 10.0, 0.0), samples.at(west, 10.0)]
+}
+
+// The Hill route fells the one wood and replants it, the Vale route plants, and the Moor route has
+// no works.
+fn offers() -> Survey {
+  var sample = Survey { ..survey_of(["Hill", "Vale", "Moor"]), year: 12 }
+  sample.land.woods = [Wood(:deciduous, 9.0, wedge(0.0))]
+  sample.routes[0].works = [felling(wedge(0.0)), planting(:deciduous, wedge(0.0))]
+  sample.routes[1].works = [planting(:evergreen, wedge(20.0))]
+  sample
+}
+
+test "once there are works, every map states the year" {
+  for _, sheet in sheets_of(offers()) { expect sheet.subtitle.starts_with("This is year 12. ") }
+}
+
+test "a map draws the works of its own routes and no other's, as its key shows them" {
+  for name, sheet in sheets_of(offers()) {
+    cell = if name.contains("each") { 108 } else { 165 }  // in pixels
+    var expected: List<Text> = ["Deciduous wood: 0,{cell} {cell},{cell} 0,0"]
+    if name.contains("hill") {
+      expected.push("Felled ground: 0,{cell} {cell},{cell} 0,0")
+      expected.push("Deciduous planting: 0,{cell} {cell},{cell} 0,0")
+    }
+
+    if name.contains("vale") {
+      expected.push("Evergreen planting: {2 * cell},{cell} {3 * cell},{cell} {2 * cell},0")
+    }
+
+    expect sheet.outlines.sorted() == expected.sorted()
+  }
+}
+
+test "another route's first works add only the year to a route's maps" {
+  plain = Survey { ..survey_of(["Hill", "Vale", "Moor"]), land: offers().land }
+  var before = Map<Text, Text>()
+  draw_all(plain, picture => { before[picture.file_name] = picture.svg })
+  draw_all(offers(), picture => {
+    is_same = picture.svg.replace("This is year 12. ", "") == before[picture.file_name]
+    expect is_same == picture.file_name.starts_with("3-moor")
+  })
 }

@@ -100,12 +100,32 @@ fn read_map(part: [Tag], legend: Map<Text, Text>) -> ReadMap {
   }
 }
 
+// Returns what the key calls each outline that's drawn like one of its swatches, and its corners.
+fn outlines(drawn: [Tag], key: [Tag]) -> List<Text> {
+  var found = List<Text>()
+  for shape in drawn.filter(tag => tag.name == "polygon") {
+    for index, swatch in key {
+      looks = ["fill", "stroke", "stroke-width", "stroke-dasharray"]
+      if swatch.name == "polygon" and looks.all(look => swatch.get(look) == shape.get(look)) {
+        found.push("{key[index + 1].text}: {shape.get("points")}")
+      }
+    }
+
+    if shape.get("fill").starts_with("url") {
+      expect drawn.any(tag => shape.get("fill") == "url(#{tag.get("id")})")
+    }
+  }
+
+  found
+}
+
 // `legend` has the label of each color, from left to right. `key` is the line at the foot.
 pub data ReadSheet {
   title: Text,
   subtitle: Text,
   legend: Map<Text, Text>,
   homes: List<Mark>,
+  outlines: List<Text>,
   maps: List<ReadMap>,
   key: List<Tag>,
 }
@@ -135,6 +155,7 @@ pub fn read(svg: Str) -> ReadSheet {
     subtitle: texts[1].text,
     legend,
     homes: marks(all, "#home"),
+    outlines: outlines(all[..key], all[key..]),
     maps: List.filled_by(starts.size - 1, at => read_map(all[starts[at]..starts[at + 1]], legend)),
     key: all[key..],
   }

@@ -1,8 +1,10 @@
 // Small countrysides for the tests of several modules.
 import ./ground { Ground, Spot }
+import ./plots { Outline, Plot }
 import ./sight_line { Observer }
 import ./views { Land, Pylon }
 import ./woods { Changes, Kind, Wood }
+import ./works { Job, Planting, Work }
 
 pub fn at(east: F64, north: F64) -> Spot { Spot { east, north } }
 
@@ -46,6 +48,15 @@ pub fn Scheme.changes(self) -> Changes {
     felled: @felled.map(copse => copse.wood().plot),
     planted: @planted.map(copse => copse.wood()),
   }
+}
+
+pub fn felling(take outline: Outline) -> Work {
+  Work { name: "Cut", plot: Plot(outline), job: :felling }
+}
+
+pub fn planting(kind: Kind, take outline: Outline) -> Work {
+  job: Job = :planting(Planting { kind, height: 1.0, growth: 0.5, mature: 9.0 })
+  Work { name: "Screen", plot: Plot(outline), job }
 }
 
 pub fn land(take ground: Ground, take woods: List<Wood> = []) -> Land {

@@ -1,15 +1,17 @@
 // Draws a sheet: maps of the same countryside side by side, under one title and one legend.
 import markup
 import ./ground { Ground, Spot }
-import ./survey { Survey }
+import ./survey { Route, Survey }
 import ./tracing
 import ./views { Pylon }
 import ./woods { Kind }
+import ./works { Work }
 
 const margin = 24.0
 const header_height = 132.0
 const caption_height = 44.0
 const footer_height = 40.0
+const key_row_height = 26.0
 const ink = "#22252a"
 const contour_color = "#7a6a55"
 
@@ -22,8 +24,15 @@ pub data Line { label: Text, pylons: List<Pylon>, only: Int? = none }
 // `bands` has each cell's position in the legend.
 pub data Panel { title: Text, note: Text, bands: List<Int>, lines: List<Line> }
 
-// `map_size` is the longer side of each map, in pixels.
-pub data Sheet { title: Text, subtitle: Text, legend: List<Band>, per_row: Int, map_size: F64 }
+// `map_size` is the longer side of each map, in pixels. Every map has the works of `routes`.
+pub data Sheet {
+  title: Text,
+  subtitle: Text,
+  legend: List<Band>,
+  per_row: Int,
+  map_size: F64,
+  routes: List<Route> = [],
+}
 
 // Places the countryside in a map's pixels.
 data Frame { northwest: Spot, per_meter: F64, per_cell: F64, width: F64, height: F64 }
@@ -64,8 +73,59 @@ fn wood_shape(kind: Kind, points: Str) -> Html {
   }
 }
 
+// Planting is ruled where woods are dotted, so that they differ on paper, even without color.
+const planting_symbols: Html = """
+  <pattern id="planted-deciduous" width="4" height="4" patternUnits="userSpaceOnUse" patternTransform="rotate(45)"><path d="M2 0v4" stroke="#0b4f4a" stroke-width="0.9"/></pattern>
+  <pattern id="planted-evergreen" width="4" height="4" patternUnits="userSpaceOnUse" patternTransform="rotate(45)"><path d="M2 0v4M0 2h4" stroke="#0b4f4a" stroke-width="0.7"/></pattern>
+  """
+
+// A belt may be too thin for its ruling to show, so its outline is heavier than a wood's. A
+// felling's dashes are heavier still, and so show around ground that's replanted.
+fn work_shape(planted: Kind?, points: Str) -> Html {
+  match planted {
+    none => "<polygon points='{points}' fill='none' stroke='{ink}' stroke-width='2.2' stroke-dasharray='5 3' stroke-linejoin='round'/>"
+    some(:deciduous) => "<polygon points='{points}' fill='url(#planted-deciduous)' fill-rule='evenodd' stroke='#0b4f4a' stroke-width='1.3' stroke-linejoin='round'/>"
+    some(:evergreen) => "<polygon points='{points}' fill='url(#planted-evergreen)' fill-rule='evenodd' stroke='#0b4f4a' stroke-width='1.3' stroke-linejoin='round'/>"
+  }
+}
+
+// A white edge lets a work show on the darkest ground.
+fn works_drawing(offered: [Work], frame: Frame) -> Html {
+  var edges = List<Html>(), planted = List<Html>(), felled = List<Html>()
+  for work in offered {
+    points = frame.points(work.plot.outline)
+    edges.push(
+      "<polygon points='{points}' fill='none' stroke='#fff' stroke-width='4.5' stroke-linejoin='round'/>"
+    )
+    match work.job {
+      :felling => felled.push(work_shape(none, points))
+      :planting(trees) => planted.push(work_shape(trees.kind, points))
+    }
+  }
+
+  "{edges}{planted}{felled}"
+}
+
+// The felled trees are masked out, since painting over them would hide the color of the ground.
+fn left_standing(woodland: [Html], offered: [Work], frame: Frame) -> Html {
+  var holes = List<Html>()
+  for work in offered {
+    if work.job is :felling {
+      holes.push(
+        "<polygon points='{frame.points(work.plot.outline)}' fill='#000' fill-rule='evenodd'/>"
+      )
+    }
+  }
+
+  if holes.is_empty() { return "{woodland}" }
+  """
+    <mask id="unfelled" maskUnits="userSpaceOnUse" x="0" y="0" width="{frame.width}" height="{frame.height}"><path d="M0 0H{frame.width}V{frame.height}H0z" fill="#fff"/>{holes}</mask>
+    <g mask="url(#unfelled)">{woodland}</g>
+    """
+}
+
 // What every map has on top of its colors. It's defined once, and used by each of them.
-fn landmarks(survey: Survey, frame: Frame, contour_interval: F64) -> Html {
+fn landmarks(survey: Survey, offered: [Work], frame: Frame, contour_interval: F64) -> Html {
   contours = tracing.contours(survey.land.ground, contour_interval)
   outlines = survey.land.woods.map(wood => wood_shape(wood.kind, frame.points(wood.plot.outline)))
   var homes = List<Html>()
@@ -79,7 +139,7 @@ fn landmarks(survey: Survey, frame: Frame, contour_interval: F64) -> Html {
   """
     <g id="landmarks">
     <path d="{contours}" transform="scale({frame.per_cell})" fill="none" stroke="{contour_color}" stroke-opacity="0.45" stroke-width="{0.6 / frame.per_cell}"/>
-    {outlines}{homes}</g>
+    {left_standing(outlines, offered, frame)}{works_drawing(offered, frame)}{homes}</g>
     """
 }
 
@@ -138,11 +198,12 @@ fn legend_drawing(legend: [Band]) -> Html {
   "{swatches}"
 }
 
+const swatch = "0,-11 20,-11 20,3 0,3"
+
 // Explains the symbols, and gives the scale.
 fn key_drawing(frame: Frame, contour_interval: F64) -> Html {
   meters = tracing.round_step(60.0 / frame.per_meter)
   bar = meters * frame.per_meter
-  swatch = "0,-11 20,-11 20,3 0,3"
   """
     <use href="#pylon" x="5" y="-3"/><text x="16">Pylon</text>
     <use href="#home" x="75" y="-4"/><text x="85">Home</text>
@@ -154,12 +215,28 @@ fn key_drawing(frame: Frame, contour_interval: F64) -> Html {
     """
 }
 
+fn works_key() -> Html {
+  """
+    <g transform="translate(0 {key_row_height})">{work_shape(none, swatch)}<text x="26">Felled ground</text>
+    <g transform="translate(145)">{work_shape(Kind.deciduous, swatch)}<text x="26">Deciduous planting</text></g>
+    <g transform="translate(295)">{work_shape(Kind.evergreen, swatch)}<text x="26">Evergreen planting</text></g></g>
+    """
+}
+
 // Returns the sheet as an SVG file. Panels are made one at a time, since each is as large as the
 // grid.
 pub fn Sheet.svg(self, survey: Survey, panel_count: Size, panel: fn(Int) -> Panel) -> Text {
   ground = survey.land.ground
   frame = Frame(ground, @map_size)
   (across, down) = (@map_size + margin, caption_height + frame.height + margin)
+  offered = @routes.flat_map(route => route.works)
+  var more_symbols: Html = "", more_key: Html = "", footer = footer_height
+  if not offered.is_empty() {
+    more_symbols = planting_symbols
+    more_key = works_key()
+    footer += key_row_height
+  }
+
   var panels = List<Html>()
   for index in 0..panel_count {
     x = margin + F64(index % @per_row) * across
@@ -169,17 +246,17 @@ pub fn Sheet.svg(self, survey: Survey, panel_count: Size, panel: fn(Int) -> Pane
   }
 
   width = margin + F64(@per_row) * across
-  height = (header_height + F64(panel_count.ceil_div(@per_row)) * down + footer_height).ceil()
+  height = (header_height + F64(panel_count.ceil_div(@per_row)) * down + footer).ceil()
   interval = tracing.contour_interval(ground)
   page: Html = """
     <svg xmlns="http://www.w3.org/2000/svg" width="{width}" height="{height}" viewBox="0 0 {width} {height}" font-family="sans-serif" font-size="12" fill="{ink}">
     <title>{@title}</title>
-    <defs>{symbols}{landmarks(survey, frame, interval)}</defs>
+    <defs>{symbols}{more_symbols}{landmarks(survey, offered, frame, interval)}</defs>
     <rect width="{width}" height="{height}" fill="#fff"/>
     <text x="{margin}" y="40" font-size="22" font-weight="bold">{@title}</text>
     <text x="{margin}" y="62" font-size="14" fill="#555">{@subtitle}</text>
     <g transform="translate({margin} 78)">{legend_drawing(@legend)}</g>
-    {panels}<g transform="translate({margin} {height - footer_height + 10.0})">{key_drawing(frame, interval)}</g>
+    {panels}<g transform="translate({margin} {height - footer + 10.0})">{key_drawing(frame, interval)}{more_key}</g>
     </svg>
 
     """

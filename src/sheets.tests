@@ -131,3 +131,37 @@ test "ground that an outline goes around twice is a clearing, to a sight line an
   shapes = pictures.tags(far_off(10.0, 500.0, [ring])).filter(tag => tag.name == "polygon")
   expect shapes[0].get("fill-rule") == "evenodd"
 }
+
+test "each felling is masked out of the woods, and out of nothing else" {
+  (west, east) =
+    ([at(0.0, 0.0), at(90.0, 0.0), at(0.0, 50.0)], [at(50.0, 0.0), at(100.0, 0.0), at(50.0, 50.0)])
+  offered: List<Work> = [
+    samples.felling(west),
+    samples.planting(:evergreen, west),
+    samples.felling(east),
+  ]
+  routes: List<Route> = [Route { name: "A", pylons: [], works: offered }]
+  countryside = land(grid(1, 100.0, [0.0]), [Wood(:deciduous, 9.0, west)])
+  sample = Survey { land: countryside, homes: [], routes, eye_height: 2.0 }
+  sheet = Sheet {
+    title: "",
+    subtitle: "",
+    legend: [Band { label: "A", color: "#111" }],
+    per_row: 1,
+    map_size: 100.0,
+    routes,
+  }
+
+  svg = sheet.svg(sample, 1, _ => Panel { title: "", note: "", bands: [0], lines: [] })
+  all = pictures.tags(svg)
+  first = all.find_where(tag => tag.name == "mask") else panic("there's no mask")
+  [mask, whole, one, other, masked, wood, ..] = all[first..] else panic("it ends too soon")
+  expect (whole.get("d"), whole.get("fill")) == ("M0 0H100V100H0z", "#fff")
+  expect [one, other].map(hole => "{hole.get("points")} {hole.get("fill")} {hole.get("fill-rule")}")
+    == ["0,100 90,100 0,50 #000 evenodd", "50,100 100,100 50,50 #000 evenodd"]
+  expect masked.get("mask") == "url(#{mask.get("id")})" and svg.count("mask=") == 1
+  expect wood.get("fill") == "url(#deciduous)" and svg.contains("stroke='#4a8530'/></g>")
+
+  // The page has grown by the key's second line.
+  expect all[0].number("height") == 366.0 and svg.contains("translate(24 310)")
+}
