@@ -250,3 +250,29 @@ test "another route's first works add only the year to a route's maps" {
     expect is_same == picture.file_name.starts_with("3-moor")
   })
 }
+
+test "a difference map labels each work with its route, and a route's own maps don't" {
+  for name, sheet in sheets_of(offers()) {
+    var expected = List<Mark>()
+    if name.starts_with("1-hill-vs") {
+      expected.push(Mark { name: "Hill: felling", x: 41.3, y: 82.5 })
+      expected.push(Mark { name: "Hill: planting", x: 41.3, y: 82.5 })
+    }
+
+    if name.contains("vale") and name.contains("-vs-") {
+      expected.push(Mark { name: "Vale: planting", x: 371.3, y: 82.5 })
+    }
+
+    for map in sheet.maps { expect map.owners == expected }
+  }
+}
+
+test "a label points at a part of its work that's on the map, and outside the other route's" {
+  var sample = survey_of(["Hill", "Vale"])
+  sample.routes[0].works = [felling(samples.belt(:evergreen, 1.0, -500.0, 20.0).plot.outline)]
+  sample.routes[1].works = [felling(samples.belt(:evergreen, 1.0, 2.0, 18.0).plot.outline)]
+  expect sheets_of(sample)["1-hill-vs-2-vale.svg"].maps[0].owners == [
+    Mark { name: "Hill: felling", x: 16.5, y: 82.5 },
+    Mark { name: "Vale: felling", x: 165.0, y: 82.5 },
+  ]
+}

@@ -57,7 +57,7 @@ fn marks(part: [Tag], symbol: Str) -> List<Mark> {
 }
 
 // `colors` has each cell's color, and `labels` what the legend says of it. `routes` has the names
-// that are written on the map.
+// that are written on the map, and `owners` has each work's label, at the spot that it points to.
 pub data ReadMap {
   title: Text,
   note: Text,
@@ -67,10 +67,28 @@ pub data ReadMap {
   labels: List<Text>,
   pylons: List<Mark>,
   routes: List<Mark>,
+  owners: List<Mark>,
+}
+
+// Follows the line from the middle of each boxed label to its other end.
+fn pointed_at(part: [Tag]) -> List<Mark> {
+  lines = part.filter(tag => tag.name == "polyline").map(tag => numbers(tag.get("points")))
+  var found = List<Mark>()
+  for index, tag in part {
+    if tag.get("textLength") == "" { continue }
+    box = part[index - 1]
+    x = box.number("x") + box.number("width") / 2.0
+    y = box.number("y") + box.number("height") / 2.0
+    line = lines.first_where(ends => ends is [_, _, a, b] and (a - x).hypot(b - y) < 0.2)
+      else panic("a label points at nothing")
+    found.push(Mark { name: tag.text, x: line[0], y: line[1] })
+  }
+
+  found
 }
 
 fn read_map(part: [Tag], legend: Map<Text, Text>) -> ReadMap {
-  texts = part.filter(tag => tag.name == "text")
+  texts = part.filter(tag => tag.name == "text" and tag.get("textLength") == "")
   window = part.find_where(tag => tag.name == "svg") else panic("a map has no window")
   (width, height) = (part[window].number("width"), part[window].number("height"))
   per_cell = part[window + 1].number("transform")
@@ -95,6 +113,7 @@ fn read_map(part: [Tag], legend: Map<Text, Text>) -> ReadMap {
     height,
     labels: colors.map(color => legend.get(color) else panic("\"{color}\" isn't in the legend")),
     colors,
+    owners: pointed_at(part),
     pylons: marks(part, "#pylon"),
     routes: texts[2..].map(tag => Mark { name: tag.text, x: tag.number("x"), y: tag.number("y") }),
   }

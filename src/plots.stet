@@ -87,3 +87,40 @@ pub fn Plot.has_ground(self) -> Bool {
 
   false
 }
+
+// Returns a few spots that are both in the plot and in a rectangle, with the most central first,
+// or none if the two don't overlap. It cuts the rectangle into strips wherever the outline turns or
+// leaves it, and looks east along them, from the widest.
+pub fn Plot.spots_between(self, southwest: Spot, northeast: Spot) -> List<Spot> {
+  var norths = @outline.map(corner => corner.north)
+  for east in [southwest.east, northeast.east] {
+    edge = SightLine {
+      ..due_east(Spot { east, north: 0.0 }),
+      east_per_meter: 0.0,
+      north_per_meter: 1.0,
+    }
+
+    norths.append(@crossings(edge))
+  }
+
+  norths =
+    norths.map(north => north.clamp(southwest.north, northeast.north)).sorted_by(north => north)
+  strips = List.filled_by(norths.size - 1, at => (norths[at], norths[at + 1] - norths[at]))
+  for (south, width) in strips.sorted_by(strip => -strip.1) {
+    if width <= hair { break }
+    for share in [0.5, 0.3] {
+      north = south + share * width
+      for pair in @crossings(due_east(Spot { east: 0.0, north })).chunks(2) {
+        (west, east) = (max(pair[0], southwest.east), min(pair[1], northeast.east))
+        if east - west > hair {
+          return [0.5, 0.25, 0.75, 0.05, 0.95].map(part => Spot {
+            east: west + part * (east - west),
+            north,
+          })
+        }
+      }
+    }
+  }
+
+  []
+}

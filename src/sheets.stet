@@ -1,6 +1,8 @@
 // Draws a sheet: maps of the same countryside side by side, under one title and one legend.
 import markup
+import unicode
 import ./ground { Ground, Spot }
+import ./labels { Area }
 import ./survey { Route, Survey }
 import ./tracing
 import ./views { Pylon }
@@ -143,6 +145,15 @@ fn landmarks(survey: Survey, offered: [Work], frame: Frame, contour_interval: F6
     """
 }
 
+// Returns where the label is anchored, and whether it runs east from there. It goes on the side
+// that's away from the map's edge.
+fn Line.label_place(self, frame: Frame) -> (F64, F64, Bool)? {
+  if @label.is_empty() { return none }
+  middle = try @pylons.get(@pylons.size / 2)
+  (x, y) = (frame.x(middle.spot), frame.y(middle.spot))
+  (x, if y < frame.height / 2.0 { y + 20.0 } else { y - 12.0 }, x < frame.width / 2.0)
+}
+
 fn Line.drawing(self, frame: Frame) -> Html {
   points = frame.points(@pylons.map(pylon => pylon.spot))
   var marks: List<Html> = [
@@ -155,11 +166,8 @@ fn Line.drawing(self, frame: Frame) -> Html {
     marks.push("<use href='#pylon' x='{x}' y='{y}'><title>{pylon.name}</title></use>")
   }
 
-  if not @label.is_empty() and @pylons.get(@pylons.size / 2) is some(middle) {
-    // The label goes on the side that's away from the map's edge.
-    (x, y) = (frame.x(middle.spot), frame.y(middle.spot))
-    label_y = if y < frame.height / 2.0 { y + 20.0 } else { y - 12.0 }
-    anchor = if x < frame.width / 2.0 { "start" } else { "end" }
+  if @label_place(frame) is some((x, label_y, runs_east)) {
+    anchor = if runs_east { "start" } else { "end" }
     marks.push("""
       <text x="{x}" y="{label_y}" text-anchor="{anchor}" font-weight="bold" stroke="#fff" stroke-width="3" stroke-linejoin="round" paint-order="stroke">{@label}</text>
       """)
@@ -184,6 +192,74 @@ fn Panel.drawing(self, legend: [Band], ground: Ground, frame: Frame) -> Html {
     <g transform="scale({frame.per_cell})" shape-rendering="crispEdges">{colors}</g><use href="#landmarks"/></svg>
     <rect width="{frame.width}" height="{frame.height}" fill="none" stroke="#888"/>{lines}</g>
     """
+}
+
+fn corners_and_middles(outline: [Spot]) -> List<Spot> {
+  var spots = List<Spot>()
+  for index, a in outline {
+    b = outline[(index + 1) % outline.size]
+    spots.extend([a, Spot { east: (a.east + b.east) / 2.0, north: (a.north + b.north) / 2.0 }])
+  }
+
+  spots
+}
+
+// Returns roughly where the homes, pylons, woods, works and routes' names are drawn.
+fn Sheet.marked_areas(self, survey: Survey, lines: [Line], frame: Frame) -> List<Area> {
+  var spots = survey.homes.map(home => home.observer.spot)
+  for wood in survey.land.woods { spots.append(corners_and_middles(wood.plot.outline)) }
+  for route in @routes {
+    for pylon in route.pylons { spots.push(pylon.spot) }
+    for work in route.works { spots.append(corners_and_middles(work.plot.outline)) }
+  }
+
+  var areas =
+    spots.map(spot => Area { x: frame.x(spot), y: frame.y(spot), width: 10.0, height: 12.0 })
+  for line in lines {
+    (x, y, runs_east) = line.label_place(frame) else continue
+    width = 8.0 * F64(unicode.display_width(line.label))
+    middle = if runs_east { x + width / 2.0 } else { x - width / 2.0 }
+    areas.push(Area { x: middle, y: y - 4.0, width, height: 14.0 })
+  }
+
+  areas
+}
+
+// Says in words whose each work is, since two routes' works may have the very same outline, and a
+// color or a tooltip wouldn't survive printing.
+fn Sheet.owners(self, survey: Survey, lines: [Line], frame: Frame) -> Html {
+  ground = survey.land.ground
+  var texts = List<Text>(), wanted = List<Area>()
+  for route in @routes {
+    for work in route.works {
+      // If it can, the label points at ground that no other work shares.
+      spots = work.plot.spots_between(ground.southwest, ground.northeast())
+      spot = spots.min_by(
+        one => @routes.sum(either => either.works.count(other => other.plot.covers(one)))
+      )
+        else continue  // None of it is on the map.
+      text = "{route.name}: {if work.job is :felling { "felling" } else { "planting" }}"
+      width = 5.1 * F64(unicode.display_width(text)) + 6.0
+      wanted.push(Area { x: frame.x(spot), y: frame.y(spot), width, height: 15.0 })
+      texts.push(text)
+    }
+  }
+
+  var pointers = List<Html>(), boxes = List<Html>()
+  marks = @marked_areas(survey, lines, frame)
+  for index, label in labels.spread(wanted, marks, @map_size, frame.height + margin) {
+    (x, y) = (wanted[index].x, wanted[index].y)
+    (left, middle) = ((label.x - label.width / 2.0).round_to(1), label.y.round_to(1))
+    ends = "{x},{y} {label.x.round_to(1)},{middle}"
+    pointers.push("""
+      <polyline points="{ends}" stroke="#fff" stroke-width="2.4"/><polyline points="{ends}" stroke="{ink}" stroke-width="0.8"/><circle cx="{x}" cy="{y}" r="1.6"/>
+      """)
+    boxes.push("""
+      <rect x="{left}" y="{middle - 7.5}" width="{label.width}" height="{label.height}" fill="#fff" stroke="{ink}" stroke-width="0.6"/><text x="{left + 3.0}" y="{middle + 3.5}" font-size="11" textLength="{label.width - 6.0}" lengthAdjust="spacingAndGlyphs">{texts[index]}</text>
+      """)
+  }
+
+  "<g transform='translate(0 {caption_height})'>{pointers}{boxes}</g>"
 }
 
 fn legend_drawing(legend: [Band]) -> Html {
@@ -215,11 +291,17 @@ fn key_drawing(frame: Frame, contour_interval: F64) -> Html {
     """
 }
 
-fn works_key() -> Html {
+fn works_key(is_labeled: Bool) -> Html {
+  note: Html = if is_labeled {
+    "<text x='445'>Each label names the route that a work comes with. The other route is judged without it.</text>"
+  } else {
+    ""
+  }
+
   """
     <g transform="translate(0 {key_row_height})">{work_shape(none, swatch)}<text x="26">Felled ground</text>
     <g transform="translate(145)">{work_shape(Kind.deciduous, swatch)}<text x="26">Deciduous planting</text></g>
-    <g transform="translate(295)">{work_shape(Kind.evergreen, swatch)}<text x="26">Evergreen planting</text></g></g>
+    <g transform="translate(295)">{work_shape(Kind.evergreen, swatch)}<text x="26">Evergreen planting</text></g>{note}</g>
     """
 }
 
@@ -230,10 +312,11 @@ pub fn Sheet.svg(self, survey: Survey, panel_count: Size, panel: fn(Int) -> Pane
   frame = Frame(ground, @map_size)
   (across, down) = (@map_size + margin, caption_height + frame.height + margin)
   offered = @routes.flat_map(route => route.works)
+  is_labeled = @routes.size > 1 and not offered.is_empty()
   var more_symbols: Html = "", more_key: Html = "", footer = footer_height
   if not offered.is_empty() {
     more_symbols = planting_symbols
-    more_key = works_key()
+    more_key = works_key(is_labeled)
     footer += key_row_height
   }
 
@@ -241,7 +324,9 @@ pub fn Sheet.svg(self, survey: Survey, panel_count: Size, panel: fn(Int) -> Pane
   for index in 0..panel_count {
     x = margin + F64(index % @per_row) * across
     y = header_height + F64(index / @per_row) * down
-    drawing = panel(index).drawing(@legend, ground, frame)
+    shown = panel(index)
+    var drawing: List<Html> = [shown.drawing(@legend, ground, frame)]
+    if is_labeled { drawing.push(@owners(survey, shown.lines, frame)) }
     panels.push("<g transform='translate({x} {y})'>{drawing}</g>\n")
   }
 
