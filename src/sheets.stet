@@ -75,10 +75,11 @@ fn wood_shape(kind: Kind, points: Str) -> Html {
   }
 }
 
-// Planting is ruled where woods are dotted, so that they differ on paper, even without color.
+// Planting is ruled where woods are dotted, so that they differ on paper, even without color. A
+// white line beside each shows it on dark ground.
 const planting_symbols: Html = """
-  <pattern id="planted-deciduous" width="4" height="4" patternUnits="userSpaceOnUse" patternTransform="rotate(45)"><path d="M2 0v4" stroke="#0b4f4a" stroke-width="0.9"/></pattern>
-  <pattern id="planted-evergreen" width="4" height="4" patternUnits="userSpaceOnUse" patternTransform="rotate(45)"><path d="M2 0v4M0 2h4" stroke="#0b4f4a" stroke-width="0.7"/></pattern>
+  <pattern id="planted-deciduous" width="4" height="4" patternUnits="userSpaceOnUse" patternTransform="rotate(45)"><path d="M1 0v4" stroke="#fff" stroke-width="0.7"/><path d="M2 0v4" stroke="#0b4f4a" stroke-width="0.9"/></pattern>
+  <pattern id="planted-evergreen" width="4" height="4" patternUnits="userSpaceOnUse" patternTransform="rotate(45)"><path d="M1.3 0v4M0 1.3h4" stroke="#fff" stroke-width="0.5"/><path d="M2 0v4M0 2h4" stroke="#0b4f4a" stroke-width="0.7"/></pattern>
   """
 
 // A belt may be too thin for its ruling to show, so its outline is heavier than a wood's. A
