@@ -134,6 +134,10 @@ fn run(options: Options) {
     any read_survey(asked) returned read { identical(asked, options) and identical(ranked, read) }
   }
 
+  claim before reports.years_table(ranked, _) {
+    any read_survey(asked) returned read { identical(asked, options) and identical(ranked, read) }
+  }
+
   // A run only succeeds if its ranking was printed.
   claim if succeeds { io.write_stdout returned _ }
 

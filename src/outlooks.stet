@@ -121,6 +121,8 @@ pub fn of_homes(land: Land, homes: [Home], pylons: [Pylon]) -> List<Outlook> {
 }
 
 pub fn of_route(survey: Survey, route: Route, year: Year) -> List<Outlook> {
+  claim result == of_homes(route.land_in(year, survey.land), survey.homes, route.pylons)
+
   of_homes(route.land_in(year, survey.land), survey.homes, route.pylons)
 }
 

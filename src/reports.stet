@@ -56,6 +56,20 @@ fn impacts_over_time(survey: Survey, route: Route) -> List<Int> {
   [untouched] + table_years.map(year => ranking.impact(outlooks.of_route(survey, route, year)))
 }
 
+// Each year's figure is the impact that a run for that year ranks the route by.
+pub proof fn figures_agree_with_runs(survey: Survey, year: Year, lists: [List<Outlook>], at: Size) {
+  require at < survey.routes.size, are_lists_of(Survey { ..survey, year }, lists)
+  require outlooks.of_route(Survey { ..survey, year }, survey.routes[at], year) returns _
+
+  claim if impacts_over_time(survey, survey.routes[at]) returns figures
+      and ranking.impact(lists[at]) returns impact {
+    (year != 0 or figures[1] == impact)
+      and (year != 5 or figures[2] == impact)
+      and (year != 15 or figures[3] == impact)
+      and (year != 30 or figures[4] == impact)
+  }
+}
+
 // This follows the ranking, in the same order, unless there are no works.
 pub fn years_table(survey: Survey, routes: [List<Outlook>]) -> Text {
   proved require are_lists_of(survey, routes)

@@ -27,6 +27,9 @@ pub fn Survey.has_works(self) -> Bool { @routes.any(route => not route.works.is_
 
 // Returns the land as this route's own works leave it in that year.
 pub fn Route.land_in(self, year: Year, land: Land) -> Land {
+  claim identical(result.changes, works.changes_in(@works, year))
+  claim identical(Land { ..result, changes: land.changes }, land)
+
   Land { ..land, changes: works.changes_in(@works, year) }
 }
 

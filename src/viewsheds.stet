@@ -4,6 +4,7 @@ import ./outlooks
 import ./sight_line { Observer }
 import ./survey { Home, Route, Survey }
 import ./views { Land, Pylon, Season, View }
+import ./works { Year }
 
 // The view of one pylon from each cell.
 pub type Viewshed = List<View>
@@ -32,6 +33,19 @@ pub fn of_route(survey: Survey, route: Route) -> List<Viewshed> {
 
   land = route.land_in(survey.year, survey.land)
   route.pylons.map(pylon => of_pylon(land, survey.eye_height, pylon))
+}
+
+// Whatever the other routes are, and whatever works they have, a route's lists and the numbers
+// behind its maps stay the same.
+pub proof fn other_routes_change_nothing(
+  survey: Survey,
+  others: List<Route>,
+  route: Route,
+  year: Year,
+) {
+  spec changed = Survey { ..survey, routes: others }
+  claim of_route(changed, route) == of_route(survey, route)
+  claim outlooks.of_route(changed, route, year) == outlooks.of_route(survey, route, year)
 }
 
 // Every cell that sees a pylon still sees it when it's made taller.

@@ -10,12 +10,46 @@ pub data Planting { kind: Kind, height: F64, growth: F64, mature: F64 }
 
 fn Planting.height_in(self, year: Year) -> F64 { min(@height + @growth * F64(year), @mature) }
 
+pub proof fn planting_never_shrinks(trees: Planting, earlier: Year, later: Year) {
+  require 0.01 <= trees.height <= trees.mature <= 1000.0, 0.0 <= trees.growth <= 10.0
+  require earlier <= later
+
+  claim trees.height <= trees.height_in(earlier) <= trees.height_in(later) <= trees.mature
+}
+
 pub type Job = felling | planting(Planting)
 
 // `line` is its line in works.csv.
 pub data Work { name: Text, plot: Plot, job: Job, line: Int = 0 }
 
+spec fn has_grown_from(wood: Wood, work: Work, year: Year) -> Bool {
+  work.job is :planting(trees)
+    and identical(wood.plot, work.plot)
+    and wood.kind == trees.kind
+    and identical(wood.height, min(trees.height + trees.growth * F64(year), trees.mature))
+}
+
 pub fn changes_in(works: [Work], year: Year) -> Changes {
+  // Just the fellings' ground is cleared, whatever the year.
+  claim every work in works {
+    work.job is not :felling or any plot in result.felled { identical(plot, work.plot) }
+  }
+
+  claim every plot in result.felled {
+    any work in works { work.job is :felling and identical(plot, work.plot) }
+  }
+
+  // Just the planting is added, each of its own kind and as tall as it is in that year.
+  claim every work in works {
+    work.job is :felling or any wood in result.planted { has_grown_from(wood, work, year) }
+  }
+
+  claim every wood in result.planted {
+    any work in works { has_grown_from(wood, work, year) }
+  }
+
+  claim if works.is_empty() { result.felled.is_empty() and result.planted.is_empty() }
+
   var changes = Changes {}
   for Work { name, plot, job, line } in works {
     match job {
