@@ -248,7 +248,9 @@ fn Sheet.owners(self, survey: Survey, lines: [Line], frame: Frame) -> Html {
 
   var pointers = List<Html>(), boxes = List<Html>()
   marks = @marked_areas(survey, lines, frame)
-  for index, label in labels.spread(wanted, marks, @map_size, frame.height + margin) {
+
+  // One row of labels may hang below the map, which could be too shallow to hold any.
+  for index, label in labels.spread(wanted, marks, @map_size, frame.height + 16.0) {
     (x, y) = (wanted[index].x, wanted[index].y)
     (left, middle) = ((label.x - label.width / 2.0).round_to(1), label.y.round_to(1))
     ends = "{x},{y} {label.x.round_to(1)},{middle}"
