@@ -36,3 +36,18 @@ awk 'BEGIN {
 counted=$(tr -d '"' < results/counts.csv | awk -F, 'NR > 1 { sum += $4 } END { print sum }')
 [ "$counted" -gt 0 ]
 [ "$(wc -l < results/sightings.csv)" -eq $((counted + 1)) ]
+
+# R1 fells 100 of the woods and R2 plants as many, which can only raise and lower their impacts.
+awk -F, '
+  NR == 1 { print "route,work,kind,height,growth,mature,outline"; next }
+  { print (NR % 2 ? "R1," $1 ",felling,,,," : "R2," $1 ",evergreen,1,1,30,") $4 }
+' survey/woods.csv > survey/works.csv
+"$PROGRAM" survey offered --year 30 > judged
+awk '
+  FILENAME == "printed" && $2 ~ /^R[123]$/ { before[$2] = $4 }
+  FILENAME == "judged" && $2 ~ /^R[123]$/ { now[$2] = $4 }
+  $1 ~ /^R[123]$/ && $2 == before[$1] && $6 == now[$1] {
+    right += $1 == "R1" ? ($3 > $2 && $6 == $3) : $1 == "R2" ? ($3 <= $2 && $6 < $3) : ($6 == $2)
+  }
+  END { exit right != 3 }
+' printed judged
