@@ -22,7 +22,7 @@ over every home, in summer and again in winter, and the least comes first.
 meters of bare wood one can see through, which is otherwise 50.
 
 ## What the clerk enters
-The first folder has four files, and the easiest start is a copy of example/. Everything is in
+The first folder needs four files, and the easiest start is a copy of example/. Everything is in
 meters, and positions are east and north on one grid, such as the National Grid.
 
 | File | Holds |
@@ -36,6 +36,42 @@ Save the sheets as "CSV UTF-8". Draw a wood's outline around its trees only, sin
 inside it has trees against its windows. A hedge needs an outline too, along both of its sides.
 Buildings and the wires aren't taken into account.
 
+## Felling and planting
+A fifth file, works.csv, may give each route its own trees to fell and screens to plant. Each route
+is then judged with its own works and no other's. To try it, save this in a copy of example/:
+
+```
+route,work,kind,height,growth,mature,outline
+Valley,Long Spinney,felling,,,,414350 265130; 415150 264860; 415160 264890; 414360 265160
+Valley,Church Screen,evergreen,1,0.5,18,414550 265250; 415100 265150; 415105 265180; 414555 265280
+South,Covert Swathe,felling,,,,416050 263600; 416550 263600; 416550 263780; 416050 263780
+South,New Covert,deciduous,1.5,0.4,16,415500 263900; 416000 263900; 416000 264100; 415500 264100
+```
+
+`route` names a route of pylons.csv, `work` is the row's name, and the outline is like a wood's.
+
+| Kind | Height, growth and mature | What it does |
+|-|-|-|
+| `felling` | All blank | Clears every tree of woods.csv inside the outline. It never clears planting |
+| `deciduous` or `evergreen` | The height when planted, 0 to 10 meters of growth a year, and the full height | Acts as any wood, and grows until it's mature |
+
+Planting is assumed to survive and grow steadily. The trees of woods.csv don't grow.
+
+`--year 12` sets the year of the ranking, the lists and the maps, from 0 to 100. It's otherwise 0,
+when the line is built and the felling done. The ranking is followed by this table:
+
+```
+The ranking, lists and maps are for year 12. Impact as the years pass:
+Route   No works    Year 0    Year 5   Year 15   Year 30
+North    736.539   736.539   736.539   736.539   736.539
+South   1913.925  1917.207  1910.841  1903.865  1900.612
+Valley  8924.775  9708.443  9667.715  8766.685  7397.763
+```
+
+Every map then states the year. Felled ground has a dashed outline and no trees, and planting is
+ruled with lines. A difference map has both routes' works, each with a label that names its route.
+With no works.csv, or no rows in it, the year changes nothing.
+
 ## Warnings
 A survey with a likely slip still runs, and is taken as it's written. The ranking then ends with
 `Please check:`, and a line for each warning, which starts with its file and line.
@@ -48,10 +84,14 @@ A survey with a likely slip still runs, and is taken as it's written. The rankin
 | homes.csv | HOME is inside WOOD | It names the first such wood, of any kind or height. A clearing isn't inside |
 | pylons.csv | ROUTE has few pylons (1 against 16) | It has at most half as many as the route with the most, as a misspelled route would |
 | pylons.csv | PYLON is at the same spot as OTHER | An earlier pylon of its route has the same east and north |
+| works.csv | the outline of WORK crosses itself | As for a wood |
+| works.csv | WORK has a corner far off the grid | As for a wood |
+| works.csv | WORK covers HOME | A home is inside planting. It names the first such home |
 
 A warning can fire on a survey that's right, such as one with a short route or a cottage among
 trees. The warnings also miss other slips, such as a wrong height, or a wrong position in an open
-field. So a ranking with none may still come from a faulty survey.
+field. So a ranking with none may still come from a faulty survey. The warnings for the other
+files take no account of works.
 
 ## What it saves
 | File in the second folder | Shows |
@@ -61,7 +101,7 @@ field. So a ranking with none may still come from a faulty survey.
 | 1-north-vs-2-valley.svg | The difference between two routes, for every pair |
 | counts.csv | Each home's count and list of pylons, for each route and season |
 | sightings.csv | Each entry of those lists, with its distance, the meters that show, and its impact |
-| ranking.txt | The ranking and its warnings, as they're printed, and the names of any maps in the folder that are left from before. If a run was cut short, it says so instead |
+| ranking.txt | The ranking, any table of years and the warnings, as they're printed, and the names of any maps in the folder that are left from before. If a run was cut short, it says so instead |
 
 The maps open in any browser. The program exits with 1 for a faulty survey, with 2 for a wrong
 command line, and with 3 if the results couldn't all be saved, or the ranking couldn't be printed.
@@ -69,6 +109,8 @@ Its message says which.
 
 On four cores, 10 km by 10 km in 50 m cells, with 90 pylons and 200 woods, takes 4 seconds. Cells
 half as wide take up to eight times as long: 750,000 cells and 48 pylons take 80 seconds and 260 MB.
+With works, the homes' lists are worked out six times over: the first of those takes 5 seconds with
+2,000 homes and 60 works, and 50 seconds with 50,000 homes and 300 works.
 
 ## What's proved
 These hold for every survey on which the program finishes. They take as given where a cell's center
@@ -83,14 +125,20 @@ Those are only tested.
   of the list beside it. Putting each list in the right row, and writing the CSV, are only tested.
 - A cell's count is the number of pylons that its sight lines find. A home at the cell's center, with
   the same eye height, has the same count, and sees as much of each pylon. The maps are worked out
-  with the `--eye` and `--see-through` that were given. Putting those numbers on the right map, in
-  the right colors, is only tested.
+  with the `--eye`, `--see-through` and `--year` that were given. Putting those numbers on the right
+  map, in the right colors, is only tested.
 - A sighting's impact is how large it looks at arm's length, up to 610 mm. It never counts for
   nothing, nor for less by being nearer or showing more.
 - Every route is ranked once, by the total impact of its own summer and winter lists. Its place is
   one more than the number of routes with less, and a tie keeps the clerk's order. If every home's
   lists for one route match those for another entry by entry, with none nearer, showing more or left
   over, then the first never has more impact. Laying this out as a table is only tested.
+- A route's lists, and what its maps' cells see, are worked out with all of its own felling and
+  planting, as it stands in the year that was given. They're the same whatever works the other
+  routes have. Giving each row of works.csv to the right route is only tested.
+- A route's figures for years 0, 5, 15 and 30 are the impacts of the lists that a run for each of
+  those years makes. Laying them out as a table, and the "No works" column, are only tested.
+- Planting never gets shorter as the years pass, nor taller than its mature height.
 - Nothing is saved unless the whole survey was accepted, and the saving only succeeds if every save
   did. A file only changes by being saved. The exit codes are only tested.
 - All that's printed, warnings included, is the start of a file that has already been saved. A run
@@ -102,10 +150,15 @@ Those are only tested.
 - How much the hills, the earth's curve and the trees hide. That's compared with figures worked by
   hand, and with slow, plain versions on generated countrysides. Hills and the curve are also
   compared with a ray over a true sphere, to within 3 cm on ground that's 20 km wide.
-- The saved files, on generated parishes. The lists are worked out afresh from the sight lines, every
-  figure of the ranking from the saved lists, and every cell of every map, read back by its legend,
-  from the saved list of a home at its center.
+- What felling clears and planting hides, which is compared with the slow version too. On generated
+  countrysides, felling never hides any of a pylon, neither planting nor a later year shows more of
+  one, and the order of the works changes nothing.
+- The saved files, on generated parishes with and without works. The lists are worked out afresh
+  from the sight lines, every figure of the ranking from the saved lists, and every cell of every
+  map, read back by its legend, from the saved list of a home at its center.
 - The maps' words, marks, contours and scale bars, and the ranking's numbers of homes and sightings.
+- How works are drawn and labeled, and that a route's maps draw no other's. With no works, that the
+  year changes nothing.
 - That a ranking is never left beside maps or lists that another run saved under the same names,
   whether a run is cut short or two are started at once, and that it names any other maps.
 - Which warnings a survey gets, and their order. Crossed outlines, homes in woods and the warnings

@@ -37,3 +37,23 @@ Please check:
   homes.csv line 23: Beacon Farm is inside Beacon Plantation
   pylons.csv line 18: Vally has few pylons (1 against 16)
 END
+
+# With README.md's works.csv it prints README.md's table, and North's lists stay as they were.
+readme="$(dirname "$0")/../README.md"
+cp -R "$(dirname "$0")/../example" offered
+grep -A 4 '^route,work,' "$readme" > offered/works.csv
+"$PROGRAM" offered judged --year 12 > printed
+tail -n 5 printed > years
+grep -A 4 '^The ranking, lists and maps are for year 12' "$readme" | diff - years
+grep ',North,' results/sightings.csv > north
+grep ',North,' judged/sightings.csv | diff - north
+
+# Felling Long Spinney for Valley is, for Valley, like taking it out of woods.csv. South keeps it.
+grep -A 1 '^route,work,' "$readme" > offered/works.csv
+"$PROGRAM" offered felled > printed
+grep -q '^ *2  South  *16  *1913.925  *19 ' printed
+rm offered/works.csv
+grep -v '^Long Spinney,' "$(dirname "$0")/../example/woods.csv" > offered/woods.csv
+"$PROGRAM" offered removed > printed
+grep ',Valley,' removed/sightings.csv > valley
+grep ',Valley,' felled/sightings.csv | diff - valley
