@@ -1,9 +1,9 @@
 # Notes
 
 ## Open questions
-- Should the maps of a route with no works state the year? Every map has to, yet none may change
-  when works.csv has no rows, and one route's works mustn't change another's maps. For now they do:
-  the first row of works.csv puts the year on every map, and changes nothing else on another route's.
+- May felled trees grow back taller than they were? They're said to grow until `mature`, but if that's
+  above the wood's height in woods.csv, felling would come to hide a pylon that the wood didn't, against
+  rule 13. For now the rule is kept: such a row is accepted, and each tree stops at its old height.
 
 ## Rules that must always hold
 1. Making a pylon taller never shrinks the area that sees it.
@@ -21,13 +21,18 @@
 10. The saved ranking has every warning that's printed.
 11. The program never says that results are incomplete when they are all saved, nor that they are
     saved when they aren't.
-12. One route's works never change another route's impact, lists or own maps.
-13. Felling never hides any of a pylon. Planting never shows anyone more of one, and nor does a
-    later year.
+12. One route's works never change another route's impact, lists or own maps. The words that state the
+    year, which every map has once works.csv has a row, don't count as a change.
+13. Felling never hides any of a pylon, even once it has grown back. Planting never shows anyone more
+    of one, and nor does a later year.
 14. Each year's figure in the table of years is the impact that a run for that year gives.
 15. The order of the rows of works.csv changes no figure.
 16. With no works.csv, or one with no rows, nothing that's printed or saved depends on the year, or
     speaks of years or works.
+17. In year 0, a felling that grows back gives the same ranking and lists as one that doesn't.
+18. Nothing grows back where woods.csv has no trees.
+19. Trees that are felled with no growth and mature are gone for good, whatever other fellings
+    overlap them.
 
 ## Other rules that a user would notice
 - Routes rank by summed apparent size, and not by the number of homes. So a route that towers over a
@@ -67,7 +72,10 @@
 - A works.csv with no headings is refused, like any other sheet. So is a link to a missing file.
 - Ground that a work's outline goes around twice is left out of the work. Trees that a felling
   misses by under a micrometer go with the rest.
-- A map's key only explains works if the map's route, or one of its two, has some.
+- A map's key only explains works if the map's route, or one of its two, has some. It says that
+  some felled trees grow back in any year, even 0, and even if that felling has no trees inside it.
+- A label's line and the dot at its end are beneath pylons, homes and the routes' own lines and names.
+  The label itself is on top.
 - A difference map shows ground as felled if either route fells it, and a label says which does.
 - A survey's file can't be a link to somewhere outside its folder.
 - Files are numbered by the order in which pylons.csv first names the routes, and not by rank.
