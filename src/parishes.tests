@@ -5,7 +5,7 @@ import ./plots { Plot }
 import ./sight_line { Observer }
 import ./survey { Home, Route, Survey }
 import ./views { Land, Pylon }
-import ./woods { Kind, Wood }
+import ./woods { Cut, Kind, Wood }
 import ./works { Job, Planting, Work }
 
 // The grid isn't square and is far from the origin, so that mixing up east and north will show.
@@ -95,7 +95,7 @@ pub fn as_offered(parish: Survey, route: Route) -> Land {
   var land = copy parish.land
   for work in route.works {
     match work.job {
-      :felling => land.changes.felled.push(work.plot)
+      :felling => land.changes.felled.push(Cut { plot: work.plot })
       :planting(Planting { kind, height, growth, mature }) => {
         grown = height + F64(parish.year) * growth
         land.changes.planted.push(

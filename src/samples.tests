@@ -3,7 +3,7 @@ import ./ground { Ground, Spot }
 import ./plots { Outline, Plot }
 import ./sight_line { Observer }
 import ./views { Land, Pylon }
-import ./woods { Changes, Kind, Wood }
+import ./woods { Changes, Cut, Kind, Wood }
 import ./works { Job, Planting, Work }
 
 pub fn at(east: F64, north: F64) -> Spot { Spot { east, north } }
@@ -41,11 +41,15 @@ pub fn Copse.wood(self) -> Wood {
   Wood(@kind, F64(@height) + 0.5, @corners.map(corner => corner.spot()))
 }
 
-pub data Scheme { felled: [Copse; 2], planted: [Copse; 2] }
+// Felled ground whose trees have grown back to the copse's height.
+pub fn Copse.coppice(self) -> Cut { Cut { plot: @wood().plot, regrown: @wood().height } }
+
+pub data Scheme { felled: [Copse; 2], coppiced: [Copse?; 3], planted: [Copse; 2] }
 
 pub fn Scheme.changes(self) -> Changes {
   Changes {
-    felled: @felled.map(copse => copse.wood().plot),
+    felled: @felled.map(copse => Cut { plot: copse.wood().plot })
+      + @coppiced.filter_map(copse => copse?.coppice()),
     planted: @planted.map(copse => copse.wood()),
   }
 }

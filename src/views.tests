@@ -1,6 +1,7 @@
 import ./samples {
   Copse, Countryside, Hills, Place, Tower, belt, grid, land, plain, pylon, standing_at,
 }
+import ./woods { Cut }
 
 // Looks at a 50 m pylon that's 1,000 m to the east across a plain, from 2 m up.
 fn across(take planted: List<Wood>) -> View {
@@ -52,10 +53,12 @@ fn shows_no_more(less: Land, more: Land, observer: Observer, seen: Pylon) -> Boo
 }
 
 fn check_one_more_work(before: Land, work: Wood, observer: Observer, seen: Pylon) {
-  var felled = copy before, planted = copy before
-  felled.changes.felled.push(work.plot)
+  var felled = copy before, regrown = copy before, planted = copy before
+  felled.changes.felled.push(Cut { plot: work.plot })
+  regrown.changes.felled.push(Cut { plot: work.plot, regrown: work.height })
   planted.changes.planted.push(work)
-  expect shows_no_more(before, felled, observer, seen)
+  expect shows_no_more(before, regrown, observer, seen)
+  expect shows_no_more(regrown, felled, observer, seen)
   expect shows_no_more(planted, before, observer, seen)
 }
 
@@ -85,6 +88,32 @@ test "works never round a pylon that stands among bushes the wrong way" (
     from = Observer { spot: ground.center_of(cell), eye_height: 12.0 }
     check_one_more_work(before, bushes, from, pylon("P", 50.0, 50.0, 50))
   }
+}
+
+test "nor one that stands among trees that have grown back as far" (
+  hills: Hills,
+  works: [Copse; 2],
+) {
+  ground = grid(5, 20.0, hills.map(height => F64(height % 16) / 10.0))
+  var before = land(ground, [belt(works[0].kind, 9.1, -10.0, 110.0)])
+  before.changes.felled.push(Cut { ..works[0].coppice(), regrown: 0.375 })
+  bushes = Wood { ..works[1].wood(), height: each(0.25, 0.375, 0.5) }
+  for cell in 0..25 {
+    from = Observer { spot: ground.center_of(cell), eye_height: 12.0 }
+    check_one_more_work(before, bushes, from, pylon("P", 50.0, 50.0, 50))
+  }
+}
+
+test "once felled trees have grown right back, every view is as it was" (
+  countryside: Countryside,
+  felled: [Copse; 3],
+  from: Place,
+  tower: Tower,
+) {
+  before = countryside.land()
+  changes = Changes { felled: felled.map(copse => Cut { ..copse.coppice(), regrown: 20.5 }) }
+  expect Land { ..before, changes }.view(from.observer(), tower.pylon())
+    == before.view(from.observer(), tower.pylon())
 }
 
 test "the order of the works changes no view" (

@@ -19,8 +19,11 @@ pub fn Wood.new(
   Wood { name, line, kind, height, plot: Plot(outline) }
 }
 
+// The trees that were felled on a plot are back up to `regrown` meters, which is 0 if they're gone.
+pub data Cut { plot: Plot, regrown: F64 = 0.0 }
+
 // Felling only clears the woods that were there before, and never what's planted.
-pub data Changes { felled: List<Plot> = [], planted: List<Wood> = [] }
+pub data Changes { felled: List<Cut> = [], planted: List<Wood> = [] }
 
 // From `start` to `end` meters along a line, it's in one wood.
 data Stretch { start: F64, end: F64, kind: Kind, height: F64 }
@@ -41,36 +44,55 @@ fn stretches_along(line: SightLine, woods: [Wood]) -> List<Stretch> {
 }
 
 // From `start` to `end` meters along a line, it's in one felling.
-data Gap { start: F64, end: F64 }
+data Gap { start: F64, end: F64, regrown: F64 }
 
 // The gaps come in order along the line, and may overlap.
-fn gaps_along(line: SightLine, felled: [Plot]) -> List<Gap> {
+fn gaps_along(line: SightLine, felled: [Cut]) -> List<Gap> {
   var gaps = List<Gap>()
-  for plot in felled {
+  for Cut { plot, regrown } in felled {
     if not plot.is_near(line) { continue }
-    for pair in plot.crossings(line).chunks(2) { gaps.push(Gap { start: pair[0], end: pair[1] }) }
+    for pair in plot.crossings(line).chunks(2) {
+      gaps.push(Gap { start: pair[0], end: pair[1], regrown })
+    }
   }
 
   gaps.sort_by(gap => (gap.start, gap.end))
   gaps
 }
 
-// Visits each part of a line from `start` to `end` that's in no gap. Edges that are within a hair
-// of each other are the same edge, or else rounding could leave a sliver of a felled wood, which
-// would hide as much as the whole.
-fn each_uncut(start: F64, end: F64, gaps: [Gap], visit: fn(F64, F64)) {
-  var from = start
+// Trees of that height stood along a line from `from` to `end`. Returns how tall the first of them
+// are now, and how far along the line they stay so. The felling that leaves them lowest counts, and
+// they never grow back taller than they were, or felling could hide what the wood didn't.
+//
+// Edges that are within a hair of each other are the same edge, or else rounding could leave a
+// sliver of taller trees, which would hide as much as the whole.
+fn first_part(from: F64, end: F64, height: F64, gaps: [Gap]) -> (F64, F64) {
+  var lowest = height, to = end
   for gap in gaps {
+    if gap.regrown >= lowest { continue }
     if from < gap.start - hair {
-      if end <= gap.start + hair { break }
-      visit(from, gap.start)
+      to = min(to, gap.start)
+      break
     }
 
-    if end <= gap.end + hair { return }
-    from = max(from, gap.end)
+    if from < gap.end or end <= gap.end + hair {
+      lowest = gap.regrown
+      to = gap.end
+    }
   }
 
-  visit(from, end)
+  (lowest, if to + hair < end { to } else { end })
+}
+
+// Visits the start, the end and the height of each part of those trees that's standing now.
+fn each_standing(start: F64, end: F64, height: F64, gaps: [Gap], visit: fn(F64, F64, F64)) {
+  var from = start
+  loop {
+    (height_now, to) = first_part(from, end, height, gaps)
+    if height_now > 0.0 { visit(from, to, height_now) }
+    if to >= end { return }
+    from = to
+  }
 }
 
 fn tallest(stretches: [Stretch], kind: Kind, distance: F64) -> F64? {
@@ -85,7 +107,13 @@ fn tallest(stretches: [Stretch], kind: Kind, distance: F64) -> F64? {
 }
 
 // Returns the tops of the trees of that kind along a line. Where woods overlap, the tallest counts.
-fn canopy(line: SightLine, ground: Ground, stretches: [Stretch], kind: Kind) -> List<Span> {
+fn canopy(
+  line: SightLine,
+  ground: Ground,
+  stretches: [Stretch],
+  kind: Kind,
+  gaps: [Gap],
+) -> List<Span> {
   var ends = List<F64>(), spans = List<Span>()
   for stretch in stretches {
     if stretch.kind == kind { ends.extend([stretch.start, stretch.end]) }
@@ -94,7 +122,11 @@ fn canopy(line: SightLine, ground: Ground, stretches: [Stretch], kind: Kind) -> 
   ends.sort_by(distance => distance)
   for index in 1..ends.size {
     height = tallest(stretches, kind, ends[index - 1]) else continue
-    line.each_span(ground, ends[index - 1], ends[index], height, span => spans.push(span))
+    line.each_span(ground, ends[index - 1], ends[index], height, span => {
+      each_standing(span.entry, span.exit, height, gaps, (entry, exit, height_now) => {
+        spans.push(Span { ..span, entry, exit, a: span.a - (height - height_now) })
+      })
+    })
   }
 
   spans
@@ -104,21 +136,10 @@ fn canopy(line: SightLine, ground: Ground, stretches: [Stretch], kind: Kind) -> 
 data Trees { existing: List<Stretch>, gaps: List<Gap>, planted: List<Stretch> }
 
 // Returns the tops of all the trees of that kind, where some may be under others. Each work only
-// cuts or adds spans, and leaves the rest as they were. So not even rounding can make a felling
-// hide more, or a planting less.
+// cuts, lowers or adds spans, and leaves the rest as they were. So not even rounding can make a
+// felling hide more, or a planting less.
 fn Trees.tops(self, line: SightLine, ground: Ground, kind: Kind) -> List<Span> {
-  before = canopy(line, ground, @existing, kind)
-  if @gaps.is_empty() and @planted.is_empty() { return before }
-
-  var spans = List<Span>()
-  for span in before {
-    each_uncut(span.entry, span.exit, @gaps, (entry, exit) => spans.push(Span {
-      ..span,
-      entry,
-      exit,
-    }))
-  }
-
+  var spans = canopy(line, ground, @existing, kind, @gaps)
   for stretch in @planted {
     if stretch.kind != kind { continue }
     line.each_span(ground, stretch.start, stretch.end, stretch.height, span => spans.push(span))
@@ -130,8 +151,8 @@ fn Trees.tops(self, line: SightLine, ground: Ground, kind: Kind) -> List<Span> {
 fn Trees.standing(self) -> List<Stretch> {
   var stretches = @planted
   for stretch in @existing {
-    each_uncut(stretch.start, stretch.end, @gaps, (start, end) => {
-      stretches.push(Stretch { ..stretch, start, end })
+    each_standing(stretch.start, stretch.end, stretch.height, @gaps, (start, end, height) => {
+      stretches.push(Stretch { ..stretch, start, end, height })
     })
   }
 
@@ -203,7 +224,7 @@ pub fn screens(
 
   // Where planting overlaps other trees, their depth only counts once.
   if not trees.planted.is_empty() {
-    deciduous = canopy(line, ground, trees.standing(), :deciduous)
+    deciduous = canopy(line, ground, trees.standing(), :deciduous, [])
   }
 
   Screens { evergreen, in_leaf, bare: hidden_by_branches(line, deciduous, see_through, in_leaf) }

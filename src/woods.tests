@@ -71,8 +71,12 @@ test "a line from a spot to itself meets no trees" {
   expect screens(line, plain(100.0), [belt(:evergreen, 9.0, 0.0, 50.0)], 0.0) == nothing_hidden
 }
 
+fn coppice(regrown: F64, west: F64, east: F64) -> Cut {
+  Cut { plot: belt(:evergreen, 1.0, west, east).plot, regrown }
+}
+
 fn swathes(edges: [(F64, F64)]) -> Changes {
-  Changes { felled: edges.map(((west, east)) => belt(:evergreen, 1.0, west, east).plot) }
+  Changes { felled: edges.map(((west, east)) => coppice(0.0, west, east)) }
 }
 
 test "fellings leave just the trees that are outside them all" {
@@ -90,7 +94,7 @@ test "a millimeter of a wood that's left between two fellings still hides" {
 
 test "planting is never felled, and its bare depth adds to that of the woods" {
   (oaks, birches) = (belt(:deciduous, 12.0, 500.0, 530.0), belt(:deciduous, 12.0, 600.0, 630.0))
-  replanted = Changes { felled: [birches.plot], planted: [birches] }
+  replanted = Changes { felled: [Cut { plot: birches.plot }], planted: [birches] }
   expect across([oaks, Wood { ..birches, height: 40.0 }], changes: replanted)
     == Screens { evergreen: 0, in_leaf: 2203, bare: 1815 }
   expect across([oaks], changes: Changes { planted: [oaks, oaks] }).bare == 0
@@ -104,9 +108,52 @@ test "a felling with a wood's own outline leaves nothing, from any corner and ei
   wood = copse.wood()
   first = each(0..5)
   turned = wood.plot.outline[first..] + wood.plot.outline[..first]
-  changes = Changes { felled: [Plot(each(turned, turned.reversed()))] }
+  changes = Changes { felled: [Cut { plot: Plot(each(turned, turned.reversed())) }] }
   line = SightLine(plain(100.0), from.observer(), to.spot())
   expect screens(line, plain(100.0), [wood], 0.0, changes) == nothing_hidden
+}
+
+test "felled trees come back where they stood, each as its own kind" {
+  changes = Changes { felled: [coppice(5.0, 100.0, 900.0)] }
+  expect across(
+    [belt(:deciduous, 12.0, 500.0, 600.0), belt(:evergreen, 9.0, 550.0, 700.0)],
+    50.0,
+    changes,
+  ) == across([belt(:deciduous, 5.0, 500.0, 600.0), belt(:evergreen, 5.0, 550.0, 700.0)])
+  expect across([], 50.0, changes) == nothing_hidden
+}
+
+test "each felled tree stops growing at the height that it had" {
+  changes = Changes { felled: [coppice(10.0, 100.0, 900.0)] }
+  kind = each(Kind.all)
+  hedge = belt(kind, 3.0, 300.0, 320.0)
+  expect across([hedge, belt(kind, 12.0, 500.0, 600.0)], 50.0, changes)
+    == across([hedge, belt(kind, 10.0, 500.0, 600.0)])
+}
+
+test "where fellings overlap the lowest counts, and bare trees' depth counts once" {
+  kind = each(Kind.all)
+  felled: List<Cut> = [
+    coppice(9.0, 400.0, 700.0),
+    coppice(4.0, 450.0, 540.0),
+    coppice(0.0, 500.0, 520.0),
+  ]
+  expect across([belt(kind, 12.0, 500.0, 600.0)], changes: Changes { felled: felled + felled })
+    == across([belt(kind, 4.0, 520.0, 540.0), belt(kind, 9.0, 540.0, 600.0)])
+}
+
+test "no sliver of taller trees grows back along an edge that outlines share" (
+  copse: Copse,
+  from: Place,
+  to: Place,
+) {
+  wood = Wood { ..copse.wood(), height: 30.0 }
+  quick = each(Cut { plot: wood.plot, regrown: 20.0 }, coppice(20.0, -10.0, 110.0))
+  slow = Cut { plot: Plot(wood.plot.outline.reversed()), regrown: each(0.0, 3.0) }
+  left = [Wood { ..wood, height: slow.regrown }].filter(one => one.height > 0.0)
+  line = SightLine(plain(100.0), from.observer(), to.spot())
+  expect screens(line, plain(100.0), [wood], 0.0, Changes { felled: [quick, slow] })
+    == screens(line, plain(100.0), left, 0.0)
 }
 
 fn is_inside(outline: [Spot], spot: Spot) -> Bool {
@@ -160,15 +207,18 @@ fn treetops(
 ) -> List<Treetop> {
   length = from.spot.distance_to(to)
   eye = ground.height_at(from.spot) + from.eye_height
-  shares = breaks((woods + changes.planted).map(wood => wood.plot) + changes.felled, from.spot, to)
+  outlined = (woods + changes.planted).map(wood => wood.plot) + changes.felled.map(cut => cut.plot)
+  shares = breaks(outlined, from.spot, to)
   var tops = List<Treetop>()
   for index in 1..shares.size {
     (start, end) = (shares[index - 1], shares[index])
     meters = (end - start) * length
     if meters < 1e-9 { continue }  // Two sides lie along one another.
     middle = part_way(from.spot, to, (start + end) / 2.0)
-    is_felled = changes.felled.any(plot => is_inside(plot.outline, middle))
-    standing = woods.filter(_ => not is_felled) + changes.planted
+    cuts = changes.felled.filter(cut => is_inside(cut.plot.outline, middle))
+    limit = cuts.min_by(cut => cut.regrown)?.regrown else F64.infinity()
+    left = woods.map(wood => Wood { ..wood, height: min(wood.height, limit) })
+    standing = left.filter(wood => wood.height > 0.0) + changes.planted
     here = standing.filter(wood => wood.kind == kind and is_inside(wood.plot.outline, middle))
     wood = here.max_by(one => one.height) else continue
     steps = (meters * 100.0).ceil().to_int_clamped()
@@ -243,6 +293,19 @@ test "after felling and planting of any shape, the treetops that stand are all t
   depth: samples.Step,
 ) {
   compare_with_treetops(hills, copses, scheme.changes(), from, to, depth)
+}
+
+// With no planting on a line, its bare depth is worked out another way.
+test "trees that grow back in any shape hide just what their treetops do" (
+  hills: Hills,
+  copses: [Copse; 3],
+  felled: [Copse; 4],
+  from: Place,
+  to: Place,
+  depth: samples.Step,
+) {
+  changes = Changes { felled: felled.map(copse => copse.coppice()) }
+  compare_with_treetops(hills, copses, changes, from, to, depth)
 }
 
 type Length = Int where 1 <= it <= 10_000  // in centimeters

@@ -1,6 +1,6 @@
 // The felling and planting that are offered with a route, and what they make of the land.
 import ./plots { Plot }
-import ./woods { Changes, Kind, Wood }
+import ./woods { Changes, Cut, Kind, Wood }
 
 // In year 0 the line is built, the felling is done and the planting is new.
 pub type Year = Int where 0 <= it <= 100, "must be from 0 to 100"
@@ -32,11 +32,11 @@ spec fn has_grown_from(wood: Wood, work: Work, year: Year) -> Bool {
 pub fn changes_in(works: [Work], year: Year) -> Changes {
   // Just the fellings' ground is cleared, whatever the year.
   claim every work in works {
-    work.job is not :felling or any plot in result.felled { identical(plot, work.plot) }
+    work.job is not :felling or any cut in result.felled { identical(cut.plot, work.plot) }
   }
 
-  claim every plot in result.felled {
-    any work in works { work.job is :felling and identical(plot, work.plot) }
+  claim every cut in result.felled {
+    any work in works { work.job is :felling and identical(cut.plot, work.plot) }
   }
 
   // Just the planting is added, each of its own kind and as tall as it is in that year.
@@ -53,7 +53,7 @@ pub fn changes_in(works: [Work], year: Year) -> Changes {
   var changes = Changes {}
   for Work { name, plot, job, line } in works {
     match job {
-      :felling => changes.felled.push(plot)
+      :felling => changes.felled.push(Cut { plot })
       :planting(trees) => changes.planted.push(Wood {
         name,
         line,
