@@ -25,7 +25,7 @@ data Options {
   out: cli.File,              // the folder for the maps and lists
   eye: EyeHeight = 1.6,       // how high eyes are above the ground
   see_through: Depth = 50.0,  // how much bare wood one can see through
-  year: Year = 0,             // how many years the planting in works.csv has grown
+  year: Year = 0,             // how many years the trees of works.csv have grown
 }
 
 Options is cli.Cli {

@@ -937,3 +937,132 @@ test "works get their own warnings, and leave the old ones as they were" with sc
       """
   })
 }
+
+// Returns the two routes' rows of the ranking and then of the table of years, without their
+// padding.
+fn figures_in(printed: Str) -> List<Text> {
+  rows = printed.lines().filter(line => line.contains("East") or line.contains("West"))
+  rows.map(row => row.words().list().join(" "))
+}
+
+test "a felling that grows back starts as one that doesn't, and then counts for less"
+    with scenarios {
+  with_tool(() => {
+    printed = on_the_strip(
+      "",
+      [
+        "East,Coppice,felling,,0.5,10,300 -20; 330 -20; 330 320; 300 320",
+        "West,Grubbed,felling,,,,300 -20; 330 -20; 330 320; 300 320",
+      ],
+      woods: "Hazels,deciduous,15,300 -20; 330 -20; 330 320; 300 320\n",
+    )
+    expect figures_in(printed) == [
+      "1 East 1 76.250 1 1 1 1",
+      "1 West 1 76.250 1 1 1 1",
+      "East 38.125 76.250 72.263 57.013 49.388",
+      "West 38.125 76.250 76.250 76.250 76.250",
+    ]
+  })
+}
+
+test "a swathe grows back only where its woods stood, each as its own kind" with scenarios {
+  with_tool(() => {
+    printed = on_the_strip(
+      "--year 12",
+      ["East,Swathe,felling,,0.5,9,50 100; 700 100; 700 200; 50 200"],
+      woods: "Oaks,deciduous,20,300 -20; 330 -20; 330 320; 300 320\n"
+        + "Hollies,evergreen,12,500 -20; 520 -20; 520 320; 500 320\n",
+    )
+    expect figures_in(printed) == [
+      "1 West 1 21.030 0 1 0 1",
+      "2 East 1 53.643 1 1 1 1",
+      "West 21.030 21.030 21.030 21.030 21.030",
+      "East 21.030 76.250 69.656 46.781 39.918",
+    ]
+  })
+}
+
+test "of overlapping fellings, the one that's lowest in each year counts" with scenarios {
+  with_tool(() => {
+    printed = on_the_strip(
+      "--year 15",
+      [
+        "East,Quick,felling,,1,4,280 -20; 360 -20; 360 320; 280 320",
+        "East,Slow,felling,,0.4,12,290 -20; 350 -20; 350 320; 290 320",
+        "West,Coppice,felling,,1,10,280 -20; 360 -20; 360 320; 280 320",
+        "West,Track,felling,,,,290 -20; 320 -20; 320 320; 290 320",
+      ],
+      woods: "Yews,evergreen,15,300 -20; 340 -20; 340 320; 300 320\n",
+    )
+    expect figures_in(printed) == [
+      "1 West 1 27.176 1 1 1 1",
+      "2 East 1 59.126 1 1 1 1",
+      "West 0.000 76.250 54.900 27.176 27.176",
+      "East 0.000 76.250 71.326 59.126 59.126",
+    ]
+  })
+}
+
+test "bare regrowth adds its depth to the rest of its wood, unless its growth is 0" with scenarios {
+  with_tool(() => {
+    printed = on_the_strip(
+      "--year 30",
+      [
+        "East,Coppice,felling,,1,8,340 -20; 400 -20; 400 320; 340 320",
+        "West,Grubbed,felling,,0,8,340 -20; 400 -20; 400 320; 340 320",
+      ],
+      woods: "Oaks,deciduous,20,300 -20; 380 -20; 380 320; 300 320\n",
+    )
+    expect figures_in(printed) == [
+      "1 East 1 21.267 0 1 0 1",
+      "2 West 1 38.125 0 1 0 1",
+      "East 0.000 38.125 28.587 21.267 21.267",
+      "West 0.000 38.125 38.125 38.125 38.125",
+    ]
+  })
+}
+
+test "planting grows among the trees that come back" with scenarios {
+  with_tool(() => {
+    printed = on_the_strip(
+      "--year 5",
+      [
+        "East,Coppice,felling,,1,10,290 -20; 340 -20; 340 320; 290 320",
+        "East,Hollies,evergreen,1,0.2,6,300 -20; 330 -20; 330 320; 300 320",
+        "West,Coppice,felling,,1,10,290 -20; 340 -20; 340 320; 290 320",
+        "West,Birches,deciduous,1,0.5,12,300 -20; 330 -20; 330 320; 300 320",
+      ],
+      woods: "Hazels,deciduous,15,300 -20; 330 -20; 330 320; 300 320\n",
+    )
+    expect figures_in(printed) == [
+      "1 East 1 62.176 1 1 1 1",
+      "2 West 1 64.638 1 1 1 1",
+      "East 38.125 76.250 62.176 40.826 34.726",
+      "West 38.125 76.250 64.638 49.388 43.288",
+    ]
+  })
+}
+
+test "a felling whose mature is above its wood's height never beats no works" with scenarios {
+  with_tool(() => {
+    printed = on_the_strip(
+      "",
+      ["East,Coppice,felling,,10,40,300 -20; 330 -20; 330 320; 300 320"],
+      woods: "Hazels,deciduous,10,300 -20; 330 -20; 330 320; 300 320\n",
+    )
+    expect figures_in(printed).last() == "East 49.388 76.250 49.388 49.388 49.388"
+  })
+}
+
+test "a felling with a height, or with growth alone, exits with 1" with scenarios {
+  (numbers, message) = each(
+    (",0.5,", "a felling must give both growth and mature, or neither"),
+    ("1,0.5,10", "height must be blank for a felling"),
+  )
+  row = "Vale,Coppice,felling,{numbers},300 -20; 330 -20; 330 320; 300 320\n"
+  with_tool(() => {
+    write_file("in/works.csv", no_works + row)
+    expect run_command("in out")
+      == CommandResult { exit_code: 1, stderr: "pylons: works.csv: line 2: {message}\n" }
+  })
+}

@@ -6,7 +6,7 @@ import ./sight_line { Observer }
 import ./survey { Home, Route, Survey }
 import ./views { Land, Pylon }
 import ./woods { Cut, Kind, Wood }
-import ./works { Job, Planting, Work }
+import ./works { Job, Planting, Regrowth, Work }
 
 // The grid isn't square and is far from the origin, so that mixing up east and north will show.
 const columns = 4
@@ -70,7 +70,13 @@ fn any_work(edit rng: random.Rng) -> Work {
     mature: height + F64(rng.below(25)),
   }
 
-  job: Job = if rng.below(2) == 0 { :felling } else { :planting(trees) }
+  regrowth: Regrowth? = if rng.below(2) == 0 {
+    none
+  } else {
+    Regrowth { growth: trees.growth, mature: trees.mature }
+  }
+
+  job: Job = if rng.below(2) == 0 { :felling(regrowth) } else { :planting(trees) }
   loop {
     plot = Plot(List.filled_by(4, _ => any_spot(edit rng)))
     if plot.has_ground() { return Work { name: "Work", plot, job } }
@@ -95,7 +101,12 @@ pub fn as_offered(parish: Survey, route: Route) -> Land {
   var land = copy parish.land
   for work in route.works {
     match work.job {
-      :felling => land.changes.felled.push(Cut { plot: work.plot })
+      :felling(none) => land.changes.felled.push(Cut { plot: work.plot })
+      :felling(some(Regrowth { growth, mature })) => {
+        grown = F64(parish.year) * growth
+        regrown = if grown > mature { mature } else { grown }
+        land.changes.felled.push(Cut { plot: work.plot, regrown })
+      }
       :planting(Planting { kind, height, growth, mature }) => {
         grown = height + F64(parish.year) * growth
         land.changes.planted.push(
@@ -117,7 +128,8 @@ fn works_sheet(parish: Survey) -> Text {
   for route in parish.routes {
     for work in route.works {
       job = match work.job {
-        :felling => "felling,,,"
+        :felling(none) => "felling,,,"
+        :felling(some(trees)) => "felling,,{trees.growth},{trees.mature}"
         :planting(trees) => "{trees.kind.name},{trees.height},{trees.growth},{trees.mature}"
       }
 

@@ -4,7 +4,7 @@ import ./plots { Outline, Plot }
 import ./sight_line { Observer }
 import ./views { Land, Pylon }
 import ./woods { Changes, Cut, Kind, Wood }
-import ./works { Job, Planting, Work }
+import ./works { Job, Planting, Regrowth, Work }
 
 pub fn at(east: F64, north: F64) -> Spot { Spot { east, north } }
 
@@ -54,8 +54,8 @@ pub fn Scheme.changes(self) -> Changes {
   }
 }
 
-pub fn felling(take outline: Outline) -> Work {
-  Work { name: "Cut", plot: Plot(outline), job: :felling }
+pub fn felling(take outline: Outline, regrowth: Regrowth? = none) -> Work {
+  Work { name: "Cut", plot: Plot(outline), job: :felling(regrowth) }
 }
 
 pub fn planting(kind: Kind, take outline: Outline) -> Work {

@@ -101,7 +101,7 @@ fn works_drawing(offered: [Work], frame: Frame) -> Html {
       "<polygon points='{points}' fill='none' stroke='#fff' stroke-width='4.5' stroke-linejoin='round'/>"
     )
     match work.job {
-      :felling => felled.push(work_shape(none, points))
+      :felling(_) => felled.push(work_shape(none, points))
       :planting(trees) => planted.push(work_shape(trees.kind, points))
     }
   }
@@ -113,7 +113,7 @@ fn works_drawing(offered: [Work], frame: Frame) -> Html {
 fn left_standing(woodland: [Html], offered: [Work], frame: Frame) -> Html {
   var holes = List<Html>()
   for work in offered {
-    if work.job is :felling {
+    if work.job is :felling(_) {
       holes.push(
         "<polygon points='{frame.points(work.plot.outline)}' fill='#000' fill-rule='evenodd'/>"
       )
@@ -239,7 +239,7 @@ fn Sheet.owners(self, survey: Survey, lines: [Line], frame: Frame) -> Html {
         one => @routes.sum(either => either.works.count(other => other.plot.covers(one)))
       )
         else continue  // None of it is on the map.
-      text = "{route.name}: {if work.job is :felling { "felling" } else { "planting" }}"
+      text = "{route.name}: {if work.job is :felling(_) { "felling" } else { "planting" }}"
       width = 5.1 * F64(unicode.display_width(text)) + 6.0
       wanted.push(Area { x: frame.x(spot), y: frame.y(spot), width, height: 15.0 })
       texts.push(text)

@@ -117,7 +117,7 @@ fn of_works(routes: [Route], homes: [Home], ground: Ground) -> List<Warning> {
   for route in routes {
     for Work { name, plot, job, line } in route.works {
       found.append(of_outline(plot.outline, name, line, ground))
-      if job is :felling { continue }
+      if job is :felling(_) { continue }
       if homes.first_where(one => plot.covers(one.observer.spot)) is some(home) {
         found.push(Warning { line, message: "{name} covers {home.name}" })
       }

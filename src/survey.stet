@@ -7,7 +7,7 @@ import ./plots { Outline, Plot }
 import ./sight_line { Observer, max_centimeters }
 import ./views { Land, Pylon }
 import ./woods { Kind, Wood }
-import ./works { Job, Planting, Work, Year }
+import ./works { Job, Planting, Regrowth, Work, Year }
 
 // `line` is its line in homes.csv.
 pub data Home { name: Text, observer: Observer, line: Int = 0 }
@@ -204,14 +204,20 @@ pub fn read_routes(text: Str, ground: Ground) -> List<Route> {
   routes.values()
 }
 
+fn Row.regrowth(self) -> Regrowth? {
+  if @is_blank("growth") != @is_blank("mature") {
+    fail @mistake("a felling must give both growth and mature, or neither")
+  }
+
+  if @is_blank("growth") { return none }
+  Regrowth { growth: @meters("growth", :growth), mature: @meters("mature", :height) }
+}
+
 fn Row.job(self) -> Job {
   word = @text("kind").lower_ascii()
   if word == "felling" {
-    for heading in ["height", "growth", "mature"] {
-      if not @is_blank(heading) { fail @mistake("{heading} must be blank for a felling") }
-    }
-
-    return :felling
+    if not @is_blank("height") { fail @mistake("height must be blank for a felling") }
+    return :felling(@regrowth())
   }
 
   kind = Kind.from_name(word) else fail @mistake("kind must be felling, deciduous or evergreen")

@@ -222,10 +222,10 @@ test "works are read as a spreadsheet saves them, and each goes to the route tha
   oaks = Planting { kind: :deciduous, height: 1.0, growth: 0.5, mature: 12.0 }
   expect with_works(text).map(route => route.name) == ["A", "Low Road", "C"]
   expect with_works(text).map(route => route.works) == [
-    [Work { name: "Cut", plot: plot_to[1], job: :felling, line: 4 }],
+    [Work { name: "Cut", plot: plot_to[1], job: :felling(none), line: 4 }],
     [
       Work { name: "Belt", plot: plot_to[0], job: :planting(oaks), line: 2 },
-      Work { name: "Belt", plot: plot_to[2], job: :felling, line: 5 },
+      Work { name: "Belt", plot: plot_to[2], job: :felling(none), line: 5 },
     ],
     [],
   ]
@@ -244,8 +244,15 @@ test work_mistake {
   "A,,felling,,,"              => "line 2: work is blank"
   "A,W,pruning,,,"             => "line 2: kind must be felling, deciduous or evergreen"
   "A,W,felling,9,,"            => "line 2: height must be blank for a felling"
-  "A,W,felling,,0,"            => "line 2: growth must be blank for a felling"
-  "A,W,felling,,,9"            => "line 2: mature must be blank for a felling"
+  "A,W,felling,,0,"            => "line 2: a felling must give both growth and mature, or neither"
+  "A,W,felling,,,9"            => "line 2: a felling must give both growth and mature, or neither"
+  "A,W,felling,,0,0.01"        => "none"
+  "A,W,felling,,10,1000"       => "none"
+  "A,W,felling,0,1,9"          => "line 2: height must be blank for a felling"
+  "A,W,felling,,-0.1,9"        => `line 2: growth must be a number of meters from 0 to 10, not "-0.1"`
+  "A,W,felling,,10.1,9"        => `line 2: growth must be a number of meters from 0 to 10, not "10.1"`
+  "A,W,felling,,1,0"           => `line 2: mature must be a number of meters from 0.01 to 1000, not "0"`
+  "A,W,felling,,1,1001"        => `line 2: mature must be a number of meters from 0.01 to 1000, not "1001"`
   "A,W,evergreen,,1,9"         => "line 2: height is blank"
   "A,W,evergreen,1,,9"         => "line 2: growth is blank"
   "A,W,evergreen,1,1,"         => "line 2: mature is blank"

@@ -17,10 +17,23 @@ pub proof fn planting_never_shrinks(trees: Planting, earlier: Year, later: Year)
   claim trees.height <= trees.height_in(earlier) <= trees.height_in(later) <= trees.mature
 }
 
-pub type Job = felling | planting(Planting)
+// How felled trees grow back from nothing, in the same units as planting.
+pub data Regrowth { growth: F64, mature: F64 }
+
+fn Regrowth.height_in(self, year: Year) -> F64 { min(@growth * F64(year), @mature) }
+
+// Trees that are felled with no regrowth are gone for good.
+pub type Job = felling(Regrowth?) | planting(Planting)
 
 // `line` is its line in works.csv.
 pub data Work { name: Text, plot: Plot, job: Job, line: Int = 0 }
+
+spec fn is_left_by(cut: Cut, work: Work, year: Year) -> Bool {
+  work.job is :felling(regrowth) and identical(cut.plot, work.plot) and match regrowth {
+    none => cut.regrown == 0.0
+    some(trees) => identical(cut.regrown, min(trees.growth * F64(year), trees.mature))
+  }
+}
 
 spec fn has_grown_from(wood: Wood, work: Work, year: Year) -> Bool {
   work.job is :planting(trees)
@@ -30,18 +43,18 @@ spec fn has_grown_from(wood: Wood, work: Work, year: Year) -> Bool {
 }
 
 pub fn changes_in(works: [Work], year: Year) -> Changes {
-  // Just the fellings' ground is cleared, whatever the year.
+  // Just the fellings' ground is cleared, and each has grown back as far as it does by that year.
   claim every work in works {
-    work.job is not :felling or any cut in result.felled { identical(cut.plot, work.plot) }
+    work.job is not :felling(_) or any cut in result.felled { is_left_by(cut, work, year) }
   }
 
   claim every cut in result.felled {
-    any work in works { work.job is :felling and identical(cut.plot, work.plot) }
+    any work in works { is_left_by(cut, work, year) }
   }
 
   // Just the planting is added, each of its own kind and as tall as it is in that year.
   claim every work in works {
-    work.job is :felling or any wood in result.planted { has_grown_from(wood, work, year) }
+    work.job is :felling(_) or any wood in result.planted { has_grown_from(wood, work, year) }
   }
 
   claim every wood in result.planted {
@@ -53,7 +66,8 @@ pub fn changes_in(works: [Work], year: Year) -> Changes {
   var changes = Changes {}
   for Work { name, plot, job, line } in works {
     match job {
-      :felling => changes.felled.push(Cut { plot })
+      :felling(regrowth) =>
+        changes.felled.push(Cut { plot, regrown: regrowth?.height_in(year) else 0.0 })
       :planting(trees) => changes.planted.push(Wood {
         name,
         line,

@@ -10,14 +10,25 @@ test "planting grows steadily until it's mature" {
   expect grown(0.0, 100) == 1.5 and grown(10.0, 100) == 9.0
 }
 
+test "felled trees grow back steadily from nothing, until they're mature" {
+  trees = Regrowth { growth: 0.5, mature: 9.0 }
+  expect [0, 1, 17, 18, 19].map(year => trees.height_in(year)) == [0.0, 0.5, 8.5, 9.0, 9.0]
+}
+
 test "a later year never shows anyone more" (
   countryside: Countryside,
   felled: Copse,
+  coppiced: [(Copse, Step); 3],
   planted: [(Copse, Step); 3],
   from: Place,
   tower: Tower,
 ) {
-  var offered: List<Work> = [Work { name: "", plot: felled.wood().plot, job: :felling }]
+  var offered: List<Work> = [Work { name: "", plot: felled.wood().plot, job: :felling(none) }]
+  for (copse, eighths) in coppiced {
+    regrowth = Regrowth { growth: F64(eighths) / 8.0, mature: copse.wood().height }
+    offered.push(samples.felling(copse.wood().plot.outline, regrowth))
+  }
+
   for (copse, eighths) in planted {
     wood = copse.wood()
     trees = Planting {
