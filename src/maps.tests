@@ -3,6 +3,7 @@ import ./plots { Outline }
 import ./samples { felling, grid, land, planting, pylon }
 import ./survey { Route }
 import ./woods { Wood }
+import ./works { Regrowth }
 
 // A row of four cells, with a route of two pylons for each name.
 fn survey_of(names: [Str]) -> Survey {
@@ -238,6 +239,20 @@ test "a map draws the works of its own routes and no other's, as its key shows t
     }
 
     expect sheet.outlines.sorted() == expected.sorted()
+  }
+}
+
+test "the key says that trees grow back if one of its map's fellings has any growth" {
+  growth = each(0.0, 0.01)
+  var sample = Survey { ..offers(), year: each(0, 100) }
+  sample.routes[1].works.push(felling(wedge(0.0)))
+  for_good = sheets_of(sample)
+  sample.routes[1].works[1].job = :felling(Regrowth { growth, mature: 9.0 })
+  words = "Some felled trees grow back."
+  for name, sheet in sheets_of(sample) {
+    expect sheet.key.any(tag => tag.text == words) == (growth > 0.0 and name.contains("vale"))
+    expect not for_good[name].key.any(tag => tag.text == words)
+    expect sheet.outlines == for_good[name].outlines
   }
 }
 

@@ -294,17 +294,23 @@ fn key_drawing(frame: Frame, contour_interval: F64) -> Html {
     """
 }
 
-fn works_key(is_labeled: Bool) -> Html {
-  note: Html = if is_labeled {
-    "<text x='445'>Each label names the route that a work comes with. The other route is judged without it.</text>"
-  } else {
-    ""
+fn works_key(is_labeled: Bool, has_regrowth: Bool) -> Html {
+  var notes = List<Html>()
+  if has_regrowth {
+    notes.push("<text x='445'>Some felled trees grow back.</text>")
+  }
+
+  if is_labeled {
+    x = if has_regrowth { 635 } else { 445 }
+    notes.push(
+      "<text x='{x}'>Each label names the route that a work comes with. The other route is judged without it.</text>"
+    )
   }
 
   """
     <g transform="translate(0 {key_row_height})">{work_shape(none, swatch)}<text x="26">Felled ground</text>
     <g transform="translate(145)">{work_shape(Kind.deciduous, swatch)}<text x="26">Deciduous planting</text></g>
-    <g transform="translate(295)">{work_shape(Kind.evergreen, swatch)}<text x="26">Evergreen planting</text></g>{note}</g>
+    <g transform="translate(295)">{work_shape(Kind.evergreen, swatch)}<text x="26">Evergreen planting</text></g>{notes}</g>
     """
 }
 
@@ -319,7 +325,7 @@ pub fn Sheet.svg(self, survey: Survey, panel_count: Size, panel: fn(Int) -> Pane
   var more_symbols: Html = "", more_key: Html = "", footer = footer_height
   if not offered.is_empty() {
     more_symbols = planting_symbols
-    more_key = works_key(is_labeled)
+    more_key = works_key(is_labeled, offered.any(work => work.grows_back()))
     footer += key_row_height
   }
 

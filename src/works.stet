@@ -28,6 +28,8 @@ pub type Job = felling(Regrowth?) | planting(Planting)
 // `line` is its line in works.csv.
 pub data Work { name: Text, plot: Plot, job: Job, line: Int = 0 }
 
+pub fn Work.grows_back(self) -> Bool { @job is :felling(some(trees)) and trees.growth > 0.0 }
+
 spec fn is_left_by(cut: Cut, work: Work, year: Year) -> Bool {
   work.job is :felling(regrowth) and identical(cut.plot, work.plot) and match regrowth {
     none => cut.regrown == 0.0
