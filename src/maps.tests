@@ -1,7 +1,7 @@
 import ./pictures { Mark }
 import ./plots { Outline }
 import ./samples { felling, grid, land, planting, pylon }
-import ./survey { Route }
+import ./survey { Home, Route }
 import ./woods { Wood }
 import ./works { Regrowth }
 
@@ -290,4 +290,29 @@ test "a label points at a part of its work that's on the map, and outside the ot
     Mark { name: "Hill: felling", x: 16.5, y: 82.5 },
     Mark { name: "Vale: felling", x: 165.0, y: 82.5 },
   ]
+}
+
+fn layer_of(tag: pictures.Tag) -> Text? {
+  if tag.name == "polygon" { return "outlines" }
+  if tag.name == "circle" or (tag.name == "polyline" and tag.get("fill") == "") {
+    return "pointers"
+  }
+
+  if tag.get("href") == "#home" { return "homes" }
+  if tag.get("href") == "#pylon" { return "pylons" }
+  if tag.get("textLength") != "" { return "labels" }
+  none
+}
+
+test "the labels' lines are over the works, and beneath the homes and the pylons" {
+  var sample = offers(), svg = ""
+  sample.homes = [Home { name: "Farm", observer: samples.standing_at(3.0, 5.0) }]
+  draw_all(sample, picture => {
+    if picture.file_name == "1-hill-vs-2-vale.svg" { svg = picture.svg }
+  })
+
+  var layers = pictures.painted(svg).filter_map(tag => layer_of(tag))
+  layers.dedup()
+  (map, key) = ("outlines pointers homes pylons labels", "pylons homes outlines")
+  expect layers.join(" ") == "{map} {map} {key}"
 }

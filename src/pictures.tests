@@ -42,6 +42,18 @@ pub fn tags(svg: Str) -> List<Tag> {
   found
 }
 
+// Returns what's painted, from the bottom up, with each group in the place where it's used.
+pub fn painted(svg: Str) -> List<Tag> {
+  (defined, some(page)) = svg.cut_text("</defs>") else panic("nothing is defined")
+  var groups = Map<Text, List<Tag>>(), link = "none yet"
+  for tag in tags("{defined}</defs></svg>") {
+    if tag.name == "g" and tag.get("id") != "" { link = "#{tag.get("id")}" }
+    groups.get_or_insert(link, []).push(tag)
+  }
+
+  tags("<svg>{page}").flat_map(tag => groups.get(tag.get("href")) else [tag])
+}
+
 // Something with a name, and where it is in its map's pixels.
 pub data Mark { name: Text, x: F64, y: F64 }
 

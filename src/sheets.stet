@@ -3,7 +3,7 @@ import markup
 import unicode
 import ./ground { Ground, Spot }
 import ./labels { Area }
-import ./survey { Route, Survey }
+import ./survey { Home, Route, Survey }
 import ./tracing
 import ./views { Pylon }
 import ./woods { Kind }
@@ -127,22 +127,36 @@ fn left_standing(woodland: [Html], offered: [Work], frame: Frame) -> Html {
     """
 }
 
-// What every map has on top of its colors. It's defined once, and used by each of them.
-fn landmarks(survey: Survey, offered: [Work], frame: Frame, contour_interval: F64) -> Html {
-  contours = tracing.contours(survey.land.ground, contour_interval)
-  outlines = survey.land.woods.map(wood => wood_shape(wood.kind, frame.points(wood.plot.outline)))
-  var homes = List<Html>()
-  for home in survey.homes {
+fn homes_drawing(homes: [Home], frame: Frame) -> Html {
+  var marks = List<Html>()
+  for home in homes {
     spot = home.observer.spot
-    homes.push(
+    marks.push(
       "<use href='#home' x='{frame.x(spot)}' y='{frame.y(spot)}'><title>{home.name}</title></use>"
     )
   }
 
+  "{marks}"
+}
+
+// What every map has on top of its colors. It's defined once, and used by each of them. If the
+// works are labeled, the homes are defined apart, so that the labels' lines can go beneath them.
+fn landmarks(
+  survey: Survey,
+  offered: [Work],
+  frame: Frame,
+  contour_interval: F64,
+  is_labeled: Bool,
+) -> Html {
+  contours = tracing.contours(survey.land.ground, contour_interval)
+  outlines = survey.land.woods.map(wood => wood_shape(wood.kind, frame.points(wood.plot.outline)))
+  homes = homes_drawing(survey.homes, frame)
+  var within: Html = "", apart: Html = ""
+  if is_labeled { apart = "<g id='homes'>{homes}</g>" } else { within = homes }
   """
     <g id="landmarks">
     <path d="{contours}" transform="scale({frame.per_cell})" fill="none" stroke="{contour_color}" stroke-opacity="0.45" stroke-width="{0.6 / frame.per_cell}"/>
-    {left_standing(outlines, offered, frame)}{works_drawing(offered, frame)}{homes}</g>
+    {left_standing(outlines, offered, frame)}{works_drawing(offered, frame)}{within}</g>{apart}
     """
 }
 
@@ -177,7 +191,10 @@ fn Line.drawing(self, frame: Frame) -> Html {
   "{marks}"
 }
 
-fn Panel.drawing(self, legend: [Band], ground: Ground, frame: Frame) -> Html {
+// The labels that say whose each work is, and the lines that lead from them to the works.
+data Owners { pointers: List<Html>, boxes: List<Html> }
+
+fn Panel.drawing(self, legend: [Band], ground: Ground, frame: Frame, owners: Owners?) -> Html {
   var colors = List<Html>()
   for index, path in tracing.band_paths(@bands, ground.columns, legend.size) {
     if not path.is_empty() {
@@ -186,12 +203,17 @@ fn Panel.drawing(self, legend: [Band], ground: Ground, frame: Frame) -> Html {
   }
 
   lines = @lines.map(line => line.drawing(frame))
+  marks: Html = match owners {
+    none => "{lines}"
+    some(Owners { pointers, boxes }) => "{pointers}<svg width='{frame.width}' height='{frame.height}'><use href='#homes'/></svg>{lines}{boxes}"
+  }
+
   """
     <text y="14" font-size="14" font-weight="bold">{@title}</text><text y="32" fill="#555">{@note}</text>
     <g transform="translate(0 {caption_height})">
     <svg width="{frame.width}" height="{frame.height}">
     <g transform="scale({frame.per_cell})" shape-rendering="crispEdges">{colors}</g><use href="#landmarks"/></svg>
-    <rect width="{frame.width}" height="{frame.height}" fill="none" stroke="#888"/>{lines}</g>
+    <rect width="{frame.width}" height="{frame.height}" fill="none" stroke="#888"/>{marks}</g>
     """
 }
 
@@ -228,7 +250,7 @@ fn Sheet.marked_areas(self, survey: Survey, lines: [Line], frame: Frame) -> List
 
 // Says in words whose each work is, since two routes' works may have the very same outline, and a
 // color or a tooltip wouldn't survive printing.
-fn Sheet.owners(self, survey: Survey, lines: [Line], frame: Frame) -> Html {
+fn Sheet.owners(self, survey: Survey, lines: [Line], frame: Frame) -> Owners {
   ground = survey.land.ground
   var texts = List<Text>(), wanted = List<Area>()
   for route in @routes {
@@ -262,7 +284,7 @@ fn Sheet.owners(self, survey: Survey, lines: [Line], frame: Frame) -> Html {
       """)
   }
 
-  "<g transform='translate(0 {caption_height})'>{pointers}{boxes}</g>"
+  Owners { pointers, boxes }
 }
 
 fn legend_drawing(legend: [Band]) -> Html {
@@ -334,8 +356,8 @@ pub fn Sheet.svg(self, survey: Survey, panel_count: Size, panel: fn(Int) -> Pane
     x = margin + F64(index % @per_row) * across
     y = header_height + F64(index / @per_row) * down
     shown = panel(index)
-    var drawing: List<Html> = [shown.drawing(@legend, ground, frame)]
-    if is_labeled { drawing.push(@owners(survey, shown.lines, frame)) }
+    owners: Owners? = if is_labeled { @owners(survey, shown.lines, frame) } else { none }
+    drawing = shown.drawing(@legend, ground, frame, owners)
     panels.push("<g transform='translate({x} {y})'>{drawing}</g>\n")
   }
 
@@ -345,7 +367,7 @@ pub fn Sheet.svg(self, survey: Survey, panel_count: Size, panel: fn(Int) -> Pane
   page: Html = """
     <svg xmlns="http://www.w3.org/2000/svg" width="{width}" height="{height}" viewBox="0 0 {width} {height}" font-family="sans-serif" font-size="12" fill="{ink}">
     <title>{@title}</title>
-    <defs>{symbols}{more_symbols}{landmarks(survey, offered, frame, interval)}</defs>
+    <defs>{symbols}{more_symbols}{landmarks(survey, offered, frame, interval, is_labeled)}</defs>
     <rect width="{width}" height="{height}" fill="#fff"/>
     <text x="{margin}" y="40" font-size="22" font-weight="bold">{@title}</text>
     <text x="{margin}" y="62" font-size="14" fill="#555">{@subtitle}</text>
