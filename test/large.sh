@@ -51,3 +51,13 @@ awk '
   }
   END { exit right != 3 }
 ' printed judged
+
+# Now R1's fellings grow back. It starts as it did when they were for good, and ends as with no works.
+sed 's/,felling,,,,/,felling,,1,30,/' survey/works.csv > regrowing
+mv regrowing survey/works.csv
+"$PROGRAM" survey regrown --year 15 > coppiced
+awk '
+  FILENAME == "judged" && $1 == "R1" { for_good = $3 }
+  FILENAME == "coppiced" && $1 == "R1" { right = $3 == for_good && $3 > $4 && $4 > $5 && $5 > $6 && $6 == $2 }
+  END { exit !right }
+' judged coppiced
