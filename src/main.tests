@@ -721,6 +721,20 @@ test "each figure in the table of years is the impact that a run for it gives" (
   })
 }
 
+test "in year 0, regrowth changes nothing in the ranking or the lists" (seed: u64) with scenarios {
+  var parish = Survey { ..parishes.with_works(seed), year: 0 }
+  var results = List<List<Text>>()
+  with_tool(() => {
+    for job in [works.Job.felling(none), :felling(works.Regrowth { growth: 10.0, mature: 30.0 })] {
+      for edit work in parish.routes[0].works { work.job = job }
+      ranking = run_on(parish).cut_text("Impact as the years pass").0
+      results.push([ranking, saved("counts.csv"), saved("sightings.csv")])
+    }
+
+    expect results[0] == results[1]
+  })
+}
+
 const farm = "home,east,north,eye\nFarm,100,150,\n"
 const twin_routes = "East,E1,900,150,50\nWest,W1,900,150,50\n"
 

@@ -67,9 +67,12 @@ fn gaps_along(line: SightLine, felled: [Cut]) -> List<Gap> {
 // Edges that are within a hair of each other are the same edge, or else rounding could leave a
 // sliver of taller trees, which would hide as much as the whole.
 fn first_part(from: F64, end: F64, height: F64, gaps: [Gap]) -> (F64, F64) {
+  // Felling never leaves trees taller than they were.
+  claim if height > 0.0 { result.0 <= height }
+
   var lowest = height, to = end
   for gap in gaps {
-    if gap.regrown >= lowest { continue }
+    if not (gap.regrown < lowest) { continue }
     if from < gap.start - hair {
       to = min(to, gap.start)
       break
@@ -208,6 +211,12 @@ pub fn screens(
 ) -> Screens {
   // Trees that aren't there hide nothing.
   claim if woods.is_empty() and changes.planted.is_empty() {
+    result == Screens { evergreen: 0, in_leaf: 0, bare: 0 }
+  }
+
+  // Nothing grows back along a line that meets no wood, whatever is felled there.
+  claim if stretches_along(line, woods).is_empty()
+      and stretches_along(line, changes.planted).is_empty() {
     result == Screens { evergreen: 0, in_leaf: 0, bare: 0 }
   }
 

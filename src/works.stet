@@ -22,6 +22,12 @@ pub data Regrowth { growth: F64, mature: F64 }
 
 fn Regrowth.height_in(self, year: Year) -> F64 { min(@growth * F64(year), @mature) }
 
+pub proof fn regrowth_never_shrinks(trees: Regrowth, earlier: Year, later: Year) {
+  require 0.01 <= trees.mature <= 1000.0, 0.0 <= trees.growth <= 10.0, earlier <= later
+
+  claim 0.0 <= trees.height_in(earlier) <= trees.height_in(later) <= trees.mature
+}
+
 // Trees that are felled with no regrowth are gone for good.
 pub type Job = felling(Regrowth?) | planting(Planting)
 
@@ -81,4 +87,13 @@ pub fn changes_in(works: [Work], year: Year) -> Changes {
   }
 
   changes
+}
+
+// In year 0 every felling leaves nothing, just as one that's for good does.
+pub proof fn nothing_has_grown_back_in_year_0(works: [Work]) {
+  require every work in works {
+    if work.job is :felling(some(trees)) { 0.0 <= trees.growth <= 10.0 and 0.01 <= trees.mature }
+  }
+
+  claim every cut in changes_in(works, 0).felled { cut.regrown == 0.0 }
 }
