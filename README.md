@@ -42,7 +42,7 @@ is then judged with its own works and no other's. To try it, save this in a copy
 
 ```
 route,work,kind,height,growth,mature,outline
-Valley,Long Spinney,felling,,,,414350 265130; 415150 264860; 415160 264890; 414360 265160
+Valley,Long Spinney,felling,,0.6,17,414350 265130; 415150 264860; 415160 264890; 414360 265160
 Valley,Church Screen,evergreen,1,0.5,18,414550 265250; 415100 265150; 415105 265180; 414555 265280
 South,Covert Swathe,felling,,,,416050 263600; 416550 263600; 416550 263780; 416050 263780
 South,New Covert,deciduous,1.5,0.4,16,415500 263900; 416000 263900; 416000 264100; 415500 264100
@@ -52,10 +52,17 @@ South,New Covert,deciduous,1.5,0.4,16,415500 263900; 416000 263900; 416000 26410
 
 | Kind | Height, growth and mature | What it does |
 |-|-|-|
-| `felling` | All blank | Clears every tree of woods.csv inside the outline. It never clears planting |
+| `felling` | All blank | Clears every tree of woods.csv inside the outline, for good. It never clears planting |
+| `felling` | No height, but both growth and mature, as for planting | Clears the same trees, which then grow back from nothing |
 | `deciduous` or `evergreen` | The height when planted, 0 to 10 meters of growth a year, and the full height | Acts as any wood, and grows until it's mature |
 
-Planting is assumed to survive and grow steadily. The trees of woods.csv don't grow.
+So Long Spinney grows back by 0.6 m a year, and Covert Swathe stays clear. Felled trees come back
+where they stood, each as its own kind. They stop at `mature`, or at their height in woods.csv if
+that's less, so that felling never hides a pylon. Where a route's fellings overlap, the one that
+leaves the trees lowest in that year counts.
+
+Planting and regrowth are assumed to survive and grow steadily. The trees of woods.csv that aren't
+felled don't grow.
 
 `--year 12` sets the year of the ranking, the lists and the maps, from 0 to 100. It's otherwise 0,
 when the line is built and the felling done. The ranking is followed by this table:
@@ -65,11 +72,12 @@ The ranking, lists and maps are for year 12. Impact as the years pass:
 Route   No works    Year 0    Year 5   Year 15   Year 30
 North    736.539   736.539   736.539   736.539   736.539
 South   1913.925  1917.207  1910.841  1903.865  1900.612
-Valley  8924.775  9708.443  9667.715  8766.685  7397.763
+Valley  8924.775  9708.443  9628.842  8651.711  7223.070
 ```
 
 Every map then states the year. Felled ground has a dashed outline and no trees, and planting is
-ruled with lines. A difference map has both routes' works, each with a label that names its route.
+ruled with lines. Regrowth isn't drawn, but the colors allow for it, and the key says "Some felled
+trees grow back." A difference map has both routes' works, each with a label that names its route.
 With no works.csv, or no rows in it, the year changes nothing.
 
 ## Warnings
@@ -139,6 +147,11 @@ Those are only tested.
 - A route's figures for years 0, 5, 15 and 30 are the impacts of the lists that a run for each of
   those years makes. Laying them out as a table, and the "No works" column, are only tested.
 - Planting never gets shorter as the years pass, nor taller than its mature height.
+- The height that a felling lets its trees grow back to is 0 in year 0, never falls as the years pass,
+  and never passes `mature`. With no growth and mature it's always 0. The height that's worked out for
+  felled trees is never above the one they had. What trees of that height hide is only tested.
+- No tree hides anything along a sight line that meets no wood and no planting, whatever is felled
+  there. Finding the woods that a line meets is only tested.
 - Nothing is saved unless the whole survey was accepted, and the saving only succeeds if every save
   did. A file only changes by being saved. The exit codes are only tested.
 - All that's printed, warnings included, is the start of a file that has already been saved. A run
@@ -150,9 +163,10 @@ Those are only tested.
 - How much the hills, the earth's curve and the trees hide. That's compared with figures worked by
   hand, and with slow, plain versions on generated countrysides. Hills and the curve are also
   compared with a ray over a true sphere, to within 3 cm on ground that's 20 km wide.
-- What felling clears and planting hides, which is compared with the slow version too. On generated
-  countrysides, felling never hides any of a pylon, neither planting nor a later year shows more of
-  one, and the order of the works changes nothing.
+- What felling clears, which of two fellings counts, and what regrowth and planting hide. That's
+  compared with the slow version too. On generated countrysides, felling never hides any of a pylon,
+  even once it has grown back, neither planting nor a later year shows more of one, and the order of
+  the works changes nothing. In year 0, regrowth changes nothing in the ranking or the lists.
 - The saved files, on generated parishes with and without works. The lists are worked out afresh
   from the sight lines, every figure of the ranking from the saved lists, and every cell of every
   map, read back by its legend, from the saved list of a home at its center.

@@ -48,10 +48,12 @@ grep -A 4 '^The ranking, lists and maps are for year 12' "$readme" | diff - year
 grep ',North,' results/sightings.csv > north
 grep ',North,' judged/sightings.csv | diff - north
 
-# Felling Long Spinney for Valley is, for Valley, like taking it out of woods.csv. South keeps it.
+# Felling Long Spinney for Valley is, for Valley in year 0, like taking it out of woods.csv. South
+# keeps it, and by year 30 it has grown right back.
 grep -A 1 '^route,work,' "$readme" > offered/works.csv
 "$PROGRAM" offered felled > printed
 grep -q '^ *2  South  *16  *1913.925  *19 ' printed
+grep -qx 'Valley  8924.775  9708.443 .* 8924.775' printed
 rm offered/works.csv
 grep -v '^Long Spinney,' "$(dirname "$0")/../example/woods.csv" > offered/woods.csv
 "$PROGRAM" offered removed > printed
