@@ -121,43 +121,53 @@ With works, the homes' lists are worked out six times over: the first of those t
 2,000 homes and 60 works, and 50 seconds with 50,000 homes and 300 works.
 
 ## What's proved
-These hold for every survey on which the program finishes. They take as given where a cell's center
-is, how high the ground is at a spot, and how much the hills and the trees hide along a sight line.
-Those are only tested.
+The proofs cover the middle of the work, for every survey on which the program finishes. Three jobs
+that they rest on are only tested:
+- Reading the files, which includes giving each pylon and each work to the right route.
+- Working out where a cell's center is, how high the ground is, which woods a sight line meets, and
+  how much the hills and the trees hide along it. That includes all that felling, regrowth and
+  planting do to a view.
+- Showing the results: laying out the tables and the CSV files, coloring the maps, and working out
+  the difference maps and the shares of the area.
+
+Who sees what:
 - Every cell or home that sees a pylon still sees it if it's made taller.
-- A sight line starts at the eye's height above the bare ground, in a wood or out of one. Woods never
-  show anyone more of a pylon than the bare ground would, and nobody sees more in summer than in
-  winter. All of a pylon shows that's above what the hills and that season's trees hide.
-- A home's list has each pylon that its sight lines find, once, and no other, with how much shows
-  and its distance across the map to the centimeter. The count in a row of counts.csv is the length
-  of the list beside it. Putting each list in the right row, and writing the CSV, are only tested.
-- A cell's count is the number of pylons that its sight lines find. A home at the cell's center, with
-  the same eye height, has the same count, and sees as much of each pylon. The maps are worked out
-  with the `--eye`, `--see-through` and `--year` that were given. Putting those numbers on the right
-  map, in the right colors, is only tested.
-- A sighting's impact is how large it looks at arm's length, up to 610 mm. It never counts for
-  nothing, nor for less by being nearer or showing more.
+- A sight line starts at the eye's height above the bare ground, in a wood or out of one.
+- Woods never show anyone more of a pylon than the bare ground would, and nobody sees more in summer
+  than in winter.
+- All of a pylon shows that's above what the hills and that season's trees hide.
+- A home's list has each pylon that shows, once, and no other. It gives how much shows, and the
+  distance across the map to the centimeter. The count beside a list is that list's length.
+- A cell's count is the number of pylons that show from its center. A home on that spot, with the
+  same eye height, has the same count, and sees as much of each pylon.
+- The maps are worked out with the `--eye`, `--see-through` and `--year` that were given.
+
+The ranking:
+- A sighting's impact is how large it looks at arm's length, up to 610 mm. It's never 0, and never
+  falls if the pylon is nearer or more of it shows.
 - Every route is ranked once, by the total impact of its own summer and winter lists. Its place is
-  one more than the number of routes with less, and a tie keeps the clerk's order. If every home's
-  lists for one route match those for another entry by entry, with none nearer, showing more or left
-  over, then the first never has more impact. Laying this out as a table is only tested.
-- A route's lists, and what its maps' cells see, are worked out with all of its own felling and
-  planting, as it stands in the year that was given. They're the same whatever works the other
-  routes have. Giving each row of works.csv to the right route is only tested.
-- A route's figures for years 0, 5, 15 and 30 are the impacts of the lists that a run for each of
-  those years makes. Laying them out as a table, and the "No works" column, are only tested.
-- Planting never gets shorter as the years pass, nor taller than its mature height.
-- The height that a felling lets its trees grow back to is 0 in year 0, never falls as the years pass,
-  and never passes `mature`. With no growth and mature it's always 0. The height that's worked out for
-  felled trees is never above the one they had. What trees of that height hide is only tested.
-- No tree hides anything along a sight line that meets no wood and no planting, whatever is felled
-  there. Finding the woods that a line meets is only tested.
-- Nothing is saved unless the whole survey was accepted, and the saving only succeeds if every save
-  did. A file only changes by being saved. The exit codes are only tested.
-- All that's printed, warnings included, is the start of a file that has already been saved. A run
-  only succeeds if it printed, and only reports that just the printing failed if every save worked.
-  That the file is ranking.txt, and the words of each message, are only tested.
-- Looking for slips in a survey that has been read never stops the program with a panic.
+  one more than the number of routes with less, and a tie keeps the clerk's order.
+- Shorter lists, or pylons that are farther away or show less, never raise a route's impact.
+
+Felling and planting:
+- A route's sight lines are given all of its own works, as they stand in the chosen year. Other
+  routes' works never change its lists, or what its maps' cells see.
+- A route's figures for years 0, 5, 15 and 30 are the impacts that a run for each of those years
+  gives. The "No works" column is only tested.
+- Planting never gets shorter as the years pass, nor taller than `mature`.
+- Each felling sets a limit on the height of its trees. That limit is 0 in year 0, never falls, and
+  never passes `mature`. With no growth and mature it's always 0. That the trees are really cut down
+  to it is only tested, and so is the rule that felling never hides a pylon.
+- The height that's worked out for felled trees is never above the one that they had.
+- Where a sight line meets no wood and no planting, no tree hides anything, whatever is felled there.
+
+Saving and printing:
+- Nothing is saved unless the whole survey was accepted. No file is removed or renamed.
+- The ranking and its warnings are saved before they're printed. That the file is ranking.txt is
+  only tested.
+- A run only succeeds if every save worked and the ranking was printed. It only says that just the
+  printing failed if every save worked. The exit codes and the messages' words are only tested.
+- Looking for likely slips never crashes the program.
 
 ## What's only tested
 - How much the hills, the earth's curve and the trees hide. That's compared with figures worked by
