@@ -1080,3 +1080,69 @@ test "a felling with a height, or with growth alone, exits with 1" with scenario
       == CommandResult { exit_code: 1, stderr: "pylons: works.csv: line 2: {message}\n" }
   })
 }
+
+fn warnings_in(printed: Str) -> List<Text> {
+  notice = printed.cut_text("\nPlease check:\n").1 else return []
+  notice.lines().map(line => "{line.trim()}")
+}
+
+const hazels = "Hazels,deciduous,15,300 -20; 330 -20; 330 320; 300 320\n"
+
+test "a felling that leaves a strip of its wood is pointed out, and the strip still counts"
+    with scenarios {
+  (offered, name): (List<Str>, Str) = each(
+    (
+      [
+        "East,Traced,felling,,,,301 -20; 330 -20; 330 320; 301 320",
+        "West,Exact,felling,,,,300 -20; 330 -20; 330 320; 300 320",
+      ],
+      "Traced",
+    ),
+    (
+      [
+        "East,Five Short,felling,,,,305 -30; 340 -30; 340 330; 305 330",
+        "East,Six Short,felling,,,,306 -30; 340 -30; 340 330; 306 330",
+        "West,Just Past,felling,,,,299 -21; 331 -21; 331 321; 299 321",
+        "East,Underplanting,evergreen,1,0,1,301 -20; 330 -20; 330 320; 301 320",
+      ],
+      "Five Short",
+    ),
+  )
+  with_tool(() => {
+    printed = on_the_strip("", offered, woods: hazels)
+    expect figures_in(printed) == [
+      "1 East 1 38.125 0 1 0 1",
+      "2 West 1 76.250 1 1 1 1",
+      "East 38.125 38.125 38.125 38.125 38.125",
+      "West 38.125 76.250 76.250 76.250 76.250",
+    ]
+    expect warnings_in(printed) == ["works.csv line 2: {name} just misses part of Hazels"]
+  })
+}
+
+test "each felling that stops just short is judged alone, and names the first wood that it misses"
+    with scenarios {
+  with_tool(() => {
+    printed = on_the_strip(
+      "",
+      [
+        "East,Swathe,felling,,0.5,10,280 120; 328 120; 328 180; 280 180",
+        "West,First Half,felling,,,,280 120; 328 120; 328 180; 280 180",
+        "West,Second Half,felling,,,,310 120; 350 120; 350 180; 310 180",
+      ],
+      woods: "Far Copse,evergreen,10,600 200; 700 200; 700 280; 600 280\n"
+        + hazels
+        + "Hollies,evergreen,4,320 0; 331 0; 331 300; 320 300\n",
+    )
+    expect figures_in(printed) == [
+      "1 East 1 31.492 1 1 1 1",
+      "2 West 1 76.250 1 1 1 1",
+      "East 30.226 31.492 31.492 31.256 31.256",
+      "West 30.226 76.250 76.250 76.250 76.250",
+    ]
+    expect warnings_in(printed) == [
+      "works.csv line 2: Swathe just misses part of Hazels",
+      "works.csv line 3: First Half just misses part of Hazels",
+    ]
+  })
+}
