@@ -1,3 +1,4 @@
+import arrays
 import ./samples { Copse, Place, at, land, plain }
 
 // Reads the sheets' rows as a survey, and returns its warnings.
@@ -200,4 +201,88 @@ test "planting is said to cover the first home that's inside it, and none in its
   homes = "home,east,north\nOutside,20,20\nGlade,5,4\nYew,8,4\nAsh,1,4"
   ring = "A,Ring,deciduous,1,1,9,0 0; 9 0; 9 9; 0 9; 0 0; 3 3; 3 6; 6 6; 6 3; 3 3"
   expect check(homes: homes, offered: ring) == ["works.csv line 2: Ring covers Yew"]
+}
+
+// Returns the square of the distance from a place to each side of an outline, as an exact fraction.
+fn squared_gaps(place: Place, outline: [Place]) -> List<(Int, Int)> {
+  List.filled_by(outline.size, index => {
+    (a, b) = (outline[index], outline[(index + 1) % outline.size])
+    (x1, y1) = (Int(a.east) - place.east, Int(a.north) - place.north)
+    (x2, y2) = (Int(b.east) - place.east, Int(b.north) - place.north)
+    (to_a, to_b) = (x1 * x1 + y1 * y1, x2 * x2 + y2 * y2)
+    side = (x2 - x1).pow(2) + (y2 - y1).pow(2)
+
+    // Unless the triangle that they make is sharp at both a and b, one of those is nearest.
+    if (to_a - to_b).abs() >= side {
+      (min(to_a, to_b), 1)
+    } else {
+      ((x1 * y2 - x2 * y1).pow(2), side)
+    }
+  })
+}
+
+// `step` is the meters from one place to the next.
+fn has_close_corner(corners: [Place], other: [Place], step: Int, is_inside: Bool) -> Bool {
+  corners.any(corner => {
+    gaps = squared_gaps(corner, other)
+    gaps.all(gap => gap.0 > 0)
+      and gaps.any(gap => gap.0 * step * step <= 25 * gap.1)
+      and is_within(other.map(place => place.spot()), corner.spot()) == is_inside
+  })
+}
+
+fn far_outline(corners: [Place; 4], step: Int) -> Outline {
+  corners.map(
+    place => at(524_200.4 + F64(place.east * step), 4_194_300.7 + F64(place.north * step))
+  )
+}
+
+test "a felling of any shape names the first wood that it just misses, and planting names none" (
+  stands: [[Place; 4]; 3],
+  cuts: [[Place; 4]; 2],
+) {
+  // On a coarse lattice, many corners are on the other outline, or exactly 5 m from it.
+  (size, step) = each((3, 5), (5, 5), (21, 1), (21, 5), (21, 20))
+  shapes = (stands[..] + cuts).map(shape => {
+    arrays.map(shape, place => Place { east: place.east % size, north: place.north % size })
+  })
+
+  planted = List.filled_by(3, index => {
+    Wood(:deciduous, 9.0, far_outline(shapes[index], step), "W{index}")
+  })
+
+  var offered = List<Work>(), expected = List<Text>()
+  for line, cut in shapes[3..] {
+    offered.push(Work { ..samples.felling(far_outline(cut, step)), line })
+    offered.push(samples.planting(:evergreen, far_outline(cut, step)))
+    first = shapes[..3].find_where(wood => {
+      has_close_corner(wood, cut, step, false) or has_close_corner(cut, wood, step, true)
+    }) else continue
+
+    expected.push("works.csv line {line}: Cut just misses part of W{first}")
+  }
+
+  found = warnings(Survey {
+    land: land(far_ground(), planted),
+    homes: [],
+    routes: [Route { name: "A", pylons: [], works: offered }],
+    eye_height: 1.6,
+  })
+
+  expect found.filter(warning => not warning.ends_with("crosses itself")) == expected
+}
+
+// Fells a square wood from that far east.
+fn misses_from(east: Str) -> Bool {
+  offered = "A,Cut,felling,,,,{east} 10; 90 10; 90 90; {east} 90"
+  not check(planted: "W,evergreen,9,20 20; 80 20; 80 80; 20 80", offered: offered).is_empty()
+}
+
+test misses_from {
+  "19"         => false
+  "20"         => false
+  "20.0000009" => false
+  "20.0000011" => true
+  "25"         => true
+  "25.00001"   => false
 }
