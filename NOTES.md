@@ -44,6 +44,8 @@
   them. In ranking.txt they come before any list of old maps.
 - An outline that passes through itself exactly at a corner gets no warning, since its sides only
   touch there. A corner within a micrometer of a side is taken to be on it.
+- A felling that's beside a wood and clears none of it still "just misses" it, if a corner of the wood
+  is within 5 m. A strip with no corner near the other outline gets no warning.
 - A line break, a direction mark or another control character in a warning's name is shown as �, so
   that each warning keeps to one line.
 - If only the printing fails, the program says that the results are saved, and why the ranking

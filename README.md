@@ -61,6 +61,10 @@ where they stood, each as its own kind. They stop at `mature`, or at their heigh
 that's less, so that felling never hides a pylon. Where a route's fellings overlap, the one that
 leaves the trees lowest in that year counts.
 
+Draw a felling well past the wood's edge. Any strip that it leaves, however thin, is a full screen in
+summer. A corner that misses by up to 5 m gets a warning, but the strip still counts, since a thin
+hedge may be meant.
+
 Planting and regrowth are assumed to survive and grow steadily. The trees of woods.csv that aren't
 felled don't grow.
 
@@ -95,6 +99,7 @@ A survey with a likely slip still runs, and is taken as it's written. The rankin
 | works.csv | the outline of WORK crosses itself | As for a wood |
 | works.csv | WORK has a corner far off the grid | As for a wood |
 | works.csv | WORK covers HOME | A home is inside planting. It names the first such home |
+| works.csv | WORK just misses part of WOOD | A wood's corner is outside a felling, or the felling's is inside the wood, and is at most 5 m from the other outline. One that's on it, to a micrometer, doesn't count. Each felling is judged alone, and names the first such wood |
 
 A warning can fire on a survey that's right, such as one with a short route or a cottage among
 trees. The warnings also miss other slips, such as a wrong height, or a wrong position in an open
@@ -185,9 +190,10 @@ Saving and printing:
   year changes nothing.
 - That a ranking is never left beside maps or lists that another run saved under the same names,
   whether a run is cut short or two are started at once, and that it names any other maps.
-- Which warnings a survey gets, and their order. Crossed outlines, homes in woods and the warnings
-  about pylons are compared with plain versions on generated entries. The generated parishes above
-  are full of slips, which is how it's tested that a warning changes no figure, list or map.
+- Which warnings a survey gets, and their order. Crossed outlines, homes in woods, fellings that
+  just miss a wood and the warnings about pylons are compared with plain versions on generated
+  entries. The generated parishes above are full of slips, which is how it's tested that a warning
+  changes no figure, list or map.
 - That the results are never called incomplete when they're all saved, nor saved when they aren't,
   with each write, sync and print failing in turn.
 - Reading the files, and refusing faulty ones.

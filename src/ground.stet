@@ -10,6 +10,16 @@ pub fn Spot.distance_to(self, other: Spot) -> F64 {
   (east * east + north * north).sqrt()
 }
 
+// Returns the distance to the nearest point of the straight line from `a` to `b`.
+pub fn Spot.distance_to_segment(self, a: Spot, b: Spot) -> F64 {
+  (east, north) = (b.east - a.east, b.north - a.north)
+  along = (@east - a.east) * east + (@north - a.north) * north
+  whole = east * east + north * north
+  if along <= 0.0 { return @distance_to(a) }
+  if along >= whole { return @distance_to(b) }
+  ((@north - a.north) * east - (@east - a.east) * north).abs() / whole.sqrt()
+}
+
 // The heights run row by row from the northwest cell, and a cell's number is its place in them.
 pub data Ground { columns: Size, rows: Size, southwest: Spot, cell_size: F64, heights: List<F64> }
   where columns > 0, rows > 0, heights.size == columns * rows

@@ -72,6 +72,40 @@ pub fn Plot.covers(self, spot: Spot) -> Bool {
   @is_near(line) and @crossings(line).count(distance => distance > 0.0) % 2 == 1
 }
 
+// A quick test, which is only false if the two are farther apart than that.
+pub fn Plot.may_come_within(self, meters: F64, other: Plot) -> Bool {
+  @center.distance_to(other.center) <= @radius + other.radius + meters
+}
+
+data Probe { spot: Spot, gap: F64 = F64.infinity(), is_inside: Bool = false }
+
+// Whether any spot that's on the given side of the outline is at most that far from it, without
+// being on it. Outlines may have thousands of corners, so the spots are sorted from the south, and
+// each side is only tried against those that are about level with it.
+pub fn Plot.passes_close_to(self, spots: [Spot], meters: F64, is_inside: Bool) -> Bool {
+  var probes = spots.sorted_by(spot => spot.north).map(spot => Probe { spot })
+  var from = @outline[@outline.size - 1]
+  for to in @outline {
+    (south, north) = (min(from.north, to.north), max(from.north, to.north))
+    first = probes.partition_point(probe => probe.spot.north < south - meters)
+    for edit probe in probes[first..] {
+      spot = probe.spot
+      if spot.north > north + meters { break }
+      probe.gap = min(probe.gap, spot.distance_to_segment(from, to))
+      if south <= spot.north < north {
+        share = (spot.north - from.north) / (to.north - from.north)
+        if spot.east < from.east + share * (to.east - from.east) {
+          probe.is_inside = not probe.is_inside
+        }
+      }
+    }
+
+    from = to
+  }
+
+  probes.any(probe => probe.is_inside == is_inside and hair < probe.gap <= meters)
+}
+
 // Whether the outline is anywhere a millimeter wide. Its area wouldn't tell, since the halves of a
 // figure of eight cancel out. So this looks east between every two corners, at two places in case
 // the sides cross at one.

@@ -1,7 +1,7 @@
 // Finds entries that are allowed, but are probably slips. It only reads the survey and returns
 // words, so a warning can't change a result.
 import ./ground { Ground, Spot }
-import ./plots { Outline, hair }
+import ./plots { Outline, Plot, hair }
 import ./survey { Home, Route, Survey }
 import ./woods { Wood }
 import ./works { Work }
@@ -112,13 +112,24 @@ fn of_routes(routes: [Route]) -> List<Warning> {
   found.sorted_by(warning => warning.line)
 }
 
-fn of_works(routes: [Route], homes: [Home], ground: Ground) -> List<Warning> {
+// Whether a felling's corner or a wood's shows that only a thin strip of the trees is left.
+fn just_misses(felled: Plot, wood: Plot) -> Bool {
+  reach = 5.0 + hair
+  if not felled.may_come_within(reach, wood) { return false }
+  felled.passes_close_to(wood.outline, reach, is_inside: false)
+    or wood.passes_close_to(felled.outline, reach, is_inside: true)
+}
+
+fn of_works(routes: [Route], homes: [Home], planted: [Wood], ground: Ground) -> List<Warning> {
   var found = List<Warning>()
   for route in routes {
     for Work { name, plot, job, line } in route.works {
       found.append(of_outline(plot.outline, name, line, ground))
-      if job is :felling(_) { continue }
-      if homes.first_where(one => plot.covers(one.observer.spot)) is some(home) {
+      if job is :felling(_) {
+        if planted.first_where(one => just_misses(plot, one.plot)) is some(wood) {
+          found.push(Warning { line, message: "{name} just misses part of {wood.name}" })
+        }
+      } else if homes.first_where(one => plot.covers(one.observer.spot)) is some(home) {
         found.push(Warning { line, message: "{name} covers {home.name}" })
       }
     }
@@ -139,5 +150,8 @@ pub fn warnings(survey: Survey) -> List<Text> {
     + in_file("homes.csv", of_headings(survey.doubtful_headings))
     + in_file("homes.csv", of_homes(survey.homes, survey.land.woods))
     + in_file("pylons.csv", of_routes(survey.routes))
-    + in_file("works.csv", of_works(survey.routes, survey.homes, survey.land.ground))
+    + in_file(
+      "works.csv",
+      of_works(survey.routes, survey.homes, survey.land.woods, survey.land.ground),
+    )
 }

@@ -54,8 +54,16 @@ grep -A 1 '^route,work,' "$readme" > offered/works.csv
 "$PROGRAM" offered felled > printed
 grep -q '^ *2  South  *16  *1913.925  *19 ' printed
 grep -qx 'Valley  8924.775  9708.443 .* 8924.775' printed
+[ "$(grep -c 'Please check' printed)" = 0 ]
 rm offered/works.csv
 grep -v '^Long Spinney,' "$(dirname "$0")/../example/woods.csv" > offered/woods.csv
 "$PROGRAM" offered removed > printed
 grep ',Valley,' removed/sightings.csv > valley
 grep ',Valley,' felled/sightings.csv | diff - valley
+
+# With one corner a meter out, most of the felling's cost is lost, and that's pointed out.
+cp "$(dirname "$0")/../example/woods.csv" offered
+grep -A 1 '^route,work,' "$readme" | sed 's/414350 265130/414350 265131/' > offered/works.csv
+"$PROGRAM" offered missed > printed
+grep -q '^Valley  8924.775  9100.439 ' printed
+[ "$(tail -n 1 printed)" = '  works.csv line 2: Long Spinney just misses part of Long Spinney' ]
