@@ -1146,3 +1146,81 @@ test "each felling that stops just short is judged alone, and names the first wo
     ]
   })
 }
+
+test "ditto marks that swallow a home are pointed out, after that line's other warnings"
+    with scenarios {
+  with_tool(() => {
+    printed = on_the_strip(
+      "",
+      [],
+      woods: "Orchard,deciduous,1,115 140; 125 140; 125 160; 115 160\n"
+        + "Garden,deciduous,1,155 140; 165 140; 165 160; 155 160\n",
+      homes: """
+        home,east,north,eye,notes
+        Farm,100,150,,listed
+        Barn,120,150,,"
+        Mill,140,150,,"
+        Lodge,160,150,,
+        """,
+    )
+    expect figures_in(printed) == ["1 East 1 236.890 3 3 3 3", "1 West 1 236.890 3 3 3 3"]
+    expect warnings_in(printed) == [
+      "homes.csv line 3: Barn is inside Orchard",
+      "homes.csv line 3: a quoted cell may have swallowed a row",
+      "homes.csv line 5: Lodge is inside Garden",
+    ]
+  })
+}
+
+test "a comma in one cell and a line break in another get no warning" with scenarios {
+  homes = """
+    home,east,north,eye,notes
+    "1, Mill Lane",100,150,,"listed
+    thatched"
+    Barn,120,150,,"let, for now"
+    """
+  with_tool(() => {
+    printed = on_the_strip("", [], homes: homes)
+    expect figures_in(printed) == ["1 East 1 154.456 2 2 2 2", "1 West 1 154.456 2 2 2 2"]
+    expect warnings_in(printed).is_empty()
+  })
+}
+
+test "ditto marks that swallow a wood, a pylon or a work are pointed out" with scenarios {
+  with_tool(() => {
+    _ = on_the_strip("", [])
+    write_file(
+      "in/woods.csv",
+      """
+        wood,kind,height,outline,notes
+        Hazels,deciduous,15,300 -20; 330 -20; 330 320; 300 320,"
+        Firs,evergreen,20,500 -20; 530 -20; 530 320; 500 320,"
+        """,
+    )
+    write_file(
+      "in/pylons.csv",
+      """
+        route,pylon,notes,east,north,height
+        West,W1,lattice,900,150,50
+        East,E1,",800,150,50
+        East,E2,",900,150,50
+        """,
+    )
+    write_file(
+      "in/works.csv",
+      """
+        route,work,kind,height,growth,mature,outline,notes
+        East,Traced,felling,,,,301 -20; 330 -20; 330 320; 301 320,"
+        West,Exact,felling,,,,300 -20; 330 -20; 330 320; 300 320,"
+        """,
+    )
+    printed = run_command("in out").stdout
+    expect figures_in(printed)[..2] == ["1 West 1 38.125 0 1 0 1", "1 East 1 38.125 0 1 0 1"]
+    expect warnings_in(printed) == [
+      "woods.csv line 2: a quoted cell may have swallowed a row",
+      "pylons.csv line 3: a quoted cell may have swallowed a row",
+      "works.csv line 2: Traced just misses part of Hazels",
+      "works.csv line 2: a quoted cell may have swallowed a row",
+    ]
+  })
+}
