@@ -1224,3 +1224,51 @@ test "ditto marks that swallow a wood, a pylon or a work are pointed out" with s
     ]
   })
 }
+
+table Keystroke | typed: Str {
+  letter        | "a"
+  space         | " "
+  quote         | `""`
+  comma         | ","
+  lf            | "\n"
+  cr            | "\r"
+}
+
+// A row with notes in two columns that have no headings. With no second note, the first is all that
+// the row has, and it's read as an empty one.
+data NotedRow { first: [Keystroke; 3], second: [Keystroke; 3]? }
+
+test "in any sheet, just the rows that have a comma and a line break in one cell are pointed out" (
+  rows: [NotedRow; 4],
+) with scenarios {
+  (file, headings, entry) = each(
+    ("woods.csv", no_woods.trim(), "W#,evergreen,9,0 0; 9 0; 0 9"),
+    ("homes.csv", "home,east,north", "H#,#,0"),
+    ("pylons.csv", "route,pylon,east,north,height", "Vale,P#,#,0,50"),
+    ("works.csv", no_works.trim(), "Vale,C#,felling,,,,0 0; 9 0; 0 9"),
+  )
+  var text = "{headings},,\r\n{entry.replace("#", "9")},,\n", expected = List<Text>()
+  for index, row in rows {
+    notes =
+      [some(row.first), row.second].map(note => note?.map(key => "{key.typed}").join("") else "")
+    if notes.any(note => note.has(',') and (note.has('\n') or note.has('\r'))) {
+      expected.push("{file} line {text.count("\n") + 1}: a quoted cell may have swallowed a row")
+    }
+
+    cells = if row.second is none {
+      ",".repeat(entry.count(","))
+    } else {
+      entry.replace("#", "{index}")
+    }
+
+    text.add("{cells},\"{notes[0]}\",\"{notes[1]}\"\n")
+  }
+
+  with_tool(() => {
+    write_file("in/pylons.csv", "route,pylon,east,north,height,\"notes,\nif any\"\nVale,V,0,0,50,")
+    write_file("in/{file}", text)
+    result = run_command("in out")
+    expect result == CommandResult { stdout: saved("ranking.txt") }
+    expect warnings_in(result.stdout) == expected
+  })
+}
