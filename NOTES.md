@@ -46,6 +46,8 @@
   touch there. A corner within a micrometer of a side is taken to be on it.
 - A felling that's beside a wood and clears none of it still "just misses" it, if a corner of the wood
   is within 5 m. A strip with no corner near the other outline gets no warning.
+- A lone carriage return counts as a line break in a cell that may have swallowed a row. That warning
+  is given even if the row is skipped as empty.
 - A line break, a direction mark or another control character in a warning's name is shown as �, so
   that each warning keeps to one line.
 - If only the printing fails, the program says that the results are saved, and why the ranking

@@ -100,11 +100,15 @@ A survey with a likely slip still runs, and is taken as it's written. The rankin
 | works.csv | WORK has a corner far off the grid | As for a wood |
 | works.csv | WORK covers HOME | A home is inside planting. It names the first such home |
 | works.csv | WORK just misses part of WOOD | A wood's corner is outside a felling, or the felling's is inside the wood, and is at most 5 m from the other outline. One that's on it, to a micrometer, doesn't count. Each felling is judged alone, and names the first such wood |
+| any sheet | a quoted cell may have swallowed a row | One cell of a row under the headings holds both a line break and a comma, as typed. It's given once, with the row's first line |
+
+Don't use ditto marks (`"`) in a sheet that's typed by hand. All that's between two of them is read
+as one cell, so a row is lost.
 
 A warning can fire on a survey that's right, such as one with a short route or a cottage among
 trees. The warnings also miss other slips, such as a wrong height, or a wrong position in an open
-field. So a ranking with none may still come from a faulty survey. The warnings for the other
-files take no account of works.
+field. So a ranking with none may still come from a faulty survey. The warnings for woods, homes
+and pylons take no account of works.
 
 ## What it saves
 | File in the second folder | Shows |
@@ -191,9 +195,9 @@ Saving and printing:
 - That a ranking is never left beside maps or lists that another run saved under the same names,
   whether a run is cut short or two are started at once, and that it names any other maps.
 - Which warnings a survey gets, and their order. Crossed outlines, homes in woods, fellings that
-  just miss a wood and the warnings about pylons are compared with plain versions on generated
-  entries. The generated parishes above are full of slips, which is how it's tested that a warning
-  changes no figure, list or map.
+  just miss a wood, swallowed rows and the warnings about pylons are compared with plain versions on
+  generated entries. The generated parishes above are full of slips, which is how it's tested that a
+  warning changes no figure, list or map.
 - That the results are never called incomplete when they're all saved, nor saved when they aren't,
   with each write, sync and print failing in turn.
 - Reading the files, and refusing faulty ones.

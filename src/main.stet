@@ -11,7 +11,7 @@ import ./maps
 import ./outlooks
 import ./reports
 import ./slips
-import ./survey { Survey }
+import ./survey { DoubtfulRows, Survey }
 import ./views { Land }
 import ./works { Year }
 
@@ -58,19 +58,37 @@ fn read_survey(options: Options) -> Survey {
 
   folder = options.survey.path()
   ground = read_file(folder, "ground.asc", text => ground_file.read(text))
-  woods = read_file(folder, "woods.csv", text => survey.read_woods(text, ground))
-  (homes, doubtful_headings) =
+  (woods, in_woods) = read_file(folder, "woods.csv", text => survey.read_woods(text, ground))
+  (homes, doubtful_headings, in_homes) =
     read_file(folder, "homes.csv", text => survey.read_homes(text, ground, options.eye))
-  var routes = read_file(folder, "pylons.csv", text => survey.read_routes(text, ground))
+  (bare_routes, in_pylons) =
+    read_file(folder, "pylons.csv", text => survey.read_routes(text, ground))
 
   // A link that leads nowhere is there, though reading it would say that it's missing.
   is_there = io.exists("{folder}/works.csv") catch e { fail Failure.bad_survey(e.unquoted()) }
-  if is_there {
-    routes = read_file(folder, "works.csv", text => survey.read_works(text, ground, routes))
+  (routes, in_works) = if is_there {
+    read_file(folder, "works.csv", text => survey.read_works(text, ground, bare_routes))
+  } else {
+    (bare_routes, [])
   }
 
   land = Land { ground, woods, see_through: options.see_through }
-  Survey { land, homes, routes, eye_height: options.eye, doubtful_headings, year: options.year }
+  doubtful_rows = DoubtfulRows {
+    woods: in_woods,
+    homes: in_homes,
+    pylons: in_pylons,
+    works: in_works,
+  }
+
+  Survey {
+    land,
+    homes,
+    routes,
+    eye_height: options.eye,
+    doubtful_rows,
+    doubtful_headings,
+    year: options.year,
+  }
 }
 
 // Returns the names of the folder's other maps. One that's left from before a route was renamed,

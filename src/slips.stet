@@ -108,8 +108,7 @@ fn of_routes(routes: [Route]) -> List<Warning> {
     }
   }
 
-  // The routes' rows may be mixed together.
-  found.sorted_by(warning => warning.line)
+  found
 }
 
 // Whether a felling's corner or a wood's shows that only a thin strip of the trees is left.
@@ -135,23 +134,25 @@ fn of_works(routes: [Route], homes: [Home], planted: [Wood], ground: Ground) -> 
     }
   }
 
-  found.sorted_by(warning => warning.line)
+  found
 }
 
-fn in_file(name: Str, found: [Warning]) -> List<Text> {
-  found.map(warning => "{name} line {warning.line}: {warning.message}")
+// Adds the warning that any sheet can get. Those on one line stay in order, with that one last.
+fn in_file(name: Str, found: [Warning], doubtful_rows: [Int]) -> List<Text> {
+  swallowed =
+    doubtful_rows.map(line => Warning { line, message: "a quoted cell may have swallowed a row" })
+  all = (found + swallowed).sorted_by(warning => warning.line)
+  all.map(warning => "{name} line {warning.line}: {warning.message}")
 }
 
 pub fn warnings(survey: Survey) -> List<Text> {
   // Looking for slips can't stop a run, which would change its exit code.
   claim never panics
 
-  in_file("woods.csv", of_woods(survey.land.woods, survey.land.ground))
-    + in_file("homes.csv", of_headings(survey.doubtful_headings))
-    + in_file("homes.csv", of_homes(survey.homes, survey.land.woods))
-    + in_file("pylons.csv", of_routes(survey.routes))
-    + in_file(
-      "works.csv",
-      of_works(survey.routes, survey.homes, survey.land.woods, survey.land.ground),
-    )
+  Survey { land, homes, routes, doubtful_rows, doubtful_headings, .. } = survey
+  about_homes = of_headings(doubtful_headings) + of_homes(homes, land.woods)
+  in_file("woods.csv", of_woods(land.woods, land.ground), doubtful_rows.woods)
+    + in_file("homes.csv", about_homes, doubtful_rows.homes)
+    + in_file("pylons.csv", of_routes(routes), doubtful_rows.pylons)
+    + in_file("works.csv", of_works(routes, homes, land.woods, land.ground), doubtful_rows.works)
 }

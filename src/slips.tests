@@ -9,10 +9,10 @@ fn check(
   ground: Ground = plain(100.0),
   offered: Str = "",
 ) -> List<Text> {
-  trees = survey.read_woods("wood,kind,height,outline\n{planted}", ground)
-  (listed, doubtful_headings) = survey.read_homes(homes, ground, 1.6)
+  (trees, _) = survey.read_woods("wood,kind,height,outline\n{planted}", ground)
+  (listed, doubtful_headings, _) = survey.read_homes(homes, ground, 1.6)
   rows = pylons else "A,1,{ground.southwest.east},{ground.southwest.north},50"
-  routes = survey.read_routes("route,pylon,east,north,height\n{rows}", ground)
+  (routes, _) = survey.read_routes("route,pylon,east,north,height\n{rows}", ground)
   warnings(Survey {
     land: land(ground, trees),
     homes: listed,
@@ -21,7 +21,7 @@ fn check(
       "route,work,kind,height,growth,mature,outline\n{offered}",
       ground,
       routes,
-    ),
+    ).0,
     eye_height: 1.6,
   })
 }

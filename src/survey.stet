@@ -13,12 +13,21 @@ import ./works { Job, Planting, Regrowth, Work, Year }
 pub data Home { name: Text, observer: Observer, line: Int = 0 }
 pub data Route { name: Text, pylons: List<Pylon>, works: List<Work> = [] }
 
+// For each sheet, the first line of every row that may have swallowed another.
+pub data DoubtfulRows {
+  woods: List<Int> = [],
+  homes: List<Int> = [],
+  pylons: List<Int> = [],
+  works: List<Int> = [],
+}
+
 // `eye_height` is for the maps. A home may have its own.
 pub data Survey {
   land: Land,
   homes: List<Home>,
   routes: List<Route>,
   eye_height: F64,
+  doubtful_rows: DoubtfulRows = DoubtfulRows {},
   doubtful_headings: List<Text> = [],  // those in homes.csv that may have been meant as "eye"
   year: Year = 0,                      // the one that the ranking, the lists and the maps are for
 }
@@ -36,7 +45,8 @@ pub fn Route.land_in(self, year: Year, land: Land) -> Land {
 data Row { line: Int, cells: Map<Text, Text> }
 
 // `headings` has each one that isn't blank, as it was typed, under its key and from the left.
-data Rows { headings: Map<Text, Text>, filled: List<Row> }
+// `doubtful` has the lines for `DoubtfulRows`.
+data Rows { headings: Map<Text, Text>, filled: List<Row>, doubtful: List<Int> }
 
 // Names that read the same have the same key, whatever their case and spacing, and whatever
 // invisible characters were pasted in with them.
@@ -49,10 +59,13 @@ fn name_key(name: Str) -> Text {
   unicode.name_key(unicode.words(visible).join(" "))
 }
 
+// A ditto mark on each of two rows makes one quoted cell of all that's between them.
+fn may_hold_a_row(cell: Str) -> Bool { cell.has(',') and (cell.has('\n') or cell.has('\r')) }
+
 // Columns are found by their headings, so the clerk may order them freely and add others.
 fn rows(text: Str, headings: [Str]) -> Rows {
   {
-    var reader = csv.named_reader(text, ','), found = List<Row>()
+    var reader = csv.named_reader(text, ','), found = List<Row>(), doubtful = List<Int>()
     typed = copy reader.names
     reader.rename_columns(heading => name_key(heading))
     if headings.first_where(heading => not reader.names.any(name => name == heading))
@@ -61,6 +74,7 @@ fn rows(text: Str, headings: [Str]) -> Rows {
     }
 
     while reader.next() {
+      if reader.row.any(cell => may_hold_a_row(cell)) { doubtful.push(reader.line) }
       var cells = Map<Text, Text>()
       for index, heading in reader.names { cells[heading] = unicode.trim(reader.row[index]) }
 
@@ -75,7 +89,7 @@ fn rows(text: Str, headings: [Str]) -> Rows {
       if not key.is_empty() { named[key] = unicode.trim(typed[index]) }
     }
 
-    Rows { headings: named, filled: found }
+    Rows { headings: named, filled: found, doubtful }
   } catch csv.ParseError(e) {
     fail Mistake { line: e.line, message: "{e.kind.message()}" }
   }
@@ -145,8 +159,10 @@ fn Row.plot(self, take outline: Outline) -> Plot {
   plot
 }
 
-pub fn read_woods(text: Str, ground: Ground) -> List<Wood> {
-  rows(text, ["wood", "kind", "height", "outline"]).filled.map(row => {
+// Like the other sheets' readers, this returns the lines of its doubtful rows last.
+pub fn read_woods(text: Str, ground: Ground) -> (List<Wood>, List<Int>) {
+  sheet = rows(text, ["wood", "kind", "height", "outline"])
+  planted = sheet.filled.map(row => {
     name = row.text("wood")
     kind = Kind.from_name(row.text("kind").lower_ascii())
       else fail row.mistake("kind must be deciduous or evergreen")
@@ -154,11 +170,17 @@ pub fn read_woods(text: Str, ground: Ground) -> List<Wood> {
     height = row.meters("height", :height)
     Wood { name, line: row.line, kind, height, plot: row.plot(outline) }
   })
+
+  (planted, sheet.doubtful)
 }
 
 // `usual_eye_height` is for a home that doesn't give its own. If there's no column for that, this
 // also returns the unknown headings.
-pub fn read_homes(text: Str, ground: Ground, usual_eye_height: F64) -> (List<Home>, List<Text>) {
+pub fn read_homes(
+  text: Str,
+  ground: Ground,
+  usual_eye_height: F64,
+) -> (List<Home>, List<Text>, List<Int>) {
   needed = ["home", "east", "north"]
   sheet = rows(text, needed)
   var homes = List<Home>(), names = Set<Text>()
@@ -170,20 +192,21 @@ pub fn read_homes(text: Str, ground: Ground, usual_eye_height: F64) -> (List<Hom
     homes.push(Home { name, observer, line: row.line })
   }
 
-  var doubtful = List<Text>()
+  var unknown = List<Text>()
   if not sheet.headings.has("eye") {
     for key, heading in sheet.headings {
-      if not needed.has(key) { doubtful.push(heading) }
+      if not needed.has(key) { unknown.push(heading) }
     }
   }
 
-  (homes, doubtful)
+  (homes, unknown, sheet.doubtful)
 }
 
 // The routes come in the order in which they're first named.
-pub fn read_routes(text: Str, ground: Ground) -> List<Route> {
+pub fn read_routes(text: Str, ground: Ground) -> (List<Route>, List<Int>) {
+  sheet = rows(text, ["route", "pylon", "east", "north", "height"])
   var routes = Map<Text, Route>(), names = Set<(Text, Text)>()
-  for row in rows(text, ["route", "pylon", "east", "north", "height"]).filled {
+  for row in sheet.filled {
     route_name = row.text("route")
     key = name_key(route_name)
     edit route = routes.get_or_insert(key, Route { name: route_name, pylons: [] })
@@ -201,7 +224,7 @@ pub fn read_routes(text: Str, ground: Ground) -> List<Route> {
   }
 
   if routes.is_empty() { fail Mistake { line: none, message: "there are no pylons" } }
-  routes.values()
+  (routes.values(), sheet.doubtful)
 }
 
 fn Row.regrowth(self) -> Regrowth? {
@@ -229,9 +252,10 @@ fn Row.job(self) -> Job {
 }
 
 // Returns the routes, each with its own works.
-pub fn read_works(text: Str, ground: Ground, routes: [Route]) -> List<Route> {
+pub fn read_works(text: Str, ground: Ground, routes: [Route]) -> (List<Route>, List<Int>) {
+  sheet = rows(text, ["route", "work", "kind", "height", "growth", "mature", "outline"])
   var named = Map.of(routes, route => (name_key(route.name), route))
-  for row in rows(text, ["route", "work", "kind", "height", "growth", "mature", "outline"]).filled {
+  for row in sheet.filled {
     route_name = row.text("route")
     edit route = named.get(name_key(route_name))
       else fail row.mistake("pylons.csv has no route called {route_name}")
@@ -245,5 +269,5 @@ pub fn read_works(text: Str, ground: Ground, routes: [Route]) -> List<Route> {
     })
   }
 
-  named.values()
+  (named.values(), sheet.doubtful)
 }
