@@ -1272,3 +1272,24 @@ test "in any sheet, just the rows that have a comma and a line break in one cell
     expect warnings_in(result.stdout) == expected
   })
 }
+
+test "a pylon called E1 is saved as that, and one that a spreadsheet would run or change is marked"
+    with scenarios {
+  pylons = """
+    E2,E1,300,250,50
+    E2,E12,600,150,50
+    E2,e5,900,150,50
+    Diversion,=1+1,300,20,50
+    Diversion,007,600,150,50
+    Diversion,1E5,900,150,50
+    """
+  with_tool(() => {
+    printed = on_the_strip("", [], homes: "home,east,north,eye\nE3,100,150,\n", pylons: pylons)
+    expect printed.lines()[2..4].map(row => row.words().list().join(" "))
+      == ["1 Diversion 3 453.974 1 1 3 3", "2 E2 3 471.048 1 1 3 3"]
+    expect saved_cells("sightings.csv").filter(row => row[2] == "winter").map(row => row[3])
+      == ["E1", "E12", "e5", "'=1+1", "'007", "'1E5"]
+    expect saved_rows("counts.csv")[2..4]
+      == ["E3,E2,winter,3,E1; E12; e5", "E3,Diversion,summer,3,'=1+1; 007; 1E5"]
+  })
+}
