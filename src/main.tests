@@ -1293,3 +1293,27 @@ test "a pylon called E1 is saved as that, and one that a spreadsheet would run o
       == ["E3,E2,winter,3,E1; E12; e5", "E3,Diversion,summer,3,'=1+1; 007; 1E5"]
   })
 }
+
+// Gives one name to a home, a route and a pylon, and returns each way that the lists spell it.
+fn saved_spellings(name: Str) -> List<Text> {
+  _ = on_the_strip(
+    "",
+    [],
+    homes: "home,east,north\n{name},100,150",
+    pylons: "{name},{name},900,150,50",
+  )
+  counted = saved_cells("counts.csv").flat_map(row => [row[0], row[1], row[4]])
+  sighted = saved_cells("sightings.csv").flat_map(row => [row[0], row[1], row[3]])
+  Set.of(counted + sighted).keys()
+}
+
+test "any name that's a letter and then digits is saved as it was typed" with scenarios {
+  letter = each("ABCDEFGHIJKLMNOPQRSTUVWXYZabcdefghijklmnopqrstuvwxyzÉΕ北".char_list())
+  name = "{letter}{each("1", "007", "12345678901234567890")}"
+  with_tool(() => { expect saved_spellings(name) == [name] })
+}
+
+test "a name that a spreadsheet would run or change is marked wherever it's saved" with scenarios {
+  name = each("=1+1", "=E1", "+E1+1", "-E1+1", "@E1", "007", "1E5", "1e5", "3-4", "true")
+  with_tool(() => { expect saved_spellings(name) == ["'{name}"] })
+}
