@@ -71,6 +71,8 @@
 - Names and headings are compared without regard to case, invisible characters, or the kind and
   number of spaces between words. Two homes can't share a name, nor two pylons of a route, and a
   pylon's can't have a semicolon, which separates the names in a list.
+- In counts.csv, a pylon called 007 only gets its apostrophe if it's alone in its list, since a
+  spreadsheet doesn't take a longer list for a number.
 - Columns may come in any order, and unknown ones are ignored, but no two may share a heading.
 - Works may share a name, as woods may. A felling needn't have any trees inside it.
 - A works.csv with no headings is refused, like any other sheet. So is a link to a missing file.

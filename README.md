@@ -120,6 +120,9 @@ and pylons take no account of works.
 | sightings.csv | Each entry of those lists, with its distance, the meters that show, and its impact |
 | ranking.txt | The ranking, any table of years and the warnings, as they're printed, and the names of any maps in the folder that are left from before. If a run was cut short, it says so instead |
 
+In the two lists, a name that a spreadsheet would run or change, such as `=1+1`, `007` or `1E5`, has
+an apostrophe put before it. One that's a letter and then digits, such as `E1`, is saved as typed.
+
 The maps open in any browser. The program exits with 1 for a faulty survey, with 2 for a wrong
 command line, and with 3 if the results couldn't all be saved, or the ranking couldn't be printed.
 Its message says which.
@@ -200,6 +203,7 @@ Saving and printing:
   warning changes no figure, list or map.
 - That the results are never called incomplete when they're all saved, nor saved when they aren't,
   with each write, sync and print failing in turn.
+- Which names get an apostrophe in the lists.
 - Reading the files, and refusing faulty ones.
 
 ## What's checked as it runs

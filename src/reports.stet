@@ -100,6 +100,20 @@ pub fn leftovers_notice(file_names: [Text]) -> Text {
   notice("These maps are left from before, and aren't part of these results:", file_names)
 }
 
+fn is_letter_and_digits(name: Str) -> Bool {
+  name.size > 1 and name.bytes[0].is_letter() and name.bytes[1..].all(byte => byte.is_digit())
+}
+
+// In a column of words, an apostrophe marks what a spreadsheet would run or change. The writer
+// would mark E1 too, as if it were part of a number like 1E5, so each cell is given its own format.
+fn add_row(edit sheet: csv.Writer, columns: [csv.ColumnFormat], cells: [Text]) {
+  formats: List<csv.ColumnFormat> = List.filled_by(columns.size, at => {
+    if is_letter_and_digits(cells[at]) { :general } else { columns[at] }
+  })
+
+  sheet.write_row_with_nulls(cells, List.filled(cells.size, false), formats)
+}
+
 fn counts_row(home: Home, route: Route, season: Season, list: [Sighting]) -> List<Text> {
   // The count is the length of the list that's beside it.
   claim result.size == 5 and result[3] == "{list.size}"
@@ -113,13 +127,14 @@ fn counts_row(home: Home, route: Route, season: Season, list: [Sighting]) -> Lis
 pub fn counts_sheet(survey: Survey, routes: [List<Outlook>]) -> Text {
   proved require are_lists_of(survey, routes)
 
-  var sheet = csv.Writer.for_people(',', [:words, :words, :general, :general, :words])
+  columns: List<csv.ColumnFormat> = [:words, :words, :general, :general, :words]
+  var sheet = csv.Writer.for_people(',')
   sheet.write_row(["home", "route", "season", "count", "pylons"])
   for home_index, home in survey.homes {
     for route_index, route in survey.routes {
       for season in Season.all {
         list = routes[route_index][home_index].list(season)
-        sheet.write_row(counts_row(home, route, season, list))
+        add_row(edit sheet, columns, counts_row(home, route, season, list))
       }
     }
   }
@@ -131,7 +146,8 @@ pub fn counts_sheet(survey: Survey, routes: [List<Outlook>]) -> Text {
 pub fn sightings_sheet(survey: Survey, routes: [List<Outlook>]) -> Text {
   proved require are_lists_of(survey, routes)
 
-  var sheet = csv.Writer.for_people(',', [:words, :words, :general, :words])
+  columns: List<csv.ColumnFormat> = [:words, :words, :general, :words]
+  var sheet = csv.Writer.for_people(',')
   sheet.write_row([
     "home", "route", "season", "pylon", "distance_m", "height_m", "showing_m", "impact_mm",
   ])
@@ -140,7 +156,7 @@ pub fn sightings_sheet(survey: Survey, routes: [List<Outlook>]) -> Text {
       for season in Season.all {
         for seen in routes[route_index][home_index].list(season) {
           pylon = route.pylons[seen.pylon]
-          sheet.write_row([
+          add_row(edit sheet, columns, [
             home.name,
             route.name,
             season.name,
