@@ -61,3 +61,27 @@ awk '
   FILENAME == "coppiced" && $1 == "R1" { right = $3 == for_good && $3 > $4 && $4 > $5 && $5 > $6 && $6 == $2 }
   END { exit !right }
 ' judged coppiced
+
+# The results' folder is removed or renamed once R1's maps are in it, and a quick survey with the same
+# routes is saved under its name. The slow run is held still meanwhile, so that it can't end first.
+mkdir quick
+cp survey/pylons.csv quick
+head -n 1 survey/woods.csv > quick/woods.csv
+head -n 2 survey/homes.csv > quick/homes.csv
+printf 'ncols 1\nnrows 1\nxllcorner 0\nyllcorner 0\ncellsize 10000\n0\n' > quick/ground.asc
+"$PROGRAM" quick alone > /dev/null
+for clear in 'rm -r out' 'mv out old'; do
+  "$PROGRAM" survey out > printed 2> message &
+  slow=$!
+  until [ -e out/1-r1-each-winter.svg ]; do kill -0 "$slow"; sleep 0.02; done
+  kill -STOP "$slow"
+  { $clear && "$PROGRAM" quick out > /dev/null; } || { kill -KILL "$slow"; exit 1; }
+  kill -CONT "$slow"
+  code=0
+  wait "$slow" || code=$?
+  diff -rq alone out
+  [ "$code" = 3 ]
+  [ ! -s printed ]
+  grep -q 'moved, removed or replaced during the run' message
+  rm -r out
+done
