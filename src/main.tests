@@ -1,5 +1,6 @@
 // These tests run the real main on a simulated machine.
 import csv
+import sim
 import server/scenarios { CommandResult, remove_file, run_command, write_file }
 import ./parishes
 import ./pictures
@@ -1316,4 +1317,90 @@ test "any name that's a letter and then digits is saved as it was typed" with sc
 test "a name that a spreadsheet would run or change is marked wherever it's saved" with scenarios {
   name = each("=1+1", "=E1", "+E1+1", "-E1+1", "@E1", "007", "1E5", "1e5", "3-4", "true")
   with_tool(() => { expect saved_spellings(name) == ["'{name}"] })
+}
+
+// Returns the name and the text of each file in a folder, or none if there's no such folder.
+fn files_in(folder: Path) -> List<(Text, Text)>? {
+  scenarios.main_host().run_function(() => {
+    if not io.exists(folder) { return none }
+    io.list_names(folder).map(name => (name, io.read_text("{folder}/{name}")))
+  })
+}
+
+type Successor = nothing | empty_folder | other_results
+
+// Returns what the results' folder had, and then what's in its place.
+fn replace_folder(
+  is_kept: Bool,
+  successor: Successor,
+) -> (List<(Text, Text)>?, List<(Text, Text)>?) {
+  before = files_in("out")
+  scenarios.main_host().run_function(() => {
+    if is_kept { io.rename("out", "old") } else { io.remove_tree("out") }
+    if successor is not :nothing { io.make_folders("out") }
+  })
+
+  if successor is :other_results {
+    for name in result_names { write_file("out/{name}", "another run's") }
+  }
+
+  (before, files_in("out"))
+}
+
+test "whenever its folder is replaced, a run keeps to one folder, and says what's true"
+    with scenarios {
+  last = 200
+  operation = each(1..=last)
+  (is_kept, successor) = (each(false, true), each(Successor.all))
+  with_tool(() => {
+    scenarios.main_host().run_function(() => io.make_folders("out"))
+    (result, replaced) = sim.pause_at_file_operation(
+      operation,
+      1m,
+      () => run_command("in out"),
+      _ => replace_folder(is_kept, successor),
+    )
+
+    if operation == last { expect replaced is none }  // So no operation was left out.
+    (before, after) = replaced else return
+    (ours, moved) = (run_command("in alone"), files_in("old"))
+    if result.exit_code == 0 {
+      // Either it hadn't begun to save, or it had finished.
+      expect result == ours
+      if before == files_in("alone") {
+        expect files_in("out") == after
+      } else {
+        expect files_in("out") == files_in("alone") and (moved?.size else 0) == 0
+      }
+    } else if result.stderr.contains("no such file or folder") {
+      // The folder went before it could be opened.
+      expect result.exit_code == 3 and before?.size == 0 and files_in("out") is none
+    } else {
+      expect files_in("out") == after
+      expect result == CommandResult {
+        exit_code: 3,
+        stderr: "pylons: out was moved, removed or replaced during the run, so the results aren't there\n",
+      }
+    }
+  })
+}
+
+test "a run whose folder is emptied while it draws doesn't succeed" with scenarios {
+  with_tool(() => {
+    (result, _) = sim.pause_at_file_operation(
+      60,
+      1m,
+      () => run_command("in out"),
+      _ => {
+        expect scenarios.read_file("out/1-vale-count.svg") is not none
+        expect scenarios.read_file("out/1-vale-vs-2-hill.svg") is none
+        for name in result_names { remove_file("out/{name}") }
+      },
+    )
+
+    expect result == CommandResult {
+      exit_code: 3,
+      stderr: "pylons: the results are incomplete: out/1-vale-count.svg: no such file or folder\n",
+    }
+  })
 }
