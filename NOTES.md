@@ -33,6 +33,7 @@
 18. Nothing grows back where woods.csv has no trees.
 19. Trees that are felled with no growth and mature are gone for good, whatever other fellings
     overlap them.
+20. A run's files are never split between two folders.
 
 ## Other rules that a user would notice
 - Routes rank by summed apparent size, and not by the number of homes. So a route that towers over a
@@ -90,3 +91,8 @@
 - From the start of a run's saving until its end, ranking.txt says that the results are incomplete.
   So a run that's cut short leaves that notice, and not an earlier run's ranking.
 - A run waits for any other that's saving in the same folder.
+- A run notices that its folder was moved, removed or replaced at its next save, or just after its
+  last, and prints no ranking. That includes one that was still waiting its turn. What it had saved
+  stays in the old folder.
+- If a map is removed while the rest are being drawn, the results are incomplete, and it exits with 3.
+- The ranking or a list may be a link to a file that's in the results' folder, but a map may not.

@@ -125,7 +125,8 @@ an apostrophe put before it. One that's a letter and then digits, such as `E1`, 
 
 The maps open in any browser. The program exits with 1 for a faulty survey, with 2 for a wrong
 command line, and with 3 if the results couldn't all be saved, or the ranking couldn't be printed.
-Its message says which.
+Its message says which. If the second folder is moved, removed or replaced while a run is saving, the
+run stops with 3, and adds nothing to any new folder of that name.
 
 On four cores, 10 km by 10 km in 50 m cells, with 90 pylons and 200 woods, takes 4 seconds. Cells
 half as wide take up to eight times as long: 750,000 cells and 48 pylons take 80 seconds and 260 MB.
@@ -175,6 +176,8 @@ Felling and planting:
 
 Saving and printing:
 - Nothing is saved unless the whole survey was accepted. No file is removed or renamed.
+- A run opens just one folder to save in, and saves only through that. Noticing that it has been
+  replaced is only tested.
 - The ranking and its warnings are saved before they're printed. That the file is ranking.txt is
   only tested.
 - A run only succeeds if every save worked and the ranking was printed. It only says that just the
@@ -202,7 +205,8 @@ Saving and printing:
   generated entries. The generated parishes above are full of slips, which is how it's tested that a
   warning changes no figure, list or map.
 - That the results are never called incomplete when they're all saved, nor saved when they aren't,
-  with each write, sync and print failing in turn.
+  with each write, sync and print failing in turn, and with the folder replaced before each file
+  operation in turn.
 - Which names get an apostrophe in the lists.
 - Reading the files, and refusing faulty ones.
 

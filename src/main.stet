@@ -3,6 +3,7 @@
 // Reads the clerk's files from one folder, saves the results in another, and prints the ranking.
 // Only this module uses files.
 import cli
+import file_details
 import io
 import system
 import ./ground_file
@@ -36,8 +37,13 @@ Options is cli.Cli {
   year as "--year Y"
 }
 
-// Each case holds the message for the user.
-type Failure = bad_survey(Text) | not_saved(Text) | unconfirmed(Text) | not_printed(Text)
+// Each case holds its part of the message for the user.
+type Failure =
+  | bad_survey(Text)
+  | not_saved(Text)
+  | replaced(Text)
+  | unconfirmed(Text)
+  | not_printed(Text)
 
 fn read_file<T: Owned>(folder: Path, name: Str, parse: fn(Str) -> T fails Mistake) -> T {
   text = io.read_text("{folder}/{name}") catch e { fail Failure.bad_survey(e.unquoted()) }
@@ -91,18 +97,49 @@ fn read_survey(options: Options) -> Survey {
   }
 }
 
+// The results' folder is opened once, and every file is saved through that. So none can land in
+// another folder that takes its place at `path`.
+type Destination { path: Path, folder: io.Folder }
+
+fn Destination.check_in_place(self) {
+  if @folder.stat() is some(opened)
+      and io.stat(@path) is some(named)
+      and named.is_same_file(opened) {
+    return
+  }
+
+  fail Failure.replaced(@folder.name)
+}
+
+// The ranking or a list may be a link to another file in the folder, but a map may not.
+fn Destination.target_of(self, name: Str) -> Text {
+  if name.ends_with(".svg") or @folder.stat(name)?.kind != :link { return name }
+  file_details.resolve_inside_text(@path, name, :follow)
+}
+
+fn Destination.save(self, name: Str, contents: Str) {
+  @check_in_place()
+  @folder.save(@target_of(name), contents)
+}
+
 // Returns the names of the folder's other maps. One that's left from before a route was renamed,
 // renumbered or withdrawn could pass for a current one.
-fn save_maps(given: Survey, folder: Path) -> List<Text> {
-  claim if succeeds { io.save never failed }
+fn save_maps(given: Survey, out: Destination) -> List<Text> {
+  claim if succeeds { io.Folder.save never failed }
 
   var drawn = Set<Text>()
   maps.draw_all(given, picture => {
-    io.save("{folder}/{picture.file_name}", picture.svg)
+    out.save(picture.file_name, picture.svg)
     _ = drawn.add(picture.file_name)
   })
 
-  io.list_names(folder).filter(name => name.ends_with(".svg") and not drawn.has(name))
+  // The folder may have been emptied meanwhile.
+  found = Set.of(out.folder.list_names())
+  for name in drawn {
+    if not found.has(name) { fail out.folder.error(name, :missing) }
+  }
+
+  found.keys().filter(name => name.ends_with(".svg") and not drawn.has(name))
 }
 
 const unfinished_notice =
@@ -110,24 +147,24 @@ const unfinished_notice =
 
 // A save can fail after its file is in place. So the results are only known to be incomplete if the
 // notice is still there.
-fn save_ranking(folder: Path, text: Str) {
-  io.save("{folder}/ranking.txt", text) catch e {
-    left = io.read_text("{folder}/ranking.txt") catch _ { fail Failure.unconfirmed(e.unquoted()) }
+fn save_ranking(out: Destination, text: Str) {
+  out.save("ranking.txt", text) catch io.Error(e) {
+    left = out.folder.read_text(out.target_of("ranking.txt")) catch _ {
+      fail Failure.unconfirmed(e.unquoted())
+    }
+
     if left == unfinished_notice { fail e }
     fail Failure.unconfirmed(e.unquoted())
   }
 }
 
 // The ranking is withdrawn first and saved last. So however a run ends, a folder that has a ranking
-// has the maps and lists that go with it, and the ranking names any other maps.
-fn save_results(given: Survey, folder: Path) {
-  // Success, and a failure only to print, both mean that every save worked.
-  claim if succeeds or fails Failure.not_printed(_) { io.save never failed }
-
-  io.make_folders(folder)
-  _lock = io.lock("{folder}/")
-  io.save("{folder}/ranking.txt", unfinished_notice)
-  leftovers = save_maps(given, folder)
+// has the maps and lists that go with it, and the ranking names any other maps. Returns the
+// ranking.
+fn save_files(given: Survey, out: Destination) -> Text {
+  _lock = out.folder.lock()
+  out.save("ranking.txt", unfinished_notice)
+  leftovers = save_maps(given, out)
   for name in leftovers {
     Log.line("pylons: {name} is left from before, and isn't part of these results")
   }
@@ -136,9 +173,24 @@ fn save_results(given: Survey, folder: Path) {
   ranking = reports.ranking_table(given, lists)
     + reports.years_table(given, lists)
     + reports.warnings_notice(slips.warnings(given))
-  io.save("{folder}/counts.csv", reports.counts_sheet(given, lists))
-  io.save("{folder}/sightings.csv", reports.sightings_sheet(given, lists))
-  save_ranking(folder, ranking + reports.leftovers_notice(leftovers))
+  out.save("counts.csv", reports.counts_sheet(given, lists))
+  out.save("sightings.csv", reports.sightings_sheet(given, lists))
+  save_ranking(out, ranking + reports.leftovers_notice(leftovers))
+  ranking
+}
+
+fn save_results(given: Survey, path: Path) {
+  // Success, and a failure only to print, both mean that every save worked.
+  claim if succeeds or fails Failure.not_printed(_) { io.Folder.save never failed }
+
+  out = Destination { path, folder: io.Folder.open_or_create(path) }
+  ranking = save_files(given, out) catch e {
+    // A save fails in a folder that has been removed, and then that's the thing to report.
+    out.check_in_place() catch io.Error(_) {}
+    fail e
+  }
+
+  out.check_in_place() catch io.Error(e) { fail Failure.unconfirmed(e.unquoted()) }
   io.write_stdout(ranking) catch e { fail Failure.not_printed(e.unquoted()) }
 }
 
@@ -164,7 +216,7 @@ fn run(options: Options) {
 
   // All that's printed has been saved already, with its warnings.
   claim before io.write_stdout(printed) {
-    any io.save(_, contents) returned _ { contents.starts_with(printed) }
+    any io.Folder.save(_, _, contents) returned _ { contents.starts_with(printed) }
   }
 
   given = read_survey(options)
@@ -178,17 +230,24 @@ fn report_error(exit_code: u8, message: Str) -> u8 {
 
 fn main() -> u8 {
   // A survey that's refused leaves the folder of results as it was.
-  claim before io.save(_, _, _) { read_survey returned _ }
-  claim before io.make_folders(_, _) { read_survey returned _ }
+  claim before io.Folder.save(_, _, _) { read_survey returned _ }
+  claim before io.Folder.open_or_create(_) { read_survey returned _ }
+
+  // Only one folder is ever opened, so a run's files are never split between two.
+  claim io.Folder.open_or_create.calls.size <= 1
 
   // Saving is the only way that a file changes, so nothing is removed or renamed.
   claim never uses files except [
     io.exists,
     io.read_text,
-    io.list_names,
-    io.make_folders,
-    io.lock,
-    io.save,
+    io.stat,
+    file_details.resolve_inside_text,
+    io.Folder.open_or_create,
+    io.Folder.stat,
+    io.Folder.read_text,
+    io.Folder.list_names,
+    io.Folder.lock,
+    io.Folder.save,
   ]
 
   options = cli.read<Options>("pylons") catch e { return cli.report(e) }
@@ -196,6 +255,10 @@ fn main() -> u8 {
     return match failure {
       :bad_survey(message) => report_error(1, message)
       :not_saved(message) => report_error(3, "the results are incomplete: {message}")
+      :replaced(folder) => report_error(
+        3,
+        "{folder} was moved, removed or replaced during the run, so the results aren't there",
+      )
       :unconfirmed(message) =>
         report_error(3, "the disk didn't confirm that the ranking was saved: {message}")
       :not_printed(message) =>

@@ -1365,13 +1365,9 @@ test "whenever its folder is replaced, a run keeps to one folder, and says what'
     (before, after) = replaced else return
     (ours, moved) = (run_command("in alone"), files_in("old"))
     if result.exit_code == 0 {
-      // Either it hadn't begun to save, or it had finished.
+      // It hadn't begun to save.
       expect result == ours
-      if before == files_in("alone") {
-        expect files_in("out") == after
-      } else {
-        expect files_in("out") == files_in("alone") and (moved?.size else 0) == 0
-      }
+      expect files_in("out") == files_in("alone") and (moved?.size else 0) == 0
     } else if result.stderr.contains("no such file or folder") {
       // The folder went before it could be opened.
       expect result.exit_code == 3 and before?.size == 0 and files_in("out") is none

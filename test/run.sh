@@ -33,3 +33,15 @@ for target in gone.csv ../outside.csv; do
   [ ! -e refused ]
   grep -q 'works.csv' message
 done
+
+# A list that's a link to another file among the results is saved there, but a map that's one isn't.
+mv results/counts.csv counts.csv
+echo old > results/linked
+ln -s linked results/counts.csv
+"$PROGRAM" before results > /dev/null
+[ -L results/counts.csv ]
+ln -sf linked results/1-near-count.svg
+code=0
+"$PROGRAM" before results 2> message || code=$?
+[ "$code" = 3 ]
+cmp counts.csv results/linked
