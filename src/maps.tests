@@ -316,3 +316,37 @@ test "the labels' lines are over the works, and beneath the homes and the pylons
   (map, key) = ("outlines pointers homes pylons labels", "pylons homes outlines")
   expect layers.join(" ") == "{map} {map} {key}"
 }
+
+// Draws a difference map of ground that's 6 km wide, as the example's is.
+fn compared(first: Route, second: Route, rows: Size = 45) -> Text {
+  cells = 60 * rows
+  ground = grid(60, 100.0, List.filled(cells, 0.0))
+  sample = Survey { ..survey_of([]), land: land(ground), routes: [first, second] }
+  difference_map(sample, 0, 1, List.filled(2, List.filled(2, List.filled(cells, 0)))).svg
+}
+
+fn route_through(name: Str, spots: [(F64, F64)]) -> Route {
+  Route { name, pylons: spots.map(((east, north)) => pylon("of {name}", east, north, 50)) }
+}
+
+fn diverted() -> (Route, Route) {
+  valley = List.filled_by(16, at => (150.0 + 380.0 * F64(at), 2000.0))
+  diversion = valley[..4].map(((east, north)) => (east, north - 600.0)) + valley[4..]
+  (route_through("Valley", valley), route_through("Diversion", diversion))
+}
+
+fn side_by_side() -> (Route, Route) {
+  norths = [500.0, 1500.0, 4000.0]
+  (
+    route_through("Western Route", norths.map(north => (2700.0, north))),
+    route_through("Eastern Route", norths.map(north => (3300.0, north))),
+  )
+}
+
+test "routes that share a stretch, or run side by side, have their names apart" {
+  (first, second) = each(diverted(), side_by_side())
+  for map in pictures.read(compared(first, second)).maps {
+    expect map.names.map(name => name.text) == [first.name, second.name]
+    expect map.names[0].extent.is_clear_of(map.names[1].extent)
+  }
+}

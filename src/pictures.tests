@@ -68,6 +68,33 @@ fn marks(part: [Tag], symbol: Str) -> List<Mark> {
   found
 }
 
+pub data Extent { left: F64, right: F64, top: F64, bottom: F64 }
+
+pub fn Extent.is_clear_of(self, other: Extent) -> Bool {
+  @right <= other.left or other.right <= @left or @bottom <= other.top or other.bottom <= @top
+}
+
+// Words that don't give their length are taken to be in a narrow type.
+fn extent(words: Tag) -> Extent {
+  width = words.get("textLength").to_float() else (6.0 * F64(words.text.char_count()))
+  left = words.number("x") - if words.get("text-anchor") == "end" { width } else { 0.0 }
+  Extent {
+    left,
+    right: left + width,
+    top: words.number("y") - 10.0,
+    bottom: words.number("y") + 3.0,
+  }
+}
+
+// A route's name on a map.
+pub data Name { text: Text, extent: Extent }
+
+fn names(drawn: [Tag]) -> List<Name> {
+  drawn
+    .filter(tag => tag.get("font-weight") == "bold")
+    .map(tag => Name { text: tag.text, extent: extent(tag) })
+}
+
 // `colors` has each cell's color, and `labels` what the legend says of it. `routes` has the names
 // that are written on the map, and `owners` has each work's label, at the spot that it points to.
 pub data ReadMap {
@@ -79,6 +106,7 @@ pub data ReadMap {
   labels: List<Text>,
   pylons: List<Mark>,
   routes: List<Mark>,
+  names: List<Name>,
   owners: List<Mark>,
 }
 
@@ -125,6 +153,7 @@ fn read_map(part: [Tag], legend: Map<Text, Text>) -> ReadMap {
     height,
     labels: colors.map(color => legend.get(color) else panic("\"{color}\" isn't in the legend")),
     colors,
+    names: names(part[window..]),
     owners: pointed_at(part),
     pylons: marks(part, "#pylon"),
     routes: texts[2..].map(tag => Mark { name: tag.text, x: tag.number("x"), y: tag.number("y") }),
