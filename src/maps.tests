@@ -1,6 +1,6 @@
 import ./pictures { Mark }
 import ./plots { Outline }
-import ./samples { felling, grid, land, planting, pylon }
+import ./samples { Place, felling, grid, land, planting, pylon }
 import ./survey { Home, Route }
 import ./woods { Wood }
 import ./works { Regrowth }
@@ -348,5 +348,59 @@ test "routes that share a stretch, or run side by side, have their names apart" 
   for map in pictures.read(compared(first, second)).maps {
     expect map.names.map(name => name.text) == [first.name, second.name]
     expect map.names[0].extent.is_clear_of(map.names[1].extent)
+  }
+}
+
+table Title          | letters: Str | copies: Size {
+  short              | "W"          | 1
+  usual              | "Route "     | 2
+  long               | "Option A: Northern Corridor via Beacon Hill " | 1
+  wide               | "北"         | 30
+  wider_than_the_map | "Long "      | 30
+}
+
+// Where the second route has a pylon, for one of the first's.
+type Counterpart = same | close | elsewhere(Place)
+
+fn spread_over(place: Place, rows: Size) -> (F64, F64) {
+  (F64(place.east) * 300.0, F64(place.north * rows) * 5.0)
+}
+
+test "whatever the routes, names and works, each name is readable and goes with its own line" (
+  start: (Place, Counterpart),
+  rest: [(Place?, Counterpart); 5],
+  titles: [Title; 2],
+  work_count: samples.Step,
+) {
+  rows = each(1, 60)
+  var spots = List.filled(2, List<(F64, F64)>())
+  for (place, counterpart) in [(some(start.0), start.1)][..] + rest {
+    if counterpart is :elsewhere(other) { spots[1].push(spread_over(other, rows)) }
+    (east, north) = place.map(one => spread_over(one, rows)) else continue
+    spots[0].push((east, north))
+    if counterpart is :same { spots[1].push((east, north)) }
+    if counterpart is :close { spots[1].push(((east - 50.0).abs(), north)) }
+  }
+
+  (east, north) = spots[0][0]
+  cut = felling([
+    samples.at(east - 50.0, north - 50.0),
+    samples.at(east + 50.0, north - 50.0),
+    samples.at(east, north + 50.0),
+  ])
+  routes = List.filled_by(2, at => Route {
+    ..route_through("{titles[at].letters.repeat(titles[at].copies)}{at}", spots[at]),
+    works: List.filled(work_count / 4, cut),
+  })
+
+  map = pictures.read(compared(routes[0], routes[1], rows)).maps[0]
+  expect map.names.map(name => name.text) == routes.map(route => route.name)
+  expect map.names[0].extent.is_clear_of(map.names[1].extent)
+  for at, name in map.names {
+    // Past these it could meet the other season's names.
+    expect 0.0 <= name.extent.left and name.extent.right <= map.width
+    own = map.pylons.filter(mark => mark.name == "of {name.text}")
+    expect name.pylons == own and own.size == spots[at].size
+    expect name.lines == List.filled(2, own.flat_map(mark => [mark.x, mark.y]))
   }
 }

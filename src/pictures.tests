@@ -86,13 +86,32 @@ fn extent(words: Tag) -> Extent {
   }
 }
 
-// A route's name on a map.
-pub data Name { text: Text, extent: Extent }
+// A route's name on a map, with the pylons and the corners of each line that look like the sample
+// beside it.
+pub data Name { text: Text, extent: Extent, pylons: List<Mark>, lines: List<List<F64>> }
 
+fn Tag.looks_like(self, other: Tag) -> Bool {
+  looks = ["fill", "stroke", "stroke-width", "stroke-dasharray"]
+  @name == other.name and looks.all(look => @get(look) == other.get(look))
+}
+
+// A sample follows its name, and is a line's two strokes and a pylon.
 fn names(drawn: [Tag]) -> List<Name> {
-  drawn
-    .filter(tag => tag.get("font-weight") == "bold")
-    .map(tag => Name { text: tag.text, extent: extent(tag) })
+  starts = List.filled_by(drawn.size, at => at).filter(at => drawn[at].get("font-weight") == "bold")
+  starts.map(at => {
+    sample = drawn[at + 1..].first_items(3)
+    lines = drawn[..starts[0]].filter(
+      tag => tag.name == "polyline" and sample.any(part => part.looks_like(tag))
+    )
+    Name {
+      text: drawn[at].text,
+      extent: extent(drawn[at]),
+      pylons: sample
+        .filter(part => part.name == "use")
+        .flat_map(part => marks(drawn, part.get("href"))),
+      lines: lines.map(line => numbers(line.get("points"))),
+    }
+  })
 }
 
 // `colors` has each cell's color, and `labels` what the legend says of it. `routes` has the names
@@ -165,10 +184,7 @@ fn outlines(drawn: [Tag], key: [Tag]) -> List<Text> {
   var found = List<Text>()
   for shape in drawn.filter(tag => tag.name == "polygon") {
     for index, swatch in key {
-      looks = ["fill", "stroke", "stroke-width", "stroke-dasharray"]
-      if swatch.name == "polygon" and looks.all(look => swatch.get(look) == shape.get(look)) {
-        found.push("{key[index + 1].text}: {shape.get("points")}")
-      }
+      if swatch.looks_like(shape) { found.push("{key[index + 1].text}: {shape.get("points")}") }
     }
 
     if shape.get("fill").starts_with("url") {
