@@ -34,6 +34,7 @@
 19. Trees that are felled with no growth and mature are gone for good, whatever other fellings
     overlap them.
 20. A run's files are never split between two folders.
+21. On a difference map, neither route's name covers the other's.
 
 ## Other rules that a user would notice
 - Routes rank by summed apparent size, and not by the number of homes. So a route that towers over a
@@ -81,8 +82,10 @@
   misses by under a micrometer go with the rest.
 - A map's key only explains works if the map's route, or one of its two, has some. It says that
   some felled trees grow back in any year, even 0, and even if that felling has no trees inside it.
-- A label's line and the dot at its end are beneath pylons, homes and the routes' own lines and names.
-  The label itself is on top.
+- From the bottom up, a difference map has woods, the routes' lines, works, the labels' lines, homes,
+  pylons, the works' labels and the routes' names. Labels keep off the routes' lines if there's room.
+- A route's name that's wider than its map is squeezed to fit. A very shallow difference map has extra
+  room beneath it for labels.
 - A difference map shows ground as felled if either route fells it, and a label says which does.
 - A survey's file can't be a link to somewhere outside its folder.
 - Files are numbered by the order in which pylons.csv first names the routes, and not by rank.

@@ -120,6 +120,10 @@ and pylons take no account of works.
 | sightings.csv | Each entry of those lists, with its distance, the meters that show, and its impact |
 | ranking.txt | The ranking, any table of years and the warnings, as they're printed, and the names of any maps in the folder that are left from before. If a run was cut short, it says so instead |
 
+On a difference map, the first route has a hollow line and white pylons, and the second a solid line
+and black ones. Where they run together, the second is drawn inside the first. Each name is in a label
+with a sample of its line, which points at a part that's the route's own, if it has one.
+
 In the two lists, a name that a spreadsheet would run or change, such as `=1+1`, `007` or `1E5`, has
 an apostrophe put before it. One that's a letter and then digits, such as `E1`, is saved as typed.
 
@@ -196,6 +200,8 @@ Saving and printing:
   from the sight lines, every figure of the ranking from the saved lists, and every cell of every
   map, read back by its legend, from the saved list of a home at its center.
 - The maps' words, marks, contours and scale bars, and the ranking's numbers of homes and sightings.
+- That neither route's name covers the other's, and that each goes with its own line, on generated
+  routes that share pylons, run close or cross.
 - How works are drawn and labeled, and that a route's maps draw no other's. With no works, that the
   year changes nothing.
 - That a ranking is never left beside maps or lists that another run saved under the same names,

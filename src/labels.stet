@@ -1,4 +1,5 @@
 // Finds room on a map for labels that point at things. Everything is in pixels.
+import ./ground { Spot }
 
 // `x` and `y` are its center.
 pub data Area { x: F64, y: F64, width: F64, height: F64 }
@@ -22,6 +23,53 @@ fn Area.is_between(self, a: Area, b: Area) -> Bool {
   @overlaps(around) and 2.0 * aside.abs() < @width * around.height + @height * around.width
 }
 
+fn Area.center(self) -> Spot { Spot { east: @x, north: -@y } }
+
+// A route's line, as the areas of its pylons in order.
+pub type Course = List<Area>
+
+fn Area.distance_to(self, course: [Area]) -> F64 {
+  var least = F64.infinity()
+  for index, to in course {
+    from = course[max(index - 1, 0)]
+    least = min(least, @center().distance_to_segment(from.center(), to.center()))
+  }
+
+  least
+}
+
+fn Area.is_over(self, course: Course) -> Bool {
+  padded = Area { ..self, width: @width + 8.0, height: @height + 8.0 }
+  for index, pylon in course {
+    if @overlaps(pylon) or (index > 0 and padded.is_between(course[index - 1], pylon)) {
+      return true
+    }
+  }
+
+  false
+}
+
+const plainly_apart = 40.0
+
+// Returns the pylon, or the middle of a span, for a route's name to point at. It's the most central
+// of those that are plainly apart from the other route, or else of the farthest.
+pub fn telling_spot(own: Course, other: Course) -> Area {
+  var spots = List<Area>()
+  for pylon in own {
+    if spots.last() is some(before) {
+      spots.push(Area { ..pylon, x: (before.x + pylon.x) / 2.0, y: (before.y + pylon.y) / 2.0 })
+    }
+
+    spots.push(pylon)
+  }
+
+  ranks = List.filled_by(spots.size, at => {
+    (-min(spots[at].distance_to(other), plainly_apart).round(), (at - spots.size / 2).abs())
+  })
+
+  spots[ranks.find_min_by(rank => rank) else panic("a route has a pylon")]
+}
+
 // The offsets that are tried, from the nearest. They're in a label's own widths and heights.
 const offsets: List<(F64, F64)> = offsets_by_distance()
 
@@ -36,12 +84,20 @@ fn offsets_by_distance() -> List<(F64, F64)> {
 }
 
 // Each label comes centered on what it points at. It's moved to the nearest place on the page that
-// covers no other label, nothing that's pointed at and none of the `marks`, or else the fewest. A
-// pointer shouldn't pass under another label either, or it would seem to be that one's.
-pub fn spread(wanted: [Area], marks: [Area], page_width: F64, page_height: F64) -> List<Area> {
+// covers no other label, nothing that's pointed at, no course and none of the `marks`, or else the
+// fewest. A pointer shouldn't pass under another label either, or it would seem to be that one's.
+//
+// The first labels are the names of the `courses`, and each should be nearest to its own.
+pub fn spread(
+  wanted: [Area],
+  marks: [Area],
+  page_width: F64,
+  page_height: F64,
+  courses: [Course] = [],
+) -> List<Area> {
   targets = wanted.map(label => Area { ..label, width: 12.0, height: 12.0 })
   var placed = List<Area>(), pointers = List<(Area, Area)>()
-  for label in wanted {
+  for index, label in wanted {
     (left, top) = (label.width / 2.0, label.height / 2.0)
     places = offsets.map(((across, down)) => Area {
       ..label,
@@ -53,6 +109,9 @@ pub fn spread(wanted: [Area], marks: [Area], page_width: F64, page_height: F64) 
       place => (
         placed.count(other => other.overlaps(place)),
         targets.count(target => target.overlaps(place)),
+        courses.any(course => place.is_over(course)),
+        courses.get(index) is some(own)
+          and courses.any(course => place.distance_to(course) < place.distance_to(own)),
         marks.any(mark => mark.overlaps(place)),
         pointers.count(((from, to)) => place.is_between(from, to) or from.is_between(place, label)),
       )

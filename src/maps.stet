@@ -178,8 +178,8 @@ fn difference_map(survey: Survey, first: Int, second: Int, counts: [Counts]) -> 
         sides + changes[cell].sign() * scale.band(changes[cell].abs())
       }),
       lines: [
-        Line { label: chosen.name, pylons: chosen.pylons },
-        Line { label: other.name, pylons: other.pylons },
+        Line { label: chosen.name, pylons: chosen.pylons, look: :hollow },
+        Line { label: other.name, pylons: other.pylons, look: :solid },
       ],
     }
   })

@@ -179,9 +179,9 @@ test "each map marks the pylons that it's about, where they stand" {
   expect drawn["2-vale-count.svg"].maps.map(map => map.pylons) == [vale, vale]
   expect drawn["1-hill-vs-2-vale.svg"].maps.map(map => map.pylons) == [hill + vale, hill + vale]
 
-  // Each name is beside its own route's middle pylon, on the side that's away from the edge.
+  // These routes are far apart, so each name points at the middle of its own.
   expect drawn["1-hill-vs-2-vale.svg"].maps[0].routes
-    == [Mark { name: "Hill", x: 49.5, y: 70.5 }, Mark { name: "Vale", x: 577.5, y: 20.0 }]
+    == [Mark { name: "Hill", x: 49.5, y: 82.5 }, Mark { name: "Vale", x: 536.3, y: 66.0 }]
 }
 
 test "every map is of its own route, and every two routes are compared" {
@@ -298,13 +298,14 @@ fn layer_of(tag: pictures.Tag) -> Text? {
     return "pointers"
   }
 
+  if tag.name == "polyline" { return "routes" }
   if tag.get("href") == "#home" { return "homes" }
-  if tag.get("href") == "#pylon" { return "pylons" }
+  if tag.get("href").starts_with("#pylon") { return "pylons" }
   if tag.get("textLength") != "" { return "labels" }
   none
 }
 
-test "the labels' lines are over the works, and beneath the homes and the pylons" {
+test "works are over the routes, and the labels' lines over them but beneath homes and pylons" {
   var sample = offers(), svg = ""
   sample.homes = [Home { name: "Farm", observer: samples.standing_at(3.0, 5.0) }]
   draw_all(sample, picture => {
@@ -313,8 +314,11 @@ test "the labels' lines are over the works, and beneath the homes and the pylons
 
   var layers = pictures.painted(svg).filter_map(tag => layer_of(tag))
   layers.dedup()
-  (map, key) = ("outlines pointers homes pylons labels", "pylons homes outlines")
-  expect layers.join(" ") == "{map} {map} {key}"
+
+  // The last two labels are the routes' names, and each has a sample of its line.
+  map = "routes outlines pointers homes pylons" + " labels routes pylons".repeat(2)
+  key = "homes outlines routes outlines"
+  expect layers.join(" ") == "outlines {map} outlines {map} {key}"
 }
 
 // Draws a difference map of ground that's 6 km wide, as the example's is.
@@ -349,6 +353,32 @@ test "routes that share a stretch, or run side by side, have their names apart" 
     expect map.names.map(name => name.text) == [first.name, second.name]
     expect map.names[0].extent.is_clear_of(map.names[1].extent)
   }
+}
+
+// Returns where each route's name points, and where it's written. A pixel is 100/11 m.
+fn named(routes: (Route, Route)) -> (List<Mark>, List<pictures.Extent>) {
+  map = pictures.read(compared(routes.0, routes.1)).maps[0]
+  (map.routes, map.names.map(name => name.extent))
+}
+
+test "each name points at its own branch, and not at a shared stretch" {
+  (spots, _) = named(diverted())
+  expect spots.map(spot => spot.y) == [275.0, 341.0] and spots.all(spot => spot.x < 150.0)
+}
+
+test "a name lies across neither line, and is on its own route's side of the other" {
+  gap = each(30.0, 100.0, 600.0)
+  western = side_by_side().0
+  eastern =
+    route_through("Eastern Route", western.pylons.map(one => (2700.0 + gap, one.spot.north)))
+  (spots, extents) = named((western, eastern))
+  expect spots[0].x == 297.0 and spots[1].x.is_near(297.0 + 0.11 * gap, 0.01)
+  expect extents[0].right < spots[0].x and spots[1].x < extents[1].left
+}
+
+test "a route's label can't become markup" {
+  svg = compared(Route { ..diverted().0, name: "<b>R & D" }, diverted().1)
+  expect pictures.read(svg).maps[0].names[0].text == "&lt;b&gt;R &amp; D"
 }
 
 table Title          | letters: Str | copies: Size {

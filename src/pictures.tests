@@ -57,10 +57,10 @@ pub fn painted(svg: Str) -> List<Tag> {
 // Something with a name, and where it is in its map's pixels.
 pub data Mark { name: Text, x: F64, y: F64 }
 
-fn marks(part: [Tag], symbol: Str) -> List<Mark> {
+fn marks(part: [Tag], symbols: [Str]) -> List<Mark> {
   var found = List<Mark>()
   for index, tag in part {
-    if tag.get("href") == symbol and part[index + 1].name == "title" {
+    if symbols.has(tag.get("href")) and part[index + 1].name == "title" {
       found.push(Mark { name: part[index + 1].text, x: tag.number("x"), y: tag.number("y") })
     }
   }
@@ -74,16 +74,9 @@ pub fn Extent.is_clear_of(self, other: Extent) -> Bool {
   @right <= other.left or other.right <= @left or @bottom <= other.top or other.bottom <= @top
 }
 
-// Words that don't give their length are taken to be in a narrow type.
 fn extent(words: Tag) -> Extent {
-  width = words.get("textLength").to_float() else (6.0 * F64(words.text.char_count()))
-  left = words.number("x") - if words.get("text-anchor") == "end" { width } else { 0.0 }
-  Extent {
-    left,
-    right: left + width,
-    top: words.number("y") - 10.0,
-    bottom: words.number("y") + 3.0,
-  }
+  (left, base) = (words.number("x"), words.number("y"))
+  Extent { left, right: left + words.number("textLength"), top: base - 10.0, bottom: base + 3.0 }
 }
 
 // A route's name on a map, with the pylons and the corners of each line that look like the sample
@@ -108,14 +101,14 @@ fn names(drawn: [Tag]) -> List<Name> {
       extent: extent(drawn[at]),
       pylons: sample
         .filter(part => part.name == "use")
-        .flat_map(part => marks(drawn, part.get("href"))),
+        .flat_map(part => marks(drawn, [part.get("href")])),
       lines: lines.map(line => numbers(line.get("points"))),
     }
   })
 }
 
-// `colors` has each cell's color, and `labels` what the legend says of it. `routes` has the names
-// that are written on the map, and `owners` has each work's label, at the spot that it points to.
+// `colors` has each cell's color, and `labels` what the legend says of it. `routes` has each
+// route's label and `owners` each work's, at the spot that it points to.
 pub data ReadMap {
   title: Text,
   note: Text,
@@ -129,12 +122,12 @@ pub data ReadMap {
   owners: List<Mark>,
 }
 
-// Follows the line from the middle of each boxed label to its other end.
-fn pointed_at(part: [Tag]) -> List<Mark> {
+// Follows the line from the middle of each boxed label to its other end. A route's is bold.
+fn pointed_at(part: [Tag], weight: Str) -> List<Mark> {
   lines = part.filter(tag => tag.name == "polyline").map(tag => numbers(tag.get("points")))
   var found = List<Mark>()
   for index, tag in part {
-    if tag.get("textLength") == "" { continue }
+    if tag.get("textLength") == "" or tag.get("font-weight") != weight { continue }
     box = part[index - 1]
     x = box.number("x") + box.number("width") / 2.0
     y = box.number("y") + box.number("height") / 2.0
@@ -147,7 +140,7 @@ fn pointed_at(part: [Tag]) -> List<Mark> {
 }
 
 fn read_map(part: [Tag], legend: Map<Text, Text>) -> ReadMap {
-  texts = part.filter(tag => tag.name == "text" and tag.get("textLength") == "")
+  texts = part.filter(tag => tag.name == "text")
   window = part.find_where(tag => tag.name == "svg") else panic("a map has no window")
   (width, height) = (part[window].number("width"), part[window].number("height"))
   per_cell = part[window + 1].number("transform")
@@ -173,9 +166,9 @@ fn read_map(part: [Tag], legend: Map<Text, Text>) -> ReadMap {
     labels: colors.map(color => legend.get(color) else panic("\"{color}\" isn't in the legend")),
     colors,
     names: names(part[window..]),
-    owners: pointed_at(part),
-    pylons: marks(part, "#pylon"),
-    routes: texts[2..].map(tag => Mark { name: tag.text, x: tag.number("x"), y: tag.number("y") }),
+    owners: pointed_at(part, ""),
+    pylons: marks(part, ["#pylon", "#pylon-hollow", "#pylon-solid"]),
+    routes: pointed_at(part, "bold"),
   }
 }
 
@@ -224,13 +217,15 @@ pub fn read(svg: Str) -> ReadSheet {
 
   // Each map begins with its title, and the key with the pylon's symbol.
   key = all.find_last_where(tag => tag.get("href") == "#pylon") else panic("there's no key")
-  var starts = List.filled_by(all.size, at => at).filter(at => all[at].get("y") == "14")
+  var starts = List
+    .filled_by(all.size, at => at)
+    .filter(at => all[at].get("y") == "14" and all[at].get("font-size") == "14")
   starts.push(key)
   ReadSheet {
     title: texts[0].text,
     subtitle: texts[1].text,
     legend,
-    homes: marks(all, "#home"),
+    homes: marks(all, ["#home"]),
     outlines: outlines(all[..key], all[key..]),
     maps: List.filled_by(starts.size - 1, at => read_map(all[starts[at]..starts[at + 1]], legend)),
     key: all[key..],

@@ -2,7 +2,7 @@
 import markup
 import unicode
 import ./ground { Ground, Spot }
-import ./labels { Area }
+import ./labels { Area, Course }
 import ./survey { Home, Route, Survey }
 import ./tracing
 import ./views { Pylon }
@@ -20,8 +20,16 @@ const contour_color = "#7a6a55"
 // One color of a legend.
 pub data Band { label: Text, color: Text }
 
+// Two routes on one map differ even on paper with no color. A solid one fits inside a hollow one,
+// so if it's drawn second, both show where they run together.
+pub table Look | symbol: Literal {
+  plain        | "pylon"
+  hollow       | "pylon-hollow"
+  solid        | "pylon-solid"
+}
+
 // A route to draw on a map. If `only` is set, that pylon is marked alone.
-pub data Line { label: Text, pylons: List<Pylon>, only: Int? = none }
+pub data Line { label: Text, pylons: List<Pylon>, look: Look = :plain, only: Int? = none }
 
 // `bands` has each cell's position in the legend.
 pub data Panel { title: Text, note: Text, bands: List<Int>, lines: List<Line> }
@@ -52,6 +60,9 @@ fn Frame.new(ground: Ground, map_size: F64) -> Frame {
 
 fn Frame.x(self, spot: Spot) -> F64 { ((spot.east - @northwest.east) * @per_meter).round_to(1) }
 fn Frame.y(self, spot: Spot) -> F64 { ((@northwest.north - spot.north) * @per_meter).round_to(1) }
+
+// A shallow map is given room beneath it, so that two names of any length fit one above the other.
+fn Frame.labeled_height(self) -> F64 { max(@height, 80.0) }
 
 fn Frame.points(self, spots: [Spot]) -> Text {
   spots.map(spot => "{@x(spot)},{@y(spot)}").join(" ")
@@ -92,8 +103,8 @@ fn work_shape(planted: Kind?, points: Str) -> Html {
   }
 }
 
-// A white edge lets a work show on the darkest ground.
-fn works_drawing(offered: [Work], frame: Frame) -> Html {
+// Returns the white edges that let the works show on the darkest ground, and then the works.
+fn works_drawing(offered: [Work], frame: Frame) -> (Html, Html) {
   var edges = List<Html>(), planted = List<Html>(), felled = List<Html>()
   for work in offered {
     points = frame.points(work.plot.outline)
@@ -106,7 +117,7 @@ fn works_drawing(offered: [Work], frame: Frame) -> Html {
     }
   }
 
-  "{edges}{planted}{felled}"
+  ("{edges}", "{planted}{felled}")
 }
 
 // The felled trees are masked out, since painting over them would hide the color of the ground.
@@ -140,7 +151,7 @@ fn homes_drawing(homes: [Home], frame: Frame) -> Html {
 }
 
 // What every map has on top of its colors. It's defined once, and used by each of them. If the
-// works are labeled, the homes are defined apart, so that the labels' lines can go beneath them.
+// maps have labels, the works and the homes are defined apart, so that lines can go beneath them.
 fn landmarks(
   survey: Survey,
   offered: [Work],
@@ -151,47 +162,65 @@ fn landmarks(
   contours = tracing.contours(survey.land.ground, contour_interval)
   outlines = survey.land.woods.map(wood => wood_shape(wood.kind, frame.points(wood.plot.outline)))
   homes = homes_drawing(survey.homes, frame)
+  (edges, shapes) = works_drawing(offered, frame)
   var within: Html = "", apart: Html = ""
-  if is_labeled { apart = "<g id='homes'>{homes}</g>" } else { within = homes }
+  if is_labeled {
+    apart = "<g id='outlines'>{shapes}</g><g id='homes'>{homes}</g>"
+  } else {
+    within = "{shapes}{homes}"
+  }
+
   """
     <g id="landmarks">
     <path d="{contours}" transform="scale({frame.per_cell})" fill="none" stroke="{contour_color}" stroke-opacity="0.45" stroke-width="{0.6 / frame.per_cell}"/>
-    {left_standing(outlines, offered, frame)}{works_drawing(offered, frame)}{within}</g>{apart}
+    {left_standing(outlines, offered, frame)}{edges}{within}</g>{apart}
     """
 }
 
-// Returns where the label is anchored, and whether it runs east from there. It goes on the side
-// that's away from the map's edge.
-fn Line.label_place(self, frame: Frame) -> (F64, F64, Bool)? {
-  if @label.is_empty() { return none }
-  middle = try @pylons.get(@pylons.size / 2)
-  (x, y) = (frame.x(middle.spot), frame.y(middle.spot))
-  (x, if y < frame.height / 2.0 { y + 20.0 } else { y - 12.0 }, x < frame.width / 2.0)
+const route_symbols: Html = """
+  <path id="pylon-hollow" d="M0-9.5 7.4 5.4h-14.8z" fill="#fff" stroke="#22252a" stroke-width="1.1" stroke-linejoin="round"/>
+  <path id="pylon-solid" d="M0-5.4 4.3 3.4h-8.6z" fill="#22252a" stroke="#fff" stroke-width="1.6" stroke-linejoin="round" paint-order="stroke"/>
+  """
+
+fn Look.line(self, points: Str) -> Html {
+  match self {
+    :plain => "<polyline points='{points}' fill='none' stroke='#fff' stroke-width='3' stroke-opacity='0.7'/><polyline points='{points}' fill='none' stroke='{ink}'/>"
+    :hollow => "<polyline points='{points}' fill='none' stroke='{ink}' stroke-width='7' stroke-linejoin='round'/><polyline points='{points}' fill='none' stroke='#fff' stroke-width='5.2' stroke-linejoin='round'/>"
+    :solid => "<polyline points='{points}' fill='none' stroke='#fff' stroke-width='4' stroke-linejoin='round'/><polyline points='{points}' fill='none' stroke='{ink}' stroke-width='2.2' stroke-linejoin='round'/>"
+  }
+}
+
+// A short piece of line, with a pylon in the middle.
+fn Look.sample(self, x: F64, y: F64) -> Html {
+  points = "{x - 14.0},{y} {x + 14.0},{y}"
+  "{@line(points)}<use href='#{@symbol}' x='{x}' y='{y}'/>"
 }
 
 fn Line.drawing(self, frame: Frame) -> Html {
-  points = frame.points(@pylons.map(pylon => pylon.spot))
-  var marks: List<Html> = [
-    "<polyline points='{points}' fill='none' stroke='#fff' stroke-width='3' stroke-opacity='0.7'/>",
-    "<polyline points='{points}' fill='none' stroke='{ink}'/>",
-  ]
+  @look.line(frame.points(@pylons.map(pylon => pylon.spot)))
+}
+
+fn Line.pylons_drawing(self, frame: Frame) -> Html {
+  var marks = List<Html>()
   for index, pylon in @pylons {
     if @only is some(only) and index != only { continue }
     (x, y) = (frame.x(pylon.spot), frame.y(pylon.spot))
-    marks.push("<use href='#pylon' x='{x}' y='{y}'><title>{pylon.name}</title></use>")
-  }
-
-  if @label_place(frame) is some((x, label_y, runs_east)) {
-    anchor = if runs_east { "start" } else { "end" }
-    marks.push("""
-      <text x="{x}" y="{label_y}" text-anchor="{anchor}" font-weight="bold" stroke="#fff" stroke-width="3" stroke-linejoin="round" paint-order="stroke">{@label}</text>
-      """)
+    marks.push("<use href='#{@look.symbol}' x='{x}' y='{y}'><title>{pylon.name}</title></use>")
   }
 
   "{marks}"
 }
 
-// The labels that say whose each work is, and the lines that lead from them to the works.
+fn Line.course(self, frame: Frame) -> Course {
+  @pylons.map(pylon => Area {
+    x: frame.x(pylon.spot),
+    y: frame.y(pylon.spot),
+    width: 16.0,
+    height: 20.0,
+  })
+}
+
+// The labels that say whose each line and each work is, and the pointers that lead from them.
 data Owners { pointers: List<Html>, boxes: List<Html> }
 
 fn Panel.drawing(self, legend: [Band], ground: Ground, frame: Frame, owners: Owners?) -> Html {
@@ -203,9 +232,15 @@ fn Panel.drawing(self, legend: [Band], ground: Ground, frame: Frame, owners: Own
   }
 
   lines = @lines.map(line => line.drawing(frame))
+  pylons = @lines.map(line => line.pylons_drawing(frame))
+
+  // Two routes' lines are wide enough to hide a home or a swathe, so they go beneath those.
   marks: Html = match owners {
-    none => "{lines}"
-    some(Owners { pointers, boxes }) => "{pointers}<svg width='{frame.width}' height='{frame.height}'><use href='#homes'/></svg>{lines}{boxes}"
+    none => "{lines}{pylons}"
+    some(Owners { pointers, boxes }) => """
+      {lines}<svg width='{frame.width}' height='{frame.height}'><use href='#outlines'/></svg>
+      {pointers}<svg width='{frame.width}' height='{frame.height}'><use href='#homes'/></svg>{pylons}{boxes}
+      """
   }
 
   """
@@ -227,32 +262,57 @@ fn corners_and_middles(outline: [Spot]) -> List<Spot> {
   spots
 }
 
-// Returns roughly where the homes, pylons, woods, works and routes' names are drawn.
-fn Sheet.marked_areas(self, survey: Survey, lines: [Line], frame: Frame) -> List<Area> {
+// Returns roughly where the homes, woods and works are drawn.
+fn Sheet.marked_areas(self, survey: Survey, frame: Frame) -> List<Area> {
   var spots = survey.homes.map(home => home.observer.spot)
   for wood in survey.land.woods { spots.append(corners_and_middles(wood.plot.outline)) }
   for route in @routes {
-    for pylon in route.pylons { spots.push(pylon.spot) }
     for work in route.works { spots.append(corners_and_middles(work.plot.outline)) }
   }
 
-  var areas =
-    spots.map(spot => Area { x: frame.x(spot), y: frame.y(spot), width: 10.0, height: 12.0 })
-  for line in lines {
-    (x, y, runs_east) = line.label_place(frame) else continue
-    width = 8.0 * F64(unicode.display_width(line.label))
-    middle = if runs_east { x + width / 2.0 } else { x - width / 2.0 }
-    areas.push(Area { x: middle, y: y - 4.0, width, height: 14.0 })
-  }
-
-  areas
+  spots.map(spot => Area { x: frame.x(spot), y: frame.y(spot), width: 10.0, height: 12.0 })
 }
 
-// Says in words whose each work is, since two routes' works may have the very same outline, and a
-// color or a tooltip wouldn't survive printing.
+// A route's label is this much wider than its name, to hold a sample of its line.
+const sample_room = 42.0
+
+// Returns about how wide a name is in bold type. It's then drawn to fit, whatever the font.
+fn name_width(name: Str) -> F64 {
+  7.0 * F64(unicode.display_width(name)) + name.bytes.sum(byte => match byte {
+    'M' | 'W' | 'm' | 'w' => 3.5
+    'I' | 'f' | 'i' | 'j' | 'l' | 'r' | 't' | ' ' => -3.0
+    'A'..='Z' => 1.5
+    else => 0.0
+  })
+}
+
+fn route_label(line: Line, label: Area) -> Html {
+  (left, middle) = ((label.x - label.width / 2.0).round_to(1), label.y.round_to(1))
+  """
+    <rect x="{left}" y="{middle - label.height / 2.0}" width="{label.width}" height="{label.height}" rx="4" fill="#fff" stroke="{ink}" stroke-width="0.6"/><text x="{left + 5.0}" y="{middle + 4.0}" font-weight="bold" textLength="{label.width - sample_room}" lengthAdjust="spacingAndGlyphs">{line.label}</text>{line.look.sample(left + label.width - 18.0, middle + 2.0)}
+    """
+}
+
+fn work_label(text: Str, label: Area) -> Html {
+  (left, middle) = ((label.x - label.width / 2.0).round_to(1), label.y.round_to(1))
+  """
+    <rect x="{left}" y="{middle - 7.5}" width="{label.width}" height="{label.height}" fill="#fff" stroke="{ink}" stroke-width="0.6"/><text x="{left + 3.0}" y="{middle + 3.5}" font-size="11" textLength="{label.width - 6.0}" lengthAdjust="spacingAndGlyphs">{text}</text>
+    """
+}
+
+// Names the two lines, and says in words whose each work is, since two routes' works may have the
+// very same outline, and a color or a tooltip wouldn't survive printing.
 fn Sheet.owners(self, survey: Survey, lines: [Line], frame: Frame) -> Owners {
+  if lines.size != 2 { panic("only a map of two routes has labels") }
+  courses = lines.map(line => line.course(frame))
+  var wanted = List.filled_by(2, at => Area {
+    ..labels.telling_spot(courses[at], courses[1 - at]),
+    width: min(name_width(lines[at].label) + sample_room, @map_size),
+    height: 21.0,
+  })
+
   ground = survey.land.ground
-  var texts = List<Text>(), wanted = List<Area>()
+  var texts = List<Text>()
   for route in @routes {
     for work in route.works {
       // If it can, the label points at ground that no other work shares.
@@ -268,22 +328,21 @@ fn Sheet.owners(self, survey: Survey, lines: [Line], frame: Frame) -> Owners {
     }
   }
 
-  var pointers = List<Html>(), boxes = List<Html>()
-  marks = @marked_areas(survey, lines, frame)
-
-  // One row of labels may hang below the map, which could be too shallow to hold any.
-  for index, label in labels.spread(wanted, marks, @map_size, frame.height + 16.0) {
-    (x, y) = (wanted[index].x, wanted[index].y)
-    (left, middle) = ((label.x - label.width / 2.0).round_to(1), label.y.round_to(1))
-    ends = "{x},{y} {label.x.round_to(1)},{middle}"
+  // One row of labels may hang below the map.
+  marks = @marked_areas(survey, frame)
+  placed = labels.spread(wanted, marks, @map_size, frame.labeled_height() + 16.0, courses)
+  var pointers = List<Html>()
+  for index, label in placed {
+    (x, y) = (wanted[index].x.round_to(1), wanted[index].y.round_to(1))
+    ends = "{x},{y} {label.x.round_to(1)},{label.y.round_to(1)}"
     pointers.push("""
       <polyline points="{ends}" stroke="#fff" stroke-width="2.4"/><polyline points="{ends}" stroke="{ink}" stroke-width="0.8"/><circle cx="{x}" cy="{y}" r="1.6"/>
       """)
-    boxes.push("""
-      <rect x="{left}" y="{middle - 7.5}" width="{label.width}" height="{label.height}" fill="#fff" stroke="{ink}" stroke-width="0.6"/><text x="{left + 3.0}" y="{middle + 3.5}" font-size="11" textLength="{label.width - 6.0}" lengthAdjust="spacingAndGlyphs">{texts[index]}</text>
-      """)
   }
 
+  // The names had the first choice of places, and go on top if there's no room for the rest.
+  boxes = List.filled_by(texts.size, at => work_label(texts[at], placed[2 + at]))
+    + List.filled_by(2, at => route_label(lines[at], placed[at]))
   Owners { pointers, boxes }
 }
 
@@ -316,6 +375,11 @@ fn key_drawing(frame: Frame, contour_interval: F64) -> Html {
     """
 }
 
+fn routes_key() -> Html {
+  (hollow, solid) = (Look.hollow.line("970,-3 998,-3"), Look.solid.line("970,-3 998,-3"))
+  "{hollow}{solid}<text x='1004'>Both routes, where they run together</text>"
+}
+
 fn works_key(is_labeled: Bool, has_regrowth: Bool) -> Html {
   var notes = List<Html>()
   if has_regrowth {
@@ -325,7 +389,7 @@ fn works_key(is_labeled: Bool, has_regrowth: Bool) -> Html {
   if is_labeled {
     x = if has_regrowth { 635 } else { 445 }
     notes.push(
-      "<text x='{x}'>Each label names the route that a work comes with. The other route is judged without it.</text>"
+      "<text x='{x}'>A work's label names the route that it comes with. The other route is judged without it.</text>"
     )
   }
 
@@ -341,13 +405,15 @@ fn works_key(is_labeled: Bool, has_regrowth: Bool) -> Html {
 pub fn Sheet.svg(self, survey: Survey, panel_count: Size, panel: fn(Int) -> Panel) -> Text {
   ground = survey.land.ground
   frame = Frame(ground, @map_size)
-  (across, down) = (@map_size + margin, caption_height + frame.height + margin)
+  is_labeled = @routes.size > 1
+  depth = if is_labeled { frame.labeled_height() } else { frame.height }
+  (across, down) = (@map_size + margin, caption_height + depth + margin)
   offered = @routes.flat_map(route => route.works)
-  is_labeled = @routes.size > 1 and not offered.is_empty()
   var more_symbols: Html = "", more_key: Html = "", footer = footer_height
+  if is_labeled { (more_symbols, more_key) = (route_symbols, routes_key()) }
   if not offered.is_empty() {
-    more_symbols = planting_symbols
-    more_key = works_key(is_labeled, offered.any(work => work.grows_back()))
+    more_symbols = "{more_symbols}{planting_symbols}"
+    more_key = "{more_key}{works_key(is_labeled, offered.any(work => work.grows_back()))}"
     footer += key_row_height
   }
 
