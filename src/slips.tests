@@ -1,4 +1,3 @@
-import arrays
 import ./samples { Copse, Place, at, land, plain }
 
 // Reads the sheets' rows as a survey, and returns its warnings.
@@ -231,7 +230,7 @@ fn has_close_corner(corners: [Place], other: [Place], step: Int, is_inside: Bool
   })
 }
 
-fn far_outline(corners: [Place; 4], step: Int) -> Outline {
+fn far_outline(corners: [Place], step: Int) -> Outline {
   corners.map(
     place => at(524_200.4 + F64(place.east * step), 4_194_300.7 + F64(place.north * step))
   )
@@ -244,7 +243,7 @@ test "a felling of any shape names the first wood that it just misses, and plant
   // On a coarse lattice, many corners are on the other outline, or exactly 5 m from it.
   (size, step) = each((3, 5), (5, 5), (21, 1), (21, 5), (21, 20))
   shapes = (stands[..] + cuts).map(shape => {
-    arrays.map(shape, place => Place { east: place.east % size, north: place.north % size })
+    shape.map(place => Place { east: place.east % size, north: place.north % size })
   })
 
   planted = List.filled_by(3, index => {
