@@ -1,9 +1,7 @@
 # Notes
 
 ## Open questions
-- May felled trees grow back taller than they were? They're said to grow until `mature`, but if that's
-  above the wood's height in woods.csv, felling would come to hide a pylon that the wood didn't, against
-  rule 13. For now the rule is kept: such a row is accepted, and each tree stops at its old height.
+None.
 
 ## Rules that must always hold
 1. Making a pylon taller never shrinks the area that sees it.
@@ -77,6 +75,7 @@
   spreadsheet doesn't take a longer list for a number.
 - Columns may come in any order, and unknown ones are ignored, but no two may share a heading.
 - Works may share a name, as woods may. A felling needn't have any trees inside it.
+- A felling whose `mature` is above its wood's height gets no warning.
 - A works.csv with no headings is refused, like any other sheet. So is a link to a missing file.
 - Ground that a work's outline goes around twice is left out of the work. Trees that a felling
   misses by under a micrometer go with the rest.
