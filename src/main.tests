@@ -1,49 +1,20 @@
 // These tests run the real main on a simulated machine.
-import csv
 import sim
 import server/scenarios { CommandResult, remove_file, run_command, write_file }
 import ./parishes
 import ./pictures
+import ./runs {
+  Entries, hill, plain, pylons_csv, pylons_headings, result_names, saved, saved_cells,
+  saved_results, saved_rows, strip, woods_csv, woods_headings, works_csv, works_headings,
+}
 import ./views { Season }
 
-// A plain, with a narrow deciduous belt halfway between the Farm and the Vale route. The Hill route
-// is beyond the Lodge, behind a fir wood.
-const ground_text = "ncols 4\nnrows 2\nxllcorner 0\nyllcorner 0\ncellsize 500\n0 0 0 0\n0 0 0 0\n"
-const woods_text = """
-  wood,kind,height,outline
-  Belt,deciduous,12,500 0; 510 0; 510 1000; 500 1000
-  Firs,evergreen,30,1500 0; 1600 0; 1600 1000; 1500 1000
-  """
-const homes_text = "home,east,north,eye\nFarm,0,500,2\nLodge,1400,500,\n"
-const pylons_text = """
-  route,pylon,east,north,height
-  Vale,V1,1000,500,20
-  Vale,V2,1000,500,50
-  Hill,H1,2000,500,50
-  """
-
+// The machine starts with the plain's survey in the folder "in".
 fn with_tool(scene: fn()) {
-  scenarios.run(
-    main,
-    autostart: false,
-    files: [
-      ("in/ground.asc", ground_text),
-      ("in/woods.csv", woods_text),
-      ("in/homes.csv", homes_text),
-      ("in/pylons.csv", pylons_text),
-    ],
-    scene,
-  )
-}
-
-fn saved(name: Str) -> Text {
-  scenarios.read_file("out/{name}") else panic("{name} wasn't saved")
-}
-
-// Returns a sheet's rows without the quotes that some of their cells need.
-fn saved_rows(name: Str) -> List<Text> {
-  expect saved(name).starts_with("\u{feff}")
-  csv.rows(saved(name), ',').map(row => row.join(","))
+  scenarios.run(main, autostart: false, () => {
+    plain.write()
+    scene()
+  })
 }
 
 test "the ranking is printed, and saved with the lists that it comes from" with scenarios {
@@ -132,7 +103,7 @@ test "a withdrawn route's maps are kept, and pointed out" with scenarios {
   with_tool(() => {
     expect run_command("in out").stderr == ""
     expect run_command("in out").stderr == ""
-    write_file("in/pylons.csv", pylons_text.cut_text("Hill").0)
+    write_file("in/pylons.csv", plain.pylons.cut_text("Hill").0)
     names = ["1-vale-vs-2-hill", "2-hill-count", "2-hill-each-summer", "2-hill-each-winter"]
     expect run_command("in out").stderr
       == names
@@ -146,7 +117,7 @@ test "the saved ranking disowns a route's old maps, once that route has a new nu
     with scenarios {
   with_tool(() => {
     expect run_command("in out").exit_code == 0
-    write_file("in/pylons.csv", "route,pylon,east,north,height\nHill,H1,1300,500,90\n")
+    write_file("in/pylons.csv", pylons_csv(["Hill,H1,1300,500,90"]))
     expect run_command("in out").exit_code == 0
     expect saved("ranking.txt").contains("2-hill-count.svg")
   })
@@ -173,8 +144,8 @@ test "however the routes change, the saved ranking names just the maps that aren
 ) with scenarios {
   with_tool(() => {
     for turn, [first, second] in surveys {
-      rows = "{first.name},P1,900,{turn},50\n{second.name},P2,1900,{turn},50\n"
-      write_file("in/pylons.csv", "route,pylon,east,north,height\n{rows}")
+      pylons = pylons_csv(["{first.name},P1,900,{turn},50", "{second.name},P2,1900,{turn},50"])
+      write_file("in/pylons.csv", pylons)
       printed = run_command("in out").stdout
       expect run_command("in fresh{turn}").stdout == printed
       expect saved("ranking.txt").starts_with(printed)
@@ -187,10 +158,10 @@ test "however the routes change, the saved ranking names just the maps that aren
 }
 
 table SurveyFile | path: Str       | text: Str {
-  ground         | "in/ground.asc" | ground_text
-  woods          | "in/woods.csv"  | woods_text
-  homes          | "in/homes.csv"  | homes_text
-  pylons         | "in/pylons.csv" | pylons_text
+  ground         | "in/ground.asc" | plain.ground
+  woods          | "in/woods.csv"  | plain.woods
+  homes          | "in/homes.csv"  | plain.homes
+  pylons         | "in/pylons.csv" | plain.pylons
 }
 
 test "a damaged file is either still a survey, or refused before anything is saved" (
@@ -210,30 +181,19 @@ test "a damaged file is either still a survey, or refused before anything is sav
 }
 
 test "one cell will do, with a home and a pylon on the same spot" with scenarios {
+  entries = Entries {
+    ground: "ncols 1\nnrows 1\nxllcorner 0\nyllcorner 0\ncellsize 0.1\n-1000\n",
+    woods: woods_csv(["W,evergreen,1000,-1e8 -1e8;1e8 -1e8;0 1e8"]),
+    homes: "home,east,north\nH,0.05,0.05\n",
+    pylons: pylons_csv(["R,P,0.05,0.05,1000"]),
+  }
+
   with_tool(() => {
-    write_file("in/ground.asc", "ncols 1\nnrows 1\nxllcorner 0\nyllcorner 0\ncellsize 0.1\n-1000\n")
-    write_file(
-      "in/woods.csv",
-      "wood,kind,height,outline\nW,evergreen,1000,-1e8 -1e8;1e8 -1e8;0 1e8\n",
-    )
-    write_file("in/homes.csv", "home,east,north\nH,0.05,0.05\n")
-    write_file("in/pylons.csv", "route,pylon,east,north,height\nR,P,0.05,0.05,1000\n")
-    expect run_command("in out").exit_code == 0
+    _ = entries.run()
     expect saved_rows("sightings.csv")[1] == "H,R,summer,P,0.00,1000.00,1000.00,610.000"
     expect not saved("1-r-count.svg").contains(each("NaN", "inf"))
   })
 }
-
-// Runs the command on a made-up parish, and returns what it printed.
-fn run_on(parish: Survey) -> Text {
-  for (name, text) in parishes.files(parish) { write_file("in/{name}", text) }
-  result = run_command("in out {parishes.options(parish)}")
-  expect result.exit_code == 0 and result.stderr == ""
-  result.stdout
-}
-
-// Returns a sheet's rows, without the headings.
-fn saved_cells(name: Str) -> List<List<Text>> { csv.rows(saved(name), ',')[1..] }
 
 // Returns a figure such as "12.50" as a number of its last place, which is 1250.
 fn units(figure: Str) -> Int {
@@ -272,7 +232,7 @@ test "the saved lists have just what each home sees, and each count is its list'
   }
 
   with_tool(() => {
-    _ = run_on(parish)
+    _ = parishes.run(parish)
     expect saved_rows("counts.csv")[1..] == counts
     expect saved_rows("sightings.csv")[1..] == sightings
   })
@@ -284,7 +244,7 @@ test "every figure of the ranking can be worked out from the saved sightings" (s
   var parish = each(parishes.made_up(seed), parishes.with_works(seed))
   parish.routes.push(survey.Route { ..parish.routes[0], name: "Twin" })
   with_tool(() => {
-    printed = run_on(parish)
+    printed = parishes.run(parish)
     lists =
       parish.routes.map(route => saved_cells("sightings.csv").filter(row => row[1] == route.name))
     impacts = lists.map(list => list.sum(row => units(row[7])))
@@ -334,7 +294,7 @@ test "every cell of every saved map agrees with the saved list of a home at its 
   parish = each(parishes.made_up(seed), parishes.with_works(seed))
   stems = ["1-vale", "2-hill", "3-moor"]
   with_tool(() => {
-    _ = run_on(parish)
+    _ = parishes.run(parish)
     sightings = saved_cells("sightings.csv")
     for at, route in parish.routes {
       sheet = pictures.read(saved("{stems[at]}-count.svg"))
@@ -362,14 +322,6 @@ test "every cell of every saved map agrees with the saved list of a home at its 
   })
 }
 
-const result_names: List<Text> = [
-  "1-vale-count.svg", "1-vale-each-summer.svg", "1-vale-each-winter.svg", "2-hill-count.svg",
-  "2-hill-each-summer.svg", "2-hill-each-winter.svg", "1-vale-vs-2-hill.svg", "counts.csv",
-  "sightings.csv", "ranking.txt",
-]
-
-fn saved_results() -> List<Text> { result_names.map(name => saved(name)) }
-
 test "a run that's cut short never leaves a ranking beside another run's maps or lists"
     with scenarios {
   with_tool(() => {
@@ -394,10 +346,9 @@ test "two runs into one folder don't mix their results" with scenarios {
 
 test "a thin hedge in front of a home hides a pylon, wherever it stands" with scenarios {
   (west, east) = each((9.2, 10.7), (10.2, 11.7))
+  hedge = "Hedge,evergreen,4,{west} 400; {east} 400; {east} 600; {west} 600"
   with_tool(() => {
-    outline = "{west} 400; {east} 400; {east} 600; {west} 600"
-    write_file("in/woods.csv", "wood,kind,height,outline\nHedge,evergreen,4,{outline}\n")
-    expect run_command("in out").exit_code == 0
+    _ = Entries { ..plain, woods: woods_csv([hedge]) }.run()
     expect saved_rows("counts.csv").has("Farm,Vale,winter,0,")
   })
 }
@@ -469,60 +420,43 @@ test "a run that fails before its ranking is in place calls its results incomple
   })
 }
 
-const no_woods = "wood,kind,height,outline\n"
-const two_homes = "home,east,north,eye\nFarm,100,400,\nLodge,800,350,4.5\n"
-const two_routes = """
-  route,pylon,east,north,height
-  North,N1,200,700,40
-  North,N2,700,700,40
-  South,S1,200,100,40
-  South,S2,700,100,40
-  """
-
-// Runs a survey on a low hill. Returns the ranking's rows without their padding, and then every
-// line that follows its closing words.
-fn on_the_hill(
-  woods: Str = no_woods,
-  homes: Str = two_homes,
-  pylons: Str = two_routes,
-) -> List<Text> {
-  header = "ncols 4\nnrows 3\nxllcorner 0\nyllcorner 0\ncellsize 250\n"
-  write_file("in/ground.asc", header + "10 12 14 12\n10 11 12 11\n9 10 10 9\n")
-  write_file("in/woods.csv", woods)
-  write_file("in/homes.csv", homes)
-  write_file("in/pylons.csv", pylons)
-  result = run_command("in out")
-  expect result == CommandResult { stdout: saved("ranking.txt") }
-  rows = result.stdout.cut_text("\n\n").0.lines()[2..].map(row => row.words().list().join(" "))
-  rest = result.stdout.cut_text("The least impact comes first.\n").1 else panic("it has no end")
+// Returns the ranking's rows without their padding, and then every line that follows its closing
+// words.
+fn rows_and_rest(printed: Str) -> List<Text> {
+  rows = printed.cut_text("\n\n").0.lines()[2..].map(row => row.words().list().join(" "))
+  rest = printed.cut_text("The least impact comes first.\n").1 else panic("it has no end")
   rows + rest.lines().map(line => "{line}")
 }
 
 test "an upstairs window counts, though its heading has an invisible character" with scenarios {
+  entries = Entries {
+    ..hill,
+    woods: woods_csv(["Belt,evergreen,6,600 420; 900 420; 900 430; 600 430"]),
+    homes: "home,east,north,eye\u{200b},notes\nFarm,100,400,,\nLodge,800,350,4.5,thatched\n",
+  }
+
   with_tool(() => {
-    expect on_the_hill(
-      woods: no_woods + "Belt,evergreen,6,600 420; 900 420; 900 430; 600 430\n",
-      homes: "home,east,north,eye\u{200b},notes\nFarm,100,400,,\nLodge,800,350,4.5,thatched\n",
-    ) == ["1 North 2 357.478 2 2 4 4", "2 South 2 482.966 2 2 4 4"]
+    expect rows_and_rest(entries.run())
+      == ["1 North 2 357.478 2 2 4 4", "2 South 2 482.966 2 2 4 4"]
   })
 }
 
 test "a misspelled route still ranks, and is pointed out with any other short one" with scenarios {
+  pylons = """
+    route,pylon,east,north,height
+    North,N1,200,700,40
+    North,N2,400,700,40
+    North,N3,600,700,40
+    North,N4,800,700,40
+    South,S1,200,100,40
+    Suoth,S2,400,100,40
+    South,S3,600,100,40
+    South,S4,800,100,40
+    Cable,C1,50,50,30
+    Cable,C2,950,50,30
+    """
   with_tool(() => {
-    pylons = """
-      route,pylon,east,north,height
-      North,N1,200,700,40
-      North,N2,400,700,40
-      North,N3,600,700,40
-      North,N4,800,700,40
-      South,S1,200,100,40
-      Suoth,S2,400,100,40
-      South,S3,600,100,40
-      South,S4,800,100,40
-      Cable,C1,50,50,30
-      Cable,C2,950,50,30
-      """
-    expect on_the_hill(pylons: pylons) == [
+    expect rows_and_rest(Entries { ..hill, pylons }.run()) == [
       "1 Suoth 1 218.480 2 2 2 2",
       "2 Cable 2 296.708 2 2 4 4",
       "3 South 3 723.638 2 2 6 6",
@@ -536,18 +470,18 @@ test "a misspelled route still ranks, and is pointed out with any other short on
 }
 
 test "pylons of one route on the same spot all count, and are pointed out" with scenarios {
+  pylons = """
+    route,pylon,east,north,height
+    North,N1,200,700,40
+    South,S1,200,700,40
+    North,N2,700,700,40
+    North,N1a,200,700,30
+    South,S2,700,100,40
+    North,N1b,200.0,700.0,40
+    South,S3,700,100.5,40
+    """
   with_tool(() => {
-    pylons = """
-      route,pylon,east,north,height
-      North,N1,200,700,40
-      South,S1,200,700,40
-      North,N2,700,700,40
-      North,N1a,200,700,30
-      South,S2,700,100,40
-      North,N1b,200.0,700.0,40
-      South,S3,700,100.5,40
-      """
-    expect on_the_hill(pylons: pylons) == [
+    expect rows_and_rest(Entries { ..hill, pylons }.run()) == [
       "1 South 3 732.054 2 2 6 6",
       "2 North 4 822.668 2 2 8 8",
       "",
@@ -561,7 +495,7 @@ test "pylons of one route on the same spot all count, and are pointed out" with 
 test "a warning keeps to one line, and is saved before the list of old maps" with scenarios {
   with_tool(() => {
     write_file("out/old.svg", "")
-    write_file("in/pylons.csv", pylons_text.replace("Hill", "\"Hill\n\u{1b}Top\""))
+    write_file("in/pylons.csv", plain.pylons.replace("Hill", "\"Hill\n\u{1b}Top\""))
     printed = run_command("in out").stdout
     expect printed.ends_with("\n  pylons.csv line 4: Hill��Top has few pylons (1 against 2)\n")
     expect saved("ranking.txt")
@@ -571,14 +505,14 @@ test "a warning keeps to one line, and is saved before the list of old maps" wit
 }
 
 test "outlines that cross themselves or stray far off the grid are pointed out" with scenarios {
+  woods = """
+    wood,kind,height,outline
+    Bow,deciduous,15,310 520; 490 630; 490 520; 310 630
+    Just Within,evergreen,10,900 500; 11000 500; 900 600
+    Stray,evergreen,10,300 200; 400 260; 400 -10001; 300 260
+    """
   with_tool(() => {
-    woods = """
-      wood,kind,height,outline
-      Bow,deciduous,15,310 520; 490 630; 490 520; 310 630
-      Just Within,evergreen,10,900 500; 11000 500; 900 600
-      Stray,evergreen,10,300 200; 400 260; 400 -10001; 300 260
-      """
-    expect on_the_hill(woods) == [
+    expect rows_and_rest(Entries { ..hill, woods }.run()) == [
       "1 North 2 338.663 2 2 4 4",
       "2 South 2 421.376 2 2 4 4",
       "",
@@ -591,14 +525,14 @@ test "outlines that cross themselves or stray far off the grid are pointed out" 
 }
 
 test "a home inside a wood is pointed out, but not one in a clearing" with scenarios {
+  woods = """
+    wood,kind,height,outline
+    Ring Wood,deciduous,15,700 250; 900 250; 900 450; 700 450; 700 250; 760 310; 760 390; 840 390; 840 310; 760 310
+    Scrub,deciduous,1,50 350; 150 350; 150 450; 50 450
+    Firs,evergreen,12,80 380; 200 380; 200 420; 80 420
+    """
   with_tool(() => {
-    woods = """
-      wood,kind,height,outline
-      Ring Wood,deciduous,15,700 250; 900 250; 900 450; 700 450; 700 250; 760 310; 760 390; 840 390; 840 310; 760 310
-      Scrub,deciduous,1,50 350; 150 350; 150 450; 50 450
-      Firs,evergreen,12,80 380; 200 380; 200 420; 80 420
-      """
-    expect on_the_hill(woods) == [
+    expect rows_and_rest(Entries { ..hill, woods }.run()) == [
       "1 North 2 0.000 0 0 0 0",
       "2 South 2 12.053 0 1 0 1",
       "",
@@ -609,9 +543,9 @@ test "a home inside a wood is pointed out, but not one in a clearing" with scena
 }
 
 test "with no eye column, the unknown columns of homes.csv are pointed out" with scenarios {
+  homes = "home,Eye height ,east,north,,notes\nFarm,,100,400,,\nLodge,4.5,800,350,,thatched\n"
   with_tool(() => {
-    homes = "home,Eye height ,east,north,,notes\nFarm,,100,400,,\nLodge,4.5,800,350,,thatched\n"
-    expect on_the_hill(homes: homes) == [
+    expect rows_and_rest(Entries { ..hill, homes }.run()) == [
       "1 North 2 426.428 2 2 4 4",
       "2 South 2 482.966 2 2 4 4",
       "",
@@ -623,27 +557,27 @@ test "with no eye column, the unknown columns of homes.csv are pointed out" with
 }
 
 test "warnings come by file, and then by line" with scenarios {
+  entries = Entries {
+    ..hill,
+    woods: woods_csv(["Bow,evergreen,15,750 300; 950 400; 950 300; 750 400"]),
+    homes: "home,east,north,floor\n,,,\nFarm,100,400,1\nLodge,800,350,2\n",
+    pylons: pylons_csv(["Spur,X1,500,400,20", "North,N1,200,700,40", "North,N2,200,700,40"]),
+  }
+
   with_tool(() => {
-    expect on_the_hill(
-      no_woods + "Bow,evergreen,15,750 300; 950 400; 950 300; 750 400\n",
-      "home,east,north,floor\n,,,\nFarm,100,400,1\nLodge,800,350,2\n",
-      "route,pylon,east,north,height\nSpur,X1,500,400,20\nNorth,N1,200,700,40\nNorth,N2,200,700,40\n",
-    )
-      == [
-        "1 Spur 1 61.000 1 1 1 1",
-        "2 North 2 308.640 1 1 2 2",
-        "",
-        "Please check:",
-        "  woods.csv line 2: the outline of Bow crosses itself",
-        `  homes.csv line 1: the column "floor" is ignored`,
-        "  homes.csv line 4: Lodge is inside Bow",
-        "  pylons.csv line 2: Spur has few pylons (1 against 2)",
-        "  pylons.csv line 4: N2 is at the same spot as N1",
-      ]
+    expect rows_and_rest(entries.run()) == [
+      "1 Spur 1 61.000 1 1 1 1",
+      "2 North 2 308.640 1 1 2 2",
+      "",
+      "Please check:",
+      "  woods.csv line 2: the outline of Bow crosses itself",
+      `  homes.csv line 1: the column "floor" is ignored`,
+      "  homes.csv line 4: Lodge is inside Bow",
+      "  pylons.csv line 2: Spur has few pylons (1 against 2)",
+      "  pylons.csv line 4: N2 is at the same spot as N1",
+    ]
   })
 }
-
-const no_works = "route,work,kind,height,growth,mature,outline\n"
 
 test "the year is a whole number from 0 to 100" with scenarios {
   with_tool(() => {
@@ -656,7 +590,10 @@ test "with no works, the year changes nothing that's printed or saved" with scen
     printed = run_command("in out")
     before = saved_results()
     expect not before.any(text => text.lower_ascii().contains("year"))
-    if each(false, true) { write_file("in/works.csv", no_works + each("", ",,,,,,\n")) }
+    if each(false, true) {
+      write_file("in/works.csv", works_csv([each("", ",,,,,,\n")]))
+    }
+
     expect run_command("in out --year {each(0, 100)}") == printed
     expect saved_results() == before
   })
@@ -666,7 +603,7 @@ test "a works.csv that's faulty or unreadable exits with 1, and saves nothing" w
   (path, contents, message) = each(
     (
       "works.csv",
-      concat([no_works, "Est,Swathe,felling,,,,190 -20; 350 -20; 350 320; 190 320\n"]),
+      works_csv(["Est,Swathe,felling,,,,190 -20; 350 -20; 350 320; 190 320"]).into_bytes(),
       "works.csv: line 2: pylons.csv has no route called Est",
     ),
     ("works.csv", List<u8>(), `works.csv: line 1: there's no column headed "route"`),
@@ -682,7 +619,7 @@ test "a works.csv that's faulty or unreadable exits with 1, and saves nothing" w
 
 // Returns the Hill route's figures, lists and own maps. Its place is left out.
 fn all_about_hill(parish: Survey) -> List<Text> {
-  figures = run_on(parish)
+  figures = parishes.run(parish)
     .cut_text("Please check").0
     .lines()
     .filter_map(line => { (try line.cut_text("Hill ").1).words().list().join(" ") })
@@ -712,12 +649,12 @@ test "each figure in the table of years is the impact that a run for it gives" (
   parish = parishes.with_works(seed)
   runs = [parishes.made_up(seed)] + [0, 5, 15, 30].map(year => Survey { ..parish, year })
   with_tool(() => {
-    printed = run_on(parish)
+    printed = parishes.run(parish)
     years = rows_under("Route", printed)
     expect years.map(row => row[0]) == rows_under("Place", printed).map(row => row[1])
     for column, one in runs {
       expect Map.of(years, row => (row[0], row[column + 1]))
-        == Map.of(rows_under("Place", run_on(one)), row => (row[1], row[3]))
+        == Map.of(rows_under("Place", parishes.run(one)), row => (row[1], row[3]))
     }
   })
 }
@@ -728,7 +665,7 @@ test "in year 0, regrowth changes nothing in the ranking or the lists" (seed: u6
   with_tool(() => {
     for job in [works.Job.felling(none), :felling(works.Regrowth { growth: 10.0, mature: 30.0 })] {
       for edit work in parish.routes[0].works { work.job = job }
-      ranking = run_on(parish).cut_text("Impact as the years pass").0
+      ranking = parishes.run(parish).cut_text("Impact as the years pass").0
       results.push([ranking, saved("counts.csv"), saved("sightings.csv")])
     }
 
@@ -736,35 +673,15 @@ test "in year 0, regrowth changes nothing in the ranking or the lists" (seed: u6
   })
 }
 
-const farm = "home,east,north,eye\nFarm,100,150,\n"
-const twin_routes = "East,E1,900,150,50\nWest,W1,900,150,50\n"
-
-// Runs a survey on a level strip that's a kilometer long, and returns what it printed.
-fn on_the_strip(
-  options: Str,
-  offered: [Str],
-  woods: Str = "",
-  homes: Str = farm,
-  pylons: Str = twin_routes,
-) -> Text {
-  header = "ncols 10\nnrows 3\nxllcorner 0\nyllcorner 0\ncellsize 100\n"
-  write_file("in/ground.asc", header + "0 0 0 0 0 0 0 0 0 0\n".repeat(3))
-  write_file("in/woods.csv", no_woods + woods)
-  write_file("in/homes.csv", homes)
-  write_file("in/pylons.csv", "route,pylon,east,north,height\n{pylons}")
-  write_file("in/works.csv", no_works + offered.join("\n"))
-  result = run_command("in out {options}")
-  expect result == CommandResult { stdout: saved("ranking.txt") }
-  result.stdout
-}
-
 test "a swathe through a wood opens a view of its own route only" with scenarios {
+  entries = Entries {
+    ..strip,
+    woods: woods_csv(["Firs,evergreen,15,200 -20; 400 -20; 400 320; 200 320"]),
+    works: works_csv(["East,Swathe,felling,,,,190 100; 350 100; 350 200; 190 200"]),
+  }
+
   with_tool(() => {
-    printed = on_the_strip(
-      "",
-      ["East,Swathe,felling,,,,190 100; 350 100; 350 200; 190 200"],
-      woods: "Firs,evergreen,15,200 -20; 400 -20; 400 320; 200 320\n",
-    )
+    printed = entries.run()
     expect printed == """
                                     Homes in  Homes in  Sightings  Sightings
       Place  Route  Pylons  Impact    summer    winter  in summer  in winter
@@ -785,12 +702,14 @@ test "a swathe through a wood opens a view of its own route only" with scenarios
 }
 
 test "the ranking is for year 0 unless another is asked for" with scenarios {
+  entries = Entries {
+    ..strip,
+    pylons: pylons_csv(["Near,N1,700,150,50", "Far,F1,900,150,50"]),
+    works: works_csv(["Near,Belt,evergreen,1,0.4,9,200 -20; 220 -20; 220 320; 200 320"]),
+  }
+
   with_tool(() => {
-    printed = on_the_strip(
-      "",
-      ["Near,Belt,evergreen,1,0.4,9,200 -20; 220 -20; 220 320; 200 320"],
-      pylons: "Near,N1,700,150,50\nFar,F1,900,150,50\n",
-    )
+    printed = entries.run()
     expect printed == """
                                      Homes in  Homes in  Sightings  Sightings
       Place  Route  Pylons   Impact    summer    winter  in summer  in winter
@@ -811,12 +730,14 @@ test "the ranking is for year 0 unless another is asked for" with scenarios {
 }
 
 test "a route can come first once its screen has grown" with scenarios {
+  entries = Entries {
+    ..strip,
+    pylons: pylons_csv(["Near,N1,700,150,50", "Far,F1,900,150,50"]),
+    works: works_csv(["Near,Belt,evergreen,1,0.4,9,200 -20; 220 -20; 220 320; 200 320"]),
+  }
+
   with_tool(() => {
-    printed = on_the_strip(
-      "--year 12",
-      ["Near,Belt,evergreen,1,0.4,9,200 -20; 220 -20; 220 320; 200 320"],
-      pylons: "Near,N1,700,150,50\nFar,F1,900,150,50\n",
-    )
+    printed = entries.run("--year 12")
     expect printed == """
                                     Homes in  Homes in  Sightings  Sightings
       Place  Route  Pylons  Impact    summer    winter  in summer  in winter
@@ -837,16 +758,18 @@ test "a route can come first once its screen has grown" with scenarios {
 }
 
 test "bare planting adds its depth to what overlapping fellings leave" with scenarios {
+  entries = Entries {
+    ..strip,
+    woods: woods_csv(["Oaks,deciduous,20,300 -20; 400 -20; 400 320; 300 320"]),
+    works: works_csv([
+      "East,Cut,felling,,,,290 -20; 340 -20; 340 320; 290 320",
+      "East,Second cut,felling,,,,320 -20; 370 -20; 370 320; 320 320",
+      "East,Birches,deciduous,2,1,20,450 -20; 480 -20; 480 320; 450 320",
+    ]),
+  }
+
   with_tool(() => {
-    printed = on_the_strip(
-      "--year 30",
-      [
-        "East,Cut,felling,,,,290 -20; 340 -20; 340 320; 290 320",
-        "East,Second cut,felling,,,,320 -20; 370 -20; 370 320; 320 320",
-        "East,Birches,deciduous,2,1,20,450 -20; 480 -20; 480 320; 450 320",
-      ],
-      woods: "Oaks,deciduous,20,300 -20; 400 -20; 400 320; 300 320\n",
-    )
+    printed = entries.run("--year 30")
     expect printed == """
                                     Homes in  Homes in  Sightings  Sightings
       Place  Route  Pylons  Impact    summer    winter  in summer  in winter
@@ -867,16 +790,18 @@ test "bare planting adds its depth to what overlapping fellings leave" with scen
 }
 
 test "a wood can be felled whole and replanted" with scenarios {
+  entries = Entries {
+    ..strip,
+    woods: woods_csv(["Firs,evergreen,15,210 40; 330 10; 305 290; 190 260"]),
+    works: works_csv([
+      "WEST,Saplings,evergreen,0.5,0.5,15,210 40; 330 10; 305 290; 190 260",
+      "West,Clear fell,felling,,,,210 40; 330 10; 305 290; 190 260",
+      "east,Clear fell,felling,,,,210 40; 330 10; 305 290; 190 260",
+    ]),
+  }
+
   with_tool(() => {
-    printed = on_the_strip(
-      "--year 5",
-      [
-        "WEST,Saplings,evergreen,0.5,0.5,15,210 40; 330 10; 305 290; 190 260",
-        "West,Clear fell,felling,,,,210 40; 330 10; 305 290; 190 260",
-        "east,Clear fell,felling,,,,210 40; 330 10; 305 290; 190 260",
-      ],
-      woods: "Firs,evergreen,15,210 40; 330 10; 305 290; 190 260\n",
-    )
+    printed = entries.run("--year 5")
     expect printed == """
                                     Homes in  Homes in  Sightings  Sightings
       Place  Route  Pylons  Impact    summer    winter  in summer  in winter
@@ -897,12 +822,13 @@ test "a wood can be felled whole and replanted" with scenarios {
 }
 
 test "a works.csv with no rows adds no table" with scenarios {
+  entries = Entries {
+    ..strip,
+    woods: woods_csv(["Firs,evergreen,15,200 -20; 400 -20; 400 320; 200 320"]),
+  }
+
   with_tool(() => {
-    printed = on_the_strip(
-      "--year 100",
-      [],
-      woods: "Firs,evergreen,15,200 -20; 400 -20; 400 320; 200 320\n",
-    )
+    printed = entries.run("--year 100")
     expect printed == """
                                     Homes in  Homes in  Sightings  Sightings
       Place  Route  Pylons  Impact    summer    winter  in summer  in winter
@@ -918,17 +844,19 @@ test "a works.csv with no rows adds no table" with scenarios {
 }
 
 test "works get their own warnings, and leave the old ones as they were" with scenarios {
+  entries = Entries {
+    ..strip,
+    woods: woods_csv(["Copse,evergreen,10,50 20; 130 20; 130 60; 50 60"]),
+    homes: "home,east,north,eye\nLodge,90,40,\nFarm,100,150,\nHall,110,170,4.5\n",
+    works: works_csv([
+      "East,Cut,felling,,,,40 10; 140 10; 140 70; 40 70",
+      "West,Garden,evergreen,1,0.25,6,80 130; 140 130; 140 190; 80 190",
+      "West,Bow,felling,,,,500 10; 600 60; 600 10; 500 60",
+    ]),
+  }
+
   with_tool(() => {
-    printed = on_the_strip(
-      "",
-      [
-        "East,Cut,felling,,,,40 10; 140 10; 140 70; 40 70",
-        "West,Garden,evergreen,1,0.25,6,80 130; 140 130; 140 190; 80 190",
-        "West,Bow,felling,,,,500 10; 600 60; 600 10; 500 60",
-      ],
-      woods: "Copse,evergreen,10,50 20; 130 20; 130 60; 50 60\n",
-      homes: "home,east,north,eye\nLodge,90,40,\nFarm,100,150,\nHall,110,170,4.5\n",
-    )
+    printed = entries.run()
     expect printed == """
                                      Homes in  Homes in  Sightings  Sightings
       Place  Route  Pylons   Impact    summer    winter  in summer  in winter
@@ -962,15 +890,17 @@ fn figures_in(printed: Str) -> List<Text> {
 
 test "a felling that grows back starts as one that doesn't, and then counts for less"
     with scenarios {
+  entries = Entries {
+    ..strip,
+    woods: woods_csv(["Hazels,deciduous,15,300 -20; 330 -20; 330 320; 300 320"]),
+    works: works_csv([
+      "East,Coppice,felling,,0.5,10,300 -20; 330 -20; 330 320; 300 320",
+      "West,Grubbed,felling,,,,300 -20; 330 -20; 330 320; 300 320",
+    ]),
+  }
+
   with_tool(() => {
-    printed = on_the_strip(
-      "",
-      [
-        "East,Coppice,felling,,0.5,10,300 -20; 330 -20; 330 320; 300 320",
-        "West,Grubbed,felling,,,,300 -20; 330 -20; 330 320; 300 320",
-      ],
-      woods: "Hazels,deciduous,15,300 -20; 330 -20; 330 320; 300 320\n",
-    )
+    printed = entries.run()
     expect figures_in(printed) == [
       "1 East 1 76.250 1 1 1 1",
       "1 West 1 76.250 1 1 1 1",
@@ -981,13 +911,17 @@ test "a felling that grows back starts as one that doesn't, and then counts for 
 }
 
 test "a swathe grows back only where its woods stood, each as its own kind" with scenarios {
+  entries = Entries {
+    ..strip,
+    woods: woods_csv([
+      "Oaks,deciduous,20,300 -20; 330 -20; 330 320; 300 320",
+      "Hollies,evergreen,12,500 -20; 520 -20; 520 320; 500 320",
+    ]),
+    works: works_csv(["East,Swathe,felling,,0.5,9,50 100; 700 100; 700 200; 50 200"]),
+  }
+
   with_tool(() => {
-    printed = on_the_strip(
-      "--year 12",
-      ["East,Swathe,felling,,0.5,9,50 100; 700 100; 700 200; 50 200"],
-      woods: "Oaks,deciduous,20,300 -20; 330 -20; 330 320; 300 320\n"
-        + "Hollies,evergreen,12,500 -20; 520 -20; 520 320; 500 320\n",
-    )
+    printed = entries.run("--year 12")
     expect figures_in(printed) == [
       "1 West 1 21.030 0 1 0 1",
       "2 East 1 53.643 1 1 1 1",
@@ -998,17 +932,19 @@ test "a swathe grows back only where its woods stood, each as its own kind" with
 }
 
 test "of overlapping fellings, the one that's lowest in each year counts" with scenarios {
+  entries = Entries {
+    ..strip,
+    woods: woods_csv(["Yews,evergreen,15,300 -20; 340 -20; 340 320; 300 320"]),
+    works: works_csv([
+      "East,Quick,felling,,1,4,280 -20; 360 -20; 360 320; 280 320",
+      "East,Slow,felling,,0.4,12,290 -20; 350 -20; 350 320; 290 320",
+      "West,Coppice,felling,,1,10,280 -20; 360 -20; 360 320; 280 320",
+      "West,Track,felling,,,,290 -20; 320 -20; 320 320; 290 320",
+    ]),
+  }
+
   with_tool(() => {
-    printed = on_the_strip(
-      "--year 15",
-      [
-        "East,Quick,felling,,1,4,280 -20; 360 -20; 360 320; 280 320",
-        "East,Slow,felling,,0.4,12,290 -20; 350 -20; 350 320; 290 320",
-        "West,Coppice,felling,,1,10,280 -20; 360 -20; 360 320; 280 320",
-        "West,Track,felling,,,,290 -20; 320 -20; 320 320; 290 320",
-      ],
-      woods: "Yews,evergreen,15,300 -20; 340 -20; 340 320; 300 320\n",
-    )
+    printed = entries.run("--year 15")
     expect figures_in(printed) == [
       "1 West 1 27.176 1 1 1 1",
       "2 East 1 59.126 1 1 1 1",
@@ -1019,15 +955,17 @@ test "of overlapping fellings, the one that's lowest in each year counts" with s
 }
 
 test "bare regrowth adds its depth to the rest of its wood, unless its growth is 0" with scenarios {
+  entries = Entries {
+    ..strip,
+    woods: woods_csv(["Oaks,deciduous,20,300 -20; 380 -20; 380 320; 300 320"]),
+    works: works_csv([
+      "East,Coppice,felling,,1,8,340 -20; 400 -20; 400 320; 340 320",
+      "West,Grubbed,felling,,0,8,340 -20; 400 -20; 400 320; 340 320",
+    ]),
+  }
+
   with_tool(() => {
-    printed = on_the_strip(
-      "--year 30",
-      [
-        "East,Coppice,felling,,1,8,340 -20; 400 -20; 400 320; 340 320",
-        "West,Grubbed,felling,,0,8,340 -20; 400 -20; 400 320; 340 320",
-      ],
-      woods: "Oaks,deciduous,20,300 -20; 380 -20; 380 320; 300 320\n",
-    )
+    printed = entries.run("--year 30")
     expect figures_in(printed) == [
       "1 East 1 21.267 0 1 0 1",
       "2 West 1 38.125 0 1 0 1",
@@ -1038,17 +976,19 @@ test "bare regrowth adds its depth to the rest of its wood, unless its growth is
 }
 
 test "planting grows among the trees that come back" with scenarios {
+  entries = Entries {
+    ..strip,
+    woods: woods_csv(["Hazels,deciduous,15,300 -20; 330 -20; 330 320; 300 320"]),
+    works: works_csv([
+      "East,Coppice,felling,,1,10,290 -20; 340 -20; 340 320; 290 320",
+      "East,Hollies,evergreen,1,0.2,6,300 -20; 330 -20; 330 320; 300 320",
+      "West,Coppice,felling,,1,10,290 -20; 340 -20; 340 320; 290 320",
+      "West,Birches,deciduous,1,0.5,12,300 -20; 330 -20; 330 320; 300 320",
+    ]),
+  }
+
   with_tool(() => {
-    printed = on_the_strip(
-      "--year 5",
-      [
-        "East,Coppice,felling,,1,10,290 -20; 340 -20; 340 320; 290 320",
-        "East,Hollies,evergreen,1,0.2,6,300 -20; 330 -20; 330 320; 300 320",
-        "West,Coppice,felling,,1,10,290 -20; 340 -20; 340 320; 290 320",
-        "West,Birches,deciduous,1,0.5,12,300 -20; 330 -20; 330 320; 300 320",
-      ],
-      woods: "Hazels,deciduous,15,300 -20; 330 -20; 330 320; 300 320\n",
-    )
+    printed = entries.run("--year 5")
     expect figures_in(printed) == [
       "1 East 1 62.176 1 1 1 1",
       "2 West 1 64.638 1 1 1 1",
@@ -1059,12 +999,14 @@ test "planting grows among the trees that come back" with scenarios {
 }
 
 test "a felling whose mature is above its wood's height never beats no works" with scenarios {
+  entries = Entries {
+    ..strip,
+    woods: woods_csv(["Hazels,deciduous,10,300 -20; 330 -20; 330 320; 300 320"]),
+    works: works_csv(["East,Coppice,felling,,10,40,300 -20; 330 -20; 330 320; 300 320"]),
+  }
+
   with_tool(() => {
-    printed = on_the_strip(
-      "",
-      ["East,Coppice,felling,,10,40,300 -20; 330 -20; 330 320; 300 320"],
-      woods: "Hazels,deciduous,10,300 -20; 330 -20; 330 320; 300 320\n",
-    )
+    printed = entries.run()
     expect figures_in(printed).last() == "East 49.388 76.250 49.388 49.388 49.388"
   })
 }
@@ -1074,9 +1016,9 @@ test "a felling with a height, or with growth alone, exits with 1" with scenario
     (",0.5,", "a felling must give both growth and mature, or neither"),
     ("1,0.5,10", "height must be blank for a felling"),
   )
-  row = "Vale,Coppice,felling,{numbers},300 -20; 330 -20; 330 320; 300 320\n"
+  row = "Vale,Coppice,felling,{numbers},300 -20; 330 -20; 330 320; 300 320"
   with_tool(() => {
-    write_file("in/works.csv", no_works + row)
+    write_file("in/works.csv", works_csv([row]))
     expect run_command("in out")
       == CommandResult { exit_code: 1, stderr: "pylons: works.csv: line 2: {message}\n" }
   })
@@ -1087,7 +1029,7 @@ fn warnings_in(printed: Str) -> List<Text> {
   notice.lines().map(line => "{line.trim()}")
 }
 
-const hazels = "Hazels,deciduous,15,300 -20; 330 -20; 330 320; 300 320\n"
+const hazels = "Hazels,deciduous,15,300 -20; 330 -20; 330 320; 300 320"
 
 test "a felling that leaves a strip of its wood is pointed out, and the strip still counts"
     with scenarios {
@@ -1109,8 +1051,9 @@ test "a felling that leaves a strip of its wood is pointed out, and the strip st
       "Five Short",
     ),
   )
+  entries = Entries { ..strip, woods: woods_csv([hazels]), works: works_csv(offered) }
   with_tool(() => {
-    printed = on_the_strip("", offered, woods: hazels)
+    printed = entries.run()
     expect figures_in(printed) == [
       "1 East 1 38.125 0 1 0 1",
       "2 West 1 76.250 1 1 1 1",
@@ -1123,18 +1066,22 @@ test "a felling that leaves a strip of its wood is pointed out, and the strip st
 
 test "each felling that stops just short is judged alone, and names the first wood that it misses"
     with scenarios {
+  entries = Entries {
+    ..strip,
+    woods: woods_csv([
+      "Far Copse,evergreen,10,600 200; 700 200; 700 280; 600 280",
+      hazels,
+      "Hollies,evergreen,4,320 0; 331 0; 331 300; 320 300",
+    ]),
+    works: works_csv([
+      "East,Swathe,felling,,0.5,10,280 120; 328 120; 328 180; 280 180",
+      "West,First Half,felling,,,,280 120; 328 120; 328 180; 280 180",
+      "West,Second Half,felling,,,,310 120; 350 120; 350 180; 310 180",
+    ]),
+  }
+
   with_tool(() => {
-    printed = on_the_strip(
-      "",
-      [
-        "East,Swathe,felling,,0.5,10,280 120; 328 120; 328 180; 280 180",
-        "West,First Half,felling,,,,280 120; 328 120; 328 180; 280 180",
-        "West,Second Half,felling,,,,310 120; 350 120; 350 180; 310 180",
-      ],
-      woods: "Far Copse,evergreen,10,600 200; 700 200; 700 280; 600 280\n"
-        + hazels
-        + "Hollies,evergreen,4,320 0; 331 0; 331 300; 320 300\n",
-    )
+    printed = entries.run()
     expect figures_in(printed) == [
       "1 East 1 31.492 1 1 1 1",
       "2 West 1 76.250 1 1 1 1",
@@ -1150,20 +1097,23 @@ test "each felling that stops just short is judged alone, and names the first wo
 
 test "ditto marks that swallow a home are pointed out, after that line's other warnings"
     with scenarios {
+  entries = Entries {
+    ..strip,
+    woods: woods_csv([
+      "Orchard,deciduous,1,115 140; 125 140; 125 160; 115 160",
+      "Garden,deciduous,1,155 140; 165 140; 165 160; 155 160",
+    ]),
+    homes: """
+      home,east,north,eye,notes
+      Farm,100,150,,listed
+      Barn,120,150,,"
+      Mill,140,150,,"
+      Lodge,160,150,,
+      """,
+  }
+
   with_tool(() => {
-    printed = on_the_strip(
-      "",
-      [],
-      woods: "Orchard,deciduous,1,115 140; 125 140; 125 160; 115 160\n"
-        + "Garden,deciduous,1,155 140; 165 140; 165 160; 155 160\n",
-      homes: """
-        home,east,north,eye,notes
-        Farm,100,150,,listed
-        Barn,120,150,,"
-        Mill,140,150,,"
-        Lodge,160,150,,
-        """,
-    )
+    printed = entries.run()
     expect figures_in(printed) == ["1 East 1 236.890 3 3 3 3", "1 West 1 236.890 3 3 3 3"]
     expect warnings_in(printed) == [
       "homes.csv line 3: Barn is inside Orchard",
@@ -1180,42 +1130,37 @@ test "a comma in one cell and a line break in another get no warning" with scena
     thatched"
     Barn,120,150,,"let, for now"
     """
+  entries = Entries { ..strip, homes }
   with_tool(() => {
-    printed = on_the_strip("", [], homes: homes)
+    printed = entries.run()
     expect figures_in(printed) == ["1 East 1 154.456 2 2 2 2", "1 West 1 154.456 2 2 2 2"]
     expect warnings_in(printed).is_empty()
   })
 }
 
 test "ditto marks that swallow a wood, a pylon or a work are pointed out" with scenarios {
+  entries = Entries {
+    ..strip,
+    woods: """
+      wood,kind,height,outline,notes
+      Hazels,deciduous,15,300 -20; 330 -20; 330 320; 300 320,"
+      Firs,evergreen,20,500 -20; 530 -20; 530 320; 500 320,"
+      """,
+    pylons: """
+      route,pylon,notes,east,north,height
+      West,W1,lattice,900,150,50
+      East,E1,",800,150,50
+      East,E2,",900,150,50
+      """,
+    works: """
+      route,work,kind,height,growth,mature,outline,notes
+      East,Traced,felling,,,,301 -20; 330 -20; 330 320; 301 320,"
+      West,Exact,felling,,,,300 -20; 330 -20; 330 320; 300 320,"
+      """,
+  }
+
   with_tool(() => {
-    _ = on_the_strip("", [])
-    write_file(
-      "in/woods.csv",
-      """
-        wood,kind,height,outline,notes
-        Hazels,deciduous,15,300 -20; 330 -20; 330 320; 300 320,"
-        Firs,evergreen,20,500 -20; 530 -20; 530 320; 500 320,"
-        """,
-    )
-    write_file(
-      "in/pylons.csv",
-      """
-        route,pylon,notes,east,north,height
-        West,W1,lattice,900,150,50
-        East,E1,",800,150,50
-        East,E2,",900,150,50
-        """,
-    )
-    write_file(
-      "in/works.csv",
-      """
-        route,work,kind,height,growth,mature,outline,notes
-        East,Traced,felling,,,,301 -20; 330 -20; 330 320; 301 320,"
-        West,Exact,felling,,,,300 -20; 330 -20; 330 320; 300 320,"
-        """,
-    )
-    printed = run_command("in out").stdout
+    printed = entries.run()
     expect figures_in(printed)[..2] == ["1 West 1 38.125 0 1 0 1", "1 East 1 38.125 0 1 0 1"]
     expect warnings_in(printed) == [
       "woods.csv line 2: a quoted cell may have swallowed a row",
@@ -1243,10 +1188,10 @@ test "in any sheet, just the rows that have a comma and a line break in one cell
   rows: [NotedRow; 4],
 ) with scenarios {
   (file, headings, entry) = each(
-    ("woods.csv", no_woods.trim(), "W#,evergreen,9,0 0; 9 0; 0 9"),
+    ("woods.csv", woods_headings, "W#,evergreen,9,0 0; 9 0; 0 9"),
     ("homes.csv", "home,east,north", "H#,#,0"),
-    ("pylons.csv", "route,pylon,east,north,height", "Vale,P#,#,0,50"),
-    ("works.csv", no_works.trim(), "Vale,C#,felling,,,,0 0; 9 0; 0 9"),
+    ("pylons.csv", pylons_headings, "Vale,P#,#,0,50"),
+    ("works.csv", works_headings, "Vale,C#,felling,,,,0 0; 9 0; 0 9"),
   )
   var text = "{headings},,\r\n{entry.replace("#", "9")},,\n", expected = List<Text>()
   for index, row in rows {
@@ -1277,6 +1222,7 @@ test "in any sheet, just the rows that have a comma and a line break in one cell
 test "a pylon called E1 is saved as that, and one that a spreadsheet would run or change is marked"
     with scenarios {
   pylons = """
+    route,pylon,east,north,height
     E2,E1,300,250,50
     E2,E12,600,150,50
     E2,e5,900,150,50
@@ -1284,8 +1230,9 @@ test "a pylon called E1 is saved as that, and one that a spreadsheet would run o
     Diversion,007,600,150,50
     Diversion,1E5,900,150,50
     """
+  entries = Entries { ..strip, homes: "home,east,north,eye\nE3,100,150,\n", pylons }
   with_tool(() => {
-    printed = on_the_strip("", [], homes: "home,east,north,eye\nE3,100,150,\n", pylons: pylons)
+    printed = entries.run()
     expect printed.lines()[2..4].map(row => row.words().list().join(" "))
       == ["1 Diversion 3 453.974 1 1 3 3", "2 E2 3 471.048 1 1 3 3"]
     expect saved_cells("sightings.csv").filter(row => row[2] == "winter").map(row => row[3])
@@ -1297,12 +1244,13 @@ test "a pylon called E1 is saved as that, and one that a spreadsheet would run o
 
 // Gives one name to a home, a route and a pylon, and returns each way that the lists spell it.
 fn saved_spellings(name: Str) -> List<Text> {
-  _ = on_the_strip(
-    "",
-    [],
+  entries = Entries {
+    ..strip,
     homes: "home,east,north\n{name},100,150",
-    pylons: "{name},{name},900,150,50",
-  )
+    pylons: pylons_csv(["{name},{name},900,150,50"]),
+  }
+
+  _ = entries.run()
   counted = saved_cells("counts.csv").flat_map(row => [row[0], row[1], row[4]])
   sighted = saved_cells("sightings.csv").flat_map(row => [row[0], row[1], row[3]])
   Set.of(counted + sighted).keys()

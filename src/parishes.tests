@@ -1,7 +1,9 @@
-// Makes up whole surveys for main.tests, both as values and as the files that a clerk would enter.
+// Makes up whole surveys for the tests of the whole command, both as values and as the files that a
+// clerk would enter.
 import random
 import ./ground { Ground, Spot }
 import ./plots { Plot }
+import ./runs { Entries }
 import ./sight_line { Observer }
 import ./survey { Home, Route, Survey }
 import ./views { Land, Pylon }
@@ -140,21 +142,20 @@ fn works_sheet(parish: Survey) -> Text {
   sheet
 }
 
-pub fn options(parish: Survey) -> Text {
+fn options(parish: Survey) -> Text {
   "--eye {parish.eye_height} --see-through {parish.land.see_through} --year {parish.year}"
 }
 
-// Returns each file's name and text.
-pub fn files(parish: Survey) -> List<(Text, Text)> {
+fn entries(parish: Survey) -> Entries {
   var grid = "ncols {columns}\nnrows {rows}\ncellsize {cell_size}\n"
   grid.add("xllcorner {southwest.east}\nyllcorner {southwest.north}\n")
   for row in parish.land.ground.heights.chunks(columns) {
     grid.add(row.map(height => "{height}").join(" ") + "\n")
   }
 
-  var planted = "wood,kind,height,outline\n"
+  var woods = "wood,kind,height,outline\n"
   for wood in parish.land.woods {
-    planted.add("Copse,{wood.kind.name},{wood.height},{outline_cell(wood.plot)}\n")
+    woods.add("Copse,{wood.kind.name},{wood.height},{outline_cell(wood.plot)}\n")
   }
 
   var homes = "home,east,north,eye\n"
@@ -171,11 +172,8 @@ pub fn files(parish: Survey) -> List<(Text, Text)> {
     }
   }
 
-  [
-    ("ground.asc", grid),
-    ("woods.csv", planted),
-    ("homes.csv", homes),
-    ("pylons.csv", pylons),
-    ("works.csv", works_sheet(parish)),
-  ]
+  Entries { ground: grid, woods, homes, pylons, works: works_sheet(parish) }
 }
+
+// Runs the command on a parish, with its own options, and returns what it printed.
+pub fn run(parish: Survey) -> Text { entries(parish).run(options(parish)) }
