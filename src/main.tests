@@ -3,6 +3,7 @@ import sim
 import server/scenarios { CommandResult, remove_file, run_command, write_file }
 import ./parishes
 import ./pictures
+import ./printouts { Printout, closing_words }
 import ./runs {
   Entries, hill, plain, pylons_csv, pylons_headings, result_names, saved, saved_cells,
   saved_results, saved_rows, strip, woods_csv, woods_headings, works_csv, works_headings,
@@ -25,9 +26,7 @@ test "the ranking is printed, and saved with the lists that it comes from" with 
           1  Hill        1    5.612         1         1          1          1
           2  Vale        2  273.262         2         2          3          4
 
-      Homes counts those that see any pylon, out of 2. A sighting is one home seeing one pylon.
-      Impact adds up how large every sighting looks, in summer and again in winter, as millimeters
-      on a ruler held at arm's length. The least impact comes first.
+      {closing_words(homes: 2)}
 
       Please check:
         pylons.csv line 3: V2 is at the same spot as V1
@@ -259,8 +258,7 @@ test "every figure of the ranking can be worked out from the saved sightings" (s
       )
     }
 
-    expect printed.lines()[2..6].map(line => line.words().list().join(" "))
-      == expected.sorted_by(row => row.0).map(row => row.1)
+    expect printouts.read(printed).ranking == expected.sorted_by(row => row.0).map(row => row.1)
     expect printed.contains("out of 13.") and saved("ranking.txt") == printed
   })
 }
@@ -420,14 +418,6 @@ test "a run that fails before its ranking is in place calls its results incomple
   })
 }
 
-// Returns the ranking's rows without their padding, and then every line that follows its closing
-// words.
-fn rows_and_rest(printed: Str) -> List<Text> {
-  rows = printed.cut_text("\n\n").0.lines()[2..].map(row => row.words().list().join(" "))
-  rest = printed.cut_text("The least impact comes first.\n").1 else panic("it has no end")
-  rows + rest.lines().map(line => "{line}")
-}
-
 test "an upstairs window counts, though its heading has an invisible character" with scenarios {
   entries = Entries {
     ..hill,
@@ -436,8 +426,8 @@ test "an upstairs window counts, though its heading has an invisible character" 
   }
 
   with_tool(() => {
-    expect rows_and_rest(entries.run())
-      == ["1 North 2 357.478 2 2 4 4", "2 South 2 482.966 2 2 4 4"]
+    expect printouts.read(entries.run())
+      == Printout { ranking: ["1 North 2 357.478 2 2 4 4", "2 South 2 482.966 2 2 4 4"] }
   })
 }
 
@@ -456,16 +446,18 @@ test "a misspelled route still ranks, and is pointed out with any other short on
     Cable,C2,950,50,30
     """
   with_tool(() => {
-    expect rows_and_rest(Entries { ..hill, pylons }.run()) == [
-      "1 Suoth 1 218.480 2 2 2 2",
-      "2 Cable 2 296.708 2 2 4 4",
-      "3 South 3 723.638 2 2 6 6",
-      "4 North 4 836.134 2 2 8 8",
-      "",
-      "Please check:",
-      "  pylons.csv line 7: Suoth has few pylons (1 against 4)",
-      "  pylons.csv line 10: Cable has few pylons (2 against 4)",
-    ]
+    expect printouts.read(Entries { ..hill, pylons }.run()) == Printout {
+      ranking: [
+        "1 Suoth 1 218.480 2 2 2 2",
+        "2 Cable 2 296.708 2 2 4 4",
+        "3 South 3 723.638 2 2 6 6",
+        "4 North 4 836.134 2 2 8 8",
+      ],
+      warnings: [
+        "pylons.csv line 7: Suoth has few pylons (1 against 4)",
+        "pylons.csv line 10: Cable has few pylons (2 against 4)",
+      ],
+    }
   })
 }
 
@@ -481,14 +473,13 @@ test "pylons of one route on the same spot all count, and are pointed out" with 
     South,S3,700,100.5,40
     """
   with_tool(() => {
-    expect rows_and_rest(Entries { ..hill, pylons }.run()) == [
-      "1 South 3 732.054 2 2 6 6",
-      "2 North 4 822.668 2 2 8 8",
-      "",
-      "Please check:",
-      "  pylons.csv line 5: N1a is at the same spot as N1",
-      "  pylons.csv line 7: N1b is at the same spot as N1",
-    ]
+    expect printouts.read(Entries { ..hill, pylons }.run()) == Printout {
+      ranking: ["1 South 3 732.054 2 2 6 6", "2 North 4 822.668 2 2 8 8"],
+      warnings: [
+        "pylons.csv line 5: N1a is at the same spot as N1",
+        "pylons.csv line 7: N1b is at the same spot as N1",
+      ],
+    }
   })
 }
 
@@ -512,15 +503,14 @@ test "outlines that cross themselves or stray far off the grid are pointed out" 
     Stray,evergreen,10,300 200; 400 260; 400 -10001; 300 260
     """
   with_tool(() => {
-    expect rows_and_rest(Entries { ..hill, woods }.run()) == [
-      "1 North 2 338.663 2 2 4 4",
-      "2 South 2 421.376 2 2 4 4",
-      "",
-      "Please check:",
-      "  woods.csv line 2: the outline of Bow crosses itself",
-      "  woods.csv line 4: the outline of Stray crosses itself",
-      "  woods.csv line 4: Stray has a corner far off the grid",
-    ]
+    expect printouts.read(Entries { ..hill, woods }.run()) == Printout {
+      ranking: ["1 North 2 338.663 2 2 4 4", "2 South 2 421.376 2 2 4 4"],
+      warnings: [
+        "woods.csv line 2: the outline of Bow crosses itself",
+        "woods.csv line 4: the outline of Stray crosses itself",
+        "woods.csv line 4: Stray has a corner far off the grid",
+      ],
+    }
   })
 }
 
@@ -532,27 +522,23 @@ test "a home inside a wood is pointed out, but not one in a clearing" with scena
     Firs,evergreen,12,80 380; 200 380; 200 420; 80 420
     """
   with_tool(() => {
-    expect rows_and_rest(Entries { ..hill, woods }.run()) == [
-      "1 North 2 0.000 0 0 0 0",
-      "2 South 2 12.053 0 1 0 1",
-      "",
-      "Please check:",
-      "  homes.csv line 2: Farm is inside Scrub",
-    ]
+    expect printouts.read(Entries { ..hill, woods }.run()) == Printout {
+      ranking: ["1 North 2 0.000 0 0 0 0", "2 South 2 12.053 0 1 0 1"],
+      warnings: ["homes.csv line 2: Farm is inside Scrub"],
+    }
   })
 }
 
 test "with no eye column, the unknown columns of homes.csv are pointed out" with scenarios {
   homes = "home,Eye height ,east,north,,notes\nFarm,,100,400,,\nLodge,4.5,800,350,,thatched\n"
   with_tool(() => {
-    expect rows_and_rest(Entries { ..hill, homes }.run()) == [
-      "1 North 2 426.428 2 2 4 4",
-      "2 South 2 482.966 2 2 4 4",
-      "",
-      "Please check:",
-      `  homes.csv line 1: the column "Eye height" is ignored`,
-      `  homes.csv line 1: the column "notes" is ignored`,
-    ]
+    expect printouts.read(Entries { ..hill, homes }.run()) == Printout {
+      ranking: ["1 North 2 426.428 2 2 4 4", "2 South 2 482.966 2 2 4 4"],
+      warnings: [
+        `homes.csv line 1: the column "Eye height" is ignored`,
+        `homes.csv line 1: the column "notes" is ignored`,
+      ],
+    }
   })
 }
 
@@ -565,17 +551,16 @@ test "warnings come by file, and then by line" with scenarios {
   }
 
   with_tool(() => {
-    expect rows_and_rest(entries.run()) == [
-      "1 Spur 1 61.000 1 1 1 1",
-      "2 North 2 308.640 1 1 2 2",
-      "",
-      "Please check:",
-      "  woods.csv line 2: the outline of Bow crosses itself",
-      `  homes.csv line 1: the column "floor" is ignored`,
-      "  homes.csv line 4: Lodge is inside Bow",
-      "  pylons.csv line 2: Spur has few pylons (1 against 2)",
-      "  pylons.csv line 4: N2 is at the same spot as N1",
-    ]
+    expect printouts.read(entries.run()) == Printout {
+      ranking: ["1 Spur 1 61.000 1 1 1 1", "2 North 2 308.640 1 1 2 2"],
+      warnings: [
+        "woods.csv line 2: the outline of Bow crosses itself",
+        `homes.csv line 1: the column "floor" is ignored`,
+        "homes.csv line 4: Lodge is inside Bow",
+        "pylons.csv line 2: Spur has few pylons (1 against 2)",
+        "pylons.csv line 4: N2 is at the same spot as N1",
+      ],
+    }
   })
 }
 
@@ -619,11 +604,8 @@ test "a works.csv that's faulty or unreadable exits with 1, and saves nothing" w
 
 // Returns the Hill route's figures, lists and own maps. Its place is left out.
 fn all_about_hill(parish: Survey) -> List<Text> {
-  figures = parishes.run(parish)
-    .cut_text("Please check").0
-    .lines()
-    .filter_map(line => { (try line.cut_text("Hill ").1).words().list().join(" ") })
-
+  Printout { ranking, years, .. } = printouts.read(parishes.run(parish))
+  figures = (ranking + years).filter_map(row => { "{try row.cut_text("Hill ").1}" })
   lists =
     (saved_rows("counts.csv") + saved_rows("sightings.csv")).filter(row => row.contains(",Hill,"))
   figures + lists + ["count", "each-summer", "each-winter"].map(kind => saved("2-hill-{kind}.svg"))
@@ -637,24 +619,23 @@ test "other routes' works never change a route's figures, lists or own maps" (se
   with_tool(() => { expect all_about_hill(changed) == all_about_hill(parish) })
 }
 
-// Returns the words of each of the three rows that follow the line with that start.
-fn rows_under(heading: Str, printed: Str) -> List<List<Text>> {
-  lines = printed.lines()
-  top = lines.find_where(line => line.starts_with(heading)) else panic("there's no such table")
-  lines[top + 1..top + 4].map(line => line.words().map(word => "{word}"))
+fn split_rows(rows: [Text]) -> List<List<Text>> {
+  rows.map(row => row.words().map(word => "{word}"))
 }
 
 test "each figure in the table of years is the impact that a run for it gives" (seed: u64)
     with scenarios {
   parish = parishes.with_works(seed)
-  runs = [parishes.made_up(seed)] + [0, 5, 15, 30].map(year => Survey { ..parish, year })
+  variants = [parishes.made_up(seed)] + [0, 5, 15, 30].map(year => Survey { ..parish, year })
   with_tool(() => {
-    printed = parishes.run(parish)
-    years = rows_under("Route", printed)
-    expect years.map(row => row[0]) == rows_under("Place", printed).map(row => row[1])
-    for column, one in runs {
+    printout = printouts.read(parishes.run(parish))
+    years = split_rows(printout.years)
+    expect years.map(row => row[0]) == split_rows(printout.ranking).map(row => row[1])
+    expect years.size == parish.routes.size
+    for column, one in variants {
+      ranking = split_rows(printouts.read(parishes.run(one)).ranking)
       expect Map.of(years, row => (row[0], row[column + 1]))
-        == Map.of(rows_under("Place", parishes.run(one)), row => (row[1], row[3]))
+        == Map.of(ranking, row => (row[1], row[3]))
     }
   })
 }
@@ -688,9 +669,7 @@ test "a swathe through a wood opens a view of its own route only" with scenarios
           1  West        1   0.000         0         0          0          0
           2  East        1   8.374         1         1          1          1
 
-      Homes counts those that see any pylon, out of 1. A sighting is one home seeing one pylon.
-      Impact adds up how large every sighting looks, in summer and again in winter, as millimeters
-      on a ruler held at arm's length. The least impact comes first.
+      {closing_words(homes: 1)}
 
       The ranking, lists and maps are for year 0. Impact as the years pass:
       Route  No works  Year 0  Year 5  Year 15  Year 30
@@ -716,9 +695,7 @@ test "the ranking is for year 0 unless another is asked for" with scenarios {
           1  Far         1   76.250         1         1          1          1
           2  Near        1  101.668         1         1          1          1
 
-      Homes counts those that see any pylon, out of 1. A sighting is one home seeing one pylon.
-      Impact adds up how large every sighting looks, in summer and again in winter, as millimeters
-      on a ruler held at arm's length. The least impact comes first.
+      {closing_words(homes: 1)}
 
       The ranking, lists and maps are for year 0. Impact as the years pass:
       Route  No works   Year 0  Year 5  Year 15  Year 30
@@ -744,9 +721,7 @@ test "a route can come first once its screen has grown" with scenarios {
           1  Near        1  47.134         1         1          1          1
           2  Far         1  76.250         1         1          1          1
 
-      Homes counts those that see any pylon, out of 1. A sighting is one home seeing one pylon.
-      Impact adds up how large every sighting looks, in summer and again in winter, as millimeters
-      on a ruler held at arm's length. The least impact comes first.
+      {closing_words(homes: 1)}
 
       The ranking, lists and maps are for year 12. Impact as the years pass:
       Route  No works   Year 0  Year 5  Year 15  Year 30
@@ -776,9 +751,7 @@ test "bare planting adds its depth to what overlapping fellings leave" with scen
           1  West        1   0.000         0         0          0          0
           2  East        1   6.550         0         1          0          1
 
-      Homes counts those that see any pylon, out of 1. A sighting is one home seeing one pylon.
-      Impact adds up how large every sighting looks, in summer and again in winter, as millimeters
-      on a ruler held at arm's length. The least impact comes first.
+      {closing_words(homes: 1)}
 
       The ranking, lists and maps are for year 30. Impact as the years pass:
       Route  No works  Year 0  Year 5  Year 15  Year 30
@@ -808,9 +781,7 @@ test "a wood can be felled whole and replanted" with scenarios {
           1  West        1  56.670         1         1          1          1
           2  East        1  76.250         1         1          1          1
 
-      Homes counts those that see any pylon, out of 1. A sighting is one home seeing one pylon.
-      Impact adds up how large every sighting looks, in summer and again in winter, as millimeters
-      on a ruler held at arm's length. The least impact comes first.
+      {closing_words(homes: 1)}
 
       The ranking, lists and maps are for year 5. Impact as the years pass:
       Route  No works  Year 0  Year 5  Year 15  Year 30
@@ -835,9 +806,7 @@ test "a works.csv with no rows adds no table" with scenarios {
           1  East        1   0.000         0         0          0          0
           1  West        1   0.000         0         0          0          0
 
-      Homes counts those that see any pylon, out of 1. A sighting is one home seeing one pylon.
-      Impact adds up how large every sighting looks, in summer and again in winter, as millimeters
-      on a ruler held at arm's length. The least impact comes first.
+      {closing_words(homes: 1)}
 
       """
   })
@@ -863,9 +832,7 @@ test "works get their own warnings, and leave the old ones as they were" with sc
           1  West        1  153.442         2         2          2          2
           2  East        1  228.066         3         3          3          3
 
-      Homes counts those that see any pylon, out of 3. A sighting is one home seeing one pylon.
-      Impact adds up how large every sighting looks, in summer and again in winter, as millimeters
-      on a ruler held at arm's length. The least impact comes first.
+      {closing_words(homes: 3)}
 
       The ranking, lists and maps are for year 0. Impact as the years pass:
       Route  No works   Year 0   Year 5  Year 15  Year 30
@@ -881,13 +848,6 @@ test "works get their own warnings, and leave the old ones as they were" with sc
   })
 }
 
-// Returns the two routes' rows of the ranking and then of the table of years, without their
-// padding.
-fn figures_in(printed: Str) -> List<Text> {
-  rows = printed.lines().filter(line => line.contains("East") or line.contains("West"))
-  rows.map(row => row.words().list().join(" "))
-}
-
 test "a felling that grows back starts as one that doesn't, and then counts for less"
     with scenarios {
   entries = Entries {
@@ -900,13 +860,10 @@ test "a felling that grows back starts as one that doesn't, and then counts for 
   }
 
   with_tool(() => {
-    printed = entries.run()
-    expect figures_in(printed) == [
-      "1 East 1 76.250 1 1 1 1",
-      "1 West 1 76.250 1 1 1 1",
-      "East 38.125 76.250 72.263 57.013 49.388",
-      "West 38.125 76.250 76.250 76.250 76.250",
-    ]
+    expect printouts.read(entries.run()) == Printout {
+      ranking: ["1 East 1 76.250 1 1 1 1", "1 West 1 76.250 1 1 1 1"],
+      years: ["East 38.125 76.250 72.263 57.013 49.388", "West 38.125 76.250 76.250 76.250 76.250"],
+    }
   })
 }
 
@@ -921,13 +878,10 @@ test "a swathe grows back only where its woods stood, each as its own kind" with
   }
 
   with_tool(() => {
-    printed = entries.run("--year 12")
-    expect figures_in(printed) == [
-      "1 West 1 21.030 0 1 0 1",
-      "2 East 1 53.643 1 1 1 1",
-      "West 21.030 21.030 21.030 21.030 21.030",
-      "East 21.030 76.250 69.656 46.781 39.918",
-    ]
+    expect printouts.read(entries.run("--year 12")) == Printout {
+      ranking: ["1 West 1 21.030 0 1 0 1", "2 East 1 53.643 1 1 1 1"],
+      years: ["West 21.030 21.030 21.030 21.030 21.030", "East 21.030 76.250 69.656 46.781 39.918"],
+    }
   })
 }
 
@@ -944,13 +898,10 @@ test "of overlapping fellings, the one that's lowest in each year counts" with s
   }
 
   with_tool(() => {
-    printed = entries.run("--year 15")
-    expect figures_in(printed) == [
-      "1 West 1 27.176 1 1 1 1",
-      "2 East 1 59.126 1 1 1 1",
-      "West 0.000 76.250 54.900 27.176 27.176",
-      "East 0.000 76.250 71.326 59.126 59.126",
-    ]
+    expect printouts.read(entries.run("--year 15")) == Printout {
+      ranking: ["1 West 1 27.176 1 1 1 1", "2 East 1 59.126 1 1 1 1"],
+      years: ["West 0.000 76.250 54.900 27.176 27.176", "East 0.000 76.250 71.326 59.126 59.126"],
+    }
   })
 }
 
@@ -965,13 +916,10 @@ test "bare regrowth adds its depth to the rest of its wood, unless its growth is
   }
 
   with_tool(() => {
-    printed = entries.run("--year 30")
-    expect figures_in(printed) == [
-      "1 East 1 21.267 0 1 0 1",
-      "2 West 1 38.125 0 1 0 1",
-      "East 0.000 38.125 28.587 21.267 21.267",
-      "West 0.000 38.125 38.125 38.125 38.125",
-    ]
+    expect printouts.read(entries.run("--year 30")) == Printout {
+      ranking: ["1 East 1 21.267 0 1 0 1", "2 West 1 38.125 0 1 0 1"],
+      years: ["East 0.000 38.125 28.587 21.267 21.267", "West 0.000 38.125 38.125 38.125 38.125"],
+    }
   })
 }
 
@@ -988,13 +936,10 @@ test "planting grows among the trees that come back" with scenarios {
   }
 
   with_tool(() => {
-    printed = entries.run("--year 5")
-    expect figures_in(printed) == [
-      "1 East 1 62.176 1 1 1 1",
-      "2 West 1 64.638 1 1 1 1",
-      "East 38.125 76.250 62.176 40.826 34.726",
-      "West 38.125 76.250 64.638 49.388 43.288",
-    ]
+    expect printouts.read(entries.run("--year 5")) == Printout {
+      ranking: ["1 East 1 62.176 1 1 1 1", "2 West 1 64.638 1 1 1 1"],
+      years: ["East 38.125 76.250 62.176 40.826 34.726", "West 38.125 76.250 64.638 49.388 43.288"],
+    }
   })
 }
 
@@ -1006,8 +951,7 @@ test "a felling whose mature is above its wood's height never beats no works" wi
   }
 
   with_tool(() => {
-    printed = entries.run()
-    expect figures_in(printed).last() == "East 49.388 76.250 49.388 49.388 49.388"
+    expect printouts.read(entries.run()).years.last() == "East 49.388 76.250 49.388 49.388 49.388"
   })
 }
 
@@ -1022,11 +966,6 @@ test "a felling with a height, or with growth alone, exits with 1" with scenario
     expect run_command("in out")
       == CommandResult { exit_code: 1, stderr: "pylons: works.csv: line 2: {message}\n" }
   })
-}
-
-fn warnings_in(printed: Str) -> List<Text> {
-  notice = printed.cut_text("\nPlease check:\n").1 else return []
-  notice.lines().map(line => "{line.trim()}")
 }
 
 const hazels = "Hazels,deciduous,15,300 -20; 330 -20; 330 320; 300 320"
@@ -1053,14 +992,11 @@ test "a felling that leaves a strip of its wood is pointed out, and the strip st
   )
   entries = Entries { ..strip, woods: woods_csv([hazels]), works: works_csv(offered) }
   with_tool(() => {
-    printed = entries.run()
-    expect figures_in(printed) == [
-      "1 East 1 38.125 0 1 0 1",
-      "2 West 1 76.250 1 1 1 1",
-      "East 38.125 38.125 38.125 38.125 38.125",
-      "West 38.125 76.250 76.250 76.250 76.250",
-    ]
-    expect warnings_in(printed) == ["works.csv line 2: {name} just misses part of Hazels"]
+    expect printouts.read(entries.run()) == Printout {
+      ranking: ["1 East 1 38.125 0 1 0 1", "2 West 1 76.250 1 1 1 1"],
+      years: ["East 38.125 38.125 38.125 38.125 38.125", "West 38.125 76.250 76.250 76.250 76.250"],
+      warnings: ["works.csv line 2: {name} just misses part of Hazels"],
+    }
   })
 }
 
@@ -1081,17 +1017,14 @@ test "each felling that stops just short is judged alone, and names the first wo
   }
 
   with_tool(() => {
-    printed = entries.run()
-    expect figures_in(printed) == [
-      "1 East 1 31.492 1 1 1 1",
-      "2 West 1 76.250 1 1 1 1",
-      "East 30.226 31.492 31.492 31.256 31.256",
-      "West 30.226 76.250 76.250 76.250 76.250",
-    ]
-    expect warnings_in(printed) == [
-      "works.csv line 2: Swathe just misses part of Hazels",
-      "works.csv line 3: First Half just misses part of Hazels",
-    ]
+    expect printouts.read(entries.run()) == Printout {
+      ranking: ["1 East 1 31.492 1 1 1 1", "2 West 1 76.250 1 1 1 1"],
+      years: ["East 30.226 31.492 31.492 31.256 31.256", "West 30.226 76.250 76.250 76.250 76.250"],
+      warnings: [
+        "works.csv line 2: Swathe just misses part of Hazels",
+        "works.csv line 3: First Half just misses part of Hazels",
+      ],
+    }
   })
 }
 
@@ -1113,13 +1046,14 @@ test "ditto marks that swallow a home are pointed out, after that line's other w
   }
 
   with_tool(() => {
-    printed = entries.run()
-    expect figures_in(printed) == ["1 East 1 236.890 3 3 3 3", "1 West 1 236.890 3 3 3 3"]
-    expect warnings_in(printed) == [
-      "homes.csv line 3: Barn is inside Orchard",
-      "homes.csv line 3: a quoted cell may have swallowed a row",
-      "homes.csv line 5: Lodge is inside Garden",
-    ]
+    expect printouts.read(entries.run()) == Printout {
+      ranking: ["1 East 1 236.890 3 3 3 3", "1 West 1 236.890 3 3 3 3"],
+      warnings: [
+        "homes.csv line 3: Barn is inside Orchard",
+        "homes.csv line 3: a quoted cell may have swallowed a row",
+        "homes.csv line 5: Lodge is inside Garden",
+      ],
+    }
   })
 }
 
@@ -1132,9 +1066,8 @@ test "a comma in one cell and a line break in another get no warning" with scena
     """
   entries = Entries { ..strip, homes }
   with_tool(() => {
-    printed = entries.run()
-    expect figures_in(printed) == ["1 East 1 154.456 2 2 2 2", "1 West 1 154.456 2 2 2 2"]
-    expect warnings_in(printed).is_empty()
+    expect printouts.read(entries.run())
+      == Printout { ranking: ["1 East 1 154.456 2 2 2 2", "1 West 1 154.456 2 2 2 2"] }
   })
 }
 
@@ -1160,9 +1093,9 @@ test "ditto marks that swallow a wood, a pylon or a work are pointed out" with s
   }
 
   with_tool(() => {
-    printed = entries.run()
-    expect figures_in(printed)[..2] == ["1 West 1 38.125 0 1 0 1", "1 East 1 38.125 0 1 0 1"]
-    expect warnings_in(printed) == [
+    printout = printouts.read(entries.run())
+    expect printout.ranking == ["1 West 1 38.125 0 1 0 1", "1 East 1 38.125 0 1 0 1"]
+    expect printout.warnings == [
       "woods.csv line 2: a quoted cell may have swallowed a row",
       "pylons.csv line 3: a quoted cell may have swallowed a row",
       "works.csv line 2: Traced just misses part of Hazels",
@@ -1215,7 +1148,7 @@ test "in any sheet, just the rows that have a comma and a line break in one cell
     write_file("in/{file}", text)
     result = run_command("in out")
     expect result == CommandResult { stdout: saved("ranking.txt") }
-    expect warnings_in(result.stdout) == expected
+    expect printouts.read(result.stdout).warnings == expected
   })
 }
 
@@ -1232,8 +1165,7 @@ test "a pylon called E1 is saved as that, and one that a spreadsheet would run o
     """
   entries = Entries { ..strip, homes: "home,east,north,eye\nE3,100,150,\n", pylons }
   with_tool(() => {
-    printed = entries.run()
-    expect printed.lines()[2..4].map(row => row.words().list().join(" "))
+    expect printouts.read(entries.run()).ranking
       == ["1 Diversion 3 453.974 1 1 3 3", "2 E2 3 471.048 1 1 3 3"]
     expect saved_cells("sightings.csv").filter(row => row[2] == "winter").map(row => row[3])
       == ["E1", "E12", "e5", "'=1+1", "'007", "'1E5"]
