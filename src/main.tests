@@ -2,7 +2,8 @@
 // surveys that are refused. The rest are in main_results.tests, main_works.tests,
 // main_warnings.tests and main_saving.tests.
 import server/scenarios { CommandResult, remove_file, run_command, write_file }
-import ./runs { plain, saved_rows, works_csv }
+import ./printouts { Printout }
+import ./runs { Entries, plain, pylons_csv, saved_rows, strip, woods_csv, works_csv }
 
 // The machine starts with the plain's survey in the folder "in".
 pub fn with_tool(scene: fn()) {
@@ -17,6 +18,37 @@ test "the options change how far one sees through bare trees, and from how high"
     expect run_command("in out --see-through 8 --eye 40").exit_code == 0
     expect saved_rows("counts.csv").has("Farm,Vale,winter,1,V2")
     expect saved_rows("counts.csv").has("Lodge,Hill,summer,1,H1")
+  })
+}
+
+test "--eye is only for a home that doesn't give its own" with scenarios {
+  entries = Entries {
+    ..strip,
+    woods: woods_csv(["Hollies,evergreen,6,200 -20; 210 -20; 210 320; 200 320"]),
+    homes: "home,east,north,eye\nFarm,100,150,\nBungalow,100,150,1.6\n",
+    pylons: pylons_csv(["East,E1,900,150,50"]),
+  }
+
+  with_tool(() => {
+    expect printouts.read(entries.run("--eye 4"))
+      == Printout { ranking: ["1 East 1 65.760 2 2 2 2"] }
+  })
+}
+
+test "one sees through exactly as much bare wood as --see-through says" with scenarios {
+  entries = Entries {
+    ..strip,
+    woods: woods_csv([
+      "Thirty,deciduous,15,270 -20; 300 -20; 300 320; 270 320",
+      "Thirty-one,deciduous,15,700 -20; 731 -20; 731 320; 700 320",
+    ]),
+    homes: "home,east,north,eye\nFarm,500,150,\n",
+    pylons: pylons_csv(["West,W1,100,150,50", "East,E1,900,150,50"]),
+  }
+
+  with_tool(() => {
+    expect printouts.read(entries.run("--see-through 30"))
+      == Printout { ranking: ["1 East 1 71.188 1 1 1 1", "2 West 1 109.175 1 1 1 1"] }
   })
 }
 
@@ -35,7 +67,8 @@ test "a wrong command line exits with 2" with scenarios {
 
 test "the year is a whole number from 0 to 100" with scenarios {
   with_tool(() => {
-    expect run_command("in out --year {each("-1", "101", "2.5", "soon", "")}").exit_code == 2
+    result = run_command("in out --year {each("-1", "101", "2.5", "soon", "")}")
+    expect result.exit_code == 2 and result.stdout == "" and result.stderr.contains("--year")
   })
 }
 
@@ -48,6 +81,23 @@ test "a faulty survey exits with 1, and saves nothing" with scenarios {
     expect run_command("in out")
       == CommandResult { exit_code: 1, stderr: "pylons: in/woods.csv: no such file or folder\n" }
     expect scenarios.read_file("out/ranking.txt") is none
+  })
+}
+
+test "an unknown height in the grid, or a height with its unit, exits with 1" with scenarios {
+  (entries, message) = each(
+    (
+      Entries { ..strip, ground: strip.ground.replace("100\n0 0", "100\nNODATA_value -99\n0 -99") },
+      "ground.asc: line 7: a height is marked as unknown, and every cell needs one",
+    ),
+    (
+      Entries { ..strip, woods: woods_csv(["Hedge,evergreen,4m,200 0; 200 150; 200 300"]) },
+      `woods.csv: line 2: height must be a number of meters from 0.01 to 1000, not "4m"`,
+    ),
+  )
+  with_tool(() => {
+    entries.write()
+    expect run_command("in out") == CommandResult { exit_code: 1, stderr: "pylons: {message}\n" }
   })
 }
 

@@ -46,6 +46,49 @@ test "the ranking is printed, and saved with the lists that it comes from" with 
   })
 }
 
+test "the earth's curve hides more of a pylon the farther away it is" with scenarios {
+  entries = Entries {
+    ground: "ncols 4\nnrows 1\nxllcorner 0\nyllcorner 0\ncellsize 10000\n0 0 0 0\n",
+    woods: woods_csv([]),
+    homes: "home,east,north,eye\nFarm,1000,5000,\n",
+    pylons: pylons_csv([
+      "Ten,A1,11000,5000,40", "Twenty,B1,21000,5000,40", "Thirty,C1,31000,5000,40",
+    ]),
+  }
+
+  with_tool(() => {
+    expect printouts.read(entries.run()) == Printout {
+      ranking: ["1 Thirty 1 0.000 0 0 0 0", "2 Twenty 1 1.484 1 1 1 1", "3 Ten 1 4.658 1 1 1 1"],
+    }
+  })
+}
+
+test "a pylon's very tip counts, and one in the garden counts as 610 mm a season" with scenarios {
+  entries = Entries {
+    ground: "ncols 5\nnrows 1\nxllcenter 1050\nyllcenter 2050\nNODATA_value -9999\ncellsize 100\n"
+      + "0 0 20 0 0\n",
+    woods: woods_csv([]),
+    homes: "home,east,north,eye\nFarm,1050,2050,\n",
+    pylons: pylons_csv([
+      "Garden,G1,1080,2050,50",
+      "Tall,T1,1450,2050,50",
+      "Tip,P1,1450,2050,38.42",
+      "Short,S1,1450,2050,38",
+    ]),
+  }
+
+  with_tool(() => {
+    expect printouts.read(entries.run()) == Printout {
+      ranking: [
+        "1 Short 1 0.000 0 0 0 0",
+        "2 Tip 1 0.032 1 1 1 1",
+        "3 Tall 1 35.350 1 1 1 1",
+        "4 Garden 1 1220.000 1 1 1 1",
+      ],
+    }
+  })
+}
+
 test "a thin hedge in front of a home hides a pylon, wherever it stands" with scenarios {
   (west, east) = each((9.2, 10.7), (10.2, 11.7))
   hedge = "Hedge,evergreen,4,{west} 400; {east} 400; {east} 600; {west} 600"
