@@ -227,10 +227,10 @@ test "every cell of every saved map agrees with the saved list of a home at its 
     _ = parishes.run(parish)
     sightings = saved_cells("sightings.csv")
     for at, route in parish.routes {
-      sheet = pictures.read(saved("{stems[at]}-count.svg"))
-      expect sheet.subtitle.contains("Eyes are {parish.eye_height} m above the ground")
-      expect sheet.subtitle.contains("through up to {parish.land.see_through} m of bare wood")
-      expect sheet.maps.map(map => map.labels) == Season.all.map(season => {
+      page = pictures.read(saved("{stems[at]}-count.svg"))
+      expect page.subtitle.contains("Eyes are {parish.eye_height} m above the ground")
+      expect page.subtitle.contains("through up to {parish.land.see_through} m of bare wood")
+      expect page.maps.map(map => map.labels) == Season.all.map(season => {
         cell_counts(route.name, season).map(count => if count == 0 { "None" } else { "{count}" })
       })
 

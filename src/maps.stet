@@ -1,5 +1,5 @@
 // Decides what each map shows: its file's name, its words, and which color each cell gets.
-import ./sheets { Band, Line, Panel, Sheet }
+import ./pages { Band, Line, Panel, Page }
 import ./sight_line { Centimeters }
 import ./survey { Survey }
 import ./views { PylonHeight, Season }
@@ -75,7 +75,7 @@ fn count_map(survey: Survey, route_index: Int, counts: Counts) -> Picture {
     legend.push(Band { label: scale.label(band), color: scale.color(band, count_colors) })
   }
 
-  sheet = Sheet {
+  page = Page {
     title: "{route.name}: how many pylons can be seen",
     subtitle: "{year_shown(survey)}The route has {route.pylons.size.with_noun("pylon", "pylons")}. {assumptions(survey)}",
     legend,
@@ -84,7 +84,7 @@ fn count_map(survey: Survey, route_index: Int, counts: Counts) -> Picture {
     routes: [route],
   }
 
-  svg = sheet.svg(survey, Season.all.size, index => Panel {
+  svg = page.svg(survey, Season.all.size, index => Panel {
     title: Season.all[index].title,
     note: "Some of the route is seen from {share_seeing(counts[index])} of the area",
     bands: counts[index].map(count => scale.band(count)),
@@ -113,7 +113,7 @@ fn quarters(shown: Centimeters, height: PylonHeight) -> Int {
 // Shows how much of each pylon of a route can be seen, on a small map for each.
 fn each_pylon_map(survey: Survey, route_index: Int, seen: [Viewshed], season: Season) -> Picture {
   route = survey.routes[route_index]
-  sheet = Sheet {
+  page = Page {
     title: "{route.name}: how much of each pylon can be seen",
     subtitle: "{year_shown(survey)}{season.title}. {assumptions(survey)}",
     legend: share_legend,
@@ -122,7 +122,7 @@ fn each_pylon_map(survey: Survey, route_index: Int, seen: [Viewshed], season: Se
     routes: [route],
   }
 
-  svg = sheet.svg(survey, route.pylons.size, index => {
+  svg = page.svg(survey, route.pylons.size, index => {
     pylon = route.pylons[index]
     bands = seen[index].map(view => quarters(view.shown_in(season), pylon.height))
     Panel {
@@ -156,7 +156,7 @@ fn difference_map(survey: Survey, first: Int, second: Int, counts: [Counts]) -> 
   }
 
   legend.push(Band { label: "None of either", color: unseen_color })
-  sheet = Sheet {
+  page = Page {
     title: "{chosen.name} in place of {other.name}: the change in how many pylons can be seen",
     subtitle: "{year_shown(survey)}Blue ground is better off with {chosen.name}, and orange with {other.name}. {assumptions(survey)}",
     legend,
@@ -165,7 +165,7 @@ fn difference_map(survey: Survey, first: Int, second: Int, counts: [Counts]) -> 
     routes: [chosen, other],
   }
 
-  svg = sheet.svg(survey, Season.all.size, index => {
+  svg = page.svg(survey, Season.all.size, index => {
     (with_chosen, with_other) = (counts[first][index], counts[second][index])
     changes = List.filled_by(with_chosen.size, cell => with_chosen[cell] - with_other[cell])
     fewer = percent(changes.count(change => change < 0), changes.size)

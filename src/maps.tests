@@ -66,9 +66,9 @@ test "a count map colors each cell by its count, in summer and then in winter" {
     "Summer, with trees in leaf: Some of the route is seen from 50% of the area",
     "Winter, with bare trees: Some of the route is seen from 75% of the area",
   ]
-  sheet = pictures.read(picture.svg)
-  expect sheet.title == "Vale: how many pylons can be seen"
-  expect sheet.subtitle
+  page = pictures.read(picture.svg)
+  expect page.title == "Vale: how many pylons can be seen"
+  expect page.subtitle
     == "The route has 2 pylons. Eyes are 2 m above the ground, and see through up to 50 m of bare wood."
 }
 
@@ -129,11 +129,11 @@ fn unequal_routes() -> Survey {
 
 test "a difference map's words give each color to the route that shows fewer pylons there" {
   counts: List<Counts> = [[[0, 1, 7, 2]; 2], [[2, 2, 0, 2]; 2]]
-  sheet = pictures.read(difference_map(unequal_routes(), 0, 1, counts).svg)
-  expect sheet.title == "Hill in place of Vale: the change in how many pylons can be seen"
-  expect sheet.subtitle.starts_with("Blue ground is better off with Hill, and orange with Vale. ")
-  expect sheet.maps[0].colors.map(color => hue(color)) == ["blue", "blue", "orange", "gray"]
-  expect sheet.legend.map((color, label) => "{hue(color)}: {label}") == [
+  page = pictures.read(difference_map(unequal_routes(), 0, 1, counts).svg)
+  expect page.title == "Hill in place of Vale: the change in how many pylons can be seen"
+  expect page.subtitle.starts_with("Blue ground is better off with Hill, and orange with Vale. ")
+  expect page.maps[0].colors.map(color => hue(color)) == ["blue", "blue", "orange", "gray"]
+  expect page.legend.map((color, label) => "{hue(color)}: {label}") == [
     "blue: 7 fewer",
     "blue: 4 to 6 fewer",
     "blue: 1 to 3 fewer",
@@ -145,14 +145,14 @@ test "a difference map's words give each color to the route that shows fewer pyl
   ]
 }
 
-fn sheets_of(sample: Survey) -> Map<Text, pictures.ReadSheet> {
-  var drawn = Map<Text, pictures.ReadSheet>()
+fn pages_of(sample: Survey) -> Map<Text, pictures.ReadPage> {
+  var drawn = Map<Text, pictures.ReadPage>()
   draw_all(sample, picture => { drawn[picture.file_name] = pictures.read(picture.svg) })
   drawn
 }
 
 test "darker means more, and a color means the same on every route's map" {
-  drawn = sheets_of(unequal_routes())
+  drawn = pages_of(unequal_routes())
   expect drawn["2-vale-count.svg"].legend == drawn["1-hill-count.svg"].legend
   expect drawn["2-vale-count.svg"].legend.values() == ["None", "1 to 2", "3 to 4", "5 to 6", "7"]
   differences = drawn["1-hill-vs-2-vale.svg"].legend.keys()
@@ -166,7 +166,7 @@ test "darker means more, and a color means the same on every route's map" {
 }
 
 test "each map marks the pylons that it's about, where they stand" {
-  drawn = sheets_of(unequal_routes())
+  drawn = pages_of(unequal_routes())
 
   // The countryside is 40 m wide, on 432 pixels for a small map and 660 for a large one.
   expect drawn["2-vale-each-{each(Season.all).name}.svg"].maps.map(map => map.pylons)
@@ -222,11 +222,11 @@ fn offers() -> Survey {
 }
 
 test "once there are works, every map states the year" {
-  for _, sheet in sheets_of(offers()) { expect sheet.subtitle.starts_with("This is year 12. ") }
+  for _, page in pages_of(offers()) { expect page.subtitle.starts_with("This is year 12. ") }
 }
 
 test "a map draws the works of its own routes and no other's, as its key shows them" {
-  for name, sheet in sheets_of(offers()) {
+  for name, page in pages_of(offers()) {
     cell = if name.contains("each") { 108 } else { 165 }  // in pixels
     var expected: List<Text> = ["Deciduous wood: 0,{cell} {cell},{cell} 0,0"]
     if name.contains("hill") {
@@ -238,7 +238,7 @@ test "a map draws the works of its own routes and no other's, as its key shows t
       expected.push("Evergreen planting: {2 * cell},{cell} {3 * cell},{cell} {2 * cell},0")
     }
 
-    expect sheet.outlines.sorted() == expected.sorted()
+    expect page.outlines.sorted() == expected.sorted()
   }
 }
 
@@ -246,13 +246,13 @@ test "the key says that trees grow back if one of its map's fellings has any gro
   growth = each(0.0, 0.01)
   var sample = Survey { ..offers(), year: each(0, 100) }
   sample.routes[1].works.push(felling(wedge(0.0)))
-  for_good = sheets_of(sample)
+  for_good = pages_of(sample)
   sample.routes[1].works[1].job = :felling(Regrowth { growth, mature: 9.0 })
   words = "Some felled trees grow back."
-  for name, sheet in sheets_of(sample) {
-    expect sheet.key.any(tag => tag.text == words) == (growth > 0.0 and name.contains("vale"))
+  for name, page in pages_of(sample) {
+    expect page.key.any(tag => tag.text == words) == (growth > 0.0 and name.contains("vale"))
     expect not for_good[name].key.any(tag => tag.text == words)
-    expect sheet.outlines == for_good[name].outlines
+    expect page.outlines == for_good[name].outlines
   }
 }
 
@@ -267,7 +267,7 @@ test "another route's first works add only the year to a route's maps" {
 }
 
 test "a difference map labels each work with its route, and a route's own maps don't" {
-  for name, sheet in sheets_of(offers()) {
+  for name, page in pages_of(offers()) {
     var expected = List<Mark>()
     if name.starts_with("1-hill-vs") {
       expected.push(Mark { name: "Hill: felling", x: 41.3, y: 82.5 })
@@ -278,7 +278,7 @@ test "a difference map labels each work with its route, and a route's own maps d
       expected.push(Mark { name: "Vale: planting", x: 371.3, y: 82.5 })
     }
 
-    for map in sheet.maps { expect map.owners == expected }
+    for map in page.maps { expect map.owners == expected }
   }
 }
 
@@ -286,7 +286,7 @@ test "a label points at a part of its work that's on the map, and outside the ot
   var sample = survey_of(["Hill", "Vale"])
   sample.routes[0].works = [felling(samples.belt(:evergreen, 1.0, -500.0, 20.0).plot.outline)]
   sample.routes[1].works = [felling(samples.belt(:evergreen, 1.0, 2.0, 18.0).plot.outline)]
-  expect sheets_of(sample)["1-hill-vs-2-vale.svg"].maps[0].owners == [
+  expect pages_of(sample)["1-hill-vs-2-vale.svg"].maps[0].owners == [
     Mark { name: "Hill: felling", x: 16.5, y: 82.5 },
     Mark { name: "Vale: felling", x: 165.0, y: 82.5 },
   ]

@@ -1,5 +1,5 @@
-// Reads a saved sheet the way that someone looking at it would, for the tests of several modules.
-// It shares nothing with the code that draws one.
+// Reads a saved page of maps the way that someone looking at it would, for the tests of several
+// modules. It shares nothing with the code that draws one.
 
 // `text` is what follows the tag, up to the next one.
 pub data Tag { name: Text, attributes: Map<Text, Text>, text: Text }
@@ -189,7 +189,7 @@ fn outlines(drawn: [Tag], key: [Tag]) -> List<Text> {
 }
 
 // `legend` has the label of each color, from left to right. `key` is the line at the foot.
-pub data ReadSheet {
+pub data ReadPage {
   title: Text,
   subtitle: Text,
   legend: Map<Text, Text>,
@@ -199,7 +199,7 @@ pub data ReadSheet {
   key: List<Tag>,
 }
 
-pub fn read(svg: Str) -> ReadSheet {
+pub fn read(svg: Str) -> ReadPage {
   all = tags(svg)
   texts = all.filter(tag => tag.name == "text")
 
@@ -221,7 +221,7 @@ pub fn read(svg: Str) -> ReadSheet {
     .filled_by(all.size, at => at)
     .filter(at => all[at].get("y") == "14" and all[at].get("font-size") == "14")
   starts.push(key)
-  ReadSheet {
+  ReadPage {
     title: texts[0].text,
     subtitle: texts[1].text,
     legend,

@@ -1,4 +1,4 @@
-// Draws a sheet: maps of the same countryside side by side, under one title and one legend.
+// Draws a page: maps of the same countryside side by side, under one title and one legend.
 import markup
 import unicode
 import ./ground { Ground, Spot }
@@ -35,7 +35,7 @@ pub data Line { label: Text, pylons: List<Pylon>, look: Look = :plain, only: Int
 pub data Panel { title: Text, note: Text, bands: List<Int>, lines: List<Line> }
 
 // `map_size` is the longer side of each map, in pixels. Every map has the works of `routes`.
-pub data Sheet {
+pub data Page {
   title: Text,
   subtitle: Text,
   legend: List<Band>,
@@ -263,7 +263,7 @@ fn corners_and_middles(outline: [Spot]) -> List<Spot> {
 }
 
 // Returns roughly where the homes, woods and works are drawn.
-fn Sheet.marked_areas(self, survey: Survey, frame: Frame) -> List<Area> {
+fn Page.marked_areas(self, survey: Survey, frame: Frame) -> List<Area> {
   var spots = survey.homes.map(home => home.observer.spot)
   for wood in survey.land.woods { spots.append(corners_and_middles(wood.plot.outline)) }
   for route in @routes {
@@ -302,7 +302,7 @@ fn work_label(text: Str, label: Area) -> Html {
 
 // Names the two lines, and says in words whose each work is, since two routes' works may have the
 // very same outline, and a color or a tooltip wouldn't survive printing.
-fn Sheet.owners(self, survey: Survey, lines: [Line], frame: Frame) -> Owners {
+fn Page.owners(self, survey: Survey, lines: [Line], frame: Frame) -> Owners {
   if lines.size != 2 { panic("only a map of two routes has labels") }
   courses = lines.map(line => line.course(frame))
   var wanted = List.filled_by(2, at => Area {
@@ -400,9 +400,9 @@ fn works_key(is_labeled: Bool, has_regrowth: Bool) -> Html {
     """
 }
 
-// Returns the sheet as an SVG file. Panels are made one at a time, since each is as large as the
+// Returns the page as an SVG file. Panels are made one at a time, since each is as large as the
 // grid.
-pub fn Sheet.svg(self, survey: Survey, panel_count: Size, panel: fn(Int) -> Panel) -> Text {
+pub fn Page.svg(self, survey: Survey, panel_count: Size, panel: fn(Int) -> Panel) -> Text {
   ground = survey.land.ground
   frame = Frame(ground, @map_size)
   is_labeled = @routes.size > 1

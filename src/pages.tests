@@ -14,8 +14,8 @@ fn drawn(name: Str) -> Text {
 
   legend: List<Band> = [Band { label: name, color: "#111" }, Band { label: "B", color: "#222" }]
   pylons: List<Pylon> = [pylon(name, 300.0, 0.0, 50), pylon("Next", 400.0, 0.0, 50)]
-  sheet = Sheet { title: name, subtitle: name, legend, per_row: 2, map_size: 800.0 }
-  sheet.svg(sample, 3, _ => Panel {
+  page = Page { title: name, subtitle: name, legend, per_row: 2, map_size: 800.0 }
+  page.svg(sample, 3, _ => Panel {
     title: name,
     note: name,
     bands: [1, 0],
@@ -55,19 +55,19 @@ fn far_off(cell_size: F64, map_size: F64, take woods: List<Wood> = []) -> Text {
   ]
   sample = Survey { land: land(ground, woods), homes, routes: [], eye_height: 2.0 }
   legend: List<Band> = [Band { label: "A", color: "#111" }]
-  sheet = Sheet { title: "", subtitle: "", legend, per_row: 2, map_size }
-  sheet.svg(sample, 1, _ => Panel { title: "", note: "", bands: List.filled(15, 0), lines: [] })
+  page = Page { title: "", subtitle: "", legend, per_row: 2, map_size }
+  page.svg(sample, 1, _ => Panel { title: "", note: "", bands: List.filled(15, 0), lines: [] })
 }
 
 test "the scale bar is as long as its label says, on the map that's above it" {
   cell_size = each(0.1, 7.0, 50.0, 333.0, 10_000.0)
-  sheet = pictures.read(far_off(cell_size, each(432.0, 660.0)))
-  [.., bar, label] = sheet.key else panic("the key is empty")
+  page = pictures.read(far_off(cell_size, each(432.0, 660.0)))
+  [.., bar, label] = page.key else panic("the key is empty")
   [left, _, _, pixels, _] = pictures.numbers(bar.get("d")) else panic("that isn't a bar")
   meters = (label.text.strip_suffix(" m") else "").to_float() else panic("that isn't in meters")
 
   // The two homes are five cells apart from north to south.
-  expect (pixels / (sheet.homes[0].y - sheet.homes[1].y) * 5.0 * cell_size / meters).is_near(
+  expect (pixels / (page.homes[0].y - page.homes[1].y) * 5.0 * cell_size / meters).is_near(
     1.0,
     1e-9,
   )
@@ -78,9 +78,9 @@ test "homes, woods and contours line up with the cells, wherever the grid is" {
   outline: List<Spot> = [at(4010.0, -700.0), at(4030.0, -690.0), at(4000.0, -660.0)]
   kind = each(Kind.all)
   svg = far_off(10.0, 500.0, [Wood(kind, 9.0, outline)])
-  sheet = pictures.read(svg)
-  expect (sheet.maps[0].width, sheet.maps[0].height) == (300.0, 500.0)
-  expect sheet.homes
+  page = pictures.read(svg)
+  expect (page.maps[0].width, page.maps[0].height) == (300.0, 500.0)
+  expect page.homes
     == [Mark { name: "SW", x: 0.0, y: 500.0 }, Mark { name: "NE", x: 300.0, y: 0.0 }]
   expect svg.count(`<use href="#landmarks"/>`) == 1
 
@@ -89,14 +89,14 @@ test "homes, woods and contours line up with the cells, wherever the grid is" {
   first = all.find_where(tag => tag.get("id") == "landmarks") else panic("there are no landmarks")
   (contours, wood) = (all[first + 1], all[first + 2])
   expect wood.get("points") == "100,500 300,400 0,100"
-  named = sheet.key.find_where(tag => tag.text.lower_ascii() == "{kind.name} wood")
+  named = page.key.find_where(tag => tag.text.lower_ascii() == "{kind.name} wood")
     else panic("the key leaves it out")
   expect wood.get("fill") == "url(#{kind.name})"
-    and sheet.key[named - 1].get("fill") == wood.get("fill")
+    and page.key[named - 1].get("fill") == wood.get("fill")
 
   // Twelve contours cross each of the four gaps between rows. The first is at 5 m, which is 4/30 of
   // the way from the first cell's center to the second's.
-  expect sheet.key.any(tag => tag.text == "Contours every 5 m")
+  expect page.key.any(tag => tag.text == "Contours every 5 m")
   expect contours.get("transform") == "scale(100)"
   expect contours.get("d").count("M") == 12 * 4
     and contours.get("d").starts_with("M0.63 0.5 0.63 1.5")
@@ -143,7 +143,7 @@ test "each felling is masked out of the woods, and out of nothing else" {
   routes: List<Route> = [Route { name: "A", pylons: [], works: offered }]
   countryside = land(grid(1, 100.0, [0.0]), [Wood(:deciduous, 9.0, west)])
   sample = Survey { land: countryside, homes: [], routes, eye_height: 2.0 }
-  sheet = Sheet {
+  page = Page {
     title: "",
     subtitle: "",
     legend: [Band { label: "A", color: "#111" }],
@@ -152,7 +152,7 @@ test "each felling is masked out of the woods, and out of nothing else" {
     routes,
   }
 
-  svg = sheet.svg(sample, 1, _ => Panel { title: "", note: "", bands: [0], lines: [] })
+  svg = page.svg(sample, 1, _ => Panel { title: "", note: "", bands: [0], lines: [] })
   all = pictures.tags(svg)
   first = all.find_where(tag => tag.name == "mask") else panic("there's no mask")
   [mask, whole, one, other, masked, wood, ..] = all[first..] else panic("it ends too soon")
