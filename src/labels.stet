@@ -83,21 +83,31 @@ fn offsets_by_distance() -> List<(F64, F64)> {
   all.sorted_by(((across, down)) => 36.0 * across * across + down * down)
 }
 
-// Each label comes centered on what it points at. It's moved to the nearest place on the page that
-// covers no other label, nothing that's pointed at, no course and none of the `marks`, or else the
-// fewest. A pointer shouldn't pass under another label either, or it would seem to be that one's.
-//
-// The first labels are the names of the `courses`, and each should be nearest to its own.
-pub fn spread(
-  wanted: [Area],
-  marks: [Area],
-  page_width: F64,
-  page_height: F64,
-  courses: [Course] = [],
-) -> List<Area> {
-  targets = wanted.map(label => Area { ..label, width: 12.0, height: 12.0 })
+// A label that needs a place. Its `area` is centered on what it points at. If it's a route's name,
+// `course` is that route's line.
+pub data Request { area: Area, course: Course? = none }
+
+// What's wrong with a place for a label. Places are compared by these in turn, so the worst comes
+// first.
+data Drawbacks {
+  labels_covered: Int,
+  targets_covered: Int,
+  covers_a_course: Bool,
+  is_nearer_another_course: Bool,
+  covers_a_mark: Bool,
+  pointers_under_labels: Int,  // A pointer that passes under a label seems to be that one's.
+}
+
+Drawbacks is Ordered
+
+// Returns a place on the page for each label, which is the nearest of those with the least
+// drawbacks. Earlier labels choose first. `marks` has the other things that they shouldn't cover.
+pub fn spread(requests: [Request], marks: [Area], page_width: F64, page_height: F64) -> List<Area> {
+  targets = requests.map(request => Area { ..request.area, width: 12.0, height: 12.0 })
+  courses = requests.filter_map(request => request.course)
   var placed = List<Area>(), pointers = List<(Area, Area)>()
-  for index, label in wanted {
+  for request in requests {
+    label = request.area
     (left, top) = (label.width / 2.0, label.height / 2.0)
     places = offsets.map(((across, down)) => Area {
       ..label,
@@ -105,17 +115,18 @@ pub fn spread(
       y: max(min(label.y + down * label.height, page_height - top), top),
     })
 
-    best = places.min_by(
-      place => (
-        placed.count(other => other.overlaps(place)),
-        targets.count(target => target.overlaps(place)),
-        courses.any(course => place.is_over(course)),
-        courses.get(index) is some(own)
-          and courses.any(course => place.distance_to(course) < place.distance_to(own)),
-        marks.any(mark => mark.overlaps(place)),
-        pointers.count(((from, to)) => place.is_between(from, to) or from.is_between(place, label)),
-      )
-    ) else panic("there are offsets")
+    best = places.min_by(place => Drawbacks {
+      labels_covered: placed.count(other => other.overlaps(place)),
+      targets_covered: targets.count(target => target.overlaps(place)),
+      covers_a_course: courses.any(course => place.is_over(course)),
+      is_nearer_another_course: request.course is some(own)
+        and courses.any(course => place.distance_to(course) < place.distance_to(own)),
+      covers_a_mark: marks.any(mark => mark.overlaps(place)),
+      pointers_under_labels: pointers.count(((from, to)) => {
+        place.is_between(from, to) or from.is_between(place, label)
+      }),
+    }) else panic("there are offsets")
+
     placed.push(best)
     pointers.push((best, label))
   }

@@ -13,7 +13,8 @@ test "a dozen labels for one spot stay on the page, and clear of it, a mark and 
   (x, y) = (F64(place.east) * 33.0, F64(place.north) * 20.0)
   spot = Area { x, y, width: 4.0, height: 4.0 }
   mark = Area { ..spot, y: y - 22.0 }
-  placed = spread(List.filled(12, Area { x, y, width: 90.0, height: 14.0 }), [mark], 660.0, 400.0)
+  area = Area { x, y, width: 90.0, height: 14.0 }
+  placed = spread(List.filled(12, Request { area }), [mark], 660.0, 400.0)
   expect placed.size == 12
   for index, label in placed {
     expect 45.0 <= label.x <= 615.0 and 7.0 <= label.y <= 393.0
@@ -22,14 +23,14 @@ test "a dozen labels for one spot stay on the page, and clear of it, a mark and 
 }
 
 test "a label with nothing in its way is just above its spot" {
-  [label] = spread([Area { x: 300.0, y: 200.0, width: 90.0, height: 14.0 }], [], 660.0, 400.0)
-    else panic("expected one label")
+  area = Area { x: 300.0, y: 200.0, width: 90.0, height: 14.0 }
+  [label] = spread([Request { area }], [], 660.0, 400.0) else panic("expected one label")
   expect label.x == 300.0 and 170.0 < label.y < 190.0
 }
 
 test "no label lies over another's pointer" {
   wanted = [200.0, 205.0, 210.0].map(y => Area { x: 300.0, y, width: 90.0, height: 14.0 })
-  placed = spread(wanted, [], 660.0, 400.0)
+  placed = spread(wanted.map(area => Request { area }), [], 660.0, 400.0)
   for index, label in placed {
     for step in 0..100 {
       share = F64(step) / 100.0

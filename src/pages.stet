@@ -2,7 +2,7 @@
 import markup
 import unicode
 import ./ground { Ground, Spot }
-import ./labels { Area, Course }
+import ./labels { Area, Course, Request }
 import ./survey { Home, Route, Survey }
 import ./tracing
 import ./views { Pylon }
@@ -286,64 +286,81 @@ fn name_width(name: Str) -> F64 {
   })
 }
 
-fn route_label(line: Line, label: Area) -> Html {
+fn name_box(name: Str, look: Look, label: Area) -> Html {
   (left, middle) = ((label.x - label.width / 2.0).round_to(1), label.y.round_to(1))
   """
-    <rect x="{left}" y="{middle - label.height / 2.0}" width="{label.width}" height="{label.height}" rx="4" fill="#fff" stroke="{ink}" stroke-width="0.6"/><text x="{left + 5.0}" y="{middle + 4.0}" font-weight="bold" textLength="{label.width - sample_room}" lengthAdjust="spacingAndGlyphs">{line.label}</text>{line.look.sample(left + label.width - 18.0, middle + 2.0)}
+    <rect x="{left}" y="{middle - label.height / 2.0}" width="{label.width}" height="{label.height}" rx="4" fill="#fff" stroke="{ink}" stroke-width="0.6"/><text x="{left + 5.0}" y="{middle + 4.0}" font-weight="bold" textLength="{label.width - sample_room}" lengthAdjust="spacingAndGlyphs">{name}</text>{look.sample(left + label.width - 18.0, middle + 2.0)}
     """
 }
 
-fn work_label(text: Str, label: Area) -> Html {
+fn work_box(text: Str, label: Area) -> Html {
   (left, middle) = ((label.x - label.width / 2.0).round_to(1), label.y.round_to(1))
   """
     <rect x="{left}" y="{middle - 7.5}" width="{label.width}" height="{label.height}" fill="#fff" stroke="{ink}" stroke-width="0.6"/><text x="{left + 3.0}" y="{middle + 3.5}" font-size="11" textLength="{label.width - 6.0}" lengthAdjust="spacingAndGlyphs">{text}</text>
     """
 }
 
-// Names the two lines, and says in words whose each work is, since two routes' works may have the
-// very same outline, and a color or a tooltip wouldn't survive printing.
-fn Page.owners(self, survey: Survey, lines: [Line], frame: Frame) -> Owners {
-  if lines.size != 2 { panic("only a map of two routes has labels") }
-  courses = lines.map(line => line.course(frame))
-  var wanted = List.filled_by(2, at => Area {
-    ..labels.telling_spot(courses[at], courses[1 - at]),
-    width: min(name_width(lines[at].label) + sample_room, @map_size),
-    height: 21.0,
-  })
+fn pointer(target: Area, label: Area) -> Html {
+  (x, y) = (target.x.round_to(1), target.y.round_to(1))
+  ends = "{x},{y} {label.x.round_to(1)},{label.y.round_to(1)}"
+  """
+    <polyline points="{ends}" stroke="#fff" stroke-width="2.4"/><polyline points="{ends}" stroke="{ink}" stroke-width="0.8"/><circle cx="{x}" cy="{y}" r="1.6"/>
+    """
+}
 
-  ground = survey.land.ground
-  var texts = List<Text>()
-  for route in @routes {
+type Caption = name(Text, Look) | work(Text)
+data Label { caption: Caption, request: Request }
+
+fn name_label(name: Str, look: Look, own: Course, other: Course, max_width: F64) -> Label {
+  width = min(name_width(name) + sample_room, max_width)
+  area = Area { ..labels.telling_spot(own, other), width, height: 21.0 }
+  Label { caption: :name(name, look), request: Request { area, course: own } }
+}
+
+// Says in words whose each work is, since two routes' works may have the very same outline, and a
+// color or a tooltip wouldn't survive printing.
+fn work_labels(routes: [Route], ground: Ground, frame: Frame) -> List<Label> {
+  var found = List<Label>()
+  for route in routes {
     for work in route.works {
       // If it can, the label points at ground that no other work shares.
       spots = work.plot.spots_between(ground.southwest, ground.northeast())
       spot = spots.min_by(
-        one => @routes.sum(either => either.works.count(other => other.plot.covers(one)))
+        one => routes.sum(either => either.works.count(other => other.plot.covers(one)))
       )
         else continue  // None of it is on the map.
       text = "{route.name}: {if work.job is :felling(_) { "felling" } else { "planting" }}"
       width = 5.1 * F64(unicode.display_width(text)) + 6.0
-      wanted.push(Area { x: frame.x(spot), y: frame.y(spot), width, height: 15.0 })
-      texts.push(text)
+      area = Area { x: frame.x(spot), y: frame.y(spot), width, height: 15.0 }
+      found.push(Label { caption: :work(text), request: Request { area } })
     }
   }
 
+  found
+}
+
+// The names have the first choice of places, and go on top if there's no room for the rest.
+fn Page.owners(self, survey: Survey, first: Line, second: Line, frame: Frame) -> Owners {
+  (first_course, second_course) = (first.course(frame), second.course(frame))
+  all = [
+    name_label(first.label, first.look, first_course, second_course, @map_size),
+    name_label(second.label, second.look, second_course, first_course, @map_size),
+  ] + work_labels(@routes, survey.land.ground, frame)
+
   // One row of labels may hang below the map.
+  bottom = frame.labeled_height() + 16.0
   marks = @marked_areas(survey, frame)
-  placed = labels.spread(wanted, marks, @map_size, frame.labeled_height() + 16.0, courses)
-  var pointers = List<Html>()
-  for index, label in placed {
-    (x, y) = (wanted[index].x.round_to(1), wanted[index].y.round_to(1))
-    ends = "{x},{y} {label.x.round_to(1)},{label.y.round_to(1)}"
-    pointers.push("""
-      <polyline points="{ends}" stroke="#fff" stroke-width="2.4"/><polyline points="{ends}" stroke="{ink}" stroke-width="0.8"/><circle cx="{x}" cy="{y}" r="1.6"/>
-      """)
+  placed = labels.spread(all.map(label => label.request), marks, @map_size, bottom)
+  var pointers = List<Html>(), names = List<Html>(), works = List<Html>()
+  for index, label in all {
+    pointers.push(pointer(label.request.area, placed[index]))
+    match label.caption {
+      :name(name, look) => names.push(name_box(name, look, placed[index]))
+      :work(text) => works.push(work_box(text, placed[index]))
+    }
   }
 
-  // The names had the first choice of places, and go on top if there's no room for the rest.
-  boxes = List.filled_by(texts.size, at => work_label(texts[at], placed[2 + at]))
-    + List.filled_by(2, at => route_label(lines[at], placed[at]))
-  Owners { pointers, boxes }
+  Owners { pointers, boxes: works + names }
 }
 
 fn legend_drawing(legend: [Band]) -> Html {
@@ -422,7 +439,12 @@ pub fn Page.svg(self, survey: Survey, panel_count: Size, panel: fn(Int) -> Panel
     x = margin + F64(index % @per_row) * across
     y = header_height + F64(index / @per_row) * down
     shown = panel(index)
-    owners: Owners? = if is_labeled { @owners(survey, shown.lines, frame) } else { none }
+    owners: Owners? = if shown.lines is [first, second] {
+      @owners(survey, first, second, frame)
+    } else {
+      none
+    }
+
     drawing = shown.drawing(@legend, ground, frame, owners)
     panels.push("<g transform='translate({x} {y})'>{drawing}</g>\n")
   }
