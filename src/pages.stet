@@ -3,19 +3,14 @@ import markup
 import unicode
 import ./ground { Ground, Spot }
 import ./labels { Area, Course, Request }
-import ./survey { Home, Route, Survey }
+import ./landmarks { Frame, Landmarks, ink }
+import ./survey { Route, Survey }
 import ./tracing
 import ./views { Pylon }
-import ./woods { Kind }
-import ./works { Work }
 
 const margin = 24.0
 const header_height = 132.0
 const caption_height = 44.0
-const footer_height = 40.0
-const key_row_height = 26.0
-const ink = "#22252a"
-const contour_color = "#7a6a55"
 
 // One color of a legend.
 pub data Band { label: Text, color: Text }
@@ -44,138 +39,8 @@ pub data Page {
   routes: List<Route> = [],
 }
 
-// Places the countryside in a map's pixels.
-data Frame { northwest: Spot, per_meter: F64, per_cell: F64, width: F64, height: F64 }
-
-fn Frame.new(ground: Ground, map_size: F64) -> Frame {
-  per_cell = map_size / F64(max(ground.columns, ground.rows))
-  Frame {
-    northwest: Spot { east: ground.southwest.east, north: ground.northeast().north },
-    per_meter: per_cell / ground.cell_size,
-    per_cell,
-    width: per_cell * F64(ground.columns),
-    height: per_cell * F64(ground.rows),
-  }
-}
-
-fn Frame.x(self, spot: Spot) -> F64 { ((spot.east - @northwest.east) * @per_meter).round_to(1) }
-fn Frame.y(self, spot: Spot) -> F64 { ((@northwest.north - spot.north) * @per_meter).round_to(1) }
-
 // A shallow map is given room beneath it, so that two names of any length fit one above the other.
-fn Frame.labeled_height(self) -> F64 { max(@height, 80.0) }
-
-fn Frame.points(self, spots: [Spot]) -> Text {
-  spots.map(spot => "{@x(spot)},{@y(spot)}").join(" ")
-}
-
-// Woods are hatched and not filled, so that the color of the ground under them still shows.
-const symbols: Html = """
-  <pattern id="deciduous" width="6" height="6" patternUnits="userSpaceOnUse"><circle cx="3" cy="3" r="1.5" fill="#5a9a3c"/></pattern>
-  <pattern id="evergreen" width="5" height="5" patternUnits="userSpaceOnUse"><path d="M0 5 2.5 0 5 5z" fill="#1d5c3f"/></pattern>
-  <rect id="home" x="-2.5" y="-2.5" width="5" height="5" fill="#22252a" stroke="#fff" stroke-width="0.8"/>
-  <path id="pylon" d="M0-6 4.5 4h-9z" fill="#fff" stroke="#22252a" stroke-width="1.4" stroke-linejoin="round"/>
-  """
-
-// A sight line goes in and out of a wood by turns, so the hatching has to as well.
-fn wood_shape(kind: Kind, points: Str) -> Html {
-  match kind {
-    :deciduous =>
-      "<polygon points='{points}' fill='url(#deciduous)' fill-rule='evenodd' stroke='#4a8530'/>"
-    :evergreen =>
-      "<polygon points='{points}' fill='url(#evergreen)' fill-rule='evenodd' stroke='#1d5c3f'/>"
-  }
-}
-
-// Planting is ruled where woods are dotted, so that they differ on paper, even without color. A
-// white line beside each shows it on dark ground.
-const planting_symbols: Html = """
-  <pattern id="planted-deciduous" width="4" height="4" patternUnits="userSpaceOnUse" patternTransform="rotate(45)"><path d="M1 0v4" stroke="#fff" stroke-width="0.7"/><path d="M2 0v4" stroke="#0b4f4a" stroke-width="0.9"/></pattern>
-  <pattern id="planted-evergreen" width="4" height="4" patternUnits="userSpaceOnUse" patternTransform="rotate(45)"><path d="M1.3 0v4M0 1.3h4" stroke="#fff" stroke-width="0.5"/><path d="M2 0v4M0 2h4" stroke="#0b4f4a" stroke-width="0.7"/></pattern>
-  """
-
-// A belt may be too thin for its ruling to show, so its outline is heavier than a wood's. A
-// felling's dashes are heavier still, and so show around ground that's replanted.
-fn work_shape(planted: Kind?, points: Str) -> Html {
-  match planted {
-    none => "<polygon points='{points}' fill='none' stroke='{ink}' stroke-width='2.2' stroke-dasharray='5 3' stroke-linejoin='round'/>"
-    some(:deciduous) => "<polygon points='{points}' fill='url(#planted-deciduous)' fill-rule='evenodd' stroke='#0b4f4a' stroke-width='1.3' stroke-linejoin='round'/>"
-    some(:evergreen) => "<polygon points='{points}' fill='url(#planted-evergreen)' fill-rule='evenodd' stroke='#0b4f4a' stroke-width='1.3' stroke-linejoin='round'/>"
-  }
-}
-
-// Returns the white edges that let the works show on the darkest ground, and then the works.
-fn works_drawing(offered: [Work], frame: Frame) -> (Html, Html) {
-  var edges = List<Html>(), planted = List<Html>(), felled = List<Html>()
-  for work in offered {
-    points = frame.points(work.plot.outline)
-    edges.push(
-      "<polygon points='{points}' fill='none' stroke='#fff' stroke-width='4.5' stroke-linejoin='round'/>"
-    )
-    match work.job {
-      :felling(_) => felled.push(work_shape(none, points))
-      :planting(trees) => planted.push(work_shape(trees.kind, points))
-    }
-  }
-
-  ("{edges}", "{planted}{felled}")
-}
-
-// The felled trees are masked out, since painting over them would hide the color of the ground.
-fn left_standing(woodland: [Html], offered: [Work], frame: Frame) -> Html {
-  var holes = List<Html>()
-  for work in offered {
-    if work.job is :felling(_) {
-      holes.push(
-        "<polygon points='{frame.points(work.plot.outline)}' fill='#000' fill-rule='evenodd'/>"
-      )
-    }
-  }
-
-  if holes.is_empty() { return "{woodland}" }
-  """
-    <mask id="unfelled" maskUnits="userSpaceOnUse" x="0" y="0" width="{frame.width}" height="{frame.height}"><path d="M0 0H{frame.width}V{frame.height}H0z" fill="#fff"/>{holes}</mask>
-    <g mask="url(#unfelled)">{woodland}</g>
-    """
-}
-
-fn homes_drawing(homes: [Home], frame: Frame) -> Html {
-  var marks = List<Html>()
-  for home in homes {
-    spot = home.observer.spot
-    marks.push(
-      "<use href='#home' x='{frame.x(spot)}' y='{frame.y(spot)}'><title>{home.name}</title></use>"
-    )
-  }
-
-  "{marks}"
-}
-
-// What every map has on top of its colors. It's defined once, and used by each of them. If the
-// maps have labels, the works and the homes are defined apart, so that lines can go beneath them.
-fn landmarks(
-  survey: Survey,
-  offered: [Work],
-  frame: Frame,
-  contour_interval: F64,
-  is_labeled: Bool,
-) -> Html {
-  contours = tracing.contours(survey.land.ground, contour_interval)
-  outlines = survey.land.woods.map(wood => wood_shape(wood.kind, frame.points(wood.plot.outline)))
-  homes = homes_drawing(survey.homes, frame)
-  (edges, shapes) = works_drawing(offered, frame)
-  var within: Html = "", apart: Html = ""
-  if is_labeled {
-    apart = "<g id='outlines'>{shapes}</g><g id='homes'>{homes}</g>"
-  } else {
-    within = "{shapes}{homes}"
-  }
-
-  """
-    <g id="landmarks">
-    <path d="{contours}" transform="scale({frame.per_cell})" fill="none" stroke="{contour_color}" stroke-opacity="0.45" stroke-width="{0.6 / frame.per_cell}"/>
-    {left_standing(outlines, offered, frame)}{edges}{within}</g>{apart}
-    """
-}
+fn labeled_height(frame: Frame) -> F64 { max(frame.height, 80.0) }
 
 const route_symbols: Html = """
   <path id="pylon-hollow" d="M0-9.5 7.4 5.4h-14.8z" fill="#fff" stroke="#22252a" stroke-width="1.1" stroke-linejoin="round"/>
@@ -348,7 +213,7 @@ fn Page.owners(self, survey: Survey, first: Line, second: Line, frame: Frame) ->
   ] + work_labels(@routes, survey.land.ground, frame)
 
   // One row of labels may hang below the map.
-  bottom = frame.labeled_height() + 16.0
+  bottom = labeled_height(frame) + 16.0
   marks = @marked_areas(survey, frame)
   placed = labels.spread(all.map(label => label.request), marks, @map_size, bottom)
   var pointers = List<Html>(), names = List<Html>(), works = List<Html>()
@@ -375,63 +240,27 @@ fn legend_drawing(legend: [Band]) -> Html {
   "{swatches}"
 }
 
-const swatch = "0,-11 20,-11 20,3 0,3"
-
-// Explains the symbols, and gives the scale.
-fn key_drawing(frame: Frame, contour_interval: F64) -> Html {
-  meters = tracing.round_step(60.0 / frame.per_meter)
-  bar = meters * frame.per_meter
-  """
-    <use href="#pylon" x="5" y="-3"/><text x="16">Pylon</text>
-    <use href="#home" x="75" y="-4"/><text x="85">Home</text>
-    <g transform="translate(145)">{wood_shape(:deciduous, swatch)}<text x="26">Deciduous wood</text></g>
-    <g transform="translate(295)">{wood_shape(:evergreen, swatch)}<text x="26">Evergreen wood</text></g>
-    <path d="M445-2q6-8 11-3t11-3" fill="none" stroke="{contour_color}"/><text x="473">Contours every {contour_interval} m</text>
-    <text x="635">↑ North</text>
-    <path d="M715-9v6h{bar}v-6" fill="none" stroke="{ink}" stroke-width="1.5"/><text x="{722.0 + bar}">{meters.round_to(3)} m</text>
-    """
-}
-
 fn routes_key() -> Html {
   (hollow, solid) = (Look.hollow.line("970,-3 998,-3"), Look.solid.line("970,-3 998,-3"))
   "{hollow}{solid}<text x='1004'>Both routes, where they run together</text>"
 }
 
-fn works_key(is_labeled: Bool, has_regrowth: Bool) -> Html {
-  var notes = List<Html>()
-  if has_regrowth {
-    notes.push("<text x='445'>Some felled trees grow back.</text>")
-  }
-
-  if is_labeled {
-    x = if has_regrowth { 635 } else { 445 }
-    notes.push(
-      "<text x='{x}'>A work's label names the route that it comes with. The other route is judged without it.</text>"
-    )
-  }
-
-  """
-    <g transform="translate(0 {key_row_height})">{work_shape(none, swatch)}<text x="26">Felled ground</text>
-    <g transform="translate(145)">{work_shape(Kind.deciduous, swatch)}<text x="26">Deciduous planting</text></g>
-    <g transform="translate(295)">{work_shape(Kind.evergreen, swatch)}<text x="26">Evergreen planting</text></g>{notes}</g>
-    """
-}
+const works_note: Html =
+  "A work's label names the route that it comes with. The other route is judged without it."
 
 // Returns the page as an SVG file. Panels are made one at a time, since each is as large as the
 // grid.
 pub fn Page.svg(self, survey: Survey, panel_count: Size, panel: fn(Int) -> Panel) -> Text {
   ground = survey.land.ground
-  frame = Frame(ground, @map_size)
+  common = Landmarks(survey, @routes.flat_map(route => route.works), @map_size)
+  frame = common.frame
   is_labeled = @routes.size > 1
-  depth = if is_labeled { frame.labeled_height() } else { frame.height }
+  depth = if is_labeled { labeled_height(frame) } else { frame.height }
   (across, down) = (@map_size + margin, caption_height + depth + margin)
-  offered = @routes.flat_map(route => route.works)
-  var more_symbols: Html = "", more_key: Html = "", footer = footer_height
-  if is_labeled { (more_symbols, more_key) = (route_symbols, routes_key()) }
-  if not offered.is_empty() {
-    more_symbols = "{more_symbols}{planting_symbols}"
-    more_key = "{more_key}{works_key(is_labeled, offered.any(work => work.grows_back()))}"
-    footer += key_row_height
+  var definitions = common.definitions(on_top: "{common.works}{common.homes}"), key = common.key()
+  if is_labeled {
+    definitions = "{common.definitions(more_symbols: route_symbols)}<g id='outlines'>{common.works}</g><g id='homes'>{common.homes}</g>"
+    key = common.key(more_entries: routes_key(), works_note: works_note)
   }
 
   var panels = List<Html>()
@@ -450,17 +279,17 @@ pub fn Page.svg(self, survey: Survey, panel_count: Size, panel: fn(Int) -> Panel
   }
 
   width = margin + F64(@per_row) * across
+  footer = common.key_height()
   height = (header_height + F64(panel_count.ceil_div(@per_row)) * down + footer).ceil()
-  interval = tracing.contour_interval(ground)
   page: Html = """
     <svg xmlns="http://www.w3.org/2000/svg" width="{width}" height="{height}" viewBox="0 0 {width} {height}" font-family="sans-serif" font-size="12" fill="{ink}">
     <title>{@title}</title>
-    <defs>{symbols}{more_symbols}{landmarks(survey, offered, frame, interval, is_labeled)}</defs>
+    <defs>{definitions}</defs>
     <rect width="{width}" height="{height}" fill="#fff"/>
     <text x="{margin}" y="40" font-size="22" font-weight="bold">{@title}</text>
     <text x="{margin}" y="62" font-size="14" fill="#555">{@subtitle}</text>
     <g transform="translate({margin} 78)">{legend_drawing(@legend)}</g>
-    {panels}<g transform="translate({margin} {height - footer + 10.0})">{key_drawing(frame, interval)}{more_key}</g>
+    {panels}<g transform="translate({margin} {height - footer + 10.0})">{key}</g>
     </svg>
 
     """

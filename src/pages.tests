@@ -1,7 +1,8 @@
 import ./pictures { Mark }
 import ./samples { at, belt, grid, land, pylon, standing_at }
 import ./survey { Home }
-import ./woods { Wood }
+import ./woods { Kind, Wood }
+import ./works
 
 // Draws three maps, two to a row, of a countryside that's 400 m wide and 200 m deep.
 fn drawn(name: Str) -> Text {
@@ -135,7 +136,7 @@ test "ground that an outline goes around twice is a clearing, to a sight line an
 test "each felling is masked out of the woods, and out of nothing else" {
   (west, east) =
     ([at(0.0, 0.0), at(90.0, 0.0), at(0.0, 50.0)], [at(50.0, 0.0), at(100.0, 0.0), at(50.0, 50.0)])
-  offered: List<Work> = [
+  offered: List<works.Work> = [
     samples.felling(west),
     samples.planting(:evergreen, west),
     samples.felling(east),
