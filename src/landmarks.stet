@@ -179,17 +179,16 @@ fn works_key(notes: [Html]) -> Html {
     """
 }
 
+// `height` is the room that it needs at the foot of the page.
+pub data MapKey { drawing: Html, height: F64 }
+
 // The key has a second row if there are works. `more_entries` ends the first, and `works_note` the
 // second.
-pub fn Landmarks.key(self, more_entries: Html = "", works_note: Html? = none) -> Html {
+pub fn Landmarks.key(self, more_entries: Html = "", works_note: Html? = none) -> MapKey {
   first_row: Html = "{key_drawing(@frame, @contour_interval)}{more_entries}"
-  if @offered.is_empty() { return first_row }
+  if @offered.is_empty() { return MapKey { drawing: first_row, height: footer_height } }
   var notes = List<Html>()
   if @offered.any(work => work.grows_back()) { notes.push("Some felled trees grow back.") }
   if works_note is some(note) { notes.push(note) }
-  "{first_row}{works_key(notes)}"
-}
-
-pub fn Landmarks.key_height(self) -> F64 {
-  if @offered.is_empty() { footer_height } else { footer_height + key_row_height }
+  MapKey { drawing: "{first_row}{works_key(notes)}", height: footer_height + key_row_height }
 }

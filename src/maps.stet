@@ -1,5 +1,5 @@
 // Decides what each map shows: its file's name, its words, and which color each cell gets.
-import ./pages { Band, Line, Panel, Page }
+import ./pages { Band, Page, Panel }
 import ./sight_line { Centimeters }
 import ./survey { Survey }
 import ./views { PylonHeight, Season }
@@ -81,14 +81,13 @@ fn count_map(survey: Survey, route_index: Int, counts: Counts) -> Picture {
     legend,
     per_row: 2,
     map_size: 660.0,
-    routes: [route],
+    subject: :whole_route(route),
   }
 
   svg = page.svg(survey, Season.all.size, index => Panel {
     title: Season.all[index].title,
     note: "Some of the route is seen from {share_seeing(counts[index])} of the area",
     bands: counts[index].map(count => scale.band(count)),
-    lines: [Line { label: "", pylons: route.pylons }],
   })
 
   Picture { file_name: "{file_stem(survey, route_index)}-count.svg", svg }
@@ -119,7 +118,7 @@ fn each_pylon_map(survey: Survey, route_index: Int, seen: [Viewshed], season: Se
     legend: share_legend,
     per_row: 3,
     map_size: 432.0,
-    routes: [route],
+    subject: :each_pylon(route),
   }
 
   svg = page.svg(survey, route.pylons.size, index => {
@@ -129,7 +128,6 @@ fn each_pylon_map(survey: Survey, route_index: Int, seen: [Viewshed], season: Se
       title: "{pylon.name}, {F64(pylon.height) / 100.0} m tall",
       note: "Seen from {share_seeing(bands)} of the area",
       bands,
-      lines: [Line { label: "", pylons: route.pylons, only: index }],
     }
   })
 
@@ -162,7 +160,7 @@ fn difference_map(survey: Survey, first: Int, second: Int, counts: [Counts]) -> 
     legend,
     per_row: 2,
     map_size: 660.0,
-    routes: [chosen, other],
+    subject: :two_routes(chosen, other),
   }
 
   svg = page.svg(survey, Season.all.size, index => {
@@ -177,10 +175,6 @@ fn difference_map(survey: Survey, first: Int, second: Int, counts: [Counts]) -> 
         if with_chosen[cell] == 0 and with_other[cell] == 0 { return legend.size - 1 }
         sides + changes[cell].sign() * scale.band(changes[cell].abs())
       }),
-      lines: [
-        Line { label: chosen.name, pylons: chosen.pylons, look: :hollow },
-        Line { label: other.name, pylons: other.pylons, look: :solid },
-      ],
     }
   })
 

@@ -1,8 +1,9 @@
+import ./ground { Spot }
 import ./pictures { Mark }
 import ./samples { at, belt, grid, land, pylon, standing_at }
-import ./survey { Home }
+import ./survey { Home, Route }
 import ./woods { Kind, Wood }
-import ./works
+import ./works { Work }
 
 // Draws three maps, two to a row, of a countryside that's 400 m wide and 200 m deep.
 fn drawn(name: Str) -> Text {
@@ -14,22 +15,37 @@ fn drawn(name: Str) -> Text {
   }
 
   legend: List<Band> = [Band { label: name, color: "#111" }, Band { label: "B", color: "#222" }]
-  pylons: List<Pylon> = [pylon(name, 300.0, 0.0, 50), pylon("Next", 400.0, 0.0, 50)]
-  page = Page { title: name, subtitle: name, legend, per_row: 2, map_size: 800.0 }
-  page.svg(sample, 3, _ => Panel {
+  route = Route {
+    name,
+    pylons: [
+      pylon(name, 300.0, 0.0, 50),
+      pylon("Next", 400.0, 0.0, 50),
+      pylon("Last", 0.0, 0.0, 50),
+    ],
+  }
+
+  page = Page {
     title: name,
-    note: name,
-    bands: [1, 0],
-    lines: [Line { label: name, pylons, only: 0 }],
-  })
+    subtitle: name,
+    legend,
+    per_row: 2,
+    map_size: 800.0,
+    subject: :each_pylon(route),
+  }
+
+  page.svg(sample, 3, _ => Panel { title: name, note: name, bands: [1, 0] })
 }
 
 test "cells, homes and pylons are drawn where they are, with north at the top" {
   svg = drawn("A")
   expect svg.count("<path fill='#222' d='M0 0H1v1H0z'/>") == 3
   expect svg.count("<use href='#home' x='200' y='100'>") == 1
-  expect svg.count("<use href='#pylon' x='600' y='400'>") == 3
-  expect not svg.contains("Next")
+  expect svg.count("<use href='#pylon' x='600' y='400'>") == 1
+  expect pictures.read(svg).maps.map(map => map.pylons) == [
+    [Mark { name: "A", x: 600.0, y: 400.0 }],
+    [Mark { name: "Next", x: 800.0, y: 400.0 }],
+    [Mark { name: "Last", x: 0.0, y: 400.0 }],
+  ]
 }
 
 test "maps are laid out in rows" {
@@ -56,8 +72,9 @@ fn far_off(cell_size: F64, map_size: F64, take woods: List<Wood> = []) -> Text {
   ]
   sample = Survey { land: land(ground, woods), homes, routes: [], eye_height: 2.0 }
   legend: List<Band> = [Band { label: "A", color: "#111" }]
-  page = Page { title: "", subtitle: "", legend, per_row: 2, map_size }
-  page.svg(sample, 1, _ => Panel { title: "", note: "", bands: List.filled(15, 0), lines: [] })
+  subject = Subject.whole_route(Route { name: "", pylons: [] })
+  page = Page { title: "", subtitle: "", legend, per_row: 2, map_size, subject }
+  page.svg(sample, 1, _ => Panel { title: "", note: "", bands: List.filled(15, 0) })
 }
 
 test "the scale bar is as long as its label says, on the map that's above it" {
@@ -136,7 +153,7 @@ test "ground that an outline goes around twice is a clearing, to a sight line an
 test "each felling is masked out of the woods, and out of nothing else" {
   (west, east) =
     ([at(0.0, 0.0), at(90.0, 0.0), at(0.0, 50.0)], [at(50.0, 0.0), at(100.0, 0.0), at(50.0, 50.0)])
-  offered: List<works.Work> = [
+  offered: List<Work> = [
     samples.felling(west),
     samples.planting(:evergreen, west),
     samples.felling(east),
@@ -150,10 +167,10 @@ test "each felling is masked out of the woods, and out of nothing else" {
     legend: [Band { label: "A", color: "#111" }],
     per_row: 1,
     map_size: 100.0,
-    routes,
+    subject: :whole_route(routes[0]),
   }
 
-  svg = page.svg(sample, 1, _ => Panel { title: "", note: "", bands: [0], lines: [] })
+  svg = page.svg(sample, 1, _ => Panel { title: "", note: "", bands: [0] })
   all = pictures.tags(svg)
   first = all.find_where(tag => tag.name == "mask") else panic("there's no mask")
   [mask, whole, one, other, masked, wood, ..] = all[first..] else panic("it ends too soon")
