@@ -12,7 +12,7 @@ import ./maps
 import ./outlooks
 import ./reports
 import ./slips
-import ./survey { DoubtfulRows, Survey }
+import ./survey { Reading, Survey }
 import ./views { Land }
 import ./works { Year }
 
@@ -64,35 +64,24 @@ fn read_survey(options: Options) -> Survey {
 
   folder = options.survey.path()
   ground = read_file(folder, "ground.asc", text => ground_file.read(text))
-  (woods, in_woods) = read_file(folder, "woods.csv", text => survey.read_woods(text, ground))
-  (homes, doubtful_headings, in_homes) =
-    read_file(folder, "homes.csv", text => survey.read_homes(text, ground, options.eye))
-  (bare_routes, in_pylons) =
-    read_file(folder, "pylons.csv", text => survey.read_routes(text, ground))
+  woods = read_file(folder, "woods.csv", text => survey.read_woods(text, ground))
+  homes = read_file(folder, "homes.csv", text => survey.read_homes(text, ground, options.eye))
+  bare_routes = read_file(folder, "pylons.csv", text => survey.read_routes(text, ground))
 
   // A link that leads nowhere is there, though reading it would say that it's missing.
   is_there = io.exists("{folder}/works.csv") catch e { fail Failure.bad_survey(e.unquoted()) }
-  (routes, in_works) = if is_there {
-    read_file(folder, "works.csv", text => survey.read_works(text, ground, bare_routes))
+  routes = if is_there {
+    read_file(folder, "works.csv", text => survey.read_works(text, ground, bare_routes.entries))
   } else {
-    (bare_routes, [])
-  }
-
-  land = Land { ground, woods, see_through: options.see_through }
-  doubtful_rows = DoubtfulRows {
-    woods: in_woods,
-    homes: in_homes,
-    pylons: in_pylons,
-    works: in_works,
+    Reading { entries: bare_routes.entries }
   }
 
   Survey {
-    land,
-    homes,
-    routes,
+    land: Land { ground, woods: woods.entries, see_through: options.see_through },
+    homes: homes.entries,
+    routes: routes.entries,
     eye_height: options.eye,
-    doubtful_rows,
-    doubtful_headings,
+    doubts: woods.doubts + homes.doubts + bare_routes.doubts + routes.doubts,
     year: options.year,
   }
 }

@@ -2,7 +2,7 @@
 // words, so a warning can't change a result.
 import ./ground { Ground, Spot }
 import ./plots { Outline, Plot, hair }
-import ./survey { Home, Route, Survey }
+import ./survey { Doubt, Home, Route, Sheet, Survey }
 import ./woods { Wood }
 import ./works { Work }
 
@@ -73,8 +73,11 @@ fn of_woods(planted: [Wood], ground: Ground) -> List<Warning> {
   planted.flat_map(wood => of_outline(wood.plot.outline, wood.name, wood.line, ground))
 }
 
-fn of_headings(doubtful: [Text]) -> List<Warning> {
-  doubtful.map(heading => Warning { line: 1, message: "the column \"{heading}\" is ignored" })
+fn of_headings(doubts: [Doubt]) -> List<Warning> {
+  doubts.filter_map(doubt => {
+    :ignored_heading(heading) = doubt else return none
+    Warning { line: 1, message: "the column \"{heading}\" is ignored" }
+  })
 }
 
 fn of_homes(homes: [Home], planted: [Wood]) -> List<Warning> {
@@ -137,22 +140,30 @@ fn of_works(routes: [Route], homes: [Home], planted: [Wood], ground: Ground) -> 
   found
 }
 
+fn of_rows(sheet: Sheet, doubts: [Doubt]) -> List<Warning> {
+  var found = List<Warning>()
+  for doubt in doubts {
+    if doubt is :swallowing_row(its_sheet, line) and its_sheet == sheet {
+      found.push(Warning { line, message: "a quoted cell may have swallowed a row" })
+    }
+  }
+
+  found
+}
+
 // Adds the warning that any sheet can get. Those on one line stay in order, with that one last.
-fn in_file(name: Str, found: [Warning], doubtful_rows: [Int]) -> List<Text> {
-  swallowed =
-    doubtful_rows.map(line => Warning { line, message: "a quoted cell may have swallowed a row" })
-  all = (found + swallowed).sorted_by(warning => warning.line)
-  all.map(warning => "{name} line {warning.line}: {warning.message}")
+fn in_sheet(sheet: Sheet, found: [Warning], doubts: [Doubt]) -> List<Text> {
+  all = (found + of_rows(sheet, doubts)).sorted_by(warning => warning.line)
+  all.map(warning => "{sheet.name}.csv line {warning.line}: {warning.message}")
 }
 
 pub fn warnings(survey: Survey) -> List<Text> {
   // Looking for slips can't stop a run, which would change its exit code.
   claim never panics
 
-  Survey { land, homes, routes, doubtful_rows, doubtful_headings, .. } = survey
-  about_homes = of_headings(doubtful_headings) + of_homes(homes, land.woods)
-  in_file("woods.csv", of_woods(land.woods, land.ground), doubtful_rows.woods)
-    + in_file("homes.csv", about_homes, doubtful_rows.homes)
-    + in_file("pylons.csv", of_routes(routes), doubtful_rows.pylons)
-    + in_file("works.csv", of_works(routes, homes, land.woods, land.ground), doubtful_rows.works)
+  Survey { land, homes, routes, doubts, .. } = survey
+  in_sheet(:woods, of_woods(land.woods, land.ground), doubts)
+    + in_sheet(:homes, of_headings(doubts) + of_homes(homes, land.woods), doubts)
+    + in_sheet(:pylons, of_routes(routes), doubts)
+    + in_sheet(:works, of_works(routes, homes, land.woods, land.ground), doubts)
 }

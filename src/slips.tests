@@ -8,19 +8,16 @@ fn check(
   ground: Ground = plain(100.0),
   offered: Str = "",
 ) -> List<Text> {
-  (trees, _) = survey.read_woods("wood,kind,height,outline\n{planted}", ground)
-  (listed, doubtful_headings, _) = survey.read_homes(homes, ground, 1.6)
+  trees = survey.read_woods("wood,kind,height,outline\n{planted}", ground)
+  listed = survey.read_homes(homes, ground, 1.6)
   rows = pylons else "A,1,{ground.southwest.east},{ground.southwest.north},50"
-  (routes, _) = survey.read_routes("route,pylon,east,north,height\n{rows}", ground)
+  routes = survey.read_routes("route,pylon,east,north,height\n{rows}", ground)
+  works = "route,work,kind,height,growth,mature,outline\n{offered}"
   warnings(Survey {
-    land: land(ground, trees),
-    homes: listed,
-    doubtful_headings,
-    routes: survey.read_works(
-      "route,work,kind,height,growth,mature,outline\n{offered}",
-      ground,
-      routes,
-    ).0,
+    land: land(ground, trees.entries),
+    homes: listed.entries,
+    doubts: listed.doubts,
+    routes: survey.read_works(works, ground, routes.entries).entries,
     eye_height: 1.6,
   })
 }

@@ -13,13 +13,16 @@ import ./works { Job, Planting, Regrowth, Work, Year }
 pub data Home { name: Text, observer: Observer, line: Int = 0 }
 pub data Route { name: Text, pylons: List<Pylon>, works: List<Work> = [] }
 
-// For each sheet, the first line of every row that may have swallowed another.
-pub data DoubtfulRows {
-  woods: List<Int> = [],
-  homes: List<Int> = [],
-  pylons: List<Int> = [],
-  works: List<Int> = [],
-}
+// Each is the name of a CSV file.
+pub type Sheet = woods | homes | pylons | works
+
+// What a warning needs to know of how a sheet was typed, which its entries don't show.
+pub type Doubt =
+  | swallowing_row(sheet: Sheet, first_line: Int)  // It may have swallowed another.
+  | ignored_heading(Text)                          // It's in homes.csv, and may mean "eye".
+
+// What was read from one sheet.
+pub data Reading<T> { entries: List<T>, doubts: List<Doubt> = [] }
 
 // `eye_height` is for the maps. A home may have its own.
 pub data Survey {
@@ -27,9 +30,8 @@ pub data Survey {
   homes: List<Home>,
   routes: List<Route>,
   eye_height: F64,
-  doubtful_rows: DoubtfulRows = DoubtfulRows {},
-  doubtful_headings: List<Text> = [],  // those in homes.csv that may have been meant as "eye"
-  year: Year = 0,                      // the one that the ranking, the lists and the maps are for
+  doubts: List<Doubt> = [],
+  year: Year = 0,  // the one that the ranking, the lists and the maps are for
 }
 
 pub fn Survey.has_works(self) -> Bool { @routes.any(route => not route.works.is_empty()) }
@@ -45,8 +47,7 @@ pub fn Route.land_in(self, year: Year, land: Land) -> Land {
 data Row { line: Int, cells: Map<Text, Text> }
 
 // `headings` has each one that isn't blank, as it was typed, under its key and from the left.
-// `doubtful` has the lines for `DoubtfulRows`.
-data Rows { headings: Map<Text, Text>, filled: List<Row>, doubtful: List<Int> }
+data Rows { headings: Map<Text, Text>, filled: List<Row>, doubts: List<Doubt> }
 
 // Names that read the same have the same key, whatever their case and spacing, and whatever
 // invisible characters were pasted in with them.
@@ -63,9 +64,9 @@ fn name_key(name: Str) -> Text {
 fn may_hold_a_row(cell: Str) -> Bool { cell.has(',') and (cell.has('\n') or cell.has('\r')) }
 
 // Columns are found by their headings, so the clerk may order them freely and add others.
-fn rows(text: Str, headings: [Str]) -> Rows {
+fn rows(sheet: Sheet, text: Str, headings: [Str]) -> Rows {
   {
-    var reader = csv.named_reader(text, ','), found = List<Row>(), doubtful = List<Int>()
+    var reader = csv.named_reader(text, ','), found = List<Row>(), doubts = List<Doubt>()
     typed = copy reader.names
     reader.rename_columns(heading => name_key(heading))
     if headings.first_where(heading => not reader.names.any(name => name == heading))
@@ -74,7 +75,10 @@ fn rows(text: Str, headings: [Str]) -> Rows {
     }
 
     while reader.next() {
-      if reader.row.any(cell => may_hold_a_row(cell)) { doubtful.push(reader.line) }
+      if reader.row.any(cell => may_hold_a_row(cell)) {
+        doubts.push(:swallowing_row(sheet, reader.line))
+      }
+
       var cells = Map<Text, Text>()
       for index, heading in reader.names { cells[heading] = unicode.trim(reader.row[index]) }
 
@@ -89,7 +93,7 @@ fn rows(text: Str, headings: [Str]) -> Rows {
       if not key.is_empty() { named[key] = unicode.trim(typed[index]) }
     }
 
-    Rows { headings: named, filled: found, doubtful }
+    Rows { headings: named, filled: found, doubts }
   } catch csv.ParseError(e) {
     fail Mistake { line: e.line, message: "{e.kind.message()}" }
   }
@@ -159,10 +163,9 @@ fn Row.plot(self, take outline: Outline) -> Plot {
   plot
 }
 
-// Like the other sheets' readers, this returns the lines of its doubtful rows last.
-pub fn read_woods(text: Str, ground: Ground) -> (List<Wood>, List<Int>) {
-  sheet = rows(text, ["wood", "kind", "height", "outline"])
-  planted = sheet.filled.map(row => {
+pub fn read_woods(text: Str, ground: Ground) -> Reading<Wood> {
+  table = rows(:woods, text, ["wood", "kind", "height", "outline"])
+  entries = table.filled.map(row => {
     name = row.text("wood")
     kind = Kind.from_name(row.text("kind").lower_ascii())
       else fail row.mistake("kind must be deciduous or evergreen")
@@ -171,20 +174,15 @@ pub fn read_woods(text: Str, ground: Ground) -> (List<Wood>, List<Int>) {
     Wood { name, line: row.line, kind, height, plot: row.plot(outline) }
   })
 
-  (planted, sheet.doubtful)
+  Reading { entries, doubts: table.doubts }
 }
 
-// `usual_eye_height` is for a home that doesn't give its own. If there's no column for that, this
-// also returns the unknown headings.
-pub fn read_homes(
-  text: Str,
-  ground: Ground,
-  usual_eye_height: F64,
-) -> (List<Home>, List<Text>, List<Int>) {
+// `usual_eye_height` is for a home that doesn't give its own.
+pub fn read_homes(text: Str, ground: Ground, usual_eye_height: F64) -> Reading<Home> {
   needed = ["home", "east", "north"]
-  sheet = rows(text, needed)
+  table = rows(:homes, text, needed)
   var homes = List<Home>(), names = Set<Text>()
-  for row in sheet.filled {
+  for row in table.filled {
     name = row.text("home")
     if not names.add(name_key(name)) { fail row.mistake("{name} is listed twice") }
     eye_height = if row.is_blank("eye") { usual_eye_height } else { row.meters("eye", :height) }
@@ -192,21 +190,21 @@ pub fn read_homes(
     homes.push(Home { name, observer, line: row.line })
   }
 
-  var unknown = List<Text>()
-  if not sheet.headings.has("eye") {
-    for key, heading in sheet.headings {
-      if not needed.has(key) { unknown.push(heading) }
+  var doubts = table.doubts
+  if not table.headings.has("eye") {
+    for key, heading in table.headings {
+      if not needed.has(key) { doubts.push(:ignored_heading(heading)) }
     }
   }
 
-  (homes, unknown, sheet.doubtful)
+  Reading { entries: homes, doubts }
 }
 
 // The routes come in the order in which they're first named.
-pub fn read_routes(text: Str, ground: Ground) -> (List<Route>, List<Int>) {
-  sheet = rows(text, ["route", "pylon", "east", "north", "height"])
+pub fn read_routes(text: Str, ground: Ground) -> Reading<Route> {
+  table = rows(:pylons, text, ["route", "pylon", "east", "north", "height"])
   var routes = Map<Text, Route>(), names = Set<(Text, Text)>()
-  for row in sheet.filled {
+  for row in table.filled {
     route_name = row.text("route")
     key = name_key(route_name)
     edit route = routes.get_or_insert(key, Route { name: route_name, pylons: [] })
@@ -224,7 +222,7 @@ pub fn read_routes(text: Str, ground: Ground) -> (List<Route>, List<Int>) {
   }
 
   if routes.is_empty() { fail Mistake { line: none, message: "there are no pylons" } }
-  (routes.values(), sheet.doubtful)
+  Reading { entries: routes.values(), doubts: table.doubts }
 }
 
 fn Row.regrowth(self) -> Regrowth? {
@@ -252,10 +250,10 @@ fn Row.job(self) -> Job {
 }
 
 // Returns the routes, each with its own works.
-pub fn read_works(text: Str, ground: Ground, routes: [Route]) -> (List<Route>, List<Int>) {
-  sheet = rows(text, ["route", "work", "kind", "height", "growth", "mature", "outline"])
+pub fn read_works(text: Str, ground: Ground, routes: [Route]) -> Reading<Route> {
+  table = rows(:works, text, ["route", "work", "kind", "height", "growth", "mature", "outline"])
   var named = Map.of(routes, route => (name_key(route.name), route))
-  for row in sheet.filled {
+  for row in table.filled {
     route_name = row.text("route")
     edit route = named.get(name_key(route_name))
       else fail row.mistake("pylons.csv has no route called {route_name}")
@@ -269,5 +267,5 @@ pub fn read_works(text: Str, ground: Ground, routes: [Route]) -> (List<Route>, L
     })
   }
 
-  (named.values(), sheet.doubtful)
+  Reading { entries: named.values(), doubts: table.doubts }
 }

@@ -4,15 +4,15 @@ test "woods are read with their kinds and outlines" {
   [wood] = read_woods(
     "wood,kind,height,outline\nElm,Deciduous,18,-5 0; 90 0;0 40;\n",
     plain(100.0),
-  ).0 else panic("expected one wood")
+  ).entries else panic("expected one wood")
   expect (wood.kind, wood.height) == (Kind.deciduous, 18.0)
   expect wood.plot.outline == [at(-5.0, 0.0), at(90.0, 0.0), at(0.0, 40.0)]
-  expect read_woods("wood,kind,height,outline\n", plain(100.0)).0.is_empty()
+  expect read_woods("wood,kind,height,outline\n", plain(100.0)).entries.is_empty()
 }
 
 test "homes are read as a spreadsheet saves them, with or without their own eye heights" {
   text = "\u{feff}North, Home ,East,Notes,Eye\r\n2,\"1, Mill Lane\",1,let,\r\n,,,,\r\n4,Loft, 3 ,,4.5\r\n"
-  expect read_homes(text, plain(100.0), 1.6).0 == [
+  expect read_homes(text, plain(100.0), 1.6).entries == [
     Home {
       name: "1, Mill Lane",
       observer: Observer { spot: at(1.0, 2.0), eye_height: 1.6 },
@@ -24,7 +24,7 @@ test "homes are read as a spreadsheet saves them, with or without their own eye 
 
 test "pylons are gathered into routes, however a route's name is capitalized" {
   text = "route,pylon,east,north,height\nVale,1,0,0,50\nHill,1,5,5,40\nVALE,2,9,9,46.3\n"
-  expect read_routes(text, plain(100.0)).0 == [
+  expect read_routes(text, plain(100.0)).entries == [
     Route {
       name: "Vale",
       pylons: [
@@ -147,7 +147,7 @@ test "a wood is refused if it's wholly to any one side of the grid, but not if i
 
 test "a pylon's height is rounded to the nearest centimeter" {
   text = "route,pylon,east,north,height\nA,1,0,0,46.304\nA,2,0,0,46.306\n"
-  expect read_routes(text, plain(100.0)).0[0].pylons.map(one => one.height) == [4630, 4631]
+  expect read_routes(text, plain(100.0)).entries[0].pylons.map(one => one.height) == [4630, 4631]
 }
 
 test "a heading that's given twice is refused, however it's capitalized" {
@@ -156,7 +156,7 @@ test "a heading that's given twice is refused, however it's capitalized" {
 
 test "a space too many doesn't split a route in two" {
   text = "route,pylon,east,north,height\nRoute A,1,0,0,50\nRoute  A,2,9,9,50\n"
-  expect read_routes(text, plain(100.0)).0.map(route => route.pylons.size) == [2]
+  expect read_routes(text, plain(100.0)).entries.map(route => route.pylons.size) == [2]
 }
 
 // Ways to type or paste "Low Road" that nobody would take for another name.
@@ -193,7 +193,7 @@ test "names that read the same are one name, for a route, a pylon or a home" (
   (a, b) = (first.cell(), second.cell())
   other = each("LowRoad", "Low-Road", "Low Road 2", "Lów Road")
   text = "route,pylon,east,north,height\n{a},1,0,0,50\n{other},1,0,0,50\n{b},2,9,9,50\n"
-  expect read_routes(text, plain(100.0)).0.map(route => route.pylons.size) == [2, 1]
+  expect read_routes(text, plain(100.0)).entries.map(route => route.pylons.size) == [2, 1]
   expect pylon_mistake("A,{a},0,0,50\nA,{b},9,9,50").contains("has two pylons called")
   expect home_mistake("home,east,north\n{a},1,1\n{b},2,2").ends_with("is listed twice")
   expect home_mistake("home,east,north\n{a},1,1\n{other},2,2") == "none"
@@ -202,14 +202,18 @@ test "names that read the same are one name, for a route, a pylon or a home" (
 test "a heading is found wherever it has invisible characters" (unseen: [Unseen; 3]) {
   (a, b, c) = (unseen[0].text, unseen[1].text, unseen[2].text)
   text = "Ho{a}me,{b}east,north{c},{a}E{b}ye{c}\nLoft,3,4,4.5\n"
-  expect read_homes(text, plain(100.0), 1.6).0.map(home => home.observer)
+  expect read_homes(text, plain(100.0), 1.6).entries.map(home => home.observer)
     == [Observer { spot: at(3.0, 4.0), eye_height: 4.5 }]
 }
 
 const works_headings = "route,work,kind,height,growth,mature,outline"
 
 fn with_works(text: Str) -> List<Route> {
-  read_works(text, plain(100.0), ["A", "Low Road", "C"].map(name => Route { name, pylons: [] })).0
+  read_works(
+    text,
+    plain(100.0),
+    ["A", "Low Road", "C"].map(name => Route { name, pylons: [] }),
+  ).entries
 }
 
 test "works are read as a spreadsheet saves them, and each goes to the route that it names" {
