@@ -124,10 +124,18 @@ fn Row.spot(self, name: Str, ground: Ground) -> Spot {
   spot
 }
 
-fn Row.outline(self) -> Outline {
+// A wood may run off the grid, but one that's wholly to one side of it must have been mistyped.
+fn is_beside(outline: [Spot], ground: Ground) -> Bool {
+  outline.all(corner => corner.east < ground.southwest.east)
+    or outline.all(corner => corner.north < ground.southwest.north)
+    or outline.all(corner => corner.east > ground.northeast().east)
+    or outline.all(corner => corner.north > ground.northeast().north)
+}
+
+fn Row.outline(self, name: Str, ground: Ground) -> Outline {
   var corners = List<Spot>()
-  outline = @text("outline")
-  for corner in outline.split(';') {
+  typed = @text("outline")
+  for corner in typed.split(';') {
     if corner.is_blank() { continue }
     [east, north] = corner.words().list()
       else fail @mistake("each corner is an east and a north, as in \"0 0; 90 0; 0 40\"")
@@ -137,23 +145,13 @@ fn Row.outline(self) -> Outline {
     })
   }
 
-  Outline.of(corners) else fail @mistake("an outline needs at least three corners")
-}
-
-// A wood may run off the grid, but one that's wholly to one side of it must have been mistyped.
-fn is_beside(outline: [Spot], ground: Ground) -> Bool {
-  outline.all(corner => corner.east < ground.southwest.east)
-    or outline.all(corner => corner.north < ground.southwest.north)
-    or outline.all(corner => corner.east > ground.northeast().east)
-    or outline.all(corner => corner.north > ground.northeast().north)
-}
-
-fn Row.outline_on(self, name: Str, ground: Ground) -> Outline {
-  outline = @outline()
+  outline = Outline.of(corners) else fail @mistake("an outline needs at least three corners")
   if is_beside(outline, ground) { fail @off_the_ground(name, ground) }
   outline
 }
 
+// This is a step apart from reading the outline because only a row's first mistake is reported, and
+// a wood's height is checked between the two.
 fn Row.plot(self, take outline: Outline) -> Plot {
   plot = Plot(outline)
   if not plot.has_ground() {
@@ -169,7 +167,7 @@ pub fn read_woods(text: Str, ground: Ground) -> Reading<Wood> {
     name = row.text("wood")
     kind = Kind.from_name(row.text("kind").lower_ascii())
       else fail row.mistake("kind must be deciduous or evergreen")
-    outline = row.outline_on(name, ground)
+    outline = row.outline(name, ground)
     height = row.meters("height", :height)
     Wood { name, line: row.line, kind, height, plot: row.plot(outline) }
   })
@@ -259,12 +257,7 @@ pub fn read_works(text: Str, ground: Ground, routes: [Route]) -> Reading<Route> 
       else fail row.mistake("pylons.csv has no route called {route_name}")
     name = row.text("work")
     job = row.job()
-    route.works.push(Work {
-      name,
-      plot: row.plot(row.outline_on(name, ground)),
-      job,
-      line: row.line,
-    })
+    route.works.push(Work { name, plot: row.plot(row.outline(name, ground)), job, line: row.line })
   }
 
   Reading { entries: named.values(), doubts: table.doubts }

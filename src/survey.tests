@@ -49,6 +49,12 @@ test wood_mistake {
   "A,evergreen,9,0 200;9 200;0 209" => "line 2: A is off the ground's grid, which covers east 0 to 100 and north 0 to 100"
 }
 
+test "a wood's height is checked after its corners, and before the ground inside them" {
+  expect wood_mistake("A,evergreen,,0 0;9 0") == "line 2: an outline needs at least three corners"
+  expect wood_mistake("A,evergreen,,0 200;9 200;0 209").starts_with("line 2: A is off the ground")
+  expect wood_mistake("A,evergreen,,10 0;10 45;10 90") == "line 2: height is blank"
+}
+
 test "a hedge that's entered as a line is refused, since it would hide nothing" {
   expect wood_mistake("A,evergreen,4,{each("10 0; 10 90; 10 0", "10 0; 10 45; 10 90")}")
     == "line 2: the outline has no ground inside it. Go around the trees once, even for a hedge"
