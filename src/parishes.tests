@@ -30,7 +30,7 @@ pub fn made_up(seed: u64) -> Survey {
   eye_height = F64(1 + rng.below(40)) / 4.0
   heights = List.filled_by(columns * rows, _ => F64(rng.below(120)) / 4.0 - 5.0)
   ground = Ground { columns, rows, southwest, cell_size: F64(cell_size), heights }
-  planted = [Kind.deciduous, :evergreen, :deciduous].map(kind => {
+  woods = [Kind.deciduous, :evergreen, :deciduous].map(kind => {
     Wood(kind, F64(5 + rng.below(20)), List.filled_by(4, _ => any_spot(edit rng)))
   })
 
@@ -56,7 +56,7 @@ pub fn made_up(seed: u64) -> Survey {
   })
 
   Survey {
-    land: Land { ground, woods: planted, see_through: F64(rng.below(40)) },
+    land: Land { ground, woods, see_through: F64(rng.below(40)) },
     homes,
     routes,
     eye_height,

@@ -69,8 +69,8 @@ fn of_outline(outline: Outline, name: Str, line: Int, ground: Ground) -> List<Wa
   found
 }
 
-fn of_woods(planted: [Wood], ground: Ground) -> List<Warning> {
-  planted.flat_map(wood => of_outline(wood.plot.outline, wood.name, wood.line, ground))
+fn of_woods(woods: [Wood], ground: Ground) -> List<Warning> {
+  woods.flat_map(wood => of_outline(wood.plot.outline, wood.name, wood.line, ground))
 }
 
 fn of_headings(doubts: [Doubt]) -> List<Warning> {
@@ -80,9 +80,9 @@ fn of_headings(doubts: [Doubt]) -> List<Warning> {
   })
 }
 
-fn of_homes(homes: [Home], planted: [Wood]) -> List<Warning> {
+fn of_homes(homes: [Home], woods: [Wood]) -> List<Warning> {
   homes.filter_map(home => {
-    wood = try planted.first_where(one => one.plot.covers(home.observer.spot))
+    wood = try woods.first_where(one => one.plot.covers(home.observer.spot))
     Warning { line: home.line, message: "{home.name} is inside {wood.name}" }
   })
 }
@@ -122,13 +122,13 @@ fn just_misses(felled: Plot, wood: Plot) -> Bool {
     or wood.passes_close_to(felled.outline, reach, is_inside: true)
 }
 
-fn of_works(routes: [Route], homes: [Home], planted: [Wood], ground: Ground) -> List<Warning> {
+fn of_works(routes: [Route], homes: [Home], woods: [Wood], ground: Ground) -> List<Warning> {
   var found = List<Warning>()
   for route in routes {
     for Work { name, plot, job, line } in route.works {
       found.append(of_outline(plot.outline, name, line, ground))
       if job is :felling(_) {
-        if planted.first_where(one => just_misses(plot, one.plot)) is some(wood) {
+        if woods.first_where(one => just_misses(plot, one.plot)) is some(wood) {
           found.push(Warning { line, message: "{name} just misses part of {wood.name}" })
         }
       } else if homes.first_where(one => plot.covers(one.observer.spot)) is some(home) {

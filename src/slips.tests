@@ -2,13 +2,13 @@ import ./samples { Copse, Place, at, land, plain }
 
 // Reads the sheets' rows as a survey, and returns its warnings.
 fn check(
-  planted: Str = "",
+  woods: Str = "",
   homes: Str = "home,east,north",
   pylons: Str? = none,
   ground: Ground = plain(100.0),
   offered: Str = "",
 ) -> List<Text> {
-  trees = survey.read_woods("wood,kind,height,outline\n{planted}", ground)
+  trees = survey.read_woods("wood,kind,height,outline\n{woods}", ground)
   listed = survey.read_homes(homes, ground, 1.6)
   rows = pylons else "A,1,{ground.southwest.east},{ground.southwest.north},50"
   routes = survey.read_routes("route,pylon,east,north,height\n{rows}", ground)
@@ -58,7 +58,7 @@ test "each row of pylons.csv gets just the warnings that are due to it" (
   expect check(pylons: text) == expected
 }
 
-fn crosses(outline: Str) -> Bool { not check(planted: "W,evergreen,9,{outline}").is_empty() }
+fn crosses(outline: Str) -> Bool { not check(woods: "W,evergreen,9,{outline}").is_empty() }
 
 test crosses {
   "0 0; 9 9; 9 0; 0 9"                               => true
@@ -115,8 +115,8 @@ test "a corner is far off once it's more than 10,000 m past any edge" {
     ("534300.3 4184300.1", "534300.301 4184300.099"),
   )
   row = " Elm ,deciduous,9,524210 4194310; 524290 4194390"
-  expect check(planted: "{row}; {within}", ground: far_ground()).is_empty()
-  expect check(planted: "{row}; {beyond}; {beyond}", ground: far_ground())
+  expect check(woods: "{row}; {within}", ground: far_ground()).is_empty()
+  expect check(woods: "{row}; {beyond}; {beyond}", ground: far_ground())
     == ["woods.csv line 2: Elm has a corner far off the grid"]
 }
 
@@ -137,7 +137,7 @@ test "a home is said to be in the first wood that covers it, of any shape, kind 
   copses: [Copse; 3],
   places: [Place; 4],
 ) {
-  planted = List.filled_by(3, index => {
+  woods = List.filled_by(3, index => {
     wood = copses[index].wood()
     Wood(wood.kind, wood.height, wood.plot.outline, "W{index}")
   })
@@ -147,14 +147,14 @@ test "a home is said to be in the first wood that covers it, of any shape, kind 
     // It's moved east off any outline, where it may go either way, but is often level with a
     // corner.
     spot = at(place.spot().east + 0.0137, place.spot().north)
-    if planted.any(wood => is_on_level_side(wood.plot.outline, spot)) { continue }
+    if woods.any(wood => is_on_level_side(wood.plot.outline, spot)) { continue }
     homes.push(Home { name: "H", observer: samples.standing_at(spot.east, spot.north), line })
-    if planted.find_where(wood => is_within(wood.plot.outline, spot)) is some(first) {
+    if woods.find_where(wood => is_within(wood.plot.outline, spot)) is some(first) {
       expected.push(Warning { line, message: "H is inside W{first}" })
     }
   }
 
-  expect of_homes(homes, planted) == expected
+  expect of_homes(homes, woods) == expected
 }
 
 fn is_on_level_side(outline: [Spot], spot: Spot) -> Bool {
@@ -243,7 +243,7 @@ test "a felling of any shape names the first wood that it just misses, and plant
     shape.map(place => Place { east: place.east % size, north: place.north % size })
   })
 
-  planted = List.filled_by(3, index => {
+  woods = List.filled_by(3, index => {
     Wood(:deciduous, 9.0, far_outline(shapes[index], step), "W{index}")
   })
 
@@ -259,7 +259,7 @@ test "a felling of any shape names the first wood that it just misses, and plant
   }
 
   found = warnings(Survey {
-    land: land(far_ground(), planted),
+    land: land(far_ground(), woods),
     homes: [],
     routes: [Route { name: "A", pylons: [], works: offered }],
     eye_height: 1.6,
@@ -271,7 +271,7 @@ test "a felling of any shape names the first wood that it just misses, and plant
 // Fells a square wood from that far east.
 fn misses_from(east: Str) -> Bool {
   offered = "A,Cut,felling,,,,{east} 10; 90 10; 90 90; {east} 90"
-  not check(planted: "W,evergreen,9,20 20; 80 20; 80 80; 20 80", offered: offered).is_empty()
+  not check(woods: "W,evergreen,9,20 20; 80 20; 80 80; 20 80", offered: offered).is_empty()
 }
 
 test misses_from {

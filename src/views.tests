@@ -4,8 +4,8 @@ import ./samples {
 import ./woods { Cut }
 
 // Looks at a 50 m pylon that's 1,000 m to the east across a plain, from 2 m up.
-fn across(take planted: List<Wood>) -> View {
-  land(plain(2000.0), planted).view(standing_at(0.0, 500.0), pylon("P", 1000.0, 500.0, 50))
+fn across(take woods: List<Wood>) -> View {
+  land(plain(2000.0), woods).view(standing_at(0.0, 500.0), pylon("P", 1000.0, 500.0, 50))
 }
 
 test "each sort of wood hides the pylon's lower part in its own seasons" {
@@ -35,12 +35,12 @@ test "a pylon in a wood stands on its floor too" {
 
 test "planting a wood never shows anyone more" (
   countryside: Countryside,
-  planted: Copse,
+  added: Copse,
   from: Place,
   tower: Tower,
 ) {
   before = countryside.land()
-  after = Land { ..before, woods: before.woods + [planted.wood()] }
+  after = Land { ..before, woods: before.woods + [added.wood()] }
   season = each(Season.all)
   expect after.view(from.observer(), tower.pylon()).shown_in(season)
     <= before.view(from.observer(), tower.pylon()).shown_in(season)

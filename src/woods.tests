@@ -55,11 +55,11 @@ test "a home that's on a slanting outline has trees on one side of it only" {
   corners = [at(412_100.1, 263_100.3), at(412_400.1, 264_000.3), at(412_000.0, 264_000.0)]
   step = F64(each(1..30))
   home = standing_at(412_100.1 + step * 9.7, 263_100.3 + step * 29.1)
-  planted = [Wood(:evergreen, 20.0, corners)]
+  woods = [Wood(:evergreen, 20.0, corners)]
   away = SightLine(ground, home, at(413_900.0, 263_500.0))
   into = SightLine(ground, home, at(412_000.0, 264_100.0))
-  expect screens(away, ground, planted, 50.0) == nothing_hidden
-  expect screens(into, ground, planted, 50.0).evergreen == 100_000
+  expect screens(away, ground, woods, 50.0) == nothing_hidden
+  expect screens(into, ground, woods, 50.0).evergreen == 100_000
 }
 
 test "bushes around the eye that are level with it hide only what's below that level" {
@@ -322,8 +322,8 @@ test "a belt hides from its near face, however thin it is, and bare from the dep
   depth: Length,
   kind: Kind,
 ) {
-  planted = belt(kind, 12.0, F64(near) / 100.0, F64(near + thickness) / 100.0)
-  found = across([planted], F64(depth) / 100.0)
+  wood = belt(kind, 12.0, F64(near) / 100.0, F64(near + thickness) / 100.0)
+  found = across([wood], F64(depth) / 100.0)
   expect (F64(found.evergreen + found.in_leaf) / 100.0).is_near(hidden_by_tree(near), 0.0051)
   bare = if kind == :deciduous and thickness > depth { hidden_by_tree(near + depth) } else { 0.0 }
   expect (F64(found.bare) / 100.0).is_near(bare, 0.0052)
