@@ -90,25 +90,30 @@ fn read_survey(options: Options) -> Survey {
 // another folder that takes its place at `path`.
 type Destination { path: Path, folder: io.Folder }
 
-fn Destination.check_in_place(self) {
-  if @folder.stat() is some(opened)
-      and io.stat(@path) is some(named)
-      and named.is_same_file(opened) {
-    return
-  }
-
-  fail Failure.replaced(@folder.name)
+fn Destination.is_in_place(self) -> Bool {
+  @folder.stat() is some(opened) and io.stat(@path) is some(named) and named.is_same_file(opened)
 }
 
-// The ranking or a list may be a link to another file in the folder, but a map may not.
-fn Destination.target_of(self, name: Str) -> Text {
-  if name.ends_with(".svg") or @folder.stat(name)?.kind != :link { return name }
-  file_details.resolve_inside_text(@path, name, :follow)
+fn Destination.stop_if_replaced(self) {
+  if not @is_in_place() { fail Failure.replaced(@folder.name) }
 }
 
-fn Destination.save(self, name: Str, contents: Str) {
-  @check_in_place()
+// A map's name comes from a route's, so the folder is left to refuse one that's a link. Otherwise
+// what's typed in a survey could choose which link's file is overwritten.
+fn Destination.save_map(self, picture: maps.Picture) {
+  @stop_if_replaced()
+  @folder.save(picture.file_name, picture.svg)
+}
+
+// The ranking and the lists have fixed names, so each may be a link to another file in the folder.
+fn Destination.save_report(self, name: Str, contents: Str) {
+  @stop_if_replaced()
   @folder.save(@target_of(name), contents)
+}
+
+fn Destination.target_of(self, name: Str) -> Text {
+  if @folder.stat(name)?.kind != :link { return name }
+  file_details.resolve_inside_text(@path, name, :follow)
 }
 
 // Returns the names of the folder's other maps. One that's left from before a route was renamed,
@@ -118,7 +123,7 @@ fn save_maps(given: Survey, out: Destination) -> List<Text> {
 
   var drawn = Set<Text>()
   maps.draw_all(given, picture => {
-    out.save(picture.file_name, picture.svg)
+    out.save_map(picture)
     _ = drawn.add(picture.file_name)
   })
 
@@ -134,53 +139,63 @@ fn save_maps(given: Survey, out: Destination) -> List<Text> {
 const unfinished_notice =
   "These results are incomplete, and may be mixed with earlier ones. Run pylons again.\n"
 
-// A save can fail after its file is in place. So the results are only known to be incomplete if the
-// notice is still there.
-fn save_ranking(out: Destination, text: Str) {
-  out.save("ranking.txt", text) catch io.Error(e) {
-    left = out.folder.read_text(out.target_of("ranking.txt")) catch _ {
-      fail Failure.unconfirmed(e.unquoted())
-    }
+// Only the saved ranking ends with `leftovers_notice`.
+data Ranking { printed: Text, leftovers_notice: Text }
 
-    if left == unfinished_notice { fail e }
-    fail Failure.unconfirmed(e.unquoted())
-  }
-}
-
-// The ranking is withdrawn first and saved last. So however a run ends, a folder that has a ranking
-// has the maps and lists that go with it, and the ranking names any other maps. Returns the
-// ranking.
-fn save_files(given: Survey, out: Destination) -> Text {
-  _lock = out.folder.lock()
-  out.save("ranking.txt", unfinished_notice)
+// Withdraws any earlier ranking first, and returns the one that's to take its place.
+fn save_maps_and_lists(given: Survey, out: Destination) -> Ranking {
+  out.save_report("ranking.txt", unfinished_notice)
   leftovers = save_maps(given, out)
   for name in leftovers {
     Log.line("pylons: {name} is left from before, and isn't part of these results")
   }
 
   lists = given.routes.map(route => outlooks.of_route(given, route, given.year))
-  ranking = reports.ranking_table(given, lists)
+  printed = reports.ranking_table(given, lists)
     + reports.years_table(given, lists)
     + reports.warnings_notice(slips.warnings(given))
-  out.save("counts.csv", reports.counts_sheet(given, lists))
-  out.save("sightings.csv", reports.sightings_sheet(given, lists))
-  save_ranking(out, ranking + reports.leftovers_notice(leftovers))
-  ranking
+  out.save_report("counts.csv", reports.counts_sheet(given, lists))
+  out.save_report("sightings.csv", reports.sightings_sheet(given, lists))
+  Ranking { printed, leftovers_notice: reports.leftovers_notice(leftovers) }
 }
 
-fn save_results(given: Survey, path: Path) {
-  // Success, and a failure only to print, both mean that every save worked.
-  claim if succeeds or fails Failure.not_printed(_) { io.Folder.save never failed }
+type Stage = before_ranking | saving_ranking | after_ranking
 
-  out = Destination { path, folder: io.Folder.open_or_create(path) }
-  ranking = save_files(given, out) catch e {
-    // A save fails in a folder that has been removed, and then that's the thing to report.
-    out.check_in_place() catch io.Error(_) {}
-    fail e
+// Decides what the user is told of an error in the open folder, at that stage of the saving.
+fn Destination.failure(self, stage: Stage, error: io.Error) -> Failure {
+  is_incomplete = match stage {
+    :before_ranking => true
+    // A save can fail after its file is in place, so only the notice shows that it isn't.
+    :saving_ranking => (@folder.read_text(@target_of("ranking.txt")) == unfinished_notice) catch _ {
+      false
+    }
+    // Everything is saved, but the disk wouldn't say whether the folder is still in its place.
+    :after_ranking => return :unconfirmed(error.unquoted())
   }
 
-  out.check_in_place() catch io.Error(e) { fail Failure.unconfirmed(e.unquoted()) }
-  io.write_stdout(ranking) catch e { fail Failure.not_printed(e.unquoted()) }
+  // A save fails in a folder that has been removed, and then that's the thing to report.
+  is_known_replaced = (not @is_in_place()) catch _ { false }
+  if is_known_replaced { return :replaced(@folder.name) }
+  if is_incomplete { :not_saved(error.unquoted()) } else { :unconfirmed(error.unquoted()) }
+}
+
+// The ranking is withdrawn first and saved last. So however a run ends, a folder that has a ranking
+// has the maps and lists that go with it, and the ranking names any other maps. Returns the ranking
+// to print.
+fn save_results(given: Survey, path: Path) -> Text {
+  folder = io.Folder.open_or_create(path) catch e { fail Failure.not_saved(e.unquoted()) }
+  out = Destination { path, folder }
+  _lock = out.folder.lock() catch e { fail out.failure(:before_ranking, e) }
+  Ranking { printed, leftovers_notice } = save_maps_and_lists(given, out) catch io.Error(e) {
+    fail out.failure(:before_ranking, e)
+  }
+
+  out.save_report("ranking.txt", printed + leftovers_notice) catch io.Error(e) {
+    fail out.failure(:saving_ranking, e)
+  }
+
+  out.stop_if_replaced() catch io.Error(e) { fail out.failure(:after_ranking, e) }
+  printed
 }
 
 fn run(options: Options) {
@@ -200,6 +215,9 @@ fn run(options: Options) {
   // A run only succeeds if its ranking was printed.
   claim if succeeds { io.write_stdout returned _ }
 
+  // Success, and a failure only to print, both mean that every save worked.
+  claim if succeeds or fails Failure.not_printed(_) { io.Folder.save never failed }
+
   // Printing comes last, so its failure is never taken for a failure to save.
   claim if fails Failure.not_saved(_) { io.write_stdout never called }
 
@@ -209,7 +227,8 @@ fn run(options: Options) {
   }
 
   given = read_survey(options)
-  save_results(given, options.out.path()) catch io.Error(e) { fail Failure.not_saved(e.unquoted()) }
+  ranking = save_results(given, options.out.path())
+  io.write_stdout(ranking) catch e { fail Failure.not_printed(e.unquoted()) }
 }
 
 // Prints the message on standard error, with any control characters escaped, and returns the code.

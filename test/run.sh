@@ -45,3 +45,12 @@ code=0
 "$PROGRAM" before results 2> message || code=$?
 [ "$code" = 3 ]
 cmp counts.csv results/linked
+
+# A list that's a link to a missing file isn't saved.
+mkdir dangling
+ln -s gone dangling/counts.csv
+code=0
+"$PROGRAM" before dangling 2> message || code=$?
+[ "$code" = 3 ]
+[ ! -e dangling/gone ]
+grep -q 'the results are incomplete' message
