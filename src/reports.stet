@@ -107,10 +107,13 @@ fn is_letter_and_digits(name: Str) -> Bool {
 // In a column of words, an apostrophe marks what a spreadsheet would run or change. The writer
 // would mark E1 too, as if it were part of a number like 1E5, so each cell is given its own format.
 fn add_row(edit sheet: csv.Writer, columns: [csv.ColumnFormat], cells: [Text]) {
+  require columns.size == cells.size
+
   formats: List<csv.ColumnFormat> = List.filled_by(columns.size, at => {
-    if is_letter_and_digits(cells[at]) { :general } else { columns[at] }
+    if columns[at] is :words and is_letter_and_digits(cells[at]) { :general } else { columns[at] }
   })
 
+  // No cell is null, but only this call takes formats for a single row.
   sheet.write_row_with_nulls(cells, List.filled(cells.size, false), formats)
 }
 
@@ -146,7 +149,17 @@ pub fn counts_sheet(survey: Survey, routes: [List<Outlook>]) -> Text {
 pub fn sightings_sheet(survey: Survey, routes: [List<Outlook>]) -> Text {
   proved require are_lists_of(survey, routes)
 
-  columns: List<csv.ColumnFormat> = [:words, :words, :general, :words]
+  // The names that the clerk typed are words. The season and the four figures are never marked.
+  columns: List<csv.ColumnFormat> = [
+    :words,
+    :words,
+    :general,
+    :words,
+    :general,
+    :general,
+    :general,
+    :general,
+  ]
   var sheet = csv.Writer.for_people(',')
   sheet.write_row([
     "home", "route", "season", "pylon", "distance_m", "height_m", "showing_m", "impact_mm",
