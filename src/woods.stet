@@ -29,6 +29,8 @@ pub data Changes { felled: List<Cut> = [], planted: List<Wood> = [] }
 data Stretch { start: F64, end: F64, kind: Kind, height: F64 }
 
 fn stretches_along(line: SightLine, woods: [Wood]) -> List<Stretch> {
+  claim if woods.is_empty() { result.is_empty() }
+
   var stretches = List<Stretch>()
   for wood in woods {
     if not wood.plot.is_near(line) { continue }
@@ -60,41 +62,41 @@ fn gaps_along(line: SightLine, felled: [Cut]) -> List<Gap> {
   gaps
 }
 
-// Trees of that height stood along a line from `from` to `end`. Returns how tall the first of them
-// are now, and how far along the line they stay so. The felling that leaves them lowest counts, and
-// they never grow back taller than they were, or felling could hide what the wood didn't.
+// Returns the first part of the stretch whose trees are now all of one height, which is 0 if
+// they're gone. The felling that leaves them lowest counts, and they never grow back taller than
+// they were, or felling could hide what the wood didn't.
 //
 // Edges that are within a hair of each other are the same edge, or else rounding could leave a
 // sliver of taller trees, which would hide as much as the whole.
-fn first_part(from: F64, end: F64, height: F64, gaps: [Gap]) -> (F64, F64) {
+fn Stretch.first_part(self, gaps: [Gap]) -> Stretch {
   // Felling never leaves trees taller than they were.
-  claim if height > 0.0 { result.0 <= height }
+  claim if @height > 0.0 { result.height <= @height }
 
-  var lowest = height, to = end
+  var part = self
   for gap in gaps {
-    if not (gap.regrown < lowest) { continue }
-    if from < gap.start - hair {
-      to = min(to, gap.start)
+    if not (gap.regrown < part.height) { continue }
+    if @start < gap.start - hair {
+      part.end = min(part.end, gap.start)
       break
     }
 
-    if from < gap.end or end <= gap.end + hair {
-      lowest = gap.regrown
-      to = gap.end
+    if @start < gap.end or @end <= gap.end + hair {
+      part.height = gap.regrown
+      part.end = gap.end
     }
   }
 
-  (lowest, if to + hair < end { to } else { end })
+  Stretch { ..part, end: if part.end + hair < @end { part.end } else { @end } }
 }
 
-// Visits the start, the end and the height of each part of those trees that's standing now.
-fn each_standing(start: F64, end: F64, height: F64, gaps: [Gap], visit: fn(F64, F64, F64)) {
-  var from = start
+// Visits each part of the stretch that has trees now, with the height that they have.
+fn Stretch.each_standing(self, gaps: [Gap], visit: fn(Stretch)) {
+  var rest = self
   loop {
-    (height_now, to) = first_part(from, end, height, gaps)
-    if height_now > 0.0 { visit(from, to, height_now) }
-    if to >= end { return }
-    from = to
+    part = rest.first_part(gaps)
+    if part.height > 0.0 { visit(part) }
+    if part.end >= @end { return }
+    rest.start = part.end
   }
 }
 
@@ -126,8 +128,10 @@ fn canopy(
   for index in 1..ends.size {
     height = tallest(stretches, kind, ends[index - 1]) else continue
     line.each_span(ground, ends[index - 1], ends[index], height, span => {
-      each_standing(span.entry, span.exit, height, gaps, (entry, exit, height_now) => {
-        spans.push(Span { ..span, entry, exit, a: span.a - (height - height_now) })
+      stretch = Stretch { start: span.entry, end: span.exit, kind, height }
+      stretch.each_standing(gaps, part => {
+        lowered_by = height - part.height
+        spans.push(Span { ..span, entry: part.start, exit: part.end, a: span.a - lowered_by })
       })
     })
   }
@@ -151,15 +155,11 @@ fn Trees.tops(self, line: SightLine, ground: Ground, kind: Kind) -> List<Span> {
   spans
 }
 
-fn Trees.standing(self) -> List<Stretch> {
-  var stretches = @planted
-  for stretch in @existing {
-    each_standing(stretch.start, stretch.end, stretch.height, @gaps, (start, end, height) => {
-      stretches.push(Stretch { ..stretch, start, end, height })
-    })
-  }
-
-  stretches
+// Returns the tops of just the tallest trees of that kind, so that none is under another.
+fn Trees.highest_tops(self, line: SightLine, ground: Ground, kind: Kind) -> List<Span> {
+  var standing = copy @planted
+  for stretch in @existing { stretch.each_standing(@gaps, part => standing.push(part)) }
+  canopy(line, ground, standing, kind, [])
 }
 
 fn hidden_by_leaves(line: SightLine, tops: [Span]) -> Centimeters {
@@ -209,12 +209,7 @@ pub fn screens(
   see_through: F64,
   changes: Changes = Changes {},
 ) -> Screens {
-  // Trees that aren't there hide nothing.
-  claim if woods.is_empty() and changes.planted.is_empty() {
-    result == Screens { evergreen: 0, in_leaf: 0, bare: 0 }
-  }
-
-  // Nothing grows back along a line that meets no wood, whatever is felled there.
+  // Trees that aren't there hide nothing, so nothing grows back along a line that meets no wood.
   claim if stretches_along(line, woods).is_empty()
       and stretches_along(line, changes.planted).is_empty() {
     result == Screens { evergreen: 0, in_leaf: 0, bare: 0 }
@@ -228,13 +223,15 @@ pub fn screens(
 
   trees = Trees { existing, gaps: gaps_along(line, changes.felled), planted }
   evergreen = hidden_by_leaves(line, trees.tops(line, ground, :evergreen))
-  var deciduous = trees.tops(line, ground, :deciduous)
+  deciduous = trees.tops(line, ground, :deciduous)
   in_leaf = hidden_by_leaves(line, deciduous)
 
-  // Where planting overlaps other trees, their depth only counts once.
-  if not trees.planted.is_empty() {
-    deciduous = canopy(line, ground, trees.standing(), :deciduous, [])
+  // Bare trees' depth counts once, so it needs tops that don't overlap. With no planting, none do.
+  branches = if trees.planted.is_empty() {
+    deciduous
+  } else {
+    trees.highest_tops(line, ground, :deciduous)
   }
 
-  Screens { evergreen, in_leaf, bare: hidden_by_branches(line, deciduous, see_through, in_leaf) }
+  Screens { evergreen, in_leaf, bare: hidden_by_branches(line, branches, see_through, in_leaf) }
 }
