@@ -1,8 +1,7 @@
 import ./pictures { Mark }
 import ./plots { Outline }
-import ./samples { Place, felling, grid, land, planting, pylon }
+import ./samples { Place, felling, grid, land, planting, pylon, wood_of }
 import ./survey { Home, Route }
-import ./woods { Wood }
 import ./works { Regrowth }
 
 // A row of four cells, with a route of two pylons for each name.
@@ -215,7 +214,7 @@ fn wedge(west: F64) -> Outline {
 // no works.
 fn offers() -> Survey {
   var sample = Survey { ..survey_of(["Hill", "Vale", "Moor"]), year: 12 }
-  sample.land.woods = [Wood(:deciduous, 9.0, wedge(0.0))]
+  sample.land.woods = [wood_of(:deciduous, 9.0, wedge(0.0))]
   sample.routes[0].works = [felling(wedge(0.0)), planting(:deciduous, wedge(0.0))]
   sample.routes[1].works = [planting(:evergreen, wedge(20.0))]
   sample

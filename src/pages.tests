@@ -1,6 +1,6 @@
 import ./ground { Spot }
 import ./pictures { Mark }
-import ./samples { at, belt, grid, land, pylon, standing_at }
+import ./samples { at, belt, grid, land, pylon, standing_at, wood_of }
 import ./survey { Home, Route }
 import ./woods { Kind, Wood }
 import ./works { Work }
@@ -95,7 +95,7 @@ test "the scale bar is as long as its label says, on the map that's above it" {
 test "homes, woods and contours line up with the cells, wherever the grid is" {
   outline: List<Spot> = [at(4010.0, -700.0), at(4030.0, -690.0), at(4000.0, -660.0)]
   kind = each(Kind.all)
-  svg = far_off(10.0, 500.0, [Wood(kind, 9.0, outline)])
+  svg = far_off(10.0, 500.0, [wood_of(kind, 9.0, outline)])
   page = pictures.read(svg)
   expect (page.maps[0].width, page.maps[0].height) == (300.0, 500.0)
   expect page.homes
@@ -140,7 +140,7 @@ test "ground that an outline goes around twice is a clearing, to a sight line an
     at(4025.0, -655.0),
     at(4005.0, -655.0),
   ]
-  ring = Wood(each(Kind.all), 30.0, outer + [outer[0]] + inner + [inner[0]])
+  ring = wood_of(each(Kind.all), 30.0, outer + [outer[0]] + inner + [inner[0]])
   view = land(samples.plain(10.0), [ring])
     .view(standing_at(4010.0, -690.0), pylon("P", 4020.0, -660.0, 9))
   expect view.summer == 900
@@ -159,7 +159,7 @@ test "each felling is masked out of the woods, and out of nothing else" {
     samples.felling(east),
   ]
   routes: List<Route> = [Route { name: "A", pylons: [], works: offered }]
-  countryside = land(grid(1, 100.0, [0.0]), [Wood(:deciduous, 9.0, west)])
+  countryside = land(grid(1, 100.0, [0.0]), [wood_of(:deciduous, 9.0, west)])
   sample = Survey { land: countryside, homes: [], routes, eye_height: 2.0 }
   page = Page {
     title: "",

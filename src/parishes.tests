@@ -4,10 +4,11 @@ import random
 import ./ground { Ground, Spot }
 import ./plots { Plot }
 import ./runs { Entries }
+import ./samples { wood_of }
 import ./sight_line { Observer }
 import ./survey { Home, Route, Survey }
 import ./views { Land, Pylon }
-import ./woods { Cut, Kind, Wood }
+import ./woods { Cut, Kind }
 import ./works { Job, Planting, Regrowth, Work }
 
 // The grid isn't square and is far from the origin, so that mixing up east and north will show.
@@ -31,7 +32,7 @@ pub fn made_up(seed: u64) -> Survey {
   heights = List.filled_by(columns * rows, _ => F64(rng.below(120)) / 4.0 - 5.0)
   ground = Ground { columns, rows, southwest, cell_size: F64(cell_size), heights }
   woods = [Kind.deciduous, :evergreen, :deciduous].map(kind => {
-    Wood(kind, F64(5 + rng.below(20)), List.filled_by(4, _ => any_spot(edit rng)))
+    wood_of(kind, F64(5 + rng.below(20)), List.filled_by(4, _ => any_spot(edit rng)))
   })
 
   var homes = List.filled_by(columns * rows, cell => {
@@ -112,7 +113,7 @@ pub fn as_offered(parish: Survey, route: Route) -> Land {
       :planting(Planting { kind, height, growth, mature }) => {
         grown = height + F64(parish.year) * growth
         land.changes.planted.push(
-          Wood(kind, if grown > mature { mature } else { grown }, work.plot.outline)
+          wood_of(kind, if grown > mature { mature } else { grown }, work.plot.outline)
         )
       }
     }

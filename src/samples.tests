@@ -29,16 +29,20 @@ pub fn hilly(hills: Hills) -> Ground { grid(5, 20.0, hills.map(height => F64(hei
 pub fn Place.spot(self) -> Spot { at(F64(@east) * 5.0, F64(@north) * 5.0) }
 pub fn Place.observer(self) -> Observer { Observer { spot: @spot(), eye_height: 2.0 } }
 
+pub fn wood_of(kind: Kind, height: F64, take outline: Outline, name: Str = "") -> Wood {
+  Wood { name, line: 0, kind, height, plot: Plot(outline) }
+}
+
 // A wood that runs from north to south, right across any sample.
 pub fn belt(kind: Kind, height: F64, west: F64, east: F64) -> Wood {
-  Wood(kind, height, [at(west, -1e5), at(east, -1e5), at(east, 1e5), at(west, 1e5)])
+  wood_of(kind, height, [at(west, -1e5), at(east, -1e5), at(east, 1e5), at(west, 1e5)])
 }
 
 // A wood on the hills. Its outline may bend inward or cross itself.
 pub data Copse { kind: Kind, height: Step, corners: [Place; 5] }
 
 pub fn Copse.wood(self) -> Wood {
-  Wood(@kind, F64(@height) + 0.5, @corners.map(corner => corner.spot()))
+  wood_of(@kind, F64(@height) + 0.5, @corners.map(corner => corner.spot()))
 }
 
 // Felled ground whose trees have grown back to the copse's height.

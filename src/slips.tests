@@ -1,4 +1,4 @@
-import ./samples { Copse, Place, at, land, plain }
+import ./samples { Copse, Place, at, land, plain, wood_of }
 
 // Reads the sheets' rows as a survey, and returns its warnings.
 fn check(
@@ -139,7 +139,7 @@ test "a home is said to be in the first wood that covers it, of any shape, kind 
 ) {
   woods = List.filled_by(3, index => {
     wood = copses[index].wood()
-    Wood(wood.kind, wood.height, wood.plot.outline, "W{index}")
+    wood_of(wood.kind, wood.height, wood.plot.outline, "W{index}")
   })
 
   var homes = List<Home>(), expected = List<Warning>()
@@ -244,7 +244,7 @@ test "a felling of any shape names the first wood that it just misses, and plant
   })
 
   woods = List.filled_by(3, index => {
-    Wood(:deciduous, 9.0, far_outline(shapes[index], step), "W{index}")
+    wood_of(:deciduous, 9.0, far_outline(shapes[index], step), "W{index}")
   })
 
   var offered = List<Work>(), expected = List<Text>()

@@ -1,23 +1,13 @@
 // What trees hide. A wood keeps its own outline and isn't fitted to the grid, so a belt that's much
 // narrower than a cell still counts. Its trees are solid from the ground to their tops.
 import ./ground { Ground }
-import ./plots { Outline, Plot, hair }
+import ./plots { Plot, hair }
 import ./sight_line { Centimeters, SightLine, Span }
 
 pub type Kind = deciduous | evergreen
 
 // `line` is the wood's line in its file.
 pub data Wood { name: Text, line: Int, kind: Kind, height: F64, plot: Plot }
-
-pub fn Wood.new(
-  kind: Kind,
-  height: F64,
-  take outline: Outline,
-  name: Str = "",
-  line: Int = 0,
-) -> Wood {
-  Wood { name, line, kind, height, plot: Plot(outline) }
-}
 
 // The trees that were felled on a plot are back up to `regrown` meters, which is 0 if they're gone.
 pub data Cut { plot: Plot, regrown: F64 = 0.0 }

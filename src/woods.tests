@@ -1,5 +1,5 @@
 import ./ground { Spot }
-import ./samples { Copse, Hills, Place, at, belt, hilly, plain, standing_at }
+import ./samples { Copse, Hills, Place, at, belt, hilly, plain, standing_at, wood_of }
 import ./sight_line { Observer }
 
 // Looks 1,000 m east across a plain, from 2 m up.
@@ -55,7 +55,7 @@ test "a home that's on a slanting outline has trees on one side of it only" {
   corners = [at(412_100.1, 263_100.3), at(412_400.1, 264_000.3), at(412_000.0, 264_000.0)]
   step = F64(each(1..30))
   home = standing_at(412_100.1 + step * 9.7, 263_100.3 + step * 29.1)
-  woods = [Wood(:evergreen, 20.0, corners)]
+  woods = [wood_of(:evergreen, 20.0, corners)]
   away = SightLine(ground, home, at(413_900.0, 263_500.0))
   into = SightLine(ground, home, at(412_000.0, 264_100.0))
   expect screens(away, ground, woods, 50.0) == nothing_hidden
