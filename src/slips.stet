@@ -118,8 +118,8 @@ fn of_routes(routes: [Route]) -> List<Warning> {
 fn just_misses(felled: Plot, wood: Plot) -> Bool {
   reach = 5.0 + hair
   if not felled.may_come_within(reach, wood) { return false }
-  felled.passes_close_to(wood.outline, reach, is_inside: false)
-    or wood.passes_close_to(felled.outline, reach, is_inside: true)
+  felled.close_spots(wood.outline, reach).any(corner => not corner.is_inside)
+    or wood.close_spots(felled.outline, reach).any(corner => corner.is_inside)
 }
 
 fn of_works(routes: [Route], homes: [Home], woods: [Wood], ground: Ground) -> List<Warning> {
