@@ -1,10 +1,18 @@
 # Who Will See the Pylons
 
-Colors a countryside by how many proposed pylons can be seen from each spot, and ranks the routes by
-their effect on homes. It allows for hills, the earth's curve, and trees with and without leaves.
+This program helps a parish council choose among the routes that it has been offered for a power
+line. The clerk enters the ground's heights, the woods, the homes and the pylons. The program then
+draws maps of where the pylons can be seen, lists what each home sees, and ranks the routes by their
+effect on homes. It allows for hills, the earth's curve, and trees with and without leaves.
 
-    stet build                     # writes the program to tmp/main
-    tmp/main example tmp/results   # example/ is a made-up parish with three routes
+## Running it
+Run these two commands in this folder. The first builds the program. The second reads the survey in
+example/, which is a made-up parish with three routes, and saves the results in tmp/results.
+
+    stet build
+    tmp/main example tmp/results
+
+The program prints this:
 
 ```
                                  Homes in  Homes in  Sightings  Sightings
@@ -12,17 +20,26 @@ Place  Route   Pylons    Impact    summer    winter  in summer  in winter
     1  North       16   736.539         3         3         15         15
     2  South       16  1913.925        19        25         61         78
     3  Valley      16  8924.775        23        23        324        345
+
+Homes counts those that see any pylon, out of 26. A sighting is one home seeing one pylon.
+Impact adds up how large every sighting looks, in summer and again in winter, as millimeters
+on a ruler held at arm's length. The least impact comes first.
 ```
 
-A sighting is one home seeing one pylon. Its impact is how large the part that shows looks: the
-millimeters that it covers on a ruler held at arm's length (61 cm). A route's impact is the total
-over every home, in summer and again in winter, and the least comes first.
+Arm's length is 61 cm, and no sighting counts for more than 610 mm, however near the pylon is. Only
+the impact decides the order, so a route that towers over a few homes can rank below one whose tips
+show to many. Routes with the same impact share a place.
 
-`--eye 2` sets the height of the eyes, which is otherwise 1.6 m. `--see-through 20` sets how many
-meters of bare wood one can see through, which is otherwise 50.
+You can add these options to the command:
+
+| Option | What it sets | If it's left out |
+|-|-|-|
+| `--eye 2` | The height of the eyes, for the maps and for any home that doesn't give its own | 1.6 m |
+| `--see-through 20` | How many meters of bare wood one can see through | 50 m |
+| `--year 12` | How long the trees of works.csv have grown (see "Felling and planting") | Year 0 |
 
 ## What the clerk enters
-The first folder needs four files, and the easiest start is a copy of example/. Everything is in
+The survey's folder needs four files, and the easiest start is a copy of example/. Everything is in
 meters, and positions are east and north on one grid, such as the National Grid.
 
 | File | Holds |
@@ -34,11 +51,36 @@ meters, and positions are east and north on one grid, such as the National Grid.
 
 Save the sheets as "CSV UTF-8". Draw a wood's outline around its trees only, since a home that's
 inside it has trees against its windows. A hedge needs an outline too, along both of its sides.
-Buildings and the wires aren't taken into account.
+
+## What a run saves
+A run makes the results' folder if it's missing. It replaces these files there, and removes nothing.
+The maps open in any browser, and each cell is colored by the view from its center.
+
+| File | Shows |
+|-|-|
+| 1-north-count.svg | How many of a route's pylons can be seen from each cell, in summer and in winter |
+| 1-north-each-summer.svg, 1-north-each-winter.svg | How much of each pylon can be seen, with a map for each |
+| 1-north-vs-2-valley.svg | The difference between two routes, for every pair |
+| counts.csv | Each home's count and list of pylons, for each route and season |
+| sightings.csv | Each entry of those lists, with its distance, the meters that show, and its impact |
+| ranking.txt | The ranking, any table of years and the warnings, as they're printed, and the names of any maps in the folder that are left from before. If a run was cut short, it says so instead |
+
+On a difference map, the first route has a hollow line and white pylons, and the second a solid line
+and black ones. Where they run together, the second is drawn inside the first. Each name is in a label
+with a sample of its line, which points at a part that's the route's own, if it has one.
+
+In the two lists, a name that a spreadsheet would run or change, such as `=1+1`, `007` or `1E5`, has
+an apostrophe put before it. One that's a letter and then digits, such as `E1`, is saved as typed.
+
+The program exits with 1 for a faulty survey, with 2 for a wrong command line, and with 3 if the
+results couldn't all be saved, or the ranking couldn't be printed. Its message says which. If the
+results' folder is moved, removed or replaced while a run is saving, the run stops with 3, and adds
+nothing to any new folder of that name.
 
 ## Felling and planting
 A fifth file, works.csv, may give each route its own trees to fell and screens to plant. Each route
-is then judged with its own works and no other's. To try it, save this in a copy of example/:
+is then judged with its own works and no other's. To try it, copy the example by
+`cp -R example tmp/offered`, and save this as tmp/offered/works.csv:
 
 ```
 route,work,kind,height,growth,mature,outline
@@ -69,9 +111,23 @@ Planting and regrowth are assumed to survive and grow steadily. The trees of woo
 felled don't grow.
 
 `--year 12` sets the year of the ranking, the lists and the maps, from 0 to 100. It's otherwise 0,
-when the line is built and the felling done. The ranking is followed by this table:
+when the line is built and the felling done.
+
+    tmp/main tmp/offered tmp/results --year 12
+
+With works, the ranking is followed by a table of years:
 
 ```
+                                 Homes in  Homes in  Sightings  Sightings
+Place  Route   Pylons    Impact    summer    winter  in summer  in winter
+    1  North       16   736.539         3         3         15         15
+    2  South       16  1905.326        14        25         55         74
+    3  Valley      16  9040.177        23        23        318        339
+
+Homes counts those that see any pylon, out of 26. A sighting is one home seeing one pylon.
+Impact adds up how large every sighting looks, in summer and again in winter, as millimeters
+on a ruler held at arm's length. The least impact comes first.
+
 The ranking, lists and maps are for year 12. Impact as the years pass:
 Route   No works    Year 0    Year 5   Year 15   Year 30
 North    736.539   736.539   736.539   736.539   736.539
@@ -110,27 +166,17 @@ trees. The warnings also miss other slips, such as a wrong height, or a wrong po
 field. So a ranking with none may still come from a faulty survey. The warnings for woods, homes
 and pylons take no account of works.
 
-## What it saves
-| File in the second folder | Shows |
-|-|-|
-| 1-north-count.svg | How many of a route's pylons can be seen from each cell, in summer and in winter |
-| 1-north-each-summer.svg, 1-north-each-winter.svg | How much of each pylon can be seen, with a map for each |
-| 1-north-vs-2-valley.svg | The difference between two routes, for every pair |
-| counts.csv | Each home's count and list of pylons, for each route and season |
-| sightings.csv | Each entry of those lists, with its distance, the meters that show, and its impact |
-| ranking.txt | The ranking, any table of years and the warnings, as they're printed, and the names of any maps in the folder that are left from before. If a run was cut short, it says so instead |
-
-On a difference map, the first route has a hollow line and white pylons, and the second a solid line
-and black ones. Where they run together, the second is drawn inside the first. Each name is in a label
-with a sample of its line, which points at a part that's the route's own, if it has one.
-
-In the two lists, a name that a spreadsheet would run or change, such as `=1+1`, `007` or `1E5`, has
-an apostrophe put before it. One that's a letter and then digits, such as `E1`, is saved as typed.
-
-The maps open in any browser. The program exits with 1 for a faulty survey, with 2 for a wrong
-command line, and with 3 if the results couldn't all be saved, or the ranking couldn't be printed.
-Its message says which. If the second folder is moved, removed or replaced while a run is saving, the
-run stops with 3, and adds nothing to any new folder of that name.
+## Limits
+- Buildings and the wires aren't taken into account.
+- On a difference map, "better off" only means seeing fewer pylons, however large they look.
+- A sight line that runs exactly along an outline may be taken as inside it or outside. So one along
+  the seam of two outlines can miss both, and it's best to let them overlap.
+- A column with a blank heading is ignored with no warning. So is a file called Works.csv, on a disk
+  where case matters. A sheet that's cut short may still run.
+- A message about a sheet's headings says line 1, even if empty lines come before them.
+- Very long names can push a map's title off the page.
+- With 10,000 homes, the maps of each pylon are slow to open.
+- If a saved list or ranking.txt is a link to a missing file, the run exits with 3.
 
 On four cores, 10 km by 10 km in 50 m cells, with 90 pylons and 200 woods, takes 4 seconds. Cells
 half as wide take up to eight times as long: 750,000 cells and 48 pylons take 80 seconds and 260 MB.
@@ -138,14 +184,9 @@ With works, the homes' lists are worked out six times over: the first of those t
 2,000 homes and 60 works, and 50 seconds with 50,000 homes and 300 works.
 
 ## What's proved
-The proofs cover the middle of the work, for every survey on which the program finishes. Three jobs
-that they rest on are only tested:
-- Reading the files, which includes giving each pylon and each work to the right route.
-- Working out where a cell's center is, how high the ground is, which woods a sight line meets, and
-  how much the hills and the trees hide along it. That includes all that felling, regrowth and
-  planting do to a view.
-- Showing the results: laying out the tables and the CSV files, coloring the maps, and working out
-  the difference maps and the shares of the area.
+The proofs cover the middle of the work, for every survey on which the program finishes. They rest on
+three jobs that aren't proved: reading the files, the geometry of a sight line, and showing the
+results. The next section lists all that's only tested.
 
 Who sees what:
 - Every cell or home that sees a pylon still sees it if it's made taller.
@@ -170,51 +211,62 @@ Felling and planting:
 - A route's sight lines are given all of its own works, as they stand in the chosen year. Other
   routes' works never change its lists, or what its maps' cells see.
 - A route's figures for years 0, 5, 15 and 30 are the impacts that a run for each of those years
-  gives. The "No works" column is only tested.
+  gives.
 - Planting never gets shorter as the years pass, nor taller than `mature`.
 - Each felling sets a limit on the height of its trees. That limit is 0 in year 0, never falls, and
-  never passes `mature`. With no growth and mature it's always 0. That the trees are really cut down
-  to it is only tested, and so is the rule that felling never hides a pylon.
+  never passes `mature`. With no growth and mature it's always 0.
 - The height that's worked out for felled trees is never above the one that they had.
 - Where a sight line meets no wood and no planting, no tree hides anything, whatever is felled there.
 
 Saving and printing:
 - Nothing is saved unless the whole survey was accepted. No file is removed or renamed.
-- A run opens just one folder to save in, and saves only through that. Noticing that it has been
-  replaced is only tested.
-- The ranking and its warnings are saved before they're printed. That the file is ranking.txt is
-  only tested.
+- A run opens just one folder to save in, and saves only through that.
+- The ranking and its warnings are saved before they're printed.
 - A run only succeeds if every save worked and the ranking was printed. It only says that just the
-  printing failed if every save worked. The exit codes and the messages' words are only tested.
+  printing failed if every save worked.
 - Looking for likely slips never crashes the program.
 
 ## What's only tested
-- How much the hills, the earth's curve and the trees hide. That's compared with figures worked by
-  hand, and with slow, plain versions on generated countrysides. Hills and the curve are also
-  compared with a ray over a true sphere, to within 3 cm on ground that's 20 km wide.
-- What felling clears, which of two fellings counts, and what regrowth and planting hide. That's
-  compared with the slow version too. On generated countrysides, felling never hides any of a pylon,
-  even once it has grown back, neither planting nor a later year shows more of one, and the order of
-  the works changes nothing. In year 0, regrowth changes nothing in the ranking or the lists.
-- The saved files, on generated parishes with and without works. The lists are worked out afresh
-  from the sight lines, every figure of the ranking from the saved lists, and every cell of every
-  map, read back by its legend, from the saved list of a home at its center.
-- The maps' words, marks, contours and scale bars, and the ranking's numbers of homes and sightings.
-- That neither route's name covers the other's, and that each goes with its own line, on generated
-  routes that share pylons, run close or cross.
-- How works are drawn and labeled, and that a route's maps draw no other's. With no works, that the
-  year changes nothing.
-- That a ranking is never left beside maps or lists that another run saved under the same names,
-  whether a run is cut short or two are started at once, and that it names any other maps.
-- Which warnings a survey gets, and their order. Crossed outlines, homes in woods, fellings that
-  just miss a wood, swallowed rows and the warnings about pylons are compared with plain versions on
-  generated entries. The generated parishes above are full of slips, which is how it's tested that a
-  warning changes no figure, list or map.
-- That the results are never called incomplete when they're all saved, nor saved when they aren't,
-  with each write, sync and print failing in turn, and with the folder replaced before each file
-  operation in turn.
-- Which names get an apostrophe in the lists.
-- Reading the files, and refusing faulty ones.
+Reading and warnings:
+- The files are read rightly, each pylon and work goes to its own route, and faulty files are refused.
+- A survey gets just the warnings that are due, in order. Crossed outlines, homes in woods, fellings
+  that just miss a wood, swallowed rows and the warnings about pylons are compared with plain versions
+  on generated entries.
+- A warning changes no figure, list or map. The generated parishes below are full of slips.
+
+The geometry:
+- The tests check where a cell's center is, how high the ground is, which woods a sight line meets,
+  and how much the hills, the earth's curve and the trees hide along it. They use figures worked by
+  hand, and slow, plain versions on generated countrysides. Hills and the curve are also compared
+  with a ray over a true sphere, to within 3 cm on ground that's 20 km wide.
+- All that works do to a view is compared with the slow version too: what felling clears, that the
+  trees are really cut down to its limit, which of two fellings counts, and what regrowth and planting
+  hide.
+- On generated countrysides, felling never hides any of a pylon, even once it has grown back. Neither
+  planting nor a later year shows more of one, and the order of the works changes nothing.
+- In year 0, regrowth changes nothing in the ranking or the lists. With no works, the year changes
+  nothing at all.
+
+Showing the results:
+- The saved files agree, on generated parishes with and without works. The lists are worked out
+  afresh from the sight lines, every figure of the ranking from the saved lists, and every cell of
+  every map, read back by its legend, from the saved list of a home at its center.
+- The tests check the layout of the tables and the lists, the ranking's numbers of homes and
+  sightings, the "No works" column, and which names get an apostrophe.
+- They check the maps' colors, words, marks, contours and scale bars, the shares of the area, and the
+  differences between routes.
+- Works are drawn and labeled rightly, and a route's maps draw no other's.
+- Neither route's name covers the other's, and each goes with its own line, on generated routes that
+  share pylons, run close or cross.
+
+Saving and printing:
+- The ranking is saved as ranking.txt. It's never left beside maps or lists that another run saved
+  under the same names, whether a run is cut short or two are started at once, and it names any other
+  maps.
+- A run notices that its folder has been replaced, whichever file operation that comes before.
+- The results are never called incomplete when they're all saved, nor saved when they aren't. That's
+  tried with each write, sync and print failing in turn, and with the folder replaced.
+- Each failure gets the right exit code and message.
 
 ## What's checked as it runs
 Each number in the files and the options has to be in its range, and the grid has to have a height

@@ -2,7 +2,13 @@
 # Runs the example that README.md shows, and checks each count against its list and the ranking.
 set -eu
 
+readme="$(dirname "$0")/../README.md"
+
+# Prints the block of README.md that has that number, counting from 1.
+block() { awk -v wanted="$1" '/^```/ { fences++; next } fences == 2 * wanted - 1' "$readme"; }
+
 "$PROGRAM" "$(dirname "$0")/../example" results > printed
+block 1 | diff - printed
 [ "$(awk '$1 ~ /^[0-9]+$/ { printf "%s ", $2 }' printed)" = "North South Valley " ]
 
 tr -d '"\r' < results/counts.csv | awk -F, '
@@ -38,13 +44,11 @@ Please check:
   pylons.csv line 18: Vally has few pylons (1 against 16)
 END
 
-# With README.md's works.csv it prints README.md's table, and North's lists stay as they were.
-readme="$(dirname "$0")/../README.md"
+# With README.md's works.csv it prints what README.md shows, and North's lists stay as they were.
 cp -R "$(dirname "$0")/../example" offered
 grep -A 4 '^route,work,' "$readme" > offered/works.csv
 "$PROGRAM" offered judged --year 12 > printed
-tail -n 5 printed > years
-grep -A 4 '^The ranking, lists and maps are for year 12' "$readme" | diff - years
+block 3 | diff - printed
 grep ',North,' results/sightings.csv > north
 grep ',North,' judged/sightings.csv | diff - north
 
